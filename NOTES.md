@@ -1,0 +1,14 @@
+# Notes
+
+## Open questions about the spec
+- **What do fixed ends hold?** The spec doesn't say. Here every cell beyond an end is 0 forever, and the row's own first and last cells change like any other. Ends that held another value would keep feeding the row, so it could no longer vanish and stay gone.
+- **How far back is an ancestor?** The caller chooses the number of generations, and the default is one. "Reachable" means reachable in exactly that many.
+
+## Rules that must always hold
+1. A step makes each cell the weighted sum of its neighbors, keeping only the remainder.
+2. A jump gives exactly the row that the same number of single steps would.
+3. Every ancestor that I'm offered really leads to my target.
+4. If I'm told that a row has no ancestor, I get a weighted check that every reachable row passes and my row fails.
+5. The number of ancestors is exact: none is left out, and none is offered twice.
+6. The rows that I'm told will vanish do, and no other row ever does.
+7. Input that makes no sense is refused with the reason, and never gets an answer.
