@@ -1,0 +1,88 @@
+// Arithmetic on remainders, for any prime that fits in an Int.
+
+// Up to this prime, the product of two remainders fits in one lane of a vector.
+const max_small_prime = (1 << 31) - 1
+
+// No composite number below 2^64 passes the Miller-Rabin test for all of these.
+const witnesses = [2, 3, 5, 7, 11, 13, 17, 19, 23, 29, 31, 37]
+
+pub fn negative(a: Int, prime: Int) -> Int {
+  if a == 0 { 0 } else { prime - a }
+}
+
+pub fn product(a: Int, b: Int, prime: Int) -> Int { Int(i128(a) * b % prime) }
+
+// Returns the remainder that gives `a` when it's multiplied by `b`.
+pub fn quotient(a: Int, b: Int, prime: Int) -> Int {
+  require 0 < b < prime
+
+  product(a, power(b, prime - 2, prime), prime)
+}
+
+fn power(base: Int, exponent: Int, modulus: Int) -> Int {
+  var total = 1, square = base, left = exponent
+  while left > 0 {
+    if left % 2 == 1 { total = product(total, square, modulus) }
+    square = product(square, square, modulus)
+    left /= 2
+  }
+
+  total
+}
+
+pub fn is_prime(n: Int) -> Bool {
+  if n < 2 { return false }
+  if witnesses.any(witness => n % witness == 0) { return witnesses.has(n) }
+  witnesses.all(witness => is_probable_prime(n, witness))
+}
+
+fn is_probable_prime(n: Int, witness: Int) -> Bool {
+  twos = u64(n - 1).trailing_zeros()
+  var x = power(witness, (n - 1) >> twos, n)
+  if x == 1 { return true }
+  for _ in 0..twos {
+    if x == n - 1 { return true }
+    x = product(x, x, n)
+  }
+
+  false
+}
+
+// Returns the remainder of the sum of each weight times its item.
+pub fn dot(weights: [Int], items: [Int], prime: Int) -> Int {
+  require weights.size == items.size
+
+  var total = 0
+  for at, weight in weights { total = Int((total + i128(weight) * items[at]) % prime) }
+  total
+}
+
+// Adds `factor` times each item to the total at the same position. All of them have to be
+// remainders already. Nearly all of the package's time is spent here.
+pub fn add_multiple(edit totals: [Int], factor: Int, items: [Int], prime: Int) {
+  require totals.size == items.size, 0 <= factor < prime
+
+  // Sparse patterns owe their speed to this line.
+  if factor == 0 { return }
+  if prime <= max_small_prime {
+    add_small_multiple(edit totals, factor, items, prime)
+  } else {
+    for at, item in items { totals[at] = Int((totals[at] + i128(factor) * item) % prime) }
+  }
+}
+
+// This is Shoup's method, which needs no division in the loop. It estimates how many times the
+// prime goes into each product, and the estimate is never more than one too low.
+simd fn add_small_multiple(edit totals: [Int], factor: Int, items: [Int], prime: Int) {
+  require totals.size == items.size, 0 <= factor < prime <= max_small_prime
+
+  (multiplier, modulus, ratio) = (u32(factor), u32(prime), u32((factor << 32) / prime))
+  for at in 0..items.size {
+    // Nothing here really wraps. The wrapping forms only save an overflow test in each lane.
+    (total, item) = (u64(u32.wrap(totals[at])), u64(u32.wrap(items[at])))
+    estimate = u64(u32((item * ratio) >> 32))
+    sum = Int.wrap(total + item * multiplier -% estimate * modulus)
+    smaller = if sum >= prime { sum - prime } else { sum }
+    totals[at] = if smaller >= prime { smaller - prime } else { smaller }
+  }
+}
