@@ -52,9 +52,15 @@ fn is_probable_prime(n: Int, witness: Int) -> Bool {
 pub fn dot(weights: [Int], items: [Int], prime: Int) -> Int {
   require weights.size == items.size
 
-  var total = 0
-  for at, weight in weights { total = Int((total + i128(weight) * items[at]) % prime) }
-  total
+  var total: i128 = 0
+  for at, weight in weights {
+    total += i128(weight) * items[at]
+
+    // Division is slow, so it waits until one more product might overflow.
+    if total >= 1 << 126 { total %= prime }
+  }
+
+  Int(total % prime)
 }
 
 // Adds `factor` times each item to the total at the same position. All of them have to be

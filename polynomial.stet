@@ -1,0 +1,70 @@
+// Polynomials in x whose coefficients are remainders. Each is a list that starts with the constant.
+
+import big
+import ./modular
+
+pub fn product(a: [Int], b: [Int], prime: Int) -> List<Int> {
+  if a.is_empty() or b.is_empty() { return [] }
+  var total = List.filled(a.size + b.size - 1, 0)
+  for at, coefficient in a {
+    modular.add_multiple(edit total[at..at + b.size], coefficient, b, prime)
+  }
+
+  total
+}
+
+// The result is shorter than the divisor, and may end in zeros.
+fn remainder(dividend: [Int], divisor: [Int], prime: Int) -> List<Int> {
+  require divisor.last() == 1
+
+  var left = copy dividend
+  while left.size >= divisor.size {
+    factor = modular.negative(left[left.size - 1], prime)
+    modular.add_multiple(edit left[left.size - divisor.size..], factor, divisor, prime)
+    left.truncate(left.size - 1)
+  }
+
+  left
+}
+
+// Returns the remainder of x to a power, by repeated squaring.
+pub fn power_of_x(exponent: big.Nat, divisor: [Int], prime: Int) -> List<Int> {
+  require divisor.last() == 1
+
+  var power: List<Int> = [1]
+  for bit in reverse 0..exponent.bit_length() {
+    power = product(power, power, prime)
+    if exponent.has_bit(bit) { power = product([0, 1], power, prime) }
+    power = remainder(power, divisor, prime)
+  }
+
+  power
+}
+
+// Returns the shortest polynomial that ends in 1 and whose coefficients, used as weights, give 0
+// for every run of consecutive terms. This is the Berlekamp-Massey algorithm.
+pub fn shortest_recurrence(terms: [Int], prime: Int) -> List<Int> {
+  var current: List<Int> = [1]
+
+  // This is the recurrence from before the last time it grew, with where and by how much it failed.
+  var previous: List<Int> = [1], previous_end = 0, previous_error = 1
+  for end in 1..=terms.size {
+    error = modular.dot(current, terms[end - current.size..end], prime)
+    if error == 0 { continue }
+
+    // A multiple of the previous recurrence, lined up with the run that it failed on, cancels the
+    // error. If that run begins before this one, the recurrence has to grow.
+    start = (previous_end - previous.size) - (end - current.size)
+    var mended = List.filled(max(0, -start), 0) + current
+    at = max(0, start)
+    factor = modular.negative(modular.quotient(error, previous_error, prime), prime)
+    modular.add_multiple(edit mended[at..at + previous.size], factor, previous, prime)
+    if start < 0 {
+      (previous, previous_end, previous_error) = (current, end, error)
+    }
+
+    current = mended
+  }
+
+  current
+}
