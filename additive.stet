@@ -2,13 +2,15 @@
 
 pub module
 
+import big
 import ./modular
+import ./recurrence
 import ./stepping
 
 // With fixed ends, every cell beyond the row is always 0. With wrapping ends, the row is a ring.
 pub type Ends = fixed | wrapping
 
-pub type Problem = not_prime(Int) | no_middle_weight | not_a_remainder(Int)
+pub type Problem = not_prime(Int) | no_middle_weight | not_a_remainder(Int) | negative_generations
 
 Problem is Shown {
   fn text(self) -> Text {
@@ -16,6 +18,7 @@ Problem is Shown {
       :not_prime(number) => "{number} isn't a prime"
       :no_middle_weight => "a rule needs an odd number of weights, so pad one side with a 0"
       :not_a_remainder(at) => "the number at position {at} is negative, or isn't below the prime"
+      :negative_generations => "the number of generations can't be negative"
     }
   }
 }
@@ -35,6 +38,21 @@ pub fn Rule.new(weights: [Int], prime: Int, ends: Ends) -> Rule fails Problem {
 pub fn Rule.step(self, row: [Int]) -> List<Int> fails Problem {
   check_remainders(row, @prime)
   stepping.step(self, row)
+}
+
+// Returns the row that `generations` single steps would give.
+pub fn Rule.jump(self, row: [Int], generations: Int) -> List<Int> fails Problem {
+  @jump_far(row, to_generations(generations))
+}
+
+// The same as `jump`, for a number of generations that may not fit in an Int.
+pub fn Rule.jump_far(self, row: [Int], generations: big.Nat) -> List<Int> fails Problem {
+  check_remainders(row, @prime)
+  recurrence.jump(self, row, generations)
+}
+
+fn to_generations(count: Int) -> big.Nat fails Problem {
+  big.Nat.from_u64(u64.of(count) else fail :negative_generations)
 }
 
 fn check_remainders(numbers: [Int], prime: Int) fails Problem {

@@ -12,6 +12,17 @@ pub fn step(rule: Rule, row: [Int]) -> List<Int> {
   next
 }
 
+// Returns weights[0] times the row, plus weights[1] times its next generation, and so on.
+pub fn sum_of_generations(rule: Rule, row: [Int], weights: [Int]) -> List<Int> {
+  var total = List.filled(row.size, 0), current = copy row
+  for weight in weights {
+    modular.add_multiple(edit total, weight, current, rule.prime)
+    current = step(rule, current)
+  }
+
+  total
+}
+
 // Adds to each total `weight` times the cell that's `offset` places to its right in the row.
 pub fn add_neighbors(edit totals: [Int], weight: Int, row: [Int], offset: Int, rule: Rule) {
   width = row.size

@@ -21,6 +21,32 @@ pub fn step(rule: Rule, row: [Int]) -> List<Int> {
   })
 }
 
+pub fn steps(rule: Rule, row: [Int], generations: Int) -> List<Int> {
+  var current = copy row
+  for _ in 0..generations { current = step(rule, current) }
+  current
+}
+
+// Returns the rule's matrix to a power. Its item k is what becomes of a lone 1 in cell k.
+pub fn matrix(rule: Rule, width: Int, generations: Int) -> List<List<Int>> {
+  if generations <= 1 {
+    return List.filled_by(width, at => steps(rule, lone_one(width, at), generations))
+  }
+
+  half = matrix(rule, width, generations / 2)
+  half.map(image => steps(rule, combine(half, image, rule.prime), generations % 2))
+}
+
+pub fn combine(rows: [List<Int>], weights: [Int], prime: Int) -> List<Int> {
+  List.filled_by(rows.size, cell => {
+    var total: i128 = 0
+    for at, weight in weights { total = (total + i128(weight) * rows[at][cell]) % prime }
+    Int(total)
+  })
+}
+
+pub fn lone_one(width: Int, at: Int) -> List<Int> { List.filled_by(width, cell => Int(cell == at)) }
+
 // Small primes come up most, since they give the most rows with many ancestors or none.
 const primes = [2, 2, 2, 3, 3, 5, 7, 101, 2_147_483_647, 9_223_372_036_854_775_783]
 

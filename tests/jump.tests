@@ -1,0 +1,51 @@
+import additive { Ends, Rule }
+import big
+import random
+import ./model
+
+test "a jump equals the same number of single steps" (seed: u64) {
+  var rng = random.new(seed)
+  rule = model.any_rule(edit rng)
+  row = model.any_row(edit rng, rng.below(9), rule.prime)
+  var stepped = copy row
+  for generations in 0..50 {
+    expect rule.jump(row, generations) == stepped
+    stepped = model.step(rule, stepped)
+  }
+}
+
+test "a distant jump equals a power of the rule's matrix" (seed: u64) {
+  var rng = random.new(seed)
+  rule = model.any_rule(edit rng)
+  row = model.any_row(edit rng, rng.below(14), rule.prime)
+  generations = Int.max_value() - rng.below(Int.max_value())
+  matrix = model.matrix(rule, row.size, generations)
+  expect rule.jump(row, generations) == model.combine(matrix, row, rule.prime)
+}
+
+test "row 10^18 of Pascal's triangle begins with the right remainders" {
+  // 10^18 leaves 49 when it's divided by this prime, so these are 49 choose 0 to 4.
+  rule = Rule.new([1, 1, 0], 1_000_000_007, :fixed)
+  expect rule.jump([1, 0, 0, 0, 0], Int(10).pow(18)) == [1, 49, 1176, 18_424, 211_876]
+}
+
+test "a jump can be too long for an Int" {
+  // This rule turns the ring one place to the right, and 10^100 leaves 4 when it's divided by 7.
+  googol = big.Nat.from_u64(10).pow(100)
+  rule = Rule.new([1, 0, 0], 11, :wrapping)
+  expect rule.jump_far([1, 2, 3, 4, 5, 6, 7], googol) == [4, 5, 6, 7, 1, 2, 3]
+}
+
+test "two jumps of 10^30 equal one of twice that" (seed: u64) {
+  var rng = random.new(seed)
+  rule = model.any_rule(edit rng)
+  row = model.any_row(edit rng, rng.below(14), rule.prime)
+  far = big.Nat.from_u64(10).pow(30)
+  expect rule.jump_far(rule.jump_far(row, far), far) == rule.jump_far(row, far.add(far))
+}
+
+test "a jump refuses a bad row even if it goes nowhere, and can't go back" {
+  rule = Rule.new([1, 1, 1], 3, each(Ends.all))
+  expect rule.jump([0, 3], 0) fails :not_a_remainder(1)
+  expect rule.jump([0, 1], -1) fails :negative_generations
+}
