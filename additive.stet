@@ -5,6 +5,7 @@ pub module
 import big
 import ./modular
 import ./recurrence
+import ./ring
 import ./stepping
 
 // With fixed ends, every cell beyond the row is always 0. With wrapping ends, the row is a ring.
@@ -48,7 +49,10 @@ pub fn Rule.jump(self, row: [Int], generations: Int) -> List<Int> fails Problem 
 // The same as `jump`, for a number of generations that may not fit in an Int.
 pub fn Rule.jump_far(self, row: [Int], generations: big.Nat) -> List<Int> fails Problem {
   check_remainders(row, @prime)
-  recurrence.jump(self, row, generations)
+  match @ends {
+    :fixed => recurrence.jump(self, row, generations)
+    :wrapping => ring.jump(self, row, generations)
+  }
 }
 
 fn to_generations(count: Int) -> big.Nat fails Problem {

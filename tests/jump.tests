@@ -49,3 +49,10 @@ test "a jump refuses a bad row even if it goes nowhere, and can't go back" {
   expect rule.jump([0, 3], 0) fails :not_a_remainder(1)
   expect rule.jump([0, 1], -1) fails :negative_generations
 }
+
+test "after a power of the prime, a lone 1 has become the rule's weights, spread that far apart" {
+  far = Int(3).pow(7)
+  var expected = List.filled(10_000, 0)
+  (expected[10_000 - far], expected[0], expected[far]) = (2, 1, 1)
+  expect Rule.new([1, 1, 2], 3, :wrapping).jump(model.lone_one(10_000, 0), far) == expected
+}
