@@ -35,6 +35,8 @@ pub fn Rule.new(weights: [Int], prime: Int, ends: Ends) -> Rule fails Problem {
   Rule { weights: weights.map(weight => weight.floor_mod(prime)), prime, ends }
 }
 
+internal fn Rule.with_weights(self, weights: [Int]) -> Rule { Rule { ..self, weights } }
+
 // Returns the next generation.
 pub fn Rule.step(self, row: [Int]) -> List<Int> fails Problem {
   check_remainders(row, @prime)

@@ -1,0 +1,93 @@
+// Turns rows into polynomials, so that looking for ancestors becomes a form of division.
+//
+// Each rule has a *mover*, which is a rule whose steps can be swapped with its own. Every row is a
+// weighted sum of a few *seeds* and the mover's generations of them, and those weights are the
+// row's *coordinates*. Each seed has a *lane*: coordinate `k * lanes + lane` is for that lane's
+// seed after k steps. So a step of the mover just slides the coordinates up by `lanes` places.
+
+import ./additive { Rule }
+import ./modular
+import ./stepping
+
+pub type Frame { kind: Kind, pub readonly mover: Rule, pub readonly lanes: Int, width: Int }
+
+// The mover is a plain shift where it can be. With fixed ends and neighbors on both sides it can't,
+// since a shift drops a cell that would have had an effect, so there the rule is its own mover.
+type Kind = shift_right | shift_left | two_sided
+
+pub fn Frame.new(rule: Rule, width: Int) -> Frame {
+  middle = rule.weights.size / 2
+  if rule.ends == :wrapping or rule.weights[middle + 1..].all(weight => weight == 0) {
+    return Frame { kind: :shift_right, mover: rule.with_weights([1, 0, 0]), lanes: 1, width }
+  }
+
+  if rule.weights[..middle].find_where(weight => weight != 0) is some(leftmost) {
+    // A step reaches `middle - leftmost` cells further right, and the seeds fill in between.
+    lanes = min(middle - leftmost, max(width, 1))
+    return Frame { kind: :two_sided, mover: rule, lanes, width }
+  }
+
+  Frame { kind: :shift_left, mover: rule.with_weights([0, 0, 1]), lanes: 1, width }
+}
+
+// Returns the row that has these coordinates. There can be any number of them.
+pub fn Frame.row(self, coordinates: [Int]) -> List<Int> {
+  var total = List.filled(@width, 0)
+  for lane in 0..min(@lanes, coordinates.size) {
+    start = if @kind == :shift_left { @width - 1 } else { lane }
+    seed = List.filled_by(@width, at => Int(at == start))
+    count = (coordinates.size - lane).ceil_div(@lanes)
+    weights = List.filled_by(count, k => coordinates[k * @lanes + lane])
+    share = stepping.sum_of_generations(@mover, seed, weights)
+    modular.add_multiple(edit total, 1, share, @mover.prime)
+  }
+
+  total
+}
+
+// Returns a row's coordinates, of which there are as many as it has cells.
+pub fn Frame.coordinates(self, row: [Int]) -> List<Int> {
+  require row.size == @width
+
+  match @kind {
+    :shift_right => copy row
+    :shift_left => row.reversed()
+    :two_sided => {
+      var cells = copy row
+      for done in 0..@width - @lanes by @lanes { @split_off_seeds(edit cells[done..]) }
+      cells
+    }
+  }
+}
+
+// Every row is a sum of seeds plus one step of a row that's `lanes` cells shorter. This overwrites
+// the cells with the seeds' weights and then that shorter row, like one digit of a change of base.
+fn Frame.split_off_seeds(self, edit cells: [Int]) {
+  prime = @mover.prime
+  weights = @mover.weights[@mover.weights.size / 2 - @lanes..]
+  inverse = modular.quotient(1, weights[0], prime)
+  for at in reverse 0..cells.size {
+    // The shorter row's cells from `from` on are known, so their share of this cell can be removed.
+    (from, to) = (max(at + 1, @lanes), min(at + weights.size, cells.size))
+    share = if from < to {
+      modular.dot(weights[from - at..to - at], cells[from..to], prime)
+    } else {
+      0
+    }
+
+    rest = (cells[at] - share).floor_mod(prime)
+    cells[at] = if at < @lanes { rest } else { modular.product(rest, inverse, prime) }
+  }
+}
+
+// Returns one list of coordinates for each lane, which ends in a 1 in that lane, just past the
+// width. Each stands for the blank row, and every list that does is a sum of slides of these.
+pub fn Frame.blanks(self) -> List<List<Int>> {
+  List.filled_by(@lanes, lane => {
+    last = @width + (lane - @width).floor_mod(@lanes)
+    var blank = List.filled_by(last + 1, at => Int(at == last))
+    equivalent = @coordinates(@row(blank))
+    modular.add_multiple(edit blank[..@width], @mover.prime - 1, equivalent, @mover.prime)
+    blank
+  })
+}
