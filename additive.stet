@@ -3,6 +3,7 @@
 pub module
 
 import big
+import ./ancestry
 import ./modular
 import ./recurrence
 import ./ring
@@ -11,7 +12,14 @@ import ./stepping
 // With fixed ends, every cell beyond the row is always 0. With wrapping ends, the row is a ring.
 pub type Ends = fixed | wrapping
 
-pub type Problem = not_prime(Int) | no_middle_weight | not_a_remainder(Int) | negative_generations
+pub type Family = ancestry.Family
+
+pub type Problem =
+  | not_prime(Int)
+  | no_middle_weight
+  | not_a_remainder(Int)  // This holds the position of the first such number in its list.
+  | wrong_size(Int)       // This holds the size that the list should have had.
+  | negative_generations
 
 Problem is Shown {
   fn text(self) -> Text {
@@ -19,6 +27,7 @@ Problem is Shown {
       :not_prime(number) => "{number} isn't a prime"
       :no_middle_weight => "a rule needs an odd number of weights, so pad one side with a 0"
       :not_a_remainder(at) => "the number at position {at} is negative, or isn't below the prime"
+      :wrong_size(size) => "the list has to have exactly {size.with_noun("number", "numbers")}"
       :negative_generations => "the number of generations can't be negative"
     }
   }
@@ -51,6 +60,21 @@ pub fn Rule.jump(self, row: [Int], generations: Int) -> List<Int> fails Problem 
 // The same as `jump`, for a number of generations that may not fit in an Int.
 pub fn Rule.jump_far(self, row: [Int], generations: big.Nat) -> List<Int> fails Problem {
   check_remainders(row, @prime)
+  @advance(row, generations)
+}
+
+// Returns the rows that become the target after exactly that many generations.
+pub fn Rule.ancestors(self, target: [Int], generations: Int = 1) -> Family? fails Problem {
+  @ancestors_far(target, to_generations(generations))
+}
+
+// The same as `ancestors`, for a number of generations that may not fit in an Int.
+pub fn Rule.ancestors_far(self, target: [Int], generations: big.Nat) -> Family? fails Problem {
+  check_remainders(target, @prime)
+  ancestry.find(self, target, generations)
+}
+
+internal fn Rule.advance(self, row: [Int], generations: big.Nat) -> List<Int> {
   match @ends {
     :fixed => recurrence.jump(self, row, generations)
     :wrapping => ring.jump(self, row, generations)
@@ -61,6 +85,6 @@ fn to_generations(count: Int) -> big.Nat fails Problem {
   big.Nat.from_u64(u64.of(count) else fail :negative_generations)
 }
 
-fn check_remainders(numbers: [Int], prime: Int) fails Problem {
+internal fn check_remainders(numbers: [Int], prime: Int) fails Problem {
   if numbers.find_where(n => n < 0 or n >= prime) is some(at) { fail :not_a_remainder(at) }
 }

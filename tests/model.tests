@@ -45,6 +45,24 @@ pub fn combine(rows: [List<Int>], weights: [Int], prime: Int) -> List<Int> {
   })
 }
 
+// Returns how many of the rows are independent, by Gaussian elimination.
+pub fn rank(rows: [List<Int>], prime: Int) -> Int {
+  var left = copy rows, count = 0
+  while left.pop() is some(pivot) {
+    column = pivot.find_where(cell => cell != 0) else continue
+    count += 1
+    left = left.map(row => List.filled_by(row.size, at => {
+      Int((i128(row[at]) * pivot[column] - i128(pivot[at]) * row[column]).floor_mod(prime))
+    }))
+  }
+
+  count
+}
+
+pub fn every_row(width: Int, prime: Int) -> List<List<Int>> {
+  List.filled_by(prime.pow(width), n => List.filled_by(width, at => n / prime.pow(at) % prime))
+}
+
 pub fn lone_one(width: Int, at: Int) -> List<Int> { List.filled_by(width, cell => Int(cell == at)) }
 
 // Small primes come up most, since they give the most rows with many ancestors or none.

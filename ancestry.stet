@@ -1,0 +1,77 @@
+// The answers about earlier rows. Each is made from what the search proposes, after a check of it.
+
+import big
+import ./additive { Problem, Rule, check_remainders }
+import ./frame { Frame }
+import ./modular
+import ./search { Chain }
+import ./stepping
+
+// All of the rows that become the target after exactly so many generations. There's at least one.
+// There can be far too many to list, so each is made when it's asked for.
+pub type Family {
+  pub readonly rule: Rule,
+  pub readonly target: List<Int>,
+  pub readonly generations: big.Nat,
+
+  // One of the rows, for when any will do.
+  pub readonly example: List<Int>,
+  mover: Rule,
+  chains: List<Chain>,
+}
+
+// Returns how many remainders can be chosen freely in `pick`.
+pub fn Family.freedom(self) -> Size { @chains.sum(chain => chain.length) }
+
+// Returns how many rows there are, which is the prime to the power of `freedom()`.
+pub fn Family.count(self) -> big.Nat { big.Nat.from_u64(u64(@rule.prime)).pow(@freedom()) }
+
+// Returns the row for a list of `freedom()` remainders. Each list gives a different row, so random
+// choices give every row the same chance.
+pub fn Family.pick(self, choices: [Int]) -> List<Int> fails Problem {
+  if choices.size != @freedom() { fail :wrong_size(@freedom()) }
+  check_remainders(choices, @rule.prime)
+  @member(choices)
+}
+
+// Returns the rows one by one, from index 0, and none if the index isn't from 0 to `count() - 1`.
+pub fn Family.get(self, index: Int) -> List<Int>? {
+  if index < 0 { return none }
+  var digits = List<Int>(), left = index
+  for _ in 0..@freedom() {
+    digits.push(left % @rule.prime)
+    left /= @rule.prime
+  }
+
+  if left == 0 { @member(digits) } else { none }
+}
+
+fn Family.member(self, choices: [Int]) -> List<Int> {
+  var row = copy @example, used = 0
+  for chain in @chains {
+    weights = choices[used..used + chain.length]
+    change = stepping.sum_of_generations(@mover, chain.first, weights)
+    modular.add_multiple(edit row, 1, change, @rule.prime)
+    used += chain.length
+  }
+
+  row
+}
+
+internal fn find(rule: Rule, target: [Int], generations: big.Nat) -> Family? {
+  frame = Frame.new(rule, target.size)
+  proposal = search.propose(rule, frame, target, generations)
+  blank = List.filled(target.size, 0)
+  for chain in proposal.chains { confirm(rule, chain.first, generations, blank) }
+
+  example = try proposal.ancestor
+  confirm(rule, example, generations, target)
+  Family { rule, target, generations, example, mover: frame.mover, chains: proposal.chains }
+}
+
+fn confirm(rule: Rule, row: [Int], generations: big.Nat, target: [Int]) {
+  is_row = row.all(cell => 0 <= cell < rule.prime)
+  if not is_row or rule.advance(row, generations) != target {
+    panic("the search proposed a row that doesn't lead to its target")
+  }
+}

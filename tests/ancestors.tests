@@ -1,0 +1,88 @@
+import additive { Ends, Family, Rule }
+import big
+import random
+import ./model
+
+fn family_of(rule: Rule, target: [Int], generations: Int) -> Family {
+  rule.ancestors(target, generations) else panic("the target should have an ancestor")
+}
+
+// Compares the answer for every target with what trying every starting row gives.
+fn compare_with_trying_all(rule: Rule, width: Int, generations: Int) {
+  rows = model.every_row(width, rule.prime)
+  starts = rows.group_by(row => model.steps(rule, row, generations))
+  for target in rows {
+    match rule.ancestors(target, generations) {
+      some(family) => {
+        expected = starts.get(target) else panic("an unreachable row was given an ancestor")
+        expect family.count() == big.Nat.from_u64(u64(expected.size))
+        offered = List.filled_by(expected.size + 1, index => family.get(index))
+        expect offered.filter_map(row => row).sorted() == expected.sorted()
+      }
+      none => expect not starts.has(target)
+    }
+  }
+}
+
+test "small rules modulo 2 have exactly the ancestors that trying every row finds" {
+  rule = Rule.new(model.every_row(5, 2)[each(0..32)], 2, each(Ends.all))
+  for width in 0..=4 {
+    for generations in [0, 1, 2, 3] { compare_with_trying_all(rule, width, generations) }
+  }
+}
+
+test "so do small rules modulo 3" {
+  rule = Rule.new(model.every_row(3, 3)[each(0..27)], 3, each(Ends.all))
+  for width in 1..=3 {
+    for generations in [1, 2] { compare_with_trying_all(rule, width, generations) }
+  }
+}
+
+test "a family is as large as Gaussian elimination says, and its rows lead to the target" (
+  seed: u64,
+) {
+  var rng = random.new(seed)
+  rule = model.any_rule(edit rng)
+  width = rng.below(18)
+  generations = rng.below([4, 30, Int.max_value()][rng.below(3)])
+  matrix = model.matrix(rule, width, generations)
+  target = model.combine(matrix, model.any_row(edit rng, width, rule.prime), rule.prime)
+
+  family = family_of(rule, target, generations)
+  freedom = family.freedom()
+  expect freedom == width - model.rank(matrix, rule.prime)
+  picked = family.pick(model.any_row(edit rng, freedom, rule.prime))
+  expect [family.example, picked].all(row => model.combine(matrix, row, rule.prime) == target)
+
+  // Each choice moves the row in a new direction, so no two lists of choices give the same row.
+  changes = List.filled_by(freedom, choice => {
+    row = family.pick(model.lone_one(freedom, choice))
+    List.filled_by(width, at => (row[at] - family.example[at]).floor_mod(rule.prime))
+  })
+
+  expect model.rank(changes, rule.prime) == freedom
+}
+
+test "a count can be too large for an Int" {
+  family = family_of(Rule.new([1, 0, 1], 2, :wrapping), List.filled(128, 0), 50)
+  expect family.count().decimal() == "1267650600228229401496703205376"
+  expect family.get(Int.max_value()) is not none
+}
+
+test "ancestors can be further back than an Int reaches" {
+  googol = big.Nat.from_u64(10).pow(100)
+  family = Rule.new([1, 0, 0], 11, :wrapping).ancestors_far([4, 5, 6, 7, 1, 2, 3], googol)
+  expect family?.example == [1, 2, 3, 4, 5, 6, 7]
+}
+
+test "bad targets, generations and choices are refused" {
+  rule = Rule.new([1, 0, 1], 2, :wrapping)
+  expect rule.ancestors([0, 2]) fails :not_a_remainder(1)
+  expect rule.ancestors([0, 1], -1) fails :negative_generations
+
+  family = family_of(rule, [1, 0, 1, 0], 1)
+  expect family.pick([1]) fails :wrong_size(2)
+  expect family.pick([1, 0, 0]) fails :wrong_size(2)
+  expect family.pick([1, 2]) fails :not_a_remainder(1)
+  expect family.get(-1) is none
+}
