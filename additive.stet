@@ -12,6 +12,8 @@ import ./stepping
 // With fixed ends, every cell beyond the row is always 0. With wrapping ends, the row is a ring.
 pub type Ends = fixed | wrapping
 
+pub type Ancestry = ancestry.Ancestry
+pub type Check = ancestry.Check
 pub type Family = ancestry.Family
 
 pub type Problem =
@@ -63,13 +65,14 @@ pub fn Rule.jump_far(self, row: [Int], generations: big.Nat) -> List<Int> fails 
   @advance(row, generations)
 }
 
-// Returns the rows that become the target after exactly that many generations.
-pub fn Rule.ancestors(self, target: [Int], generations: Int = 1) -> Family? fails Problem {
+// Returns the rows that become the target after exactly that many generations. If there are none,
+// it returns a check that shows why.
+pub fn Rule.ancestors(self, target: [Int], generations: Int = 1) -> Ancestry fails Problem {
   @ancestors_far(target, to_generations(generations))
 }
 
 // The same as `ancestors`, for a number of generations that may not fit in an Int.
-pub fn Rule.ancestors_far(self, target: [Int], generations: big.Nat) -> Family? fails Problem {
+pub fn Rule.ancestors_far(self, target: [Int], generations: big.Nat) -> Ancestry fails Problem {
   check_remainders(target, @prime)
   ancestry.find(self, target, generations)
 }

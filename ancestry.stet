@@ -7,6 +7,18 @@ import ./modular
 import ./search { Chain }
 import ./stepping
 
+pub type Ancestry = found(Family) | unreachable(Check)
+
+// Shows that a target has no ancestor. A row passes if multiplying each cell by its weight and
+// adding them up leaves no remainder. Every row that can be reached does, and the target doesn't.
+pub type Check { pub readonly weights: List<Int>, pub readonly prime: Int }
+
+pub fn Check.passes(self, row: [Int]) -> Bool fails Problem {
+  if row.size != @weights.size { fail :wrong_size(@weights.size) }
+  check_remainders(row, @prime)
+  modular.dot(@weights, row, @prime) == 0
+}
+
 // All of the rows that become the target after exactly so many generations. There's at least one.
 // There can be far too many to list, so each is made when it's asked for.
 pub type Family {
@@ -58,15 +70,36 @@ fn Family.member(self, choices: [Int]) -> List<Int> {
   row
 }
 
-internal fn find(rule: Rule, target: [Int], generations: big.Nat) -> Family? {
+internal fn find(rule: Rule, target: [Int], generations: big.Nat) -> Ancestry {
   frame = Frame.new(rule, target.size)
   proposal = search.propose(rule, frame, target, generations)
   blank = List.filled(target.size, 0)
   for chain in proposal.chains { confirm(rule, chain.first, generations, blank) }
 
-  example = try proposal.ancestor
+  example =
+    proposal.ancestor else return :unreachable(find_check(frame.mover, proposal.chains, target))
+
   confirm(rule, example, generations, target)
-  Family { rule, target, generations, example, mover: frame.mover, chains: proposal.chains }
+  :found(Family { rule, target, generations, example, mover: frame.mover, chains: proposal.chains })
+}
+
+// A rule's matrix is its own transpose once both of its axes are reversed. So any row that becomes
+// blank, read backward, is a check that all reachable rows pass. Together, those checks let no
+// other row through.
+fn find_check(mover: Rule, chains: [Chain], target: [Int]) -> Check {
+  for chain in chains {
+    var row = copy chain.first
+    for _ in 0..chain.length {
+      weights = row.reversed()
+      if modular.dot(weights, target, mover.prime) != 0 {
+        return Check { weights, prime: mover.prime }
+      }
+
+      row = stepping.step(mover, row)
+    }
+  }
+
+  panic("the search found no ancestor for a row that passes every check")
 }
 
 fn confirm(rule: Rule, row: [Int], generations: big.Nat, target: [Int]) {

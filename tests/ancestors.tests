@@ -4,7 +4,8 @@ import random
 import ./model
 
 fn family_of(rule: Rule, target: [Int], generations: Int) -> Family {
-  rule.ancestors(target, generations) else panic("the target should have an ancestor")
+  :found(family) = rule.ancestors(target, generations) else panic("there should be an ancestor")
+  family
 }
 
 // Compares the answer for every target with what trying every starting row gives.
@@ -13,13 +14,16 @@ fn compare_with_trying_all(rule: Rule, width: Int, generations: Int) {
   starts = rows.group_by(row => model.steps(rule, row, generations))
   for target in rows {
     match rule.ancestors(target, generations) {
-      some(family) => {
+      :found(family) => {
         expected = starts.get(target) else panic("an unreachable row was given an ancestor")
         expect family.count() == big.Nat.from_u64(u64(expected.size))
         offered = List.filled_by(expected.size + 1, index => family.get(index))
         expect offered.filter_map(row => row).sorted() == expected.sorted()
       }
-      none => expect not starts.has(target)
+      :unreachable(check) => {
+        expect not starts.has(target) and not check.passes(target)
+        for reachable, _ in starts { expect check.passes(reachable) }
+      }
     }
   }
 }
@@ -63,6 +67,35 @@ test "a family is as large as Gaussian elimination says, and its rows lead to th
   expect model.rank(changes, rule.prime) == freedom
 }
 
+test "a row that Gaussian elimination can't reach gets a check that tells it apart" (seed: u64) {
+  var rng = random.new(seed)
+  rule = model.any_rule(edit rng)
+  width = rng.below(18)
+  generations = rng.below([4, 30, Int.max_value()][rng.below(3)])
+  matrix = model.matrix(rule, width, generations)
+  target = model.any_row(edit rng, width, rule.prime)
+  is_reachable = model.rank(matrix + [target], rule.prime) == model.rank(matrix, rule.prime)
+
+  match rule.ancestors(target, generations) {
+    :found(_) => expect is_reachable
+    :unreachable(check) => {
+      expect not is_reachable and not check.passes(target)
+      expect matrix.all(row => check.passes(row))
+    }
+  }
+}
+
+test "differences around a ring add up to nothing" {
+  :unreachable(check) = Rule.new([-1, 1, 0], 5, :wrapping).ancestors([1, 2, 3]) else {
+    panic("1 + 2 + 3 leaves a remainder")
+  }
+
+  expect check.weights == [1, 1, 1] and check.prime == 5
+  expect check.passes([1, 2, 2]) and not check.passes([1, 2, 3])
+  expect check.passes([1, 4]) fails :wrong_size(3)
+  expect check.passes([1, 4, 5]) fails :not_a_remainder(2)
+}
+
 test "a count can be too large for an Int" {
   family = family_of(Rule.new([1, 0, 1], 2, :wrapping), List.filled(128, 0), 50)
   expect family.count().decimal() == "1267650600228229401496703205376"
@@ -71,8 +104,8 @@ test "a count can be too large for an Int" {
 
 test "ancestors can be further back than an Int reaches" {
   googol = big.Nat.from_u64(10).pow(100)
-  family = Rule.new([1, 0, 0], 11, :wrapping).ancestors_far([4, 5, 6, 7, 1, 2, 3], googol)
-  expect family?.example == [1, 2, 3, 4, 5, 6, 7]
+  answer = Rule.new([1, 0, 0], 11, :wrapping).ancestors_far([4, 5, 6, 7, 1, 2, 3], googol)
+  expect answer is :found(family) and family.example == [1, 2, 3, 4, 5, 6, 7]
 }
 
 test "bad targets, generations and choices are refused" {
