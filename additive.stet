@@ -77,6 +77,17 @@ pub fn Rule.ancestors_far(self, target: [Int], generations: big.Nat) -> Ancestry
   ancestry.find(self, target, generations)
 }
 
+// Returns all the rows of that width that ever become blank, including the blank row itself. For
+// those that are gone by a certain generation, ask for the blank row's ancestors.
+pub fn Rule.vanishing(self, width: Size) -> Family {
+  // Each generation adds a dimension to the rows that have vanished, until one adds none and so
+  // no later one does. There are only `width` dimensions to add.
+  match ancestry.find(self, List.filled(width, 0), big.Nat.from_u64(u64(width))) {
+    :found(family) => family
+    :unreachable(_) => panic("the blank row is its own ancestor")
+  }
+}
+
 internal fn Rule.advance(self, row: [Int], generations: big.Nat) -> List<Int> {
   match @ends {
     :fixed => recurrence.jump(self, row, generations)
