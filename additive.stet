@@ -4,6 +4,7 @@ pub module
 
 import big
 import ./ancestry
+import ./meaning { are_remainders, next, rem }
 import ./modular
 import ./recurrence
 import ./ring
@@ -37,19 +38,35 @@ Problem is Shown {
 
 // One rule serves rows of every width. Its weights are kept as remainders.
 pub type Rule { pub readonly weights: List<Int>, pub readonly prime: Int, pub readonly ends: Ends }
+  claim @prime >= 2 and @weights.size % 2 == 1 and are_remainders(@weights, @prime)
 
 // The weights go from left to right, and the middle one is for the cell itself. So [1, 1, 0] adds
 // each cell to its left neighbor, which draws Pascal's triangle. A weight can be any Int.
 pub fn Rule.new(weights: [Int], prime: Int, ends: Ends) -> Rule fails Problem {
+  claim fails == (not modular.is_prime(prime) or weights.size % 2 == 0)
+  claim if succeeds {
+    result.prime == prime
+      and result.ends == ends
+      and result.weights.size == weights.size
+      and every at, weight in weights { result.weights[at] == rem(weight, prime) }
+  }
+
   if not modular.is_prime(prime) { fail :not_prime(prime) }
   if weights.size % 2 == 0 { fail :no_middle_weight }
   Rule { weights: weights.map(weight => weight.floor_mod(prime)), prime, ends }
 }
 
-internal fn Rule.with_weights(self, weights: [Int]) -> Rule { Rule { ..self, weights } }
+internal fn Rule.with_weights(self, weights: [Int]) -> Rule {
+  proved require weights.size % 2 == 1 and are_remainders(weights, @prime)
+
+  Rule { ..self, weights }
+}
 
 // Returns the next generation.
 pub fn Rule.step(self, row: [Int]) -> List<Int> fails Problem {
+  claim fails == not are_remainders(row, @prime)
+  claim if succeeds { result == next(self, row) }
+
   check_remainders(row, @prime)
   stepping.step(self, row)
 }
@@ -100,5 +117,7 @@ fn to_generations(count: Int) -> big.Nat fails Problem {
 }
 
 internal fn check_remainders(numbers: [Int], prime: Int) fails Problem {
+  claim fails == not are_remainders(numbers, prime)
+
   if numbers.find_where(n => n < 0 or n >= prime) is some(at) { fail :not_a_remainder(at) }
 }

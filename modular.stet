@@ -1,5 +1,8 @@
 // Arithmetic on remainders, for any prime that fits in an Int.
 
+import ./meaning { are_remainders, item_at, rem, weighted_sum }
+import ./proofs/sums
+
 // Up to this prime, the product of two remainders fits in one lane of a vector.
 const max_small_prime = (1 << 31) - 1
 
@@ -51,9 +54,23 @@ fn is_probable_prime(n: Int, witness: Int) -> Bool {
 // Returns the remainder of the sum of each weight times its item.
 pub fn dot(weights: [Int], items: [Int], prime: Int) -> Int {
   require weights.size == items.size
+  claim if prime > 0 and are_remainders(weights, prime) and are_remainders(items, prime) {
+    result == rem(weighted_sum(weights, k => item_at(items, k)), prime)
+  }
 
   var total: i128 = 0
   for at, weight in weights {
+    invariant if prime > 0 and are_remainders(weights, prime) and are_remainders(items, prime) {
+      total >= 0
+        and rem(total, prime) == rem(weighted_sum(weights[..at], k => item_at(items, k)), prime)
+    }
+
+    proof if prime > 0 {
+      sums.weighted_sum_grows(weights, at, k => item_at(items, k))
+      sums.rem_of_sum(total, weight, items[at], prime)
+      sums.rem_of_sum(weighted_sum(weights[..at], k => item_at(items, k)), weight, items[at], prime)
+    }
+
     total += i128(weight) * items[at]
 
     // Division is slow, so it waits until one more product might overflow.
@@ -67,6 +84,11 @@ pub fn dot(weights: [Int], items: [Int], prime: Int) -> Int {
 // remainders already. Nearly all of the package's time is spent here.
 pub fn add_multiple(edit totals: [Int], factor: Int, items: [Int], prime: Int) {
   require totals.size == items.size, 0 <= factor < prime
+  claim if are_remainders(old totals, prime) and are_remainders(items, prime) {
+    every at in 0..totals.size {
+      totals[at] == rem((old totals)[at] + factor * items[at], prime)
+    }
+  }
 
   // Sparse patterns owe their speed to this line.
   if factor == 0 { return }
@@ -81,14 +103,42 @@ pub fn add_multiple(edit totals: [Int], factor: Int, items: [Int], prime: Int) {
 // prime goes into each product, and the estimate is never more than one too low.
 simd fn add_small_multiple(edit totals: [Int], factor: Int, items: [Int], prime: Int) {
   require totals.size == items.size, 0 <= factor < prime <= max_small_prime
+  claim if are_remainders(old totals, prime) and are_remainders(items, prime) {
+    every at in 0..totals.size {
+      totals[at] == rem((old totals)[at] + factor * items[at], prime)
+    }
+  }
 
   (multiplier, modulus, ratio) = (u32(factor), u32(prime), u32((factor << 32) / prime))
+  spec is_valid = are_remainders(totals, prime) and are_remainders(items, prime)
   for at in 0..items.size {
+    invariant totals[at..] == (old totals)[at..]
+    invariant if is_valid {
+      every k in 0..at { totals[k] == rem((old totals)[k] + factor * items[k], prime) }
+    }
+
     // Nothing here really wraps. The wrapping forms only save an overflow test in each lane.
     (total, item) = (u64(u32.wrap(totals[at])), u64(u32.wrap(items[at])))
     estimate = u64(u32((item * ratio) >> 32))
     sum = Int.wrap(total + item * multiplier -% estimate * modulus)
     smaller = if sum >= prime { sum - prime } else { sum }
     totals[at] = if smaller >= prime { smaller - prime } else { smaller }
+
+    proof if is_valid {
+      estimate_is_close(item, factor, prime)
+      prove sum == (old totals)[at] + factor * items[at] - estimate * prime
+      sums.rem_ignores_multiples(
+        totals[at],
+        estimate + Int(sum >= prime) + Int(smaller >= prime),
+        prime,
+      )
+    }
   }
+}
+
+proof fn estimate_is_close(item: Int, factor: Int, prime: Int) {
+  require 0 <= item < 1 << 32, 0 <= factor < prime
+
+  spec estimate = item * (factor * (1 << 32) / prime) / (1 << 32)
+  claim 0 <= item * factor - estimate * prime < 2 * prime
 }

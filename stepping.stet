@@ -1,15 +1,37 @@
 // Single steps, for rows that are known to hold remainders.
 
 import ./additive { Ends, Rule }
+import ./meaning { are_remainders, cell, next, rem, weighted_sum }
 import ./modular
+import ./proofs/sums
 
 pub fn step(rule: Rule, row: [Int]) -> List<Int> {
-  var next = List.filled(row.size, 0)
+  spec is_valid = are_remainders(row, rule.prime)
+  claim if is_valid { result == next(rule, row) }
+
+  middle = rule.weights.size / 2
+  var totals = List.filled(row.size, 0)
   for at, weight in rule.weights {
-    add_neighbors(edit next, weight, row, at - rule.weights.size / 2, rule)
+    invariant every place in 0..row.size {
+      if is_valid { totals[place] == total_so_far(rule, row, place, at) }
+    }
+
+    add_neighbors(edit totals, weight, row, at - middle, rule)
+    prove every place in 0..row.size {
+      if is_valid { totals[place] == total_so_far(rule, row, place, at + 1) }
+    } by {
+      sums.next_term(rule.weights, at, k => cell(rule, row, place + k - middle), rule.prime)
+    }
   }
 
-  next
+  totals
+}
+
+spec fn total_so_far(rule: Rule, row: [Int], place: Int, count: Int) -> Int {
+  require 0 <= count <= rule.weights.size
+
+  middle = rule.weights.size / 2
+  rem(weighted_sum(rule.weights[..count], k => cell(rule, row, place + k - middle)), rule.prime)
 }
 
 // Returns weights[0] times the row, plus weights[1] times its next generation, and so on.
@@ -25,6 +47,13 @@ pub fn sum_of_generations(rule: Rule, row: [Int], weights: [Int]) -> List<Int> {
 
 // Adds to each total `weight` times the cell that's `offset` places to its right in the row.
 pub fn add_neighbors(edit totals: [Int], weight: Int, row: [Int], offset: Int, rule: Rule) {
+  require totals.size == row.size
+  claim if are_remainders(old totals, rule.prime) and are_remainders(row, rule.prime) {
+    every at in 0..row.size {
+      totals[at] == rem((old totals)[at] + weight * cell(rule, row, at + offset), rule.prime)
+    }
+  }
+
   width = row.size
   if weight == 0 or width == 0 { return }
   match rule.ends {
@@ -39,6 +68,18 @@ pub fn add_neighbors(edit totals: [Int], weight: Int, row: [Int], offset: Int, r
 
 // The same, but only for the neighbors that are inside the row.
 fn add_overlap(edit totals: [Int], weight: Int, row: [Int], offset: Int, prime: Int) {
+  require totals.size == row.size
+  claim if are_remainders(old totals, prime) and are_remainders(row, prime) {
+    every at in 0..row.size {
+      totals[at]
+        == if 0 <= at + offset < row.size {
+          rem((old totals)[at] + weight * row[at + offset], prime)
+        } else {
+          (old totals)[at]
+        }
+    }
+  }
+
   (from, to) = (max(0, -offset), min(row.size, row.size - offset))
   if from < to {
     modular.add_multiple(edit totals[from..to], weight, row[from + offset..to + offset], prime)

@@ -1,0 +1,51 @@
+// What the package's claims mean. Nothing here is compiled, and none of it calls the code.
+
+import ./additive { Rule }
+
+pub spec fn are_remainders(numbers: [Int], prime: Int) -> Bool {
+  every at in 0..numbers.size { 0 <= numbers[at] < prime }
+}
+
+// This is never negative, unlike the result of `%`.
+pub spec fn rem(number: Int, prime: Int) -> Int {
+  opaque
+
+  claim if prime > 0 { 0 <= result < prime }
+  claim if prime > 0 and number >= 0 { result == number % prime }
+  claim if 0 <= number < prime { result == number }
+
+  if prime > 0 { number.floor_mod(prime) } else { 0 }
+}
+
+pub spec fn item_at(numbers: [Int], at: Int) -> Int { numbers.get(at) else 0 }
+
+// The cell at a place that may be beyond the row's ends.
+pub spec fn cell(rule: Rule, row: [Int], place: Int) -> Int {
+  if 0 <= place < row.size {
+    row[place]
+  } else if rule.ends == :wrapping and row.size > 0 {
+    row[rem(place, row.size)]
+  } else {
+    0
+  }
+}
+
+// weights[0] * item(0) + weights[1] * item(1) + ...
+pub spec fn weighted_sum(weights: [Int], item: fn(Int) -> Int) -> Int {
+  range_list(0, weights.size).sum(at => weights[at] * item(at))
+}
+
+pub spec fn neighborhood_sum(rule: Rule, row: [Int], place: Int) -> Int {
+  weighted_sum(rule.weights, at => cell(rule, row, place + at - rule.weights.size / 2))
+}
+
+pub spec fn next(rule: Rule, row: [Int]) -> [Int] {
+  opaque
+
+  claim result.size == row.size
+  claim every at in 0..row.size {
+    result[at] == rem(neighborhood_sum(rule, row, at), rule.prime)
+  }
+
+  range_list(0, row.size).map(at => rem(neighborhood_sum(rule, row, at), rule.prime))
+}

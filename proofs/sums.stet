@@ -1,0 +1,55 @@
+// Lemmas about remainders and weighted sums.
+
+import ../meaning { rem, weighted_sum }
+
+pub proof fn rem_ignores_multiples(a: Int, times: Int, prime: Int) {
+  require prime > 0
+  claim rem(a + times * prime, prime) == rem(a, prime)
+
+  unfold rem(a + times * prime, prime)
+  unfold rem(a, prime)
+}
+
+pub proof fn rem_of_sum(a: Int, factor: Int, b: Int, prime: Int) {
+  require prime > 0
+  claim rem(rem(a, prime) + factor * b, prime) == rem(a + factor * b, prime)
+  claim rem(a + factor * rem(b, prime), prime) == rem(a + factor * b, prime)
+  claim rem(rem(a, prime) + factor * rem(b, prime), prime) == rem(a + factor * b, prime)
+
+  (x, y) = (a.floor_div(prime), b.floor_div(prime))
+  prove a == rem(a, prime) + x * prime by { unfold rem(a, prime) }
+  prove b == rem(b, prime) + y * prime by { unfold rem(b, prime) }
+  rem_ignores_multiples(rem(a, prime) + factor * b, x, prime)
+  rem_ignores_multiples(a + factor * rem(b, prime), factor * y, prime)
+  rem_ignores_multiples(rem(a, prime) + factor * rem(b, prime), x + factor * y, prime)
+}
+
+pub proof fn weighted_sum_grows(weights: [Int], count: Int, f: fn(Int) -> Int) {
+  require 0 <= count < weights.size
+  claim weighted_sum(weights[..count + 1], f)
+    == weighted_sum(weights[..count], f) + weights[count] * f(count)
+}
+
+pub proof fn same_items(weights: [Int], f: fn(Int) -> Int, g: fn(Int) -> Int, prime: Int) {
+  require prime > 0, every at in 0..weights.size { rem(f(at), prime) == rem(g(at), prime) }
+  decreases weights.size
+  claim rem(weighted_sum(weights, f), prime) == rem(weighted_sum(weights, g), prime)
+
+  if weights.size > 0 {
+    last = weights.size - 1
+    same_items(weights[..last], f, g, prime)
+    weighted_sum_grows(weights, last, f)
+    weighted_sum_grows(weights, last, g)
+    rem_of_sum(weighted_sum(weights[..last], f), weights[last], f(last), prime)
+    rem_of_sum(weighted_sum(weights[..last], g), weights[last], g(last), prime)
+  }
+}
+
+pub proof fn next_term(weights: [Int], count: Int, f: fn(Int) -> Int, prime: Int) {
+  require 0 <= count < weights.size, prime > 0
+  claim rem(weighted_sum(weights[..count + 1], f), prime)
+    == rem(rem(weighted_sum(weights[..count], f), prime) + weights[count] * f(count), prime)
+
+  weighted_sum_grows(weights, count, f)
+  rem_of_sum(weighted_sum(weights[..count], f), weights[count], f(count), prime)
+}
