@@ -49,3 +49,20 @@ pub spec fn next(rule: Rule, row: [Int]) -> [Int] {
 
   range_list(0, row.size).map(at => rem(neighborhood_sum(rule, row, at), rule.prime))
 }
+
+// The row after that many single steps.
+pub spec fn after(rule: Rule, row: [Int], generations: Int) -> [Int] {
+  decreases generations
+  claim result.size == row.size
+  claim if are_remainders(row, rule.prime) { are_remainders(result, rule.prime) }
+
+  if generations <= 0 { row } else { next(rule, after(rule, row, generations - 1)) }
+}
+
+pub spec fn blank(width: Int) -> [Int] {
+  opaque
+
+  claim result.size == max(width, 0) and every at in 0..width { result[at] == 0 }
+
+  range_list(0, width).map(_ => 0)
+}

@@ -1,8 +1,9 @@
 // Single steps, for rows that are known to hold remainders.
 
 import ./additive { Ends, Rule }
-import ./meaning { are_remainders, cell, next, rem, weighted_sum }
+import ./meaning { after, are_remainders, cell, next, rem, weighted_sum }
 import ./modular
+import ./proofs/rows { mix }
 import ./proofs/sums
 
 pub fn step(rule: Rule, row: [Int]) -> List<Int> {
@@ -36,8 +37,15 @@ spec fn total_so_far(rule: Rule, row: [Int], place: Int, count: Int) -> Int {
 
 // Returns weights[0] times the row, plus weights[1] times its next generation, and so on.
 pub fn sum_of_generations(rule: Rule, row: [Int], weights: [Int]) -> List<Int> {
+  spec is_valid = are_remainders(row, rule.prime)
+  claim if is_valid { result == mix(rule, row, weights) }
+
   var total = List.filled(row.size, 0), current = copy row
-  for weight in weights {
+  for at, weight in weights {
+    invariant if is_valid {
+      total == mix(rule, row, weights[..at]) and current == after(rule, row, at)
+    }
+
     modular.add_multiple(edit total, weight, current, rule.prime)
     current = step(rule, current)
   }

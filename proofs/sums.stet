@@ -53,3 +53,22 @@ pub proof fn next_term(weights: [Int], count: Int, f: fn(Int) -> Int, prime: Int
   weighted_sum_grows(weights, count, f)
   rem_of_sum(weighted_sum(weights[..count], f), weights[count], f(count), prime)
 }
+
+pub proof fn items_add(weights: [Int], f: fn(Int) -> Int, factor: Int, g: fn(Int) -> Int) {
+  decreases weights.size
+  claim weighted_sum(weights, at => f(at) + factor * g(at))
+    == weighted_sum(weights, f) + factor * weighted_sum(weights, g)
+
+  if weights.size > 0 {
+    last = weights.size - 1
+    items_add(weights[..last], f, factor, g)
+    weighted_sum_grows(weights, last, f)
+    weighted_sum_grows(weights, last, g)
+    weighted_sum_grows(weights, last, at => f(at) + factor * g(at))
+  }
+}
+
+pub proof fn zero_terms(weights: [Int], f: fn(Int) -> Int) {
+  require every at in 0..weights.size { weights[at] == 0 or f(at) == 0 }
+  claim weighted_sum(weights, f) == 0
+}
