@@ -7,30 +7,51 @@
 import big
 import random
 import ./additive { Rule }
+import ./meaning { after, are_remainders, blank }
 import ./modular
 import ./polynomial
+import ./proofs/polynomials
+import ./proofs/rows { mix }
 import ./stepping
 
 pub fn jump(rule: Rule, row: [Int], generations: big.Nat) -> List<Int> {
+  spec is_valid = are_remainders(row, rule.prime)
+  claim if is_valid { result == after(rule, row, generations.value()) }
+
   // Learning the recurrence takes about this many steps, so a shorter trip is quicker without it.
   if generations.to_u64() is some(count) and count <= 4 * row.size {
     var current = copy row
-    for _ in 0..count { current = stepping.step(rule, current) }
+    for done in 0..count {
+      invariant if is_valid { current == after(rule, row, done) }
+
+      current = stepping.step(rule, current)
+    }
+
     return current
   }
 
-  remainder = polynomial.power_of_x(generations, learn(rule, row), rule.prime)
+  divisor = learn(rule, row)
+  remainder = polynomial.power_of_x(generations, divisor, rule.prime)
+  proof if is_valid {
+    polynomials.mix_of_power(rule, row, generations.value(), divisor)
+  }
+
   stepping.sum_of_generations(rule, row, remainder)
 }
 
 // Returns the shortest polynomial that ends in 1 and whose sum is the blank row. Its degree is at
 // most the row's width. This is Wiedemann's algorithm.
 fn learn(rule: Rule, row: [Int]) -> List<Int> {
+  claim are_remainders(result, rule.prime)
+  claim if are_remainders(row, rule.prime) { mix(rule, row, result) == blank(row.size) }
+
   // Each pass sums up every generation in one number, and finds those numbers' recurrence. That's a
   // factor of the one that's wanted, and usually most of it. Luck only decides how many passes it
   // takes, and never the answer.
   var known: List<Int> = [1], rng = random.new(0)
   loop {
+    invariant are_remainders(known, rule.prime)
+
     var rest = stepping.sum_of_generations(rule, row, known)
     if rest.all(cell => cell == 0) { return known }
 

@@ -112,3 +112,21 @@ pub proof fn future_of_mix(rule: Rule, row: [Int], weights: [Int], generations: 
   steps_add(rule, row, last, generations)
   steps_add(rule, row, generations, last)
 }
+
+pub proof fn mix_of_nothing(rule: Rule, row: [Int], weights: [Int]) {
+  require row == blank(row.size) or weights == blank(weights.size)
+  decreases weights.size
+  claim mix(rule, row, weights) == blank(row.size)
+
+  if weights.size > 0 {
+    last = weights.size - 1
+    mix_of_nothing(rule, row, weights[..last])
+    blank_stays(rule, row.size, last)
+  }
+}
+
+pub proof fn mix_grows(rule: Rule, row: [Int], weights: [Int], count: Int) {
+  require 0 <= count < weights.size
+  claim mix(rule, row, weights[..count + 1])
+    == plus(mix(rule, row, weights[..count]), weights[count], after(rule, row, count), rule.prime)
+}
