@@ -4,7 +4,7 @@ pub module
 
 import big
 import ./ancestry
-import ./meaning { are_remainders, next, rem }
+import ./meaning { after, are_remainders, next, rem }
 import ./modular
 import ./recurrence
 import ./ring
@@ -73,11 +73,17 @@ pub fn Rule.step(self, row: [Int]) -> List<Int> fails Problem {
 
 // Returns the row that `generations` single steps would give.
 pub fn Rule.jump(self, row: [Int], generations: Int) -> List<Int> fails Problem {
+  claim fails == (generations < 0 or not are_remainders(row, @prime))
+  claim if succeeds { result == after(self, row, generations) }
+
   @jump_far(row, to_generations(generations))
 }
 
 // The same as `jump`, for a number of generations that may not fit in an Int.
 pub fn Rule.jump_far(self, row: [Int], generations: big.Nat) -> List<Int> fails Problem {
+  claim fails == not are_remainders(row, @prime)
+  claim if succeeds { result == after(self, row, generations.value()) }
+
   check_remainders(row, @prime)
   @advance(row, generations)
 }
@@ -106,6 +112,8 @@ pub fn Rule.vanishing(self, width: Size) -> Family {
 }
 
 internal fn Rule.advance(self, row: [Int], generations: big.Nat) -> List<Int> {
+  claim if are_remainders(row, @prime) { result == after(self, row, generations.value()) }
+
   match @ends {
     :fixed => recurrence.jump(self, row, generations)
     :wrapping => ring.jump(self, row, generations)

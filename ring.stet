@@ -7,17 +7,35 @@
 
 import big
 import ./additive { Rule }
+import ./meaning { after, are_remainders, cell }
+import ./proofs/patterns { Steps, lone_one, pattern_takes_steps, stamped }
+import ./proofs/rows
+import ./proofs/sums
 import ./stepping
 
 pub fn jump(rule: Rule, row: [Int], generations: big.Nat) -> List<Int> {
   require rule.ends == :wrapping
+  spec is_valid = are_remainders(row, rule.prime)
+  claim if is_valid { result == after(rule, row, generations.value()) }
 
   seed = List.filled_by(row.size, at => Int(at == 0))
   var current = copy row, pattern = stepping.step(rule, seed), left = copy generations
+  spec var done = 0, stride = 1
   while not left.is_zero() {
+    invariant done >= 0 and stride >= 1 and done + left.value() * stride == generations.value()
+    invariant current.size == row.size and if is_valid { current == after(rule, row, done) }
+    invariant left.value() == 0 or pattern == after(rule, lone_one(row.size), stride)
+
     (higher, digit) = split_last_digit(left, rule.prime)
-    current = stamp_repeatedly(rule, pattern, current, digit)
-    if not higher.is_zero() { pattern = stamp_repeatedly(rule, pattern, seed, rule.prime) }
+    current = stamp_repeatedly(rule, pattern, current, digit, proof_only(Steps { count: stride }))
+    proof rows.steps_add(rule, row, done, stride * digit)
+    if not higher.is_zero() {
+      pattern =
+        stamp_repeatedly(rule, pattern, seed, rule.prime, proof_only(Steps { count: stride }))
+    }
+
+    spec done += stride * digit
+    spec stride *= rule.prime
     left = higher
   }
 
@@ -25,16 +43,46 @@ pub fn jump(rule: Rule, row: [Int], generations: big.Nat) -> List<Int> {
 }
 
 fn split_last_digit(number: big.Nat, base: Int) -> (big.Nat, Int) {
+  claim result.0.value() * base + result.1 == number.value() and result.1 >= 0
+
   division = number.div_rem(big.Nat.from_u64(u64(base))) else panic("the base isn't 0")
   (division.quotient, Int(division.remainder.to_u64() else panic("a digit is below its base")))
 }
 
 // Takes the pattern's steps `times` times over, by repeated squaring.
-fn stamp_repeatedly(rule: Rule, pattern: [Int], row: [Int], times: Int) -> List<Int> {
+fn stamp_repeatedly(
+  rule: Rule,
+  pattern: [Int],
+  row: [Int],
+  times: Int,
+  steps: ProofOnly<Steps>,
+) -> List<Int> {
+  proved require rule.ends == :wrapping, times >= 0, steps.count >= 0
+  proved require pattern == after(rule, lone_one(row.size), steps.count)
+  spec is_valid = are_remainders(row, rule.prime)
+  claim result.size == row.size and if is_valid { result == after(rule, row, steps.count * times) }
+
   var current = copy row, doubled = copy pattern, left = times
+  spec var done = 0, stride = steps.count
   while left > 0 {
+    invariant left >= 0
+      and done >= 0
+      and stride >= 0
+      and done + left * stride == steps.count * times
+    invariant current.size == row.size and if is_valid { current == after(rule, row, done) }
+    invariant left == 0 or doubled == after(rule, lone_one(row.size), stride)
+
+    proof {
+      if is_valid { pattern_takes_steps(rule, current, stride) }
+      pattern_takes_steps(rule, doubled, stride)
+      rows.steps_add(rule, row, done, stride)
+      rows.steps_add(rule, lone_one(row.size), stride, stride)
+    }
+
     if left % 2 == 1 { current = stamp(rule, doubled, current) }
     if left > 1 { doubled = stamp(rule, doubled, doubled) }
+    spec done += stride * (left % 2)
+    spec stride *= 2
     left /= 2
   }
 
@@ -44,7 +92,20 @@ fn stamp_repeatedly(rule: Rule, pattern: [Int], row: [Int], times: Int) -> List<
 // Takes the pattern's steps at once. It costs one pass over the row for each nonzero cell of the
 // pattern.
 fn stamp(rule: Rule, pattern: [Int], row: [Int]) -> List<Int> {
+  spec is_valid = are_remainders(row, rule.prime)
+  claim result.size == row.size and if is_valid { result == stamped(rule, pattern, row) }
+
   var total = List.filled(row.size, 0)
-  for at, weight in pattern { stepping.add_neighbors(edit total, weight, row, -at, rule) }
+  for at, weight in pattern {
+    invariant if is_valid { total == stamped(rule, pattern[..at], row) }
+
+    stepping.add_neighbors(edit total, weight, row, -at, rule)
+    prove every place in 0..row.size {
+      if is_valid { total[place] == stamped(rule, pattern[..at + 1], row)[place] }
+    } by {
+      sums.next_term(pattern, at, k => cell(rule, row, place - k), rule.prime)
+    }
+  }
+
   total
 }

@@ -130,3 +130,22 @@ pub proof fn mix_grows(rule: Rule, row: [Int], weights: [Int], count: Int) {
   claim mix(rule, row, weights[..count + 1])
     == plus(mix(rule, row, weights[..count]), weights[count], after(rule, row, count), rule.prime)
 }
+
+pub proof fn cell_of_next(rule: Rule, row: [Int], place: Int) {
+  require 0 <= place < row.size or rule.ends == :wrapping and row.size > 0
+  claim cell(rule, next(rule, row), place) == rem(neighborhood_sum(rule, row, place), rule.prime)
+
+  if 0 <= place < row.size { return }
+  (inside, middle) = (rem(place, row.size), rule.weights.size / 2)
+  prove every k in 0..rule.weights.size {
+    cell(rule, row, inside + k - middle) == cell(rule, row, place + k - middle)
+  } by {
+    sums.rem_of_sum(place, 1, k - middle, row.size)
+  }
+
+  sums.equal_items(
+    rule.weights,
+    k => cell(rule, row, inside + k - middle),
+    k => cell(rule, row, place + k - middle),
+  )
+}

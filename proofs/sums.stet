@@ -72,3 +72,75 @@ pub proof fn zero_terms(weights: [Int], f: fn(Int) -> Int) {
   require every at in 0..weights.size { weights[at] == 0 or f(at) == 0 }
   claim weighted_sum(weights, f) == 0
 }
+
+pub proof fn equal_items(weights: [Int], f: fn(Int) -> Int, g: fn(Int) -> Int) {
+  require every at in 0..weights.size { f(at) == g(at) }
+  claim weighted_sum(weights, f) == weighted_sum(weights, g)
+}
+
+pub proof fn one_term(weights: [Int], at: Int, f: fn(Int) -> Int) {
+  require 0 <= at < weights.size, every k in 0..weights.size { k == at or weights[k] == 0 }
+  decreases weights.size
+  claim weighted_sum(weights, f) == weights[at] * f(at)
+
+  last = weights.size - 1
+  weighted_sum_grows(weights, last, f)
+  if at == last { zero_terms(weights[..last], f) } else { one_term(weights[..last], at, f) }
+}
+
+pub proof fn nested_sums_swap(a: [Int], b: [Int], f: fn(Int, Int) -> Int) {
+  decreases a.size
+  claim weighted_sum(a, i => weighted_sum(b, j => f(i, j)))
+    == weighted_sum(b, j => weighted_sum(a, i => f(i, j)))
+
+  if a.size == 0 {
+    zero_terms(b, j => weighted_sum(a, i => f(i, j)))
+    return
+  }
+
+  last = a.size - 1
+  (front, weight) = (a[..last], a[last])
+  nested_sums_swap(front, b, f)
+  weighted_sum_grows(a, last, i => weighted_sum(b, j => f(i, j)))
+  items_add(b, j => weighted_sum(front, i => f(i, j)), weight, j => f(last, j))
+  prove every j in 0..b.size {
+    weighted_sum(a, i => f(i, j)) == weighted_sum(front, i => f(i, j)) + weight * f(last, j)
+  } by {
+    weighted_sum_grows(a, last, i => f(i, j))
+  }
+
+  equal_items(
+    b,
+    j => weighted_sum(a, i => f(i, j)),
+    j => weighted_sum(front, i => f(i, j)) + weight * f(last, j),
+  )
+}
+
+pub spec fn window_sum(from: Int, count: Int, f: fn(Int) -> Int) -> Int {
+  range_list(0, count).sum(k => f(from + k))
+}
+
+proof fn window_slides_once(from: Int, count: Int, f: fn(Int) -> Int) {
+  require count >= 0
+  decreases count
+  claim window_sum(from + 1, count, f) == window_sum(from, count, f) - f(from) + f(from + count)
+
+  if count > 0 { window_slides_once(from, count - 1, f) }
+}
+
+// A window's sum stays the same if each term that leaves equals the one that comes in.
+pub proof fn window_slides(from: Int, count: Int, f: fn(Int) -> Int) {
+  require count >= 0, every k in min(from, 0)..max(from, 0) { f(k) == f(k + count) }
+  decreases max(from, -from)
+  claim window_sum(from, count, f) == window_sum(0, count, f)
+
+  if from > 0 {
+    window_slides(from - 1, count, f)
+    window_slides_once(from - 1, count, f)
+  }
+
+  if from < 0 {
+    window_slides(from + 1, count, f)
+    window_slides_once(from, count, f)
+  }
+}

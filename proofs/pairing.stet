@@ -1,0 +1,121 @@
+// When one row is weighed against another that's read backward, it makes no difference which of
+// the two takes a step. Jumps on a ring rest on that, and so do the checks for unreachable rows.
+
+import ../additive { Rule }
+import ../meaning { after, are_remainders, cell, neighborhood_sum, next, rem, weighted_sum }
+import ./rows
+import ./sums
+
+// Row `b` is read backward from `place`.
+pub spec fn pairing(rule: Rule, a: [Int], b: [Int], place: Int) -> Int {
+  weighted_sum(a, k => cell(rule, b, place - k))
+}
+
+// Between fixed ends, the two rows have to line up exactly.
+pub spec fn lines_up(rule: Rule, a: [Int], b: [Int], place: Int) -> Bool {
+  a.size == b.size and (rule.ends == :wrapping or place == a.size - 1)
+}
+
+spec fn backward(rule: Rule, row: [Int], place: Int) -> [Int] {
+  opaque
+
+  claim result.size == row.size
+    and every k in 0..row.size { result[k] == cell(rule, row, place - k) }
+
+  range_list(0, row.size).map(k => cell(rule, row, place - k))
+}
+
+proof fn shift_moves_across(rule: Rule, a: [Int], b: [Int], place: Int, offset: Int) {
+  require lines_up(rule, a, b, place)
+  claim weighted_sum(backward(rule, b, place), k => cell(rule, a, k + offset))
+    == pairing(rule, a, b, place + offset)
+
+  (width, far) = (a.size, place + offset)
+  prove every k in min(offset, 0)..max(offset, 0) {
+    cell(rule, a, k) * cell(rule, b, far - k)
+      == cell(rule, a, k + width) * cell(rule, b, far - (k + width))
+  } by {
+    if rule.ends == :wrapping and width > 0 {
+      sums.rem_ignores_multiples(k, 1, width)
+      sums.rem_ignores_multiples(far - k, -1, width)
+    }
+  }
+
+  sums.window_slides(offset, width, k => cell(rule, a, k) * cell(rule, b, far - k))
+}
+
+// Weighing some cells of the next generation is the same as weighing each shift of this one.
+proof fn weigh_next(rule: Rule, weights: [Int], row: [Int], from: Int, direction: Int) {
+  require every k in 0..weights.size {
+    0 <= from + direction * k < row.size or rule.ends == :wrapping and row.size > 0
+  }
+
+  spec middle = rule.weights.size / 2
+  claim rem(
+    weighted_sum(weights, k => cell(rule, next(rule, row), from + direction * k)),
+    rule.prime,
+  )
+    == rem(
+      weighted_sum(
+        rule.weights,
+        d => weighted_sum(weights, k => cell(rule, row, from + direction * k + d - middle)),
+      ),
+      rule.prime,
+    )
+
+  prove every k in 0..weights.size {
+    cell(rule, next(rule, row), from + direction * k)
+      == rem(neighborhood_sum(rule, row, from + direction * k), rule.prime)
+  } by {
+    rows.cell_of_next(rule, row, from + direction * k)
+  }
+
+  sums.same_items(
+    weights,
+    k => cell(rule, next(rule, row), from + direction * k),
+    k => neighborhood_sum(rule, row, from + direction * k),
+    rule.prime,
+  )
+  sums.nested_sums_swap(
+    weights,
+    rule.weights,
+    (k, d) => cell(rule, row, from + direction * k + d - middle),
+  )
+}
+
+proof fn step_moves_across(rule: Rule, a: [Int], b: [Int], place: Int) {
+  require lines_up(rule, a, b, place)
+  claim rem(pairing(rule, next(rule, a), b, place), rule.prime)
+    == rem(pairing(rule, a, next(rule, b), place), rule.prime)
+
+  (weights, middle) = (backward(rule, b, place), rule.weights.size / 2)
+  prove pairing(rule, next(rule, a), b, place)
+    == weighted_sum(weights, k => cell(rule, next(rule, a), k))
+  weigh_next(rule, weights, a, 0, 1)
+  weigh_next(rule, a, b, place, -1)
+  prove every d in 0..rule.weights.size {
+    weighted_sum(weights, k => cell(rule, a, k + d - middle))
+      == weighted_sum(a, k => cell(rule, b, place - k + d - middle))
+  } by {
+    shift_moves_across(rule, a, b, place, d - middle)
+  }
+
+  sums.equal_items(
+    rule.weights,
+    d => weighted_sum(weights, k => cell(rule, a, k + d - middle)),
+    d => weighted_sum(a, k => cell(rule, b, place - k + d - middle)),
+  )
+}
+
+pub proof fn steps_move_across(rule: Rule, a: [Int], b: [Int], place: Int, generations: Int) {
+  require lines_up(rule, a, b, place), generations >= 0
+  decreases generations
+  claim rem(pairing(rule, after(rule, a, generations), b, place), rule.prime)
+    == rem(pairing(rule, a, after(rule, b, generations), place), rule.prime)
+
+  if generations > 0 {
+    step_moves_across(rule, after(rule, a, generations - 1), b, place)
+    steps_move_across(rule, a, next(rule, b), place, generations - 1)
+    rows.steps_add(rule, b, 1, generations - 1)
+  }
+}
