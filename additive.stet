@@ -4,7 +4,7 @@ pub module
 
 import big
 import ./ancestry
-import ./meaning { after, are_remainders, next, rem }
+import ./meaning { after, are_remainders, blank, next, rem }
 import ./modular
 import ./recurrence
 import ./ring
@@ -91,11 +91,19 @@ pub fn Rule.jump_far(self, row: [Int], generations: big.Nat) -> List<Int> fails 
 // Returns the rows that become the target after exactly that many generations. If there are none,
 // it returns a check that shows why.
 pub fn Rule.ancestors(self, target: [Int], generations: Int = 1) -> Ancestry fails Problem {
+  claim fails == (generations < 0 or not are_remainders(target, @prime))
+  claim if succeeds and result is :found(family) { family.is_for(self, target, generations) }
+
   @ancestors_far(target, to_generations(generations))
 }
 
 // The same as `ancestors`, for a number of generations that may not fit in an Int.
 pub fn Rule.ancestors_far(self, target: [Int], generations: big.Nat) -> Ancestry fails Problem {
+  claim fails == not are_remainders(target, @prime)
+  claim if succeeds and result is :found(family) {
+    family.is_for(self, target, generations.value())
+  }
+
   check_remainders(target, @prime)
   ancestry.find(self, target, generations)
 }
@@ -103,6 +111,8 @@ pub fn Rule.ancestors_far(self, target: [Int], generations: big.Nat) -> Ancestry
 // Returns all the rows of that width that ever become blank, including the blank row itself. For
 // those that are gone by a certain generation, ask for the blank row's ancestors.
 pub fn Rule.vanishing(self, width: Size) -> Family {
+  claim result.is_for(self, blank(width), width)
+
   // Each generation adds a dimension to the rows that have vanished, until one adds none and so
   // no later one does. There are only `width` dimensions to add.
   match ancestry.find(self, List.filled(width, 0), big.Nat.from_u64(u64(width))) {

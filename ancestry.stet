@@ -3,7 +3,10 @@
 import big
 import ./additive { Problem, Rule, check_remainders }
 import ./frame { Frame }
+import ./meaning { are_remainders, blank, leads_to }
 import ./modular
+import ./proofs/movers { is_mover }
+import ./proofs/rows { plus }
 import ./search { Chain }
 import ./stepping
 
@@ -31,6 +34,15 @@ pub type Family {
   mover: Rule,
   chains: List<Chain>,
 }
+  claim leads_to(@rule, @example, @generations.value(), @target)
+  claim is_mover(@rule, @mover)
+  claim every chain in @chains {
+    leads_to(@rule, chain.first, @generations.value(), blank(@target.size))
+  }
+
+pub spec fn Family.is_for(self, rule: Rule, target: [Int], generations: Int) -> Bool {
+  @rule == rule and @target == target and @generations.value() == generations
+}
 
 // Returns how many remainders can be chosen freely in `pick`.
 pub fn Family.freedom(self) -> Size { @chains.sum(chain => chain.length) }
@@ -41,6 +53,9 @@ pub fn Family.count(self) -> big.Nat { big.Nat.from_u64(u64(@rule.prime)).pow(@f
 // Returns the row for a list of `freedom()` remainders. Each list gives a different row, so random
 // choices give every row the same chance.
 pub fn Family.pick(self, choices: [Int]) -> List<Int> fails Problem {
+  claim fails == (choices.size != @freedom() or not are_remainders(choices, @rule.prime))
+  claim if succeeds { leads_to(@rule, result, @generations.value(), @target) }
+
   if choices.size != @freedom() { fail :wrong_size(@freedom()) }
   check_remainders(choices, @rule.prime)
   @member(choices)
@@ -48,6 +63,8 @@ pub fn Family.pick(self, choices: [Int]) -> List<Int> fails Problem {
 
 // Returns the rows one by one, from index 0, and none if the index isn't from 0 to `count() - 1`.
 pub fn Family.get(self, index: Int) -> List<Int>? {
+  claim if result is some(row) { leads_to(@rule, row, @generations.value(), @target) }
+
   if index < 0 { return none }
   var digits = List<Int>(), left = index
   for _ in 0..@freedom() {
@@ -59,11 +76,20 @@ pub fn Family.get(self, index: Int) -> List<Int>? {
 }
 
 fn Family.member(self, choices: [Int]) -> List<Int> {
+  spec steps = @generations.value()
+  claim leads_to(@rule, result, steps, @target)
+
   var row = copy @example, used = 0
   for chain in @chains {
+    invariant leads_to(@rule, row, steps, @target)
+
     weights = choices[used..used + chain.length]
     change = stepping.sum_of_generations(@mover, chain.first, weights)
+    spec before = row
     modular.add_multiple(edit row, 1, change, @rule.prime)
+    prove row == plus(before, 1, change, @rule.prime)
+    proof movers.mix_vanishes(@rule, @mover, chain.first, steps, weights)
+    proof rows.steps_are_additive(@rule, before, 1, change, steps)
     used += chain.length
   }
 
@@ -71,10 +97,13 @@ fn Family.member(self, choices: [Int]) -> List<Int> {
 }
 
 internal fn find(rule: Rule, target: [Int], generations: big.Nat) -> Ancestry {
+  claim if result is :found(family) { family.is_for(rule, target, generations.value()) }
+
   frame = Frame.new(rule, target.size)
   proposal = search.propose(rule, frame, target, generations)
-  blank = List.filled(target.size, 0)
-  for chain in proposal.chains { confirm(rule, chain.first, generations, blank) }
+  zeros = List.filled(target.size, 0)
+  prove zeros == blank(target.size)
+  for chain in proposal.chains { confirm(rule, chain.first, generations, zeros) }
 
   example =
     proposal.ancestor else return :unreachable(find_check(frame.mover, proposal.chains, target))
@@ -103,6 +132,8 @@ fn find_check(mover: Rule, chains: [Chain], target: [Int]) -> Check {
 }
 
 fn confirm(rule: Rule, row: [Int], generations: big.Nat, target: [Int]) {
+  claim leads_to(rule, row, generations.value(), target)
+
   is_row = row.all(cell => 0 <= cell < rule.prime)
   if not is_row or rule.advance(row, generations) != target {
     panic("the search proposed a row that doesn't lead to its target")

@@ -7,6 +7,7 @@
 
 import ./additive { Rule }
 import ./modular
+import ./proofs/movers { is_mover }
 import ./stepping
 
 pub type Frame { kind: Kind, pub readonly mover: Rule, pub readonly lanes: Int, width: Int }
@@ -16,6 +17,8 @@ pub type Frame { kind: Kind, pub readonly mover: Rule, pub readonly lanes: Int, 
 type Kind = shift_right | shift_left | two_sided
 
 pub fn Frame.new(rule: Rule, width: Int) -> Frame {
+  claim is_mover(rule, result.mover)
+
   middle = rule.weights.size / 2
   if rule.ends == :wrapping or rule.weights[middle + 1..].all(weight => weight == 0) {
     return Frame { kind: :shift_right, mover: rule.with_weights([1, 0, 0]), lanes: 1, width }

@@ -66,3 +66,7 @@ pub spec fn blank(width: Int) -> [Int] {
 
   range_list(0, width).map(_ => 0)
 }
+
+pub spec fn leads_to(rule: Rule, row: [Int], generations: Int, target: [Int]) -> Bool {
+  are_remainders(row, rule.prime) and after(rule, row, generations) == target
+}

@@ -74,7 +74,7 @@ pub proof fn zero_terms(weights: [Int], f: fn(Int) -> Int) {
 }
 
 pub proof fn equal_items(weights: [Int], f: fn(Int) -> Int, g: fn(Int) -> Int) {
-  require every at in 0..weights.size { f(at) == g(at) }
+  require every at in 0..weights.size { weights[at] == 0 or f(at) == g(at) }
   claim weighted_sum(weights, f) == weighted_sum(weights, g)
 }
 
