@@ -92,7 +92,7 @@ pub fn Rule.jump_far(self, row: [Int], generations: big.Nat) -> List<Int> fails 
 // it returns a check that shows why.
 pub fn Rule.ancestors(self, target: [Int], generations: Int = 1) -> Ancestry fails Problem {
   claim fails == (generations < 0 or not are_remainders(target, @prime))
-  claim if succeeds and result is :found(family) { family.is_for(self, target, generations) }
+  claim if succeeds { result.answers(self, target, generations) }
 
   @ancestors_far(target, to_generations(generations))
 }
@@ -100,9 +100,7 @@ pub fn Rule.ancestors(self, target: [Int], generations: Int = 1) -> Ancestry fai
 // The same as `ancestors`, for a number of generations that may not fit in an Int.
 pub fn Rule.ancestors_far(self, target: [Int], generations: big.Nat) -> Ancestry fails Problem {
   claim fails == not are_remainders(target, @prime)
-  claim if succeeds and result is :found(family) {
-    family.is_for(self, target, generations.value())
-  }
+  claim if succeeds { result.answers(self, target, generations.value()) }
 
   check_remainders(target, @prime)
   ancestry.find(self, target, generations)

@@ -3,23 +3,44 @@
 import big
 import ./additive { Problem, Rule, check_remainders }
 import ./frame { Frame }
-import ./meaning { are_remainders, blank, leads_to }
+import ./meaning { after, are_remainders, blank, leads_to, passes }
 import ./modular
 import ./proofs/movers { is_mover }
+import ./proofs/pairing
 import ./proofs/rows { plus }
 import ./search { Chain }
 import ./stepping
 
 pub type Ancestry = found(Family) | unreachable(Check)
 
+pub spec fn Ancestry.answers(self, rule: Rule, target: [Int], generations: Int) -> Bool {
+  match self {
+    :found(family) => family.is_for(rule, target, generations)
+    :unreachable(check) => check.rules_out(rule, target, generations)
+  }
+}
+
 // Shows that a target has no ancestor. A row passes if multiplying each cell by its weight and
 // adding them up leaves no remainder. Every row that can be reached does, and the target doesn't.
 pub type Check { pub readonly weights: List<Int>, pub readonly prime: Int }
+  claim @prime >= 2 and are_remainders(@weights, @prime)
 
 pub fn Check.passes(self, row: [Int]) -> Bool fails Problem {
+  claim fails == (row.size != @weights.size or not are_remainders(row, @prime))
+  claim if succeeds { result == passes(row, @weights, @prime) }
+
   if row.size != @weights.size { fail :wrong_size(@weights.size) }
   check_remainders(row, @prime)
   modular.dot(@weights, row, @prime) == 0
+}
+
+pub spec fn Check.rules_out(self, rule: Rule, target: [Int], generations: Int) -> Bool {
+  @prime == rule.prime
+    and @weights.size == target.size
+    and not passes(target, @weights, @prime)
+    and every start: List<Int> {
+      if start.size == target.size { passes(after(rule, start, generations), @weights, @prime) }
+    }
 }
 
 // All of the rows that become the target after exactly so many generations. There's at least one.
@@ -97,7 +118,8 @@ fn Family.member(self, choices: [Int]) -> List<Int> {
 }
 
 internal fn find(rule: Rule, target: [Int], generations: big.Nat) -> Ancestry {
-  claim if result is :found(family) { family.is_for(rule, target, generations.value()) }
+  proved require are_remainders(target, rule.prime)
+  claim result.answers(rule, target, generations.value())
 
   frame = Frame.new(rule, target.size)
   proposal = search.propose(rule, frame, target, generations)
@@ -105,8 +127,8 @@ internal fn find(rule: Rule, target: [Int], generations: big.Nat) -> Ancestry {
   prove zeros == blank(target.size)
   for chain in proposal.chains { confirm(rule, chain.first, generations, zeros) }
 
-  example =
-    proposal.ancestor else return :unreachable(find_check(frame.mover, proposal.chains, target))
+  example = proposal.ancestor
+    else return :unreachable(find_check(rule, target, generations, frame.mover, proposal.chains))
 
   confirm(rule, example, generations, target)
   :found(Family { rule, target, generations, example, mover: frame.mover, chains: proposal.chains })
@@ -115,15 +137,35 @@ internal fn find(rule: Rule, target: [Int], generations: big.Nat) -> Ancestry {
 // A rule's matrix is its own transpose once both of its axes are reversed. So any row that becomes
 // blank, read backward, is a check that all reachable rows pass. Together, those checks let no
 // other row through.
-fn find_check(mover: Rule, chains: [Chain], target: [Int]) -> Check {
+fn find_check(
+  rule: Rule,
+  target: [Int],
+  generations: big.Nat,
+  mover: Rule,
+  chains: [Chain],
+) -> Check {
+  spec steps = generations.value()
+  proved require are_remainders(target, rule.prime), is_mover(rule, mover)
+  proved require every chain in chains { leads_to(rule, chain.first, steps, blank(target.size)) }
+  claim result.rules_out(rule, target, steps)
+
   for chain in chains {
     var row = copy chain.first
     for _ in 0..chain.length {
+      invariant leads_to(rule, row, steps, blank(target.size))
+
       weights = row.reversed()
-      if modular.dot(weights, target, mover.prime) != 0 {
-        return Check { weights, prime: mover.prime }
+      if modular.dot(weights, target, rule.prime) != 0 {
+        prove every start: List<Int> {
+          if start.size == target.size { passes(after(rule, start, steps), weights, rule.prime) }
+        } by {
+          pairing.reachable_row_passes(rule, row, start, steps)
+        }
+
+        return Check { weights, prime: rule.prime }
       }
 
+      proof movers.moved_row_vanishes(rule, mover, row, steps, 1)
       row = stepping.step(mover, row)
     }
   }

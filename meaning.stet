@@ -70,3 +70,7 @@ pub spec fn blank(width: Int) -> [Int] {
 pub spec fn leads_to(rule: Rule, row: [Int], generations: Int, target: [Int]) -> Bool {
   are_remainders(row, rule.prime) and after(rule, row, generations) == target
 }
+
+pub spec fn passes(row: [Int], weights: [Int], prime: Int) -> Bool {
+  rem(weighted_sum(weights, at => item_at(row, at)), prime) == 0
+}

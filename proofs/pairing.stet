@@ -2,7 +2,7 @@
 // the two takes a step. Jumps on a ring rest on that, and so do the checks for unreachable rows.
 
 import ../additive { Rule }
-import ../meaning { after, are_remainders, cell, neighborhood_sum, next, rem, weighted_sum }
+import ../meaning { after, blank, cell, item_at, neighborhood_sum, next, passes, rem, weighted_sum }
 import ./rows
 import ./sums
 
@@ -118,4 +118,43 @@ pub proof fn steps_move_across(rule: Rule, a: [Int], b: [Int], place: Int, gener
     steps_move_across(rule, a, next(rule, b), place, generations - 1)
     rows.steps_add(rule, b, 1, generations - 1)
   }
+}
+
+proof fn mirrored_terms(count: Int, width: Int, f: fn(Int) -> Int) {
+  require count >= 0
+  decreases count
+  claim range_list(0, count).sum(k => f(width - 1 - k)) == sums.window_sum(width - count, count, f)
+
+  if count > 0 {
+    mirrored_terms(count - 1, width, f)
+    sums.window_slides_once(width - count, count - 1, f)
+  }
+}
+
+// A row that becomes blank, read backward, is a check that every reachable row passes.
+pub proof fn reachable_row_passes(rule: Rule, row: [Int], start: [Int], generations: Int) {
+  require generations >= 0, start.size == row.size, after(rule, row, generations) == blank(row.size)
+
+  spec reached = after(rule, start, generations)
+  claim passes(reached, row.reversed(), rule.prime)
+
+  last = row.size - 1
+  steps_move_across(rule, row, start, last, generations)
+  sums.zero_terms(blank(row.size), k => cell(rule, start, last - k))
+  weighing_backward(rule, row, reached)
+}
+
+proof fn weighing_backward(rule: Rule, a: [Int], b: [Int]) {
+  require a.size == b.size
+
+  spec weights = a.reversed()
+  claim weighted_sum(weights, at => item_at(b, at)) == pairing(rule, a, b, a.size - 1)
+
+  (last, places) = (a.size - 1, range_list(0, a.size))
+  mirrored_terms(a.size, a.size, k => item_at(a, k) * item_at(b, last - k))
+  prove pairing(rule, a, b, last)
+    == sums.window_sum(0, a.size, k => item_at(a, k) * item_at(b, last - k))
+  prove every k in 0..a.size { weights[k] == item_at(a, last - k) }
+  prove weighted_sum(weights, at => item_at(b, at))
+    == places.sum(k => item_at(a, last - k) * item_at(b, k))
 }

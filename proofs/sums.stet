@@ -120,7 +120,7 @@ pub spec fn window_sum(from: Int, count: Int, f: fn(Int) -> Int) -> Int {
   range_list(0, count).sum(k => f(from + k))
 }
 
-proof fn window_slides_once(from: Int, count: Int, f: fn(Int) -> Int) {
+pub proof fn window_slides_once(from: Int, count: Int, f: fn(Int) -> Int) {
   require count >= 0
   decreases count
   claim window_sum(from + 1, count, f) == window_sum(from, count, f) - f(from) + f(from + count)
