@@ -84,11 +84,16 @@ pub fn Family.pick(self, choices: [Int]) -> List<Int> fails Problem {
 
 // Returns the rows one by one, from index 0, and none if the index isn't from 0 to `count() - 1`.
 pub fn Family.get(self, index: Int) -> List<Int>? {
+  claim (result is not none) == (0 <= index < @rule.prime.power(@freedom()))
   claim if result is some(row) { leads_to(@rule, row, @generations.value(), @target) }
 
   if index < 0 { return none }
   var digits = List<Int>(), left = index
-  for _ in 0..@freedom() {
+  for place in 0..@freedom() {
+    spec scale = @rule.prime.power(place)
+
+    invariant left >= 0 and left * scale <= index < (left + 1) * scale
+
     digits.push(left % @rule.prime)
     left /= @rule.prime
   }
