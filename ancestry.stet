@@ -129,7 +129,6 @@ internal fn find(rule: Rule, target: [Int], generations: big.Nat) -> Ancestry {
   frame = Frame.new(rule, target.size)
   proposal = search.propose(rule, frame, target, generations)
   zeros = List.filled(target.size, 0)
-  prove zeros == blank(target.size)
   for chain in proposal.chains { confirm(rule, chain.first, generations, zeros) }
 
   example = proposal.ancestor

@@ -112,7 +112,6 @@ simd fn add_small_multiple(edit totals: [Int], factor: Int, items: [Int], prime:
   (multiplier, modulus, ratio) = (u32(factor), u32(prime), u32((factor << 32) / prime))
   spec is_valid = are_remainders(totals, prime) and are_remainders(items, prime)
   for at in 0..items.size {
-    invariant totals[at..] == (old totals)[at..]
     invariant if is_valid {
       every k in 0..at { totals[k] == rem((old totals)[k] + factor * items[k], prime) }
     }
@@ -126,7 +125,6 @@ simd fn add_small_multiple(edit totals: [Int], factor: Int, items: [Int], prime:
 
     proof if is_valid {
       estimate_is_close(item, factor, prime)
-      prove sum == (old totals)[at] + factor * items[at] - estimate * prime
       sums.rem_ignores_multiples(
         totals[at],
         estimate + Int(sum >= prime) + Int(smaller >= prime),

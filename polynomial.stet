@@ -11,6 +11,7 @@ pub fn product(a: [Int], b: [Int], prime: Int) -> List<Int> {
   if a.is_empty() or b.is_empty() { return [] }
   var total = List.filled(a.size + b.size - 1, 0)
   for at, coefficient in a {
+    // The terms of `a` before this one have been multiplied out.
     invariant if are_remainders(b, prime) { total == partial_product(a, b, at, prime) }
 
     modular.add_multiple(edit total[at..at + b.size], coefficient, b, prime)

@@ -50,8 +50,6 @@ fn learn(rule: Rule, row: [Int]) -> List<Int> {
   // takes, and never the answer.
   var known: List<Int> = [1], rng = random.new(0)
   loop {
-    invariant are_remainders(known, rule.prime)
-
     var rest = stepping.sum_of_generations(rule, row, known)
     if rest.all(cell => cell == 0) { return known }
 

@@ -74,7 +74,6 @@ fn stamp_repeatedly(
 
     proof {
       if is_valid { pattern_takes_steps(rule, current, stride) }
-      pattern_takes_steps(rule, doubled, stride)
       rows.steps_add(rule, row, done, stride)
       rows.steps_add(rule, lone_one(row.size), stride, stride)
     }

@@ -13,6 +13,7 @@ pub fn step(rule: Rule, row: [Int]) -> List<Int> {
   middle = rule.weights.size / 2
   var totals = List.filled(row.size, 0)
   for at, weight in rule.weights {
+    // Each weight is applied to the whole row before the next, so that the work is vectorized.
     invariant every place in 0..row.size {
       if is_valid { totals[place] == total_so_far(rule, row, place, at) }
     }

@@ -42,6 +42,8 @@ proof fn shift_swaps_at(rule: Rule, mover: Rule, offset: Int, row: [Int], place:
   claim next(rule, next(mover, row))[place] == next(mover, next(rule, row))[place]
 
   (moved, middle, source) = (next(mover, row), rule.weights.size / 2, place + offset)
+
+  // No neighbor that has a weight is the cell that the shift loses.
   prove every k, weight in rule.weights {
     if weight != 0 {
       cell(rule, moved, place + k - middle) == cell(rule, row, source + k - middle)
@@ -56,11 +58,7 @@ proof fn shift_swaps_at(rule: Rule, mover: Rule, offset: Int, row: [Int], place:
     k => cell(rule, row, source + k - middle),
   )
   cell_of_shift(rule, mover, offset, next(rule, row), place)
-  if rule.ends == :wrapping or 0 <= source < row.size {
-    rows.cell_of_next(rule, row, source)
-  } else {
-    sums.zero_terms(rule.weights, k => cell(rule, row, source + k - middle))
-  }
+  if rule.ends == :wrapping or 0 <= source < row.size { rows.cell_of_next(rule, row, source) }
 }
 
 proof fn steps_swap(rule: Rule, mover: Rule, row: [Int], generations: Int) {
@@ -77,8 +75,6 @@ proof fn steps_swap(rule: Rule, mover: Rule, row: [Int], generations: Int) {
   prove every at in 0..row.size { left[at] == right[at] } by {
     shift_swaps_at(rule, mover, offset, before, at)
   }
-
-  prove left == right
 }
 
 pub proof fn moved_row_vanishes(rule: Rule, mover: Rule, row: [Int], generations: Int, moves: Int) {
@@ -97,10 +93,7 @@ pub proof fn mix_vanishes(rule: Rule, mover: Rule, row: [Int], generations: Int,
   decreases weights.size
   claim leads_to(rule, mix(mover, row, weights), generations, blank(row.size))
 
-  if weights.size == 0 {
-    rows.blank_stays(rule, row.size, generations)
-    return
-  }
+  if weights.size == 0 { return }
 
   last = weights.size - 1
   mix_vanishes(rule, mover, row, generations, weights[..last])

@@ -68,7 +68,6 @@ proof fn regroup_cell(
   claim rem(rem(a + factor * b, prime) + weight * c, prime)
     == rem(rem(a + u * c, prime) + factor * rem(b + v * c, prime), prime)
 
-  sums.rem_of_sum(a + factor * b, weight, c, prime)
   sums.rem_of_sum(a + factor * b, c, weight, prime)
   sums.rem_of_sum(a + factor * b, c, u + factor * v, prime)
   sums.rem_of_sum(a + u * c, factor, b + v * c, prime)
@@ -114,10 +113,7 @@ proof fn mix_of_sum(rule: Rule, row: [Int], a: [Int], at: Int, factor: Int, b: [
   (mix_a, mix_b) =
     (mix(rule, row, a[..last]), mix(rule, later, b[..min(max(last - at, 0), b.size)]))
   generation = after(rule, row, last)
-  rows.mix_grows(rule, row, sum, last)
-  rows.mix_grows(rule, row, a, last)
   if at <= last < at + b.size {
-    rows.mix_grows(rule, later, b, last - at)
     rows.steps_add(rule, row, at, last - at)
     regroup(mix_a, factor, mix_b, generation, a[last], b[last - at], sum[last], rule.prime)
   } else {
@@ -142,7 +138,6 @@ proof fn mix_of_partial_product(rule: Rule, row: [Int], a: [Int], b: [Int], coun
   mix_of_partial_product(rule, row, a, b, last)
   mix_of_sum(rule, row, before, last, a[last], b, before.size)
   rows.future_of_mix(rule, row, b, last)
-  rows.mix_grows(rule, mix(rule, row, b), a, last)
 }
 
 proof fn mix_of_product(rule: Rule, row: [Int], a: [Int], b: [Int]) {
@@ -180,10 +175,7 @@ pub proof fn mix_of_power(rule: Rule, row: [Int], exponent: Int, divisor: [Int])
   decreases exponent
   claim mix(rule, row, x_to_the(exponent, divisor, rule.prime)) == after(rule, row, exponent)
 
-  if exponent == 0 {
-    rows.mix_grows(rule, row, [1], 0)
-    return
-  }
+  if exponent == 0 { return }
 
   half = x_to_the(exponent / 2, divisor, rule.prime)
   square = times(half, half, rule.prime)
@@ -192,11 +184,8 @@ pub proof fn mix_of_power(rule: Rule, row: [Int], exponent: Int, divisor: [Int])
   rows.future_of_mix(rule, row, half, exponent / 2)
   rows.steps_add(rule, row, exponent / 2, exponent / 2)
   even = after(rule, row, exponent / 2 * 2)
-  prove mix(rule, row, square) == even
   if exponent % 2 == 1 {
     mix_of_product(rule, row, [0, 1], square)
-    rows.mix_grows(rule, even, [0, 1], 0)
-    rows.mix_grows(rule, even, [0, 1], 1)
     prove mix(rule, even, [0, 1]) == next(rule, even)
     mix_of_reduced(rule, row, times([0, 1], square, rule.prime), divisor)
   } else {

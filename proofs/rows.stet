@@ -39,12 +39,7 @@ pub proof fn blank_stays(rule: Rule, width: Int, generations: Int) {
   decreases generations
   claim after(rule, blank(width), generations) == blank(width)
 
-  if generations > 0 {
-    blank_stays(rule, width, generations - 1)
-    prove every at in 0..width { neighborhood_sum(rule, blank(width), at) == 0 } by {
-      sums.zero_terms(rule.weights, k => cell(rule, blank(width), at + k - rule.weights.size / 2))
-    }
-  }
+  if generations > 0 { blank_stays(rule, width, generations - 1) }
 }
 
 proof fn next_is_additive_at(rule: Rule, a: [Int], factor: Int, b: [Int], place: Int) {
@@ -84,8 +79,6 @@ pub proof fn steps_are_additive(rule: Rule, a: [Int], factor: Int, b: [Int], gen
     prove every at in 0..a.size { left[at] == right[at] } by {
       next_is_additive_at(rule, x, factor, y, at)
     }
-
-    prove left == right
   }
 }
 
@@ -110,7 +103,6 @@ pub proof fn future_of_mix(rule: Rule, row: [Int], weights: [Int], generations: 
     generations,
   )
   steps_add(rule, row, last, generations)
-  steps_add(rule, row, generations, last)
 }
 
 pub proof fn mix_of_nothing(rule: Rule, row: [Int], weights: [Int]) {
@@ -123,12 +115,6 @@ pub proof fn mix_of_nothing(rule: Rule, row: [Int], weights: [Int]) {
     mix_of_nothing(rule, row, weights[..last])
     blank_stays(rule, row.size, last)
   }
-}
-
-pub proof fn mix_grows(rule: Rule, row: [Int], weights: [Int], count: Int) {
-  require 0 <= count < weights.size
-  claim mix(rule, row, weights[..count + 1])
-    == plus(mix(rule, row, weights[..count]), weights[count], after(rule, row, count), rule.prime)
 }
 
 pub proof fn cell_of_next(rule: Rule, row: [Int], place: Int) {

@@ -5,9 +5,6 @@ import ../meaning { rem, weighted_sum }
 pub proof fn rem_ignores_multiples(a: Int, times: Int, prime: Int) {
   require prime > 0
   claim rem(a + times * prime, prime) == rem(a, prime)
-
-  unfold rem(a + times * prime, prime)
-  unfold rem(a, prime)
 }
 
 pub proof fn rem_of_sum(a: Int, factor: Int, b: Int, prime: Int) {
@@ -17,8 +14,6 @@ pub proof fn rem_of_sum(a: Int, factor: Int, b: Int, prime: Int) {
   claim rem(rem(a, prime) + factor * rem(b, prime), prime) == rem(a + factor * b, prime)
 
   (x, y) = (a.floor_div(prime), b.floor_div(prime))
-  prove a == rem(a, prime) + x * prime by { unfold rem(a, prime) }
-  prove b == rem(b, prime) + y * prime by { unfold rem(b, prime) }
   rem_ignores_multiples(rem(a, prime) + factor * b, x, prime)
   rem_ignores_multiples(a + factor * rem(b, prime), factor * y, prime)
   rem_ignores_multiples(rem(a, prime) + factor * rem(b, prime), x + factor * y, prime)
@@ -93,15 +88,11 @@ pub proof fn nested_sums_swap(a: [Int], b: [Int], f: fn(Int, Int) -> Int) {
   claim weighted_sum(a, i => weighted_sum(b, j => f(i, j)))
     == weighted_sum(b, j => weighted_sum(a, i => f(i, j)))
 
-  if a.size == 0 {
-    zero_terms(b, j => weighted_sum(a, i => f(i, j)))
-    return
-  }
+  if a.size == 0 { return }
 
   last = a.size - 1
   (front, weight) = (a[..last], a[last])
   nested_sums_swap(front, b, f)
-  weighted_sum_grows(a, last, i => weighted_sum(b, j => f(i, j)))
   items_add(b, j => weighted_sum(front, i => f(i, j)), weight, j => f(last, j))
   prove every j in 0..b.size {
     weighted_sum(a, i => f(i, j)) == weighted_sum(front, i => f(i, j)) + weight * f(last, j)
