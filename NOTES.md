@@ -12,3 +12,9 @@
 5. The number of ancestors is exact: none is left out, and none is offered twice.
 6. The rows that I'm told will vanish do, and no other row ever does.
 7. Input that makes no sense is refused with the reason, and never gets an answer.
+
+## Other rules
+- A weight can be any Int, and only its remainder matters. A cell that isn't a remainder is refused, not reduced.
+- A rule can reach past the whole row. On a ring it then goes around again, so one cell can count as several neighbors.
+- A row can be empty, and a number of generations can be 0. Each row is its own only ancestor, 0 generations back.
+- The same call always gives the same answer. A family's rows come in no meaningful order, and `get(0)` is its example.

@@ -13,6 +13,7 @@ import ./stepping
 
 pub type Ancestry = found(Family) | unreachable(Check)
 
+// The answer is about this very question, and if it's a check, that check settles it.
 pub spec fn Ancestry.answers(self, rule: Rule, target: [Int], generations: Int) -> Bool {
   match self {
     :found(family) => family.is_for(rule, target, generations)
@@ -34,6 +35,7 @@ pub fn Check.passes(self, row: [Int]) -> Bool fails Problem {
   modular.dot(@weights, row, @prime) == 0
 }
 
+// The target fails, and whatever a starting row becomes in that many generations passes.
 pub spec fn Check.rules_out(self, rule: Rule, target: [Int], generations: Int) -> Bool {
   @prime == rule.prime
     and @weights.size == target.size

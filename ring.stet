@@ -49,7 +49,8 @@ fn split_last_digit(number: big.Nat, base: Int) -> (big.Nat, Int) {
   (division.quotient, Int(division.remainder.to_u64() else panic("a digit is below its base")))
 }
 
-// Takes the pattern's steps `times` times over, by repeated squaring.
+// Takes the pattern's steps `times` times over, by repeated squaring. `steps` is how many the
+// pattern stands for.
 fn stamp_repeatedly(
   rule: Rule,
   pattern: [Int],
