@@ -4,7 +4,7 @@ pub module
 
 import big
 import ./ancestry
-import ./meaning { after, are_remainders, blank, next, rem }
+import ./meaning { after, are_remainders, blank, explains_trip, names_bad_number, next, rem }
 import ./modular
 import ./recurrence
 import ./ring
@@ -44,6 +44,10 @@ pub type Rule { pub readonly weights: List<Int>, pub readonly prime: Int, pub re
 // each cell to its left neighbor, which draws Pascal's triangle. A weight can be any Int.
 pub fn Rule.new(weights: [Int], prime: Int, ends: Ends) -> Rule fails Problem {
   claim fails == (not modular.is_prime(prime) or weights.size % 2 == 0)
+  claim if fails problem {
+    problem == if modular.is_prime(prime) { :no_middle_weight } else { :not_prime(prime) }
+  }
+
   claim if succeeds {
     result.prime == prime
       and result.ends == ends
@@ -65,6 +69,7 @@ internal fn Rule.with_weights(self, weights: [Int]) -> Rule {
 // Returns the next generation.
 pub fn Rule.step(self, row: [Int]) -> List<Int> fails Problem {
   claim fails == not are_remainders(row, @prime)
+  claim if fails problem { names_bad_number(problem, row, @prime) }
   claim if succeeds { result == next(self, row) }
 
   check_remainders(row, @prime)
@@ -74,6 +79,7 @@ pub fn Rule.step(self, row: [Int]) -> List<Int> fails Problem {
 // Returns the row that `generations` single steps would give.
 pub fn Rule.jump(self, row: [Int], generations: Int) -> List<Int> fails Problem {
   claim fails == (generations < 0 or not are_remainders(row, @prime))
+  claim if fails problem { explains_trip(problem, row, generations, @prime) }
   claim if succeeds { result == after(self, row, generations) }
 
   @jump_far(row, to_generations(generations))
@@ -82,6 +88,7 @@ pub fn Rule.jump(self, row: [Int], generations: Int) -> List<Int> fails Problem 
 // The same as `jump`, for a number of generations that may not fit in an Int.
 pub fn Rule.jump_far(self, row: [Int], generations: big.Nat) -> List<Int> fails Problem {
   claim fails == not are_remainders(row, @prime)
+  claim if fails problem { names_bad_number(problem, row, @prime) }
   claim if succeeds { result == after(self, row, generations.value()) }
 
   check_remainders(row, @prime)
@@ -92,6 +99,7 @@ pub fn Rule.jump_far(self, row: [Int], generations: big.Nat) -> List<Int> fails 
 // it returns a check that shows why.
 pub fn Rule.ancestors(self, target: [Int], generations: Int = 1) -> Ancestry fails Problem {
   claim fails == (generations < 0 or not are_remainders(target, @prime))
+  claim if fails problem { explains_trip(problem, target, generations, @prime) }
   claim if succeeds { result.answers(self, target, generations) }
 
   @ancestors_far(target, to_generations(generations))
@@ -100,6 +108,7 @@ pub fn Rule.ancestors(self, target: [Int], generations: Int = 1) -> Ancestry fai
 // The same as `ancestors`, for a number of generations that may not fit in an Int.
 pub fn Rule.ancestors_far(self, target: [Int], generations: big.Nat) -> Ancestry fails Problem {
   claim fails == not are_remainders(target, @prime)
+  claim if fails problem { names_bad_number(problem, target, @prime) }
   claim if succeeds { result.answers(self, target, generations.value()) }
 
   check_remainders(target, @prime)
@@ -134,6 +143,7 @@ fn to_generations(count: Int) -> big.Nat fails Problem {
 
 internal fn check_remainders(numbers: [Int], prime: Int) fails Problem {
   claim fails == not are_remainders(numbers, prime)
+  claim if fails problem { names_bad_number(problem, numbers, prime) }
 
   if numbers.find_where(n => n < 0 or n >= prime) is some(at) { fail :not_a_remainder(at) }
 }

@@ -3,7 +3,7 @@
 import big
 import ./additive { Problem, Rule, check_remainders }
 import ./frame { Frame }
-import ./meaning { after, are_remainders, blank, leads_to, passes }
+import ./meaning { after, are_remainders, blank, explains_list, leads_to, passes }
 import ./modular
 import ./proofs/movers { is_mover }
 import ./proofs/pairing
@@ -28,6 +28,7 @@ pub type Check { pub readonly weights: List<Int>, pub readonly prime: Int }
 
 pub fn Check.passes(self, row: [Int]) -> Bool fails Problem {
   claim fails == (row.size != @weights.size or not are_remainders(row, @prime))
+  claim if fails problem { explains_list(problem, row, @weights.size, @prime) }
   claim if succeeds { result == passes(row, @weights, @prime) }
 
   if row.size != @weights.size { fail :wrong_size(@weights.size) }
@@ -77,6 +78,7 @@ pub fn Family.count(self) -> big.Nat { big.Nat.from_u64(u64(@rule.prime)).pow(@f
 // choices give every row the same chance.
 pub fn Family.pick(self, choices: [Int]) -> List<Int> fails Problem {
   claim fails == (choices.size != @freedom() or not are_remainders(choices, @rule.prime))
+  claim if fails problem { explains_list(problem, choices, @freedom(), @rule.prime) }
   claim if succeeds { leads_to(@rule, result, @generations.value(), @target) }
 
   if choices.size != @freedom() { fail :wrong_size(@freedom()) }

@@ -1,9 +1,35 @@
 // What the package's claims mean. Nothing here is compiled, and none of it calls the code.
 
-import ./additive { Rule }
+import ./additive { Problem, Rule }
 
 pub spec fn are_remainders(numbers: [Int], prime: Int) -> Bool {
   every at in 0..numbers.size { 0 <= numbers[at] < prime }
+}
+
+// The problem gives the position of the first number that isn't a remainder.
+pub spec fn names_bad_number(problem: Problem, numbers: [Int], prime: Int) -> Bool {
+  problem is :not_a_remainder(at)
+    and 0 <= at < numbers.size
+    and are_remainders(numbers[..at], prime)
+    and not (0 <= numbers[at] < prime)
+}
+
+// The same, unless the list has the wrong size, and then the problem gives the right one.
+pub spec fn explains_list(problem: Problem, numbers: [Int], size: Int, prime: Int) -> Bool {
+  if numbers.size == size {
+    names_bad_number(problem, numbers, prime)
+  } else {
+    problem is :wrong_size(wanted) and wanted == size
+  }
+}
+
+// The same as `names_bad_number`, unless the generations are negative, and then it says that.
+pub spec fn explains_trip(problem: Problem, row: [Int], generations: Int, prime: Int) -> Bool {
+  if generations < 0 {
+    problem is :negative_generations
+  } else {
+    names_bad_number(problem, row, prime)
+  }
 }
 
 // This is never negative, unlike the result of `%`.
