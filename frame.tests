@@ -3,6 +3,7 @@ import ./tests/model
 
 test "a rule needs more than one lane only between fixed ends, with neighbors on both sides" {
   expect Frame.new(Rule.new([1, 0, 0, 0, 1], 2, :fixed), 9).lanes == 2
+  expect Frame.new(model.two_neighbors(7, 2, :fixed), 9).lanes == 7
   expect Frame.new(Rule.new([1, 0, 0, 0, 1], 2, :wrapping), 9).lanes == 1
   expect Frame.new(Rule.new([1, 0, 1, 0, 0], 2, :fixed), 9).lanes == 1
   expect Frame.new(Rule.new([0, 0, 1, 0, 1], 2, :fixed), 9).lanes == 1

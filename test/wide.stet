@@ -32,6 +32,21 @@ fn try_going_back(rule: Rule, width: Size) {
   insist(check.passes(reachable) and not check.passes(target), "a check doesn't tell rows apart")
 }
 
+// Adding the two cells that are `reach` places away, modulo 2, runs Rule 90 on `reach` interleaved
+// rows. Between fixed ends, one of n cells loses a dimension in each generation, until it has lost
+// one less than the largest power of 2 that divides n + 1.
+fn try_counting(reach: Size, width: Size, generations: Int) {
+  weights = List.filled_by(2 * reach + 1, at => Int(at == 0 or at == 2 * reach))
+  rule = Rule.new(weights, 2, :fixed)
+  sizes = List.filled_by(reach, start => (width - start).ceil_div(reach))
+  losses = sizes.map(size => (1 << u64(size + 1).trailing_zeros()) - 1)
+  insist(rule.vanishing(width).freedom() == losses.sum(), "the wrong number of rows vanish")
+
+  target = rule.jump(any_row(width, 2), generations)
+  :found(family) = rule.ancestors(target, generations) else panic("a reachable row has no ancestor")
+  insist(family.freedom() == losses.sum(loss => min(loss, generations)), "a count is wrong")
+}
+
 fn main() {
   try_jump(Rule.new([1, 1, 1], 2, :wrapping), 1_000_000)
   for ends in Ends.all {
@@ -41,4 +56,8 @@ fn main() {
   try_going_back(Rule.new([1, 0, 1], 2, :wrapping), 10_240)
   try_going_back(Rule.new([1, 0, 1], 1_000_000_007, :fixed), 2001)
   try_going_back(Rule.new([1, 0, 0, 0, 0, 0, 1], 2, :fixed), 2001)
+
+  try_counting(1, 1535, 100)
+  try_counting(5, 957, 40)
+  try_counting(32, 1000, 7)
 }

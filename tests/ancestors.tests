@@ -42,12 +42,7 @@ test "so do small rules modulo 3" {
   }
 }
 
-test "a family is as large as Gaussian elimination says, and its rows lead to the target" (
-  seed: u64,
-) {
-  var rng = random.new(seed)
-  rule = model.any_rule(edit rng)
-  width = rng.below(18)
+fn compare_family_with_elimination(rule: Rule, width: Int, edit rng: random.Rng) {
   generations = rng.below([4, 30, Int.max_value()][rng.below(3)])
   matrix = model.matrix(rule, width, generations)
   target = model.combine(matrix, model.any_row(edit rng, width, rule.prime), rule.prime)
@@ -67,10 +62,7 @@ test "a family is as large as Gaussian elimination says, and its rows lead to th
   expect model.rank(changes, rule.prime) == freedom
 }
 
-test "a row that Gaussian elimination can't reach gets a check that tells it apart" (seed: u64) {
-  var rng = random.new(seed)
-  rule = model.any_rule(edit rng)
-  width = rng.below(18)
+fn compare_check_with_elimination(rule: Rule, width: Int, edit rng: random.Rng) {
   generations = rng.below([4, 30, Int.max_value()][rng.below(3)])
   matrix = model.matrix(rule, width, generations)
   target = model.any_row(edit rng, width, rule.prime)
@@ -83,6 +75,33 @@ test "a row that Gaussian elimination can't reach gets a check that tells it apa
       expect matrix.all(row => check.passes(row))
     }
   }
+}
+
+test "a family is as large as Gaussian elimination says, and its rows lead to the target" (
+  seed: u64,
+) {
+  var rng = random.new(seed)
+  (rule, width) = (model.any_rule(edit rng), rng.below(18))
+  compare_family_with_elimination(rule, width, edit rng)
+}
+
+test "a row that Gaussian elimination can't reach gets a check that tells it apart" (seed: u64) {
+  var rng = random.new(seed)
+  (rule, width) = (model.any_rule(edit rng), rng.below(18))
+  compare_check_with_elimination(rule, width, edit rng)
+}
+
+test "rules that reach far agree with Gaussian elimination, on rows of up to 40 cells" (seed: u64) {
+  set_time_limit(120s)
+  var rng = random.new(seed)
+  (rule, width) = (model.any_wide_rule(edit rng), rng.below(41))
+  compare_family_with_elimination(rule, width, edit rng)
+  compare_check_with_elimination(rule, width, edit rng)
+}
+
+test "rules that reach far have exactly the ancestors that trying every row finds" {
+  rule = model.two_neighbors(each(4..=7), 2, each(Ends.all))
+  for width in [3, 5, 6] { compare_with_trying_all(rule, width, 1) }
 }
 
 test "differences around a ring add up to nothing" {

@@ -14,6 +14,14 @@ test "a jump equals the same number of single steps" (seed: u64) {
   }
 }
 
+test "so does a jump by a rule that reaches far" (seed: u64) {
+  var rng = random.new(seed)
+  rule = model.any_wide_rule(edit rng)
+  row = model.any_row(edit rng, rng.below(25), rule.prime)
+  generations = rng.below(200)
+  expect rule.jump(row, generations) == model.steps(rule, row, generations)
+}
+
 test "a distant jump equals a power of the rule's matrix" (seed: u64) {
   var rng = random.new(seed)
   rule = model.any_rule(edit rng)

@@ -76,6 +76,22 @@ pub fn any_rule(edit rng: random.Rng) -> Rule {
   Rule.new(weights, prime, Ends.all[rng.below(2)])
 }
 
+// Returns a rule that reaches from 4 to 20 cells each way. A rule like that seldom loses a row by
+// chance, so the prime is small, most weights are 0, and half of the rules are symmetric.
+pub fn any_wide_rule(edit rng: random.Rng) -> Rule {
+  (prime, reach) = ([2, 2, 3, 5][rng.below(4)], 4 + rng.below(17))
+  var weights = List.filled_by(2 * reach + 1, _ => Int(rng.below(4) == 0) * rng.below(prime))
+  weights[0] = 1 + rng.below(prime - 1)
+  if rng.below(2) == 0 { weights = weights[..=reach] + weights[..reach].reversed() }
+  if rng.below(2) == 0 { weights.reverse() }
+  Rule.new(weights, prime, if rng.below(4) == 0 { :wrapping } else { :fixed })
+}
+
+// Returns the rule that adds up the two cells that are `reach` places away.
+pub fn two_neighbors(reach: Int, prime: Int, ends: Ends) -> Rule {
+  Rule.new(List.filled_by(2 * reach + 1, at => Int(at == 0 or at == 2 * reach)), prime, ends)
+}
+
 pub fn any_row(edit rng: random.Rng, width: Int, prime: Int) -> List<Int> {
   List.filled_by(width, _ => rng.below(prime))
 }

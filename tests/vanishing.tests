@@ -30,16 +30,32 @@ test "so do small rules modulo 3" {
   for width in 1..=4 { compare_with_following_all(rule, width) }
 }
 
-test "no more rows have vanished after the longest wait" (seed: u64) {
-  var rng = random.new(seed)
-  rule = model.any_rule(edit rng)
-  width = rng.below(18)
+test "so does a rule that reaches four cells each way" {
+  rule = Rule.new([1, 0, 0, 0, 0, 0, 0, 0, 1], 2, :fixed)
+  expect rule.vanishing(9).count().decimal() == "8"
+  compare_with_following_all(rule, 9)
+}
+
+fn compare_with_longest_wait(rule: Rule, width: Size, edit rng: random.Rng) {
   family = rule.vanishing(width)
   matrix = model.matrix(rule, width, Int.max_value())
   expect family.freedom() == width - model.rank(matrix, rule.prime)
 
   row = family.pick(model.any_row(edit rng, family.freedom(), rule.prime))
   expect model.steps(rule, row, width) == List.filled(width, 0)
+}
+
+test "no more rows have vanished after the longest wait" (seed: u64) {
+  var rng = random.new(seed)
+  (rule, width) = (model.any_rule(edit rng), rng.below(18))
+  compare_with_longest_wait(rule, width, edit rng)
+}
+
+test "nor have they for a rule that reaches far" (seed: u64) {
+  set_time_limit(120s)
+  var rng = random.new(seed)
+  (rule, width) = (model.any_wide_rule(edit rng), rng.below(31))
+  compare_with_longest_wait(rule, width, edit rng)
 }
 
 test "Rule 90 wipes out every row on a ring of 64, and of 63 cells between fixed ends" {
