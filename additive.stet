@@ -4,7 +4,10 @@ pub module
 
 import big
 import ./ancestry
-import ./meaning { after, are_remainders, blank, explains_trip, names_bad_number, next, rem }
+import ./meaning {
+  after, are_remainders, blank, explains_trip, is_prime_number, names_bad_number, next,
+  passes_miller_rabin, rem,
+}
 import ./modular
 import ./recurrence
 import ./ring
@@ -43,11 +46,14 @@ pub type Rule { pub readonly weights: List<Int>, pub readonly prime: Int, pub re
 // The weights go from left to right, and the middle one is for the cell itself. So [1, 1, 0] adds
 // each cell to its left neighbor, which draws Pascal's triangle. A weight can be any Int.
 pub fn Rule.new(weights: [Int], prime: Int, ends: Ends) -> Rule fails Problem {
-  claim fails == (not modular.is_prime(prime) or weights.size % 2 == 0)
+  claim fails == (not passes_miller_rabin(prime) or weights.size % 2 == 0)
   claim if fails problem {
-    problem == if modular.is_prime(prime) { :no_middle_weight } else { :not_prime(prime) }
+    problem == if passes_miller_rabin(prime) { :no_middle_weight } else { :not_prime(prime) }
   }
 
+  // No prime is refused. That no other number is accepted is only proved for small ones.
+  claim if is_prime_number(prime) and weights.size % 2 == 1 { succeeds }
+  claim if succeeds and prime < 41 * 41 { is_prime_number(prime) }
   claim if succeeds {
     result.prime == prime
       and result.ends == ends

@@ -100,3 +100,43 @@ pub spec fn leads_to(rule: Rule, row: [Int], generations: Int, target: [Int]) ->
 pub spec fn passes(row: [Int], weights: [Int], prime: Int) -> Bool {
   rem(weighted_sum(weights, at => item_at(row, at)), prime) == 0
 }
+
+pub spec fn is_prime_number(n: Int) -> Bool {
+  opaque
+
+  claim if result { n >= 2 }
+
+  n >= 2 and every divisor in 2..n { n % divisor != 0 }
+}
+
+// The Miller-Rabin test, with the first twelve primes as its bases. No composite number below 2^64
+// passes it. That's a published result of a computer search (Sorenson and Webster, 2017), which no
+// proof here uses.
+pub spec fn passes_miller_rabin(n: Int) -> Bool {
+  bases = [2, 3, 5, 7, 11, 13, 17, 19, 23, 29, 31, 37]
+  bases.has(n)
+    or n > 37 and every base in bases { n % base != 0 and is_strong_probable_prime(n, base) }
+}
+
+pub spec fn is_strong_probable_prime(n: Int, base: Int) -> Bool {
+  opaque
+
+  odd = odd_part(n - 1)
+  rem(base.power(odd), n) == 1
+    or any k in 0..twos_in(n - 1) { rem(base.power(odd * Int(2).power(k)), n) == n - 1 }
+}
+
+// How many times 2 divides the number.
+pub spec fn twos_in(n: Int) -> Int {
+  decreases n
+  claim result >= 0
+
+  if n <= 0 or n % 2 == 1 { 0 } else { 1 + twos_in(n / 2) }
+}
+
+pub spec fn odd_part(n: Int) -> Int {
+  decreases n
+  claim if n > 0 { result > 0 and result * Int(2).power(twos_in(n)) == n }
+
+  if n <= 0 or n % 2 == 1 { n } else { odd_part(n / 2) }
+}

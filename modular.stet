@@ -1,6 +1,10 @@
 // Arithmetic on remainders, for any prime that fits in an Int.
 
-import ./meaning { are_remainders, item_at, rem, weighted_sum }
+import ./meaning {
+  are_remainders, is_prime_number, is_strong_probable_prime, item_at, odd_part, passes_miller_rabin,
+  rem, twos_in, weighted_sum,
+}
+import ./proofs/primality
 import ./proofs/sums
 
 // Up to this prime, the product of two remainders fits in one lane of a vector.
@@ -13,7 +17,11 @@ pub fn negative(a: Int, prime: Int) -> Int {
   if a == 0 { 0 } else { prime - a }
 }
 
-pub fn product(a: Int, b: Int, prime: Int) -> Int { Int(i128(a) * b % prime) }
+pub fn product(a: Int, b: Int, prime: Int) -> Int {
+  claim if a >= 0 and b >= 0 and prime > 0 { result == rem(a * b, prime) }
+
+  Int(i128(a) * b % prime)
+}
 
 // Returns the remainder that gives `a` when it's multiplied by `b`.
 pub fn quotient(a: Int, b: Int, prime: Int) -> Int {
@@ -23,10 +31,25 @@ pub fn quotient(a: Int, b: Int, prime: Int) -> Int {
 }
 
 fn power(base: Int, exponent: Int, modulus: Int) -> Int {
+  proved require base >= 0, exponent >= 0, modulus >= 2
+  claim result == rem(base.power(exponent), modulus)
+
   var total = 1, square = base, left = exponent
+  spec var done = 0, stride = 1
   while left > 0 {
+    invariant left >= 0 and done >= 0 and stride >= 1 and done + left * stride == exponent
+    invariant total == rem(base.power(done), modulus)
+    invariant square >= 0 and rem(square, modulus) == rem(base.power(stride), modulus)
+
+    proof {
+      sums.powers_multiply(base, done, stride, total, square, modulus)
+      sums.powers_multiply(base, stride, stride, square, square, modulus)
+    }
+
     if left % 2 == 1 { total = product(total, square, modulus) }
     square = product(square, square, modulus)
+    spec done += stride * (left % 2)
+    spec stride *= 2
     left /= 2
   }
 
@@ -34,16 +57,39 @@ fn power(base: Int, exponent: Int, modulus: Int) -> Int {
 }
 
 pub fn is_prime(n: Int) -> Bool {
+  claim result == passes_miller_rabin(n)
+  claim if is_prime_number(n) { result }
+  claim if n < 41 * 41 { result == is_prime_number(n) }
+
+  proof {
+    if is_prime_number(n) { primality.prime_passes_all(n) }
+    if n < 41 * 41 and passes_miller_rabin(n) { primality.small_number_is_prime(n) }
+  }
+
   if n < 2 { return false }
   if witnesses.any(witness => n % witness == 0) { return witnesses.has(n) }
   witnesses.all(witness => is_probable_prime(n, witness))
 }
 
 fn is_probable_prime(n: Int, witness: Int) -> Bool {
+  proved require n >= 2, witness >= 0
+  claim result == is_strong_probable_prime(n, witness)
+
+  spec odd = odd_part(n - 1)
   twos = u64(n - 1).trailing_zeros()
+  prove ((n - 1) >> twos) % 2 == 1 and ((n - 1) >> twos) * (1 << twos) == n - 1
+  proof shift_is_power(twos)
+  proof primality.splits_in_one_way(n - 1, (n - 1) >> twos, twos)
   var x = power(witness, (n - 1) >> twos, n)
   if x == 1 { return true }
-  for _ in 0..twos {
+  for done in 0..twos {
+    spec exponent = odd * Int(2).power(done)
+
+    invariant x == rem(witness.power(exponent), n)
+    invariant every k in 0..done { rem(witness.power(odd * Int(2).power(k)), n) != n - 1 }
+
+    proof sums.powers_multiply(witness, exponent, exponent, x, x, n)
+    prove odd * Int(2).power(done + 1) == exponent + exponent
     if x == n - 1 { return true }
     x = product(x, x, n)
   }

@@ -14,6 +14,25 @@ test "is_prime isn't fooled by numbers that pass for several witnesses" {
   expect not is_prime(2_147_483_647 * 2_147_483_647) and not is_prime(Int.max_value())
 }
 
+test "is_prime agrees with a sieve beyond where its witnesses find every factor" {
+  var has_factor = List.filled(100_000, false)
+  for n in 2..has_factor.size {
+    expect is_prime(n) == not has_factor[n]
+    if not has_factor[n] {
+      for multiple in n * n..has_factor.size by n { has_factor[multiple] = true }
+    }
+  }
+}
+
+test "is_prime refuses the smallest number that fools each count of witnesses" {
+  expect not is_prime(each(2047, 1_373_653, 25_326_001, 2_152_302_898_747, 3_474_749_660_383))
+}
+
+test "is_prime finds just the ten known primes in the last 471 Ints" {
+  gaps = List.filled_by(471, at => at + 1).filter(gap => is_prime(Int.max_value() - (gap - 1)))
+  expect gaps == [25, 165, 259, 301, 375, 387, 391, 409, 457, 471]
+}
+
 test "a quotient undoes a product" (a: Int, b: Int) {
   for prime in primes {
     (x, y) = (a.floor_mod(prime), b.floor_mod(prime - 1) + 1)

@@ -19,6 +19,25 @@ pub proof fn rem_of_sum(a: Int, factor: Int, b: Int, prime: Int) {
   rem_ignores_multiples(rem(a, prime) + factor * rem(b, prime), x + factor * y, prime)
 }
 
+pub proof fn multiples_add(a: Int, factor: Int, b: Int, prime: Int) {
+  require prime > 0, rem(a, prime) == 0, rem(b, prime) == 0
+  claim rem(a + factor * b, prime) == 0
+
+  rem_of_sum(a, factor, b, prime)
+}
+
+pub proof fn powers_multiply(base: Int, m: Int, n: Int, a: Int, b: Int, prime: Int) {
+  require prime > 0, m >= 0, n >= 0
+  require rem(a, prime) == rem(base.power(m), prime), rem(b, prime) == rem(base.power(n), prime)
+  claim rem(a * b, prime) == rem(base.power(m + n), prime)
+
+  power_of_sum(base, m, n)
+  rem_of_sum(0, a, b, prime)
+  rem_of_sum(0, a, base.power(n), prime)
+  rem_of_sum(0, base.power(n), a, prime)
+  rem_of_sum(0, base.power(n), base.power(m), prime)
+}
+
 pub proof fn weighted_sum_grows(weights: [Int], count: Int, f: fn(Int) -> Int) {
   require 0 <= count < weights.size
   claim weighted_sum(weights[..count + 1], f)
