@@ -26,8 +26,29 @@ pub fn product(a: Int, b: Int, prime: Int) -> Int {
 // Returns the remainder that gives `a` when it's multiplied by `b`.
 pub fn quotient(a: Int, b: Int, prime: Int) -> Int {
   require 0 < b < prime
+  claim if a >= 0 {
+    0 <= result < prime and rem(result * b, prime) == rem(a, prime)
+  }
 
-  product(a, power(b, prime - 2, prime), prime)
+  inverse = power(b, prime - 2, prime)
+  proof {
+    if is_prime_number(prime) { primality.fermat(b, prime) }
+    sums.powers_multiply(b, prime - 2, 1, inverse, b, prime)
+    sums.rem_of_sum(0, b, a * inverse, prime)
+    sums.rem_of_sum(0, a, inverse * b, prime)
+  }
+
+  // With a wrong quotient, the search would go round forever.
+  if product(inverse, b, prime) != 1 { not_really_prime(prime) }
+  product(a, inverse, prime)
+}
+
+// For what can only happen if a composite number has passed `is_prime`. Each caller has to prove
+// that it never gets here with a prime.
+pub fn not_really_prime(modulus: Int) -> never {
+  proved require not is_prime_number(modulus)
+
+  panic("{modulus} passed the test for primes, but isn't one")
 }
 
 fn power(base: Int, exponent: Int, modulus: Int) -> Int {
