@@ -6,18 +6,26 @@
 // seed after k steps. So a step of the mover just slides the coordinates up by `lanes` places.
 
 import ./additive { Rule }
+import ./meaning { are_remainders }
 import ./modular
+import ./proofs/frames { row_from, row_of }
 import ./proofs/movers { is_mover }
 import ./stepping
 
-pub type Frame { kind: Kind, pub readonly mover: Rule, pub readonly lanes: Int, width: Int }
+pub type Frame {
+  pub readonly kind: Kind,
+  pub readonly mover: Rule,
+  pub readonly lanes: Int,
+  pub readonly width: Size,
+}
+  claim 1 <= @lanes <= max(@width, 1) and (@kind == :two_sided or @lanes == 1)
 
 // The mover is a plain shift where it can be. With fixed ends and neighbors on both sides it can't,
 // since a shift drops a cell that would have had an effect, so there the rule is its own mover.
-type Kind = shift_right | shift_left | two_sided
+pub type Kind = shift_right | shift_left | two_sided
 
-pub fn Frame.new(rule: Rule, width: Int) -> Frame {
-  claim is_mover(rule, result.mover)
+pub fn Frame.new(rule: Rule, width: Size) -> Frame {
+  claim is_mover(rule, result.mover) and result.width == width
 
   middle = rule.weights.size / 2
   if rule.ends == :wrapping or rule.weights[middle + 1..].all(weight => weight == 0) {
@@ -35,14 +43,20 @@ pub fn Frame.new(rule: Rule, width: Int) -> Frame {
 
 // Returns the row that has these coordinates. There can be any number of them.
 pub fn Frame.row(self, coordinates: [Int]) -> List<Int> {
+  spec is_valid = are_remainders(coordinates, @mover.prime)
+  claim result.size == @width and if is_valid { result == row_of(self, coordinates) }
+
+  // This is Horner's method, so the seeds that have furthest to go are put in first.
+  start = if @kind == :shift_left { max(@width - 1, 0) } else { 0 }
   var total = List.filled(@width, 0)
-  for lane in 0..min(@lanes, coordinates.size) {
-    start = if @kind == :shift_left { @width - 1 } else { lane }
-    seed = List.filled_by(@width, at => Int(at == start))
-    count = (coordinates.size - lane).ceil_div(@lanes)
-    weights = List.filled_by(count, k => coordinates[k * @lanes + lane])
-    share = stepping.sum_of_generations(@mover, seed, weights)
-    modular.add_multiple(edit total, 1, share, @mover.prime)
+  for turn in reverse 0..coordinates.size.ceil_div(@lanes) {
+    invariant total.size == @width
+    invariant if is_valid { total == row_from(self, coordinates, turn * @lanes) }
+
+    weights = coordinates[turn * @lanes..].first_items(min(@lanes, @width))
+    total = stepping.step(@mover, total)
+    modular.add_multiple(edit total[start..start + weights.size], 1, weights, @mover.prime)
+    proof frames.peel_seeds(self, coordinates, turn * @lanes)
   }
 
   total

@@ -54,7 +54,7 @@ pub spec fn x_to_the(exponent: Int, divisor: [Int], prime: Int) -> [Int] {
   reduced(if exponent % 2 == 1 { times([0, 1], square, prime) } else { square }, divisor, prime)
 }
 
-proof fn regroup_cell(
+pub proof fn regroup_cell(
   a: Int,
   factor: Int,
   b: Int,

@@ -19,6 +19,14 @@ pub proof fn rem_of_sum(a: Int, factor: Int, b: Int, prime: Int) {
   rem_ignores_multiples(rem(a, prime) + factor * rem(b, prime), x + factor * y, prime)
 }
 
+pub proof fn same_remainder(a: Int, b: Int, prime: Int) {
+  require prime > 0
+  claim (rem(a - b, prime) == 0) == (rem(a, prime) == rem(b, prime))
+
+  rem_of_sum(a, -1, b, prime)
+  rem_of_sum(a - b, 1, b, prime)
+}
+
 pub proof fn multiples_add(a: Int, factor: Int, b: Int, prime: Int) {
   require prime > 0, rem(a, prime) == 0, rem(b, prime) == 0
   claim rem(a + factor * b, prime) == 0

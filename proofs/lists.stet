@@ -1,0 +1,94 @@
+// Lists of remainders that count as going on with zeros at both ends.
+
+import ../meaning { are_remainders, item_at, rem }
+import ./sums
+
+// The list's size without the zeros at its end.
+pub spec fn length(list: [Int]) -> Int {
+  decreases list.size
+  claim 0 <= result <= list.size and (result == 0 or list[result - 1] != 0)
+  claim every at in result..list.size { list[at] == 0 }
+
+  if list.size == 0 or list[list.size - 1] != 0 { list.size } else { length(list[..list.size - 1]) }
+}
+
+// Apart from multiples of the prime, `total` is `a` plus `factor` times `b` slid up that far.
+pub spec fn is_sum(total: [Int], a: [Int], factor: Int, b: [Int], slide: Int, prime: Int) -> Bool {
+  opaque
+
+  every at in 0..max(total.size, max(a.size, b.size + slide)) {
+    rem(item_at(a, at) + factor * item_at(b, at - slide) - item_at(total, at), prime) == 0
+  }
+}
+
+pub proof fn sum_at(
+  total: [Int],
+  a: [Int],
+  factor: Int,
+  b: [Int],
+  slide: Int,
+  prime: Int,
+  at: Int,
+) {
+  require prime > 0, slide >= 0, is_sum(total, a, factor, b, slide, prime)
+  claim rem(item_at(a, at) + factor * item_at(b, at - slide) - item_at(total, at), prime) == 0
+
+  unfold is_sum(total, a, factor, b, slide, prime)
+}
+
+pub proof fn sum_from_items(total: [Int], a: [Int], factor: Int, b: [Int], slide: Int, prime: Int) {
+  require prime > 0
+  require every at in 0..max(total.size, max(a.size, b.size + slide)) {
+    item_at(total, at) == rem(item_at(a, at) + factor * item_at(b, at - slide), prime)
+  }
+
+  claim is_sum(total, a, factor, b, slide, prime)
+
+  prove every at in 0..max(total.size, max(a.size, b.size + slide)) {
+    rem(item_at(a, at) + factor * item_at(b, at - slide) - item_at(total, at), prime) == 0
+  } by {
+    sums.same_remainder(item_at(a, at) + factor * item_at(b, at - slide), item_at(total, at), prime)
+  }
+
+  unfold is_sum(total, a, factor, b, slide, prime)
+}
+
+pub proof fn sum_is_undone(total: [Int], a: [Int], factor: Int, b: [Int], slide: Int, prime: Int) {
+  require prime > 0, slide >= 0, is_sum(total, a, factor, b, slide, prime)
+  claim is_sum(a, total, -factor, b, slide, prime)
+
+  prove every at in 0..max(a.size, max(total.size, b.size + slide)) {
+    rem(item_at(total, at) + -factor * item_at(b, at - slide) - item_at(a, at), prime) == 0
+  } by {
+    sum_at(total, a, factor, b, slide, prime, at)
+    sums.multiples_add(
+      0,
+      -1,
+      item_at(a, at) + factor * item_at(b, at - slide) - item_at(total, at),
+      prime,
+    )
+  }
+
+  unfold is_sum(a, total, -factor, b, slide, prime)
+}
+
+pub spec fn plus_slid(a: [Int], factor: Int, b: [Int], slide: Int, prime: Int) -> [Int] {
+  opaque
+
+  claim result.size == max(a.size, b.size + slide)
+  claim every at in 0..result.size {
+    result[at] == rem(item_at(a, at) + factor * item_at(b, at - slide), prime)
+  }
+
+  range_list(0, max(a.size, b.size + slide))
+    .map(at => rem(item_at(a, at) + factor * item_at(b, at - slide), prime))
+}
+
+pub proof fn plus_slid_is_sum(a: [Int], factor: Int, b: [Int], slide: Int, prime: Int) {
+  require prime > 0
+
+  spec total = plus_slid(a, factor, b, slide, prime)
+  claim is_sum(total, a, factor, b, slide, prime) and are_remainders(total, prime)
+
+  sum_from_items(total, a, factor, b, slide, prime)
+}
