@@ -9,6 +9,7 @@ import ./additive { Rule }
 import ./meaning { are_remainders }
 import ./modular
 import ./proofs/frames { row_from, row_of }
+import ./proofs/heights
 import ./proofs/movers { is_mover }
 import ./stepping
 
@@ -18,7 +19,20 @@ pub type Frame {
   pub readonly lanes: Int,
   pub readonly width: Size,
 }
-  claim 1 <= @lanes <= max(@width, 1) and (@kind == :two_sided or @lanes == 1)
+  claim 1 <= @lanes <= max(@width, 1)
+  claim match @kind {
+    :shift_right => @lanes == 1 and @mover.weights == [1, 0, 0]
+    :shift_left => @lanes == 1 and @mover.weights == [0, 0, 1] and @mover.ends == :fixed
+    :two_sided => @mover.ends == :fixed and (@lanes >= @width or reaches(@mover, @lanes))
+  }
+
+// The furthest neighbor on the left that has a weight is that many cells away.
+spec fn reaches(rule: Rule, distance: Int) -> Bool {
+  leftmost = rule.weights.size / 2 - distance
+  0 <= leftmost < rule.weights.size
+    and rule.weights[leftmost] != 0
+    and every at in 0..leftmost { rule.weights[at] == 0 }
+}
 
 // The mover is a plain shift where it can be. With fixed ends and neighbors on both sides it can't,
 // since a shift drops a cell that would have had an effect, so there the rule is its own mover.

@@ -12,6 +12,12 @@ pub spec fn length(list: [Int]) -> Int {
   if list.size == 0 or list[list.size - 1] != 0 { list.size } else { length(list[..list.size - 1]) }
 }
 
+pub proof fn length_is(list: [Int], size: Int) {
+  require 0 <= size <= list.size
+  require every at in max(size - 1, 0)..list.size { (list[at] == 0) == (at >= size) }
+  claim length(list) == size
+}
+
 // Apart from multiples of the prime, `total` is `a` plus `factor` times `b` slid up that far.
 pub spec fn is_sum(total: [Int], a: [Int], factor: Int, b: [Int], slide: Int, prime: Int) -> Bool {
   opaque

@@ -110,6 +110,32 @@ pub proof fn one_term(weights: [Int], at: Int, f: fn(Int) -> Int) {
   if at == last { zero_terms(weights[..last], f) } else { one_term(weights[..last], at, f) }
 }
 
+pub proof fn only_terms_between(weights: [Int], from: Int, to: Int, f: fn(Int) -> Int) {
+  require 0 <= from <= to <= weights.size
+  require every k in 0..weights.size { from <= k < to or weights[k] == 0 or f(k) == 0 }
+  decreases weights.size
+  claim weighted_sum(weights, f) == weighted_sum(weights[from..to], k => f(k + from))
+
+  if from == to {
+    zero_terms(weights, f)
+    return
+  }
+
+  last = weights.size - 1
+  weighted_sum_grows(weights, last, f)
+  only_terms_between(weights[..last], from, min(to, last), f)
+  if to > last {
+    weighted_sum_grows(weights[from..to], last - from, k => f(k + from))
+  }
+}
+
+pub proof fn first_term(weights: [Int], f: fn(Int) -> Int) {
+  require weights.size > 0, every k in 1..weights.size { f(k) == 0 }
+  claim weighted_sum(weights, f) == weights[0] * f(0)
+
+  only_terms_between(weights, 0, 1, f)
+}
+
 pub proof fn nested_sums_swap(a: [Int], b: [Int], f: fn(Int, Int) -> Int) {
   decreases a.size
   claim weighted_sum(a, i => weighted_sum(b, j => f(i, j)))
