@@ -26,9 +26,9 @@ test "each lane has a blank" (seed: u64) {
   var rng = random.new(seed)
   width = rng.below(14)
   frame = Frame.new(model.any_rule(edit rng), width)
-  for lane, blank in frame.blanks() {
-    expect frame.row(blank) == List.filled(width, 0)
-    expect blank.last() == 1 and (blank.size - 1) % frame.lanes == lane
+  for lane, list in frame.blanks() {
+    expect frame.row(list) == List.filled(width, 0)
+    expect list.last() == 1 and (list.size - 1) % frame.lanes == lane
   }
 }
 

@@ -4,6 +4,8 @@ import big
 import ./additive { Rule }
 import ./echelon { Echelon, Pair }
 import ./frame { Frame }
+import ./meaning { are_remainders }
+import ./proofs/movers { is_mover }
 
 // Stands for `length` rows: the first one, and the mover's next generations of it.
 pub data Chain { first: List<Int>, length: Size }
@@ -13,6 +15,10 @@ pub data Chain { first: List<Int>, length: Size }
 pub data Proposal { ancestor: List<Int>?, chains: List<Chain> }
 
 pub fn propose(rule: Rule, frame: Frame, target: [Int], generations: big.Nat) -> Proposal {
+  proved require is_mover(rule, frame.mover),
+    frame.width == target.size,
+    are_remainders(target, rule.prime)
+
   blanks = frame.blanks()
   var reachable = Echelon.new(blanks, rule.prime), vanishing = Echelon.new(blanks, rule.prime)
 

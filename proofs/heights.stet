@@ -120,9 +120,8 @@ pub proof fn height_is_length(frame: Frame, coordinates: [Int], from: Int) {
   lists.length_is(ranked(frame, row), top)
 }
 
-// With a plain shift, the coordinates are just the cells in order of rank.
-pub proof fn shifted_coordinates(frame: Frame, coordinates: [Int], from: Int) {
-  require frame.kind != :two_sided or frame.lanes >= frame.width
+proof fn shifted_coordinates(frame: Frame, coordinates: [Int], from: Int) {
+  require frame.kind != :two_sided
   require coordinates.size == frame.width, are_remainders(coordinates, frame.mover.prime), from >= 0
   decreases coordinates.size - from
 
@@ -142,5 +141,18 @@ pub proof fn shifted_coordinates(frame: Frame, coordinates: [Int], from: Int) {
         k => item_at(ranked(frame, later), rank + k - frame.lanes),
       )
     }
+  }
+}
+
+// With a plain shift, the coordinates are just the cells in order of rank.
+pub proof fn ranked_cells_are_coordinates(frame: Frame, row: [Int]) {
+  require frame.kind != :two_sided, row.size == frame.width, are_remainders(row, frame.mover.prime)
+
+  spec cells = if frame.kind == :shift_left { row.reversed() } else { row }
+  claim row_of(frame, cells) == row
+
+  shifted_coordinates(frame, cells, 0)
+  prove every at in 0..frame.width {
+    row_of(frame, cells)[at] == ranked(frame, row_of(frame, cells))[place_of(frame, at)]
   }
 }

@@ -26,6 +26,15 @@ pub spec fn mix(rule: Rule, row: [Int], weights: [Int]) -> [Int] {
   plus(mix(rule, row, weights[..last]), weights[last], after(rule, row, last), rule.prime)
 }
 
+pub proof fn cancels_itself(row: [Int], prime: Int) {
+  require prime > 0
+  claim plus(row, prime - 1, row, prime) == blank(row.size)
+
+  prove every at in 0..row.size { plus(row, prime - 1, row, prime)[at] == 0 } by {
+    sums.rem_ignores_multiples(0, row[at], prime)
+  }
+}
+
 pub proof fn steps_add(rule: Rule, row: [Int], first: Int, second: Int) {
   require first >= 0, second >= 0
   decreases second
