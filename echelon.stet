@@ -3,6 +3,7 @@
 // polynomials, and with more it's Mulders and Storjohann's for matrices of polynomials.
 
 import ./modular
+import ./proofs/spans
 
 // The source is whatever the caller wants to track. It's slid, scaled and added with its value.
 pub data Pair { value: List<Int>, source: List<Int> }
