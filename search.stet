@@ -24,6 +24,8 @@ pub fn propose(rule: Rule, frame: Frame, target: [Int], generations: big.Nat) ->
 
   // Only the seeds have to jump, since what becomes of a moved seed is the same, but moved.
   for lane in 0..frame.lanes {
+    invariant reachable.prime == rule.prime and vanishing.prime == rule.prime
+
     seed = List.filled_by(lane + 1, at => Int(at == lane))
     image = frame.coordinates(rule.advance(frame.row(seed), generations))
     lost = reachable.add(Pair { value: image, source: seed })

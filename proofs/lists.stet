@@ -98,3 +98,37 @@ pub proof fn plus_slid_is_sum(a: [Int], factor: Int, b: [Int], slide: Int, prime
 
   sum_from_items(total, a, factor, b, slide, prime)
 }
+
+pub proof fn difference_is_undone(a: [Int], b: [Int], prime: Int) {
+  require prime > 0
+
+  spec gap = plus_slid(a, -1, b, 0, prime)
+  claim is_sum(b, a, -1, gap, 0, prime)
+
+  prove every at in 0..gap.size { rem(item_at(a, at) - gap[at] - item_at(b, at), prime) == 0 } by {
+    sums.same_remainder(item_at(a, at) - item_at(b, at), gap[at], prime)
+  }
+
+  unfold is_sum(b, a, -1, gap, 0, prime)
+}
+
+pub spec fn negated(list: [Int], prime: Int) -> [Int] {
+  list.map(item => if item == 0 { 0 } else { prime - item })
+}
+
+// A list and its negation are each -1 times the other.
+pub proof fn negated_is_opposite(list: [Int], prime: Int) {
+  require prime > 0, are_remainders(list, prime)
+
+  spec opposite = negated(list, prime)
+  claim is_sum(opposite, [], -1, list, 0, prime) and plus_slid([], -1, opposite, 0, prime) == list
+
+  prove every at in 0..list.size {
+    opposite[at] == rem(-list[at], prime) and list[at] == rem(-opposite[at], prime)
+  } by {
+    sums.rem_ignores_multiples(-list[at], 1, prime)
+    sums.rem_ignores_multiples(list[at], -1, prime)
+  }
+
+  sum_from_items(opposite, [], -1, list, 0, prime)
+}

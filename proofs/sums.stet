@@ -34,6 +34,14 @@ pub proof fn multiples_add(a: Int, factor: Int, b: Int, prime: Int) {
   rem_of_sum(a, factor, b, prime)
 }
 
+pub proof fn opposite_cancels(a: Int, ratio: Int, b: Int, prime: Int) {
+  require prime > 0, rem(ratio * b, prime) == rem(a, prime)
+  claim rem(a - ratio * b, prime) == 0 and rem(a + (prime - ratio) * b, prime) == 0
+
+  same_remainder(a, ratio * b, prime)
+  rem_ignores_multiples(a - ratio * b, b, prime)
+}
+
 pub proof fn powers_multiply(base: Int, m: Int, n: Int, a: Int, b: Int, prime: Int) {
   require prime > 0, m >= 0, n >= 0
   require rem(a, prime) == rem(base.power(m), prime), rem(b, prime) == rem(base.power(n), prime)
