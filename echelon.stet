@@ -4,6 +4,7 @@
 
 import ./meaning { are_remainders, item_at, rem }
 import ./modular
+import ./proofs/cancelling { is_in_echelon }
 import ./proofs/leaders as leading { are_linked, last_lane, make_the_same }
 import ./proofs/lists { is_sum, length }
 import ./proofs/spans { Sides, Span, sides }
@@ -29,6 +30,8 @@ pub spec fn ends_in_lane(value: [Int], lane: Int, lanes: Int) -> Bool {
 }
 
 pub spec fn Echelon.span(self) -> Span {
+  claim is_in_echelon(result)
+
   Span { pairs: @leaders.map(leader => sides(leader)), lanes: @leaders.size, prime: @prime }
 }
 
