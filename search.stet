@@ -4,8 +4,11 @@ import big
 import ./additive { Rule }
 import ./echelon { Echelon, Pair }
 import ./frame { Frame }
-import ./meaning { are_remainders }
+import ./meaning { are_remainders, leads_to }
+import ./proofs/lists { unit }
 import ./proofs/movers { is_mover }
+import ./proofs/progress { Echelons, Question }
+import ./proofs/spans { Sides }
 
 // Stands for `length` rows: the first one, and the mover's next generations of it.
 pub data Chain { first: List<Int>, length: Size }
@@ -19,17 +22,42 @@ pub fn propose(rule: Rule, frame: Frame, target: [Int], generations: big.Nat) ->
     frame.width == target.size,
     are_remainders(target, rule.prime)
 
+  spec steps = generations.value()
+  claim if result.ancestor is some(row) { leads_to(rule, row, steps, target) }
+
+  spec question = Question { rule, frame, generations: steps }
   blanks = frame.blanks()
   var reachable = Echelon.new(blanks, rule.prime), vanishing = Echelon.new(blanks, rule.prime)
+  spec var images: List<List<Int>> = []
+  proof progress.search_begins(question, reachable.span(), blanks)
 
   // Only the seeds have to jump, since what becomes of a moved seed is the same, but moved.
   for lane in 0..frame.lanes {
     invariant reachable.prime == rule.prime and vanishing.prime == rule.prime
+    invariant reachable.leaders.size == frame.lanes
+      and vanishing.leaders.size == frame.lanes
+      and vanishing.has_no_sources()
+      and images.size == lane
+    invariant question.has_learned(both(reachable, vanishing).joined(), blanks, images)
 
     seed = List.filled_by(lane + 1, at => Int(at == lane))
     image = frame.coordinates(rule.advance(frame.row(seed), generations))
+    spec before = both(reachable, vanishing)
+    spec pair = Sides { value: image, source: seed }
+    prove seed == unit(lane) and question.is_true(pair)
     lost = reachable.add(Pair { value: image, source: seed })
+    spec kept = lost
     _ = vanishing.add(Pair { value: lost, source: [] })
+    proof progress.search_learns(
+      question,
+      both(reachable, vanishing),
+      before,
+      blanks,
+      images,
+      pair.value,
+      kept,
+    )
+    spec images += [pair.value]
   }
 
   // A leader gives a new row each time that it slides, until it passes the last coordinate.
@@ -40,6 +68,17 @@ pub fn propose(rule: Rule, frame: Frame, target: [Int], generations: big.Nat) ->
       length: (target.size - leader.value.size) / frame.lanes + 1,
     })
 
-  source = reachable.find_source(frame.coordinates(target))
+  value = frame.coordinates(target)
+  source = reachable.find_source(value)
+  proof if source is some(found) {
+    progress.made_is_true(question, reachable.span(), Sides { value, source: found })
+  }
+
   Proposal { ancestor: source.map(coordinates => frame.row(coordinates)), chains }
+}
+
+spec fn both(reachable: Echelon, vanishing: Echelon) -> Echelons {
+  require reachable.prime == vanishing.prime, reachable.leaders.size == vanishing.leaders.size
+
+  Echelons { reachable: reachable.span(), vanishing: vanishing.span() }
 }

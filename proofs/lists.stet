@@ -132,3 +132,20 @@ pub proof fn negated_is_opposite(list: [Int], prime: Int) {
 
   sum_from_items(opposite, [], -1, list, 0, prime)
 }
+
+// A list that ends in a 1 at that position, after nothing but zeros.
+pub spec fn unit(at: Int) -> [Int] {
+  opaque
+
+  claim result.size == max(at + 1, 0) and every k in 0..result.size { result[k] == Int(k == at) }
+
+  range_list(0, at + 1).map(k => Int(k == at))
+}
+
+pub proof fn last_item_cancels(list: [Int], other: [Int], prime: Int) {
+  spec size = length(list)
+
+  require prime > 0, 0 < other.size <= size, other[other.size - 1] == 1
+
+  claim length(plus_slid(list, -list[size - 1], other, size - other.size, prime)) < size
+}

@@ -77,15 +77,23 @@ proof fn steps_swap(rule: Rule, mover: Rule, row: [Int], generations: Int) {
   }
 }
 
-pub proof fn moved_row_vanishes(rule: Rule, mover: Rule, row: [Int], generations: Int, moves: Int) {
-  require is_mover(rule, mover), leads_to(rule, row, generations, blank(row.size))
+pub proof fn moves_swap(rule: Rule, mover: Rule, row: [Int], generations: Int, moves: Int) {
+  require is_mover(rule, mover), are_remainders(row, rule.prime)
   decreases moves
-  claim leads_to(rule, after(mover, row, moves), generations, blank(row.size))
+  claim after(rule, after(mover, row, moves), generations)
+    == after(mover, after(rule, row, generations), moves)
 
   if moves <= 0 { return }
-  moved_row_vanishes(rule, mover, row, generations, moves - 1)
+  moves_swap(rule, mover, row, generations, moves - 1)
   steps_swap(rule, mover, after(mover, row, moves - 1), generations)
-  rows.blank_stays(mover, row.size, 1)
+}
+
+pub proof fn moved_row_vanishes(rule: Rule, mover: Rule, row: [Int], generations: Int, moves: Int) {
+  require is_mover(rule, mover), leads_to(rule, row, generations, blank(row.size))
+  claim leads_to(rule, after(mover, row, moves), generations, blank(row.size))
+
+  moves_swap(rule, mover, row, generations, moves)
+  rows.blank_stays(mover, row.size, moves)
 }
 
 pub proof fn mix_vanishes(rule: Rule, mover: Rule, row: [Int], generations: Int, weights: [Int]) {

@@ -316,6 +316,13 @@ pub proof fn covering_passes_on(a: Span, b: Span, c: Span) {
   prove every pair in c.pairs { a.makes(pair) } by { made_by_larger(a, b, pair, false) }
 }
 
+pub proof fn covers_one_more(larger: Span, span: Span, pair: Sides) {
+  claim larger.covers(span.with_pair(pair)) == (larger.covers(span) and larger.makes(pair))
+
+  prove span.with_pair(pair).pairs[span.pairs.size] == pair
+  prove every at, own in span.pairs { span.with_pair(pair).pairs[at] == own }
+}
+
 pub proof fn covers_its_own(span: Span, part: Span) {
   require span.lanes == part.lanes, span.prime == part.prime
   require every pair in part.pairs { span.pairs.has(pair) }
