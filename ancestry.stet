@@ -5,6 +5,7 @@ import ./additive { Problem, Rule, check_remainders }
 import ./frame { Frame }
 import ./meaning { after, are_remainders, blank, explains_list, leads_to, passes }
 import ./modular
+import ./proofs/choices as choosing { combination, directions_of }
 import ./proofs/movers { is_mover }
 import ./proofs/pairing
 import ./proofs/rows { plus }
@@ -68,8 +69,20 @@ pub spec fn Family.is_for(self, rule: Rule, target: [Int], generations: Int) -> 
   @rule == rule and @target == target and @generations.value() == generations
 }
 
+// The rows that can be added to the example, in any amounts.
+pub spec fn Family.directions(self) -> [List<Int>] { directions_of(@mover, @chains) }
+
+// The row that some choices give.
+pub spec fn Family.row_for(self, choices: [Int]) -> [Int] {
+  plus(@example, 1, combination(@directions(), choices, @target.size, @rule.prime), @rule.prime)
+}
+
 // Returns how many remainders can be chosen freely in `pick`.
-pub fn Family.freedom(self) -> Size { @chains.sum(chain => chain.length) }
+pub fn Family.freedom(self) -> Size {
+  claim result == @directions().size
+
+  @chains.sum(chain => chain.length)
+}
 
 // Returns how many rows there are, which is the prime to the power of `freedom()`.
 pub fn Family.count(self) -> big.Nat { big.Nat.from_u64(u64(@rule.prime)).pow(@freedom()) }
@@ -80,6 +93,7 @@ pub fn Family.pick(self, choices: [Int]) -> List<Int> fails Problem {
   claim fails == (choices.size != @freedom() or not are_remainders(choices, @rule.prime))
   claim if fails problem { explains_list(problem, choices, @freedom(), @rule.prime) }
   claim if succeeds { leads_to(@rule, result, @generations.value(), @target) }
+  claim if succeeds { result == @row_for(choices) }
 
   if choices.size != @freedom() { fail :wrong_size(@freedom()) }
   check_remainders(choices, @rule.prime)
@@ -107,11 +121,16 @@ pub fn Family.get(self, index: Int) -> List<Int>? {
 
 fn Family.member(self, choices: [Int]) -> List<Int> {
   spec steps = @generations.value()
-  claim leads_to(@rule, result, steps, @target)
+  proved require choices.size == @directions().size
+  claim leads_to(@rule, result, steps, @target) and result == @row_for(choices)
 
   var row = copy @example, used = 0
-  for chain in @chains {
+  for at, chain in @chains {
+    spec done = directions_of(@mover, @chains[..at])
+    spec offset = combination(done, choices, @target.size, @rule.prime)
+
     invariant leads_to(@rule, row, steps, @target)
+    invariant used == done.size and row == plus(@example, 1, offset, @rule.prime)
 
     weights = choices[used..used + chain.length]
     change = stepping.sum_of_generations(@mover, chain.first, weights)
@@ -120,6 +139,9 @@ fn Family.member(self, choices: [Int]) -> List<Int> {
     prove row == plus(before, 1, change, @rule.prime)
     proof movers.mix_vanishes(@rule, @mover, chain.first, steps, weights)
     proof rows.steps_are_additive(@rule, before, 1, change, steps)
+    proof choosing.chain_adds_its_mix(done, @mover, chain.first, chain.length, choices)
+    proof rows.sums_regroup(@example, offset, change, @rule.prime)
+    prove @chains[..at + 1][..at] == @chains[..at]
     used += chain.length
   }
 

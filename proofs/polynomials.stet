@@ -73,7 +73,7 @@ pub proof fn regroup_cell(
   sums.rem_of_sum(a + u * c, factor, b + v * c, prime)
 }
 
-proof fn regroup(
+pub proof fn regroup(
   a: [Int],
   factor: Int,
   b: [Int],

@@ -35,6 +35,30 @@ pub proof fn cancels_itself(row: [Int], prime: Int) {
   }
 }
 
+pub proof fn sum_is_undone(a: [Int], factor: Int, b: [Int], prime: Int) {
+  require prime > 0, are_remainders(a, prime)
+
+  spec undone = plus(plus(a, factor, b, prime), -factor, b, prime)
+  claim undone == a
+
+  prove every at in 0..a.size { undone[at] == a[at] } by {
+    sums.rem_of_sum(a[at] + factor * item_at(b, at), -factor, item_at(b, at), prime)
+  }
+}
+
+pub proof fn sums_regroup(a: [Int], b: [Int], c: [Int], prime: Int) {
+  require prime > 0, a.size == b.size == c.size
+
+  spec left = plus(plus(a, 1, b, prime), 1, c, prime)
+  spec right = plus(a, 1, plus(b, 1, c, prime), prime)
+  claim left == right
+
+  prove every at in 0..a.size { left[at] == right[at] } by {
+    sums.rem_of_sum(a[at] + b[at], 1, c[at], prime)
+    sums.rem_of_sum(a[at], 1, b[at] + c[at], prime)
+  }
+}
+
 pub proof fn steps_add(rule: Rule, row: [Int], first: Int, second: Int) {
   require first >= 0, second >= 0
   decreases second
