@@ -4,11 +4,15 @@ import big
 import ./additive { Rule }
 import ./echelon { Echelon, Pair }
 import ./frame { Frame }
-import ./meaning { are_remainders, leads_to }
+import ./meaning { are_remainders, is_prime_number, leads_to }
+import ./proofs/choices { directions_of }
+import ./proofs/frames { row_of }
+import ./proofs/heights
 import ./proofs/lists { unit }
 import ./proofs/movers { is_mover }
 import ./proofs/progress { Echelons, Question }
 import ./proofs/spans { Sides }
+import ./proofs/stairs { climb_with }
 
 // Stands for `length` rows: the first one, and the mover's next generations of it.
 pub data Chain { first: List<Int>, length: Size }
@@ -60,14 +64,7 @@ pub fn propose(rule: Rule, frame: Frame, target: [Int], generations: big.Nat) ->
     spec images += [pair.value]
   }
 
-  // A leader gives a new row each time that it slides, until it passes the last coordinate.
-  chains = vanishing.leaders
-    .filter(leader => leader.value.size <= target.size)
-    .map(leader => Chain {
-      first: frame.row(leader.value),
-      length: (target.size - leader.value.size) / frame.lanes + 1,
-    })
-
+  chains = chains_of(frame, vanishing)
   value = frame.coordinates(target)
   source = reachable.find_source(value)
   proof if source is some(found) {
@@ -75,6 +72,48 @@ pub fn propose(rule: Rule, frame: Frame, target: [Int], generations: big.Nat) ->
   }
 
   Proposal { ancestor: source.map(coordinates => frame.row(coordinates)), chains }
+}
+
+// A leader gives a new row each time that it slides, until it passes the last coordinate.
+fn chains_of(frame: Frame, vanishing: Echelon) -> List<Chain> {
+  proved require vanishing.leaders.size == frame.lanes, vanishing.prime == frame.mover.prime
+  claim every chain in result {
+    any leader in vanishing.leaders { chain.first == row_of(frame, leader.value) }
+  }
+
+  claim directions_of(frame.mover, result).size <= frame.width
+  claim if is_prime_number(vanishing.prime) {
+    climb_with(frame, directions_of(frame.mover, result), vanishing.span(), frame.lanes)
+  }
+
+  var chains = List<Chain>()
+  for lane, leader in vanishing.leaders {
+    spec done = directions_of(frame.mover, chains)
+
+    invariant every chain in chains {
+      any source in vanishing.leaders { chain.first == row_of(frame, source.value) }
+    }
+
+    invariant done.size <= lane * (frame.width / frame.lanes) + min(lane, frame.width % frame.lanes)
+    invariant if is_prime_number(vanishing.prime) {
+      climb_with(frame, done, vanishing.span(), lane)
+    }
+
+    if leader.value.size > frame.width { continue }
+    length = (frame.width - leader.value.size) / frame.lanes + 1
+    prove leader.value.size > lane
+    prove length <= frame.width / frame.lanes + Int(lane < frame.width % frame.lanes)
+    proof if is_prime_number(vanishing.prime) {
+      heights.height_is_length(frame, leader.value, 0)
+      stairs.chain_climbs(frame, done, vanishing.span(), lane, row_of(frame, leader.value))
+    }
+
+    spec before = chains
+    chains.push(Chain { first: frame.row(leader.value), length })
+    prove chains[..before.size] == before
+  }
+
+  chains
 }
 
 spec fn both(reachable: Echelon, vanishing: Echelon) -> Echelons {

@@ -2,7 +2,9 @@
 // high as its coordinates are long, and it has just one list of them that fits in its width.
 
 import ../frame { Frame }
-import ../meaning { are_remainders, blank, cell, is_prime_number, item_at, next, rem, weighted_sum }
+import ../meaning {
+  after, are_remainders, blank, cell, is_prime_number, item_at, next, rem, weighted_sum,
+}
 import ./frames { place_of, row_from, row_of, seeds }
 import ./lists { length }
 import ./primality
@@ -75,6 +77,32 @@ pub proof fn step_near_top(frame: Frame, row: [Int], rank: Int) {
 
   step_by_rank(frame, row, rank)
   sums.first_term(carrying_weights(frame), k => item_at(ranked(frame, row), rank + k - frame.lanes))
+}
+
+pub proof fn moves_raise(frame: Frame, row: [Int], moves: Int) {
+  spec prime = frame.mover.prime
+  spec top = height(frame, row) + moves * frame.lanes
+
+  require is_prime_number(prime), row.size == frame.width, are_remainders(row, prime)
+  require height(frame, row) > 0, moves >= 0, top <= frame.width
+  decreases moves
+
+  claim height(frame, after(frame.mover, row, moves)) == top
+
+  if moves == 0 { return }
+  (before, cells) =
+    (after(frame.mover, row, moves - 1), ranked(frame, after(frame.mover, row, moves)))
+  moves_raise(frame, row, moves - 1)
+  prove every rank in top - 1..frame.width { (cells[rank] == 0) == (rank >= top) } by {
+    step_near_top(frame, before, rank)
+    primality.product_isnt_zero(
+      carrying_weights(frame)[0],
+      item_at(ranked(frame, before), rank - frame.lanes),
+      prime,
+    )
+  }
+
+  lists.length_is(cells, top)
 }
 
 pub proof fn only_blank_is_flat(frame: Frame, row: [Int]) {

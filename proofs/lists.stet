@@ -1,6 +1,8 @@
 // Lists of remainders that count as going on with zeros at both ends.
 
-import ../meaning { are_remainders, item_at, rem }
+import ../meaning { are_remainders, is_prime_number, item_at, rem }
+import ./primality { ratio }
+import ./rows { plus }
 import ./sums
 
 // The list's size without the zeros at its end.
@@ -148,4 +150,16 @@ pub proof fn last_item_cancels(list: [Int], other: [Int], prime: Int) {
   require prime > 0, 0 < other.size <= size, other[other.size - 1] == 1
 
   claim length(plus_slid(list, -list[size - 1], other, size - other.size, prime)) < size
+}
+
+// How many times `b` has to be added to `a`, to cancel the last item that isn't zero.
+pub spec fn cancelling_factor(a: [Int], b: [Int], prime: Int) -> Int {
+  -ratio(item_at(a, length(a) - 1), item_at(b, length(a) - 1), prime)
+}
+
+pub proof fn ends_cancel(a: [Int], b: [Int], prime: Int) {
+  require is_prime_number(prime), are_remainders(b, prime), length(a) == length(b) > 0
+  claim length(plus(a, cancelling_factor(a, b, prime), b, prime)) < length(a)
+
+  primality.ratio_cancels(a[length(a) - 1], b[length(a) - 1], prime)
 }

@@ -189,3 +189,19 @@ pub proof fn splits_in_one_way(n: Int, odd: Int, twos: Int) {
     splits_in_one_way(odd * Int(2).power(twos - 1), odd, twos - 1)
   }
 }
+
+// What `b` has to be multiplied by to give `a`.
+pub spec fn ratio(a: Int, b: Int, prime: Int) -> Int {
+  opaque
+
+  a * b.power(prime - 2)
+}
+
+pub proof fn ratio_cancels(a: Int, b: Int, prime: Int) {
+  require is_prime_number(prime), 0 < b < prime
+  claim rem(a - ratio(a, b, prime) * b, prime) == 0
+
+  fermat(b, prime)
+  prove ratio(a, b, prime) * b == a * b.power(prime - 1) by { unfold ratio(a, b, prime) }
+  sums.rem_of_sum(a, -a, b.power(prime - 1), prime)
+}
