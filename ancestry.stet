@@ -3,9 +3,9 @@
 import big
 import ./additive { Problem, Rule, check_remainders }
 import ./frame { Frame }
-import ./meaning { after, are_remainders, blank, explains_list, leads_to, passes }
+import ./meaning { after, are_remainders, blank, explains_list, is_prime_number, leads_to, passes }
 import ./modular
-import ./proofs/choices as choosing { combination, directions_of }
+import ./proofs/choices as choosing { combination, directions_of, is_basis }
 import ./proofs/movers { is_mover }
 import ./proofs/pairing
 import ./proofs/rows { plus }
@@ -63,6 +63,10 @@ pub type Family {
   claim is_mover(@rule, @mover)
   claim every chain in @chains {
     leads_to(@rule, chain.first, @generations.value(), blank(@target.size))
+  }
+  claim directions_of(@mover, @chains).size <= @target.size
+  claim if is_prime_number(@rule.prime) {
+    is_basis(directions_of(@mover, @chains), @rule, @generations.value(), @target.size)
   }
 
 pub spec fn Family.is_for(self, rule: Rule, target: [Int], generations: Int) -> Bool {

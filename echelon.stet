@@ -5,7 +5,7 @@
 import ./meaning { are_remainders, item_at, rem }
 import ./modular
 import ./proofs/cancelling { is_in_echelon }
-import ./proofs/leaders as leading { are_linked, last_lane, make_the_same }
+import ./proofs/leaders as leading { are_linked, last_lane, make_the_same, opposite }
 import ./proofs/lists { is_sum, length }
 import ./proofs/spans { Sides, Span, sides }
 import ./proofs/sums
@@ -40,6 +40,17 @@ pub spec fn Echelon.is_stuck(self, value: [Int]) -> Bool {
   value.size > 0
     and value[value.size - 1] != 0
     and value.size < @leaders[last_lane(value.size, @leaders.size)].value.size
+}
+
+// The leaders can shorten the value's opposite to something that's stuck.
+pub spec fn Echelon.gets_stuck_on(self, value: [Int]) -> Bool {
+  any rest: Pair { @leaves(value, rest) }
+}
+
+pub spec fn Echelon.leaves(self, value: [Int], rest: Pair) -> Bool {
+  rest.is_reduced(@prime)
+    and @is_stuck(rest.value)
+    and are_linked(@span(), sides(rest), opposite(value, @prime))
 }
 
 pub spec fn Echelon.has_no_sources(self) -> Bool {
@@ -105,21 +116,14 @@ pub fn Echelon.add(edit self, take pair: Pair) -> List<Int> {
 pub fn Echelon.find_source(self, value: [Int]) -> List<Int>? {
   proved require are_remainders(value, @prime)
 
-  spec opposite = Sides { value: lists.negated(value, @prime), source: [] }
   claim if result is some(source) {
     are_remainders(source, @prime) and @span().makes(Sides { value, source })
   }
 
-  claim if result is none {
-    any rest: Pair {
-      rest.is_reduced(@prime)
-        and @is_stuck(rest.value)
-        and are_linked(@span(), sides(rest), opposite)
-    }
-  }
+  claim if result is none { @gets_stuck_on(value) }
 
   var rest = Pair { value: value.map(n => modular.negative(n, @prime)), source: [] }
-  prove sides(rest) == opposite
+  prove sides(rest) == opposite(value, @prime)
   @shorten(edit rest)
   proof if rest.value.size == 0 { leading.opposite_is_cancelled(@span(), value, rest.source) }
   if rest.value.is_empty() { rest.source } else { none }

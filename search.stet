@@ -1,16 +1,17 @@
-// Looks for the rows that lead to a target. Nothing that it proposes is taken on trust.
+// Looks for the rows that lead to a target.
 
 import big
 import ./additive { Rule }
 import ./echelon { Echelon, Pair }
 import ./frame { Frame }
-import ./meaning { are_remainders, is_prime_number, leads_to }
-import ./proofs/choices { directions_of }
+import ./meaning { are_remainders, blank, is_prime_number, leads_to }
+import ./proofs/choices { directions_of, is_basis, is_unreachable }
+import ./proofs/finishing { Finish, both }
 import ./proofs/frames { row_of }
 import ./proofs/heights
 import ./proofs/lists { unit }
 import ./proofs/movers { is_mover }
-import ./proofs/progress { Echelons, Question }
+import ./proofs/progress { Question }
 import ./proofs/spans { Sides }
 import ./proofs/stairs { climb_with }
 
@@ -28,6 +29,15 @@ pub fn propose(rule: Rule, frame: Frame, target: [Int], generations: big.Nat) ->
 
   spec steps = generations.value()
   claim if result.ancestor is some(row) { leads_to(rule, row, steps, target) }
+  claim every chain in result.chains { leads_to(rule, chain.first, steps, blank(target.size)) }
+  claim directions_of(frame.mover, result.chains).size <= target.size
+  claim if is_prime_number(rule.prime) {
+    is_basis(directions_of(frame.mover, result.chains), rule, steps, target.size)
+  }
+
+  claim if is_prime_number(rule.prime) and result.ancestor is none {
+    is_unreachable(rule, target, steps)
+  }
 
   spec question = Question { rule, frame, generations: steps }
   blanks = frame.blanks()
@@ -64,11 +74,19 @@ pub fn propose(rule: Rule, frame: Frame, target: [Int], generations: big.Nat) ->
     spec images += [pair.value]
   }
 
+  spec finish = Finish { reachable, vanishing, blanks, images }
   chains = chains_of(frame, vanishing)
+  proof finishing.chains_vanish(question, finish, chains)
+  proof if is_prime_number(rule.prime) { finishing.chains_are_a_basis(question, finish, chains) }
+
   value = frame.coordinates(target)
   source = reachable.find_source(value)
   proof if source is some(found) {
     progress.made_is_true(question, reachable.span(), Sides { value, source: found })
+  }
+
+  proof if source is none and is_prime_number(rule.prime) {
+    finishing.stuck_value_is_unreachable(question, finish, value)
   }
 
   Proposal { ancestor: source.map(coordinates => frame.row(coordinates)), chains }
@@ -114,10 +132,4 @@ fn chains_of(frame: Frame, vanishing: Echelon) -> List<Chain> {
   }
 
   chains
-}
-
-spec fn both(reachable: Echelon, vanishing: Echelon) -> Echelons {
-  require reachable.prime == vanishing.prime, reachable.leaders.size == vanishing.leaders.size
-
-  Echelons { reachable: reachable.span(), vanishing: vanishing.span() }
 }

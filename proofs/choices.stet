@@ -72,6 +72,18 @@ pub spec fn are_complete(
   }
 }
 
+pub spec fn is_basis(directions: [List<Int>], rule: Rule, generations: Int, width: Int) -> Bool {
+  are_rows(directions, width, rule.prime)
+    and are_independent(directions, width, rule.prime)
+    and are_complete(directions, rule, generations, width)
+}
+
+pub spec fn is_unreachable(rule: Rule, target: [Int], generations: Int) -> Bool {
+  opaque
+
+  every row: Numbers { not leads_to(rule, row.items, generations, target) }
+}
+
 pub proof fn combined_by(directions: [List<Int>], choices: Numbers, row: [Int], prime: Int) {
   require are_choices(choices.items, directions.size, prime),
     combination(directions, choices.items, row.size, prime) == row

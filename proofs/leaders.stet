@@ -94,11 +94,13 @@ pub proof fn trimmed_stays_linked(span: Span, now: Sides, before: Sides, start: 
   stays_linked(span, now, before, 0, leader, 0, start)
 }
 
-pub proof fn opposite_is_cancelled(span: Span, value: [Int], source: [Int]) {
-  spec opposite = Sides { value: lists.negated(value, span.prime), source: [] }
+pub spec fn opposite(value: [Int], prime: Int) -> Sides {
+  Sides { value: lists.negated(value, prime), source: [] }
+}
 
+pub proof fn opposite_is_cancelled(span: Span, value: [Int], source: [Int]) {
   require are_remainders(value, span.prime), are_remainders(source, span.prime)
-  require are_linked(span, Sides { value: [], source }, opposite)
+  require are_linked(span, Sides { value: [], source }, opposite(value, span.prime))
 
   claim span.makes(Sides { value, source })
 
