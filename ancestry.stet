@@ -6,6 +6,7 @@ import ./frame { Frame }
 import ./meaning { after, are_remainders, blank, explains_list, is_prime_number, leads_to, passes }
 import ./modular
 import ./proofs/choices as choosing { combination, directions_of, is_basis }
+import ./proofs/counting { digits_of }
 import ./proofs/movers { is_mover }
 import ./proofs/pairing
 import ./proofs/rows { plus }
@@ -64,6 +65,9 @@ pub type Family {
   claim every chain in @chains {
     leads_to(@rule, chain.first, @generations.value(), blank(@target.size))
   }
+  claim every row in directions_of(@mover, @chains) {
+    leads_to(@rule, row, @generations.value(), blank(@target.size))
+  }
   claim directions_of(@mover, @chains).size <= @target.size
   claim if is_prime_number(@rule.prime) {
     is_basis(directions_of(@mover, @chains), @rule, @generations.value(), @target.size)
@@ -71,6 +75,30 @@ pub type Family {
 
 pub spec fn Family.is_for(self, rule: Rule, target: [Int], generations: Int) -> Bool {
   @rule == rule and @target == target and @generations.value() == generations
+}
+
+// The row is one of those that the family should offer.
+pub spec fn Family.has(self, row: [Int]) -> Bool {
+  leads_to(@rule, row, @generations.value(), @target)
+}
+
+// The indexes below `count` give ancestors, all different, and there's no other ancestor.
+pub spec fn Family.lists_each_row_once(self, count: Int) -> Bool {
+  (every index in 0..count {
+    @has(@row_at(index)) and every earlier in 0..index { @row_at(earlier) != @row_at(index) }
+  })
+    and every row: List<Int> {
+      if @has(row) {
+        any index in 0..count { @row_at(index) == row }
+      }
+    }
+}
+
+// What `get` returns, for an index of any size.
+pub spec fn Family.row_at(self, index: Int) -> [Int] {
+  require index >= 0
+
+  @row_for(digits_of(index, @rule.prime, @directions().size))
 }
 
 // The rows that can be added to the example, in any amounts.
@@ -89,13 +117,23 @@ pub fn Family.freedom(self) -> Size {
 }
 
 // Returns how many rows there are, which is the prime to the power of `freedom()`.
-pub fn Family.count(self) -> big.Nat { big.Nat.from_u64(u64(@rule.prime)).pow(@freedom()) }
+pub fn Family.count(self) -> big.Nat {
+  claim result.value() == @rule.prime.power(@directions().size)
+  claim if is_prime_number(@rule.prime) { @lists_each_row_once(result.value()) }
+
+  proof counting.powers_agree(@rule.prime, @directions().size)
+  proof if is_prime_number(@rule.prime) { counting.count_is_exact(self) }
+  big.Nat.from_u64(u64(@rule.prime)).pow(@freedom())
+}
 
 // Returns the row for a list of `freedom()` remainders. Each list gives a different row, so random
 // choices give every row the same chance.
 pub fn Family.pick(self, choices: [Int]) -> List<Int> fails Problem {
-  claim fails == (choices.size != @freedom() or not are_remainders(choices, @rule.prime))
-  claim if fails problem { explains_list(problem, choices, @freedom(), @rule.prime) }
+  claim fails == (choices.size != @directions().size or not are_remainders(choices, @rule.prime))
+  claim if fails problem {
+    explains_list(problem, choices, @directions().size, @rule.prime)
+  }
+
   claim if succeeds { leads_to(@rule, result, @generations.value(), @target) }
   claim if succeeds { result == @row_for(choices) }
 
@@ -106,15 +144,19 @@ pub fn Family.pick(self, choices: [Int]) -> List<Int> fails Problem {
 
 // Returns the rows one by one, from index 0, and none if the index isn't from 0 to `count() - 1`.
 pub fn Family.get(self, index: Int) -> List<Int>? {
-  claim (result is not none) == (0 <= index < @rule.prime.power(@freedom()))
+  claim (result is not none) == (0 <= index < @rule.prime.power(@directions().size))
   claim if result is some(row) { leads_to(@rule, row, @generations.value(), @target) }
+  claim if result is some(row) { row == @row_at(index) }
 
   if index < 0 { return none }
+  spec freedom = @directions().size
   var digits = List<Int>(), left = index
   for place in 0..@freedom() {
     spec scale = @rule.prime.power(place)
 
     invariant left >= 0 and left * scale <= index < (left + 1) * scale
+    invariant digits + digits_of(left, @rule.prime, freedom - place)
+      == digits_of(index, @rule.prime, freedom)
 
     digits.push(left % @rule.prime)
     left /= @rule.prime

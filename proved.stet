@@ -1,7 +1,8 @@
 // Laws about several calls, as a user would make them. This file is only here for its proofs.
 
-import ./additive { Problem, Rule }
-import ./meaning { after }
+import ./additive { Family, Problem, Rule }
+import ./meaning { after, is_prime_number }
+import ./proofs/counting
 
 pub fn jump_equals_steps(rule: Rule, row: [Int], generations: Size) -> Bool fails Problem {
   claim if succeeds { result }
@@ -31,6 +32,50 @@ pub fn reached_row_has_ancestors(rule: Rule, start: List<Int>, generations: Int)
   claim if succeeds { result }
 
   rule.ancestors(rule.jump(start, generations), generations) is :found(_)
+}
+
+// A puzzle with a count of 1 has no answer but the one that's offered.
+pub fn count_of_one_means_one_answer(rule: Rule, start: List<Int>, generations: Int) -> Bool
+    fails Problem {
+  claim if succeeds and is_prime_number(rule.prime) { result }
+
+  :found(family) = rule.ancestors(rule.jump(start, generations), generations) else return false
+  family.count().to_u64() != 1 or family.example == start
+}
+
+// Going through a family by index comes to any row that leads to its target, and just once.
+pub fn ancestor_is_offered_once(rule: Rule, start: List<Int>, generations: Int) -> Bool
+    fails Problem {
+  claim if succeeds and is_prime_number(rule.prime) { result }
+
+  :found(family) = rule.ancestors(rule.jump(start, generations), generations) else return false
+  count = Int.of(family.count().to_u64() else return true) else return true
+  times_offered(family, count, start) == 1
+}
+
+fn times_offered(family: Family, count: Int, row: [Int]) -> Int {
+  proved require count == family.rule.prime.power(family.directions().size)
+  claim result == 0 or result == 1 or not family.lists_each_row_once(count)
+  claim result >= 0 and (result > 0) == any index in 0..count { family.row_at(index) == row }
+
+  var times = 0
+  for index in 0..count {
+    invariant times <= 1 or not family.lists_each_row_once(count)
+    invariant times >= 0
+      and (times > 0) == any earlier in 0..index { family.row_at(earlier) == row }
+
+    if family.get(index) is some(offered) and offered == row { times += 1 }
+  }
+
+  times
+}
+
+pub fn choices_give_different_rows(family: Family, a: [Int], b: [Int]) -> Bool fails Problem {
+  claim if succeeds and is_prime_number(family.rule.prime) { result }
+
+  is_same_row = family.pick(a) == family.pick(b)
+  proof if is_prime_number(family.rule.prime) { counting.choices_give_their_own_rows(family, a, b) }
+  is_same_row == (a == b)
 }
 
 pub fn check_tells_rows_apart(rule: Rule, target: [Int], start: List<Int>, generations: Int) -> Bool

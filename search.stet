@@ -30,6 +30,10 @@ pub fn propose(rule: Rule, frame: Frame, target: [Int], generations: big.Nat) ->
   spec steps = generations.value()
   claim if result.ancestor is some(row) { leads_to(rule, row, steps, target) }
   claim every chain in result.chains { leads_to(rule, chain.first, steps, blank(target.size)) }
+  claim every row in directions_of(frame.mover, result.chains) {
+    leads_to(rule, row, steps, blank(target.size))
+  }
+
   claim directions_of(frame.mover, result.chains).size <= target.size
   claim if is_prime_number(rule.prime) {
     is_basis(directions_of(frame.mover, result.chains), rule, steps, target.size)
@@ -77,6 +81,7 @@ pub fn propose(rule: Rule, frame: Frame, target: [Int], generations: big.Nat) ->
   spec finish = Finish { reachable, vanishing, blanks, images }
   chains = chains_of(frame, vanishing)
   proof finishing.chains_vanish(question, finish, chains)
+  proof finishing.directions_vanish(question, chains)
   proof if is_prime_number(rule.prime) { finishing.chains_are_a_basis(question, finish, chains) }
 
   value = frame.coordinates(target)
