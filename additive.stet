@@ -5,10 +5,12 @@ pub module
 import big
 import ./ancestry
 import ./meaning {
-  after, are_remainders, blank, explains_trip, is_prime_number, names_bad_number, next,
+  after, are_remainders, blank, explains_trip, is_prime_number, leads_to, names_bad_number, next,
   passes_miller_rabin, rem,
 }
 import ./modular
+import ./proofs/patterns { Steps }
+import ./proofs/waiting
 import ./recurrence
 import ./ring
 import ./stepping
@@ -125,6 +127,19 @@ pub fn Rule.ancestors_far(self, target: [Int], generations: big.Nat) -> Ancestry
 // those that are gone by a certain generation, ask for the blank row's ancestors.
 pub fn Rule.vanishing(self, width: Size) -> Family {
   claim result.is_for(self, blank(width), width)
+
+  // However long it takes, no other row ever vanishes.
+  claim every row: List<Int> {
+    every wait: Steps {
+      if is_prime_number(@prime)
+          and wait.count >= 0
+          and leads_to(self, row, wait.count, blank(width)) {
+        result.has(row)
+      }
+    }
+  } by {
+    waiting.vanishes_within_its_width(self, row, wait.count)
+  }
 
   // Each generation adds a dimension to the rows that have vanished, until one adds none and so
   // no later one does. There are only `width` dimensions to add.

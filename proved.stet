@@ -1,8 +1,10 @@
 // Laws about several calls, as a user would make them. This file is only here for its proofs.
 
+import big
 import ./additive { Family, Problem, Rule }
-import ./meaning { after, is_prime_number }
+import ./meaning { after, blank, is_prime_number, leads_to }
 import ./proofs/counting
+import ./proofs/patterns { Steps }
 
 pub fn jump_equals_steps(rule: Rule, row: [Int], generations: Size) -> Bool fails Problem {
   claim if succeeds { result }
@@ -90,4 +92,17 @@ pub fn vanishing_row_becomes_blank(rule: Rule, width: Size, choices: [Int]) -> B
   claim if succeeds { result }
 
   rule.jump(rule.vanishing(width).pick(choices), width) == List.filled(width, 0)
+}
+
+// If a row is ever seen to be blank, it's among those that are offered as vanishing.
+pub fn vanished_row_is_offered_once(rule: Rule, row: List<Int>, wait: big.Nat) -> Bool
+    fails Problem {
+  claim if succeeds and is_prime_number(rule.prime) { result }
+
+  if rule.jump_far(row, wait) != List.filled(row.size, 0) { return true }
+  family = rule.vanishing(row.size)
+  spec steps = Steps { count: wait.value() }
+  prove leads_to(rule, row, steps.count, blank(row.size))
+  count = Int.of(family.count().to_u64() else return true) else return true
+  times_offered(family, count, row) == 1
 }
