@@ -5,11 +5,12 @@ import ./additive { Problem, Rule, check_remainders }
 import ./frame { Frame }
 import ./meaning { after, are_remainders, blank, explains_list, is_prime_number, leads_to, passes }
 import ./modular
-import ./proofs/choices as choosing { combination, directions_of, is_basis }
+import ./proofs/choices as choosing { combination, directions_of, is_basis, is_unreachable }
 import ./proofs/counting { digits_of }
 import ./proofs/movers { is_mover }
 import ./proofs/pairing
 import ./proofs/rows { plus }
+import ./proofs/separating
 import ./search { Chain }
 import ./stepping
 
@@ -223,12 +224,25 @@ fn find_check(
   spec steps = generations.value()
   proved require are_remainders(target, rule.prime), is_mover(rule, mover)
   proved require every chain in chains { leads_to(rule, chain.first, steps, blank(target.size)) }
+  proved require if is_prime_number(rule.prime) {
+    is_unreachable(rule, target, steps)
+      and is_basis(directions_of(mover, chains), rule, steps, target.size)
+  }
+
   claim result.rules_out(rule, target, steps)
 
-  for chain in chains {
+  for at, chain in chains {
+    invariant every tried in directions_of(mover, chains[..at]) {
+      passes(target, tried.reversed(), rule.prime)
+    }
+
     var row = copy chain.first
-    for _ in 0..chain.length {
+    for moves in 0..chain.length {
       invariant leads_to(rule, row, steps, blank(target.size))
+        and row == after(mover, chain.first, moves)
+      invariant every tried in 0..moves {
+        passes(target, after(mover, chain.first, tried).reversed(), rule.prime)
+      }
 
       weights = row.reversed()
       if modular.dot(weights, target, rule.prime) != 0 {
@@ -244,9 +258,15 @@ fn find_check(
       proof movers.moved_row_vanishes(rule, mover, row, steps, 1)
       row = stepping.step(mover, row)
     }
+
+    prove chains[..at + 1][..at] == chains[..at]
   }
 
-  panic("the search found no ancestor for a row that passes every check")
+  proof if is_prime_number(rule.prime) {
+    separating.some_check_fails(rule, directions_of(mover, chains), target, steps)
+  }
+
+  modular.not_really_prime(rule.prime)
 }
 
 fn confirm(rule: Rule, row: [Int], generations: big.Nat, target: [Int]) {

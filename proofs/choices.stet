@@ -84,6 +84,13 @@ pub spec fn is_unreachable(rule: Rule, target: [Int], generations: Int) -> Bool 
   every row: Numbers { not leads_to(rule, row.items, generations, target) }
 }
 
+pub proof fn isnt_an_ancestor(rule: Rule, row: Numbers, target: [Int], generations: Int) {
+  require is_unreachable(rule, target, generations)
+  claim not leads_to(rule, row.items, generations, target)
+
+  unfold is_unreachable(rule, target, generations)
+}
+
 pub proof fn combined_by(directions: [List<Int>], choices: Numbers, row: [Int], prime: Int) {
   require are_choices(choices.items, directions.size, prime),
     combination(directions, choices.items, row.size, prime) == row

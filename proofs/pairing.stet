@@ -144,7 +144,7 @@ pub proof fn reachable_row_passes(rule: Rule, row: [Int], start: [Int], generati
   weighing_backward(rule, row, reached)
 }
 
-proof fn weighing_backward(rule: Rule, a: [Int], b: [Int]) {
+pub proof fn weighing_backward(rule: Rule, a: [Int], b: [Int]) {
   require a.size == b.size
 
   spec weights = a.reversed()
