@@ -50,6 +50,8 @@ pub spec fn are_independent(directions: [List<Int>], width: Int, prime: Int) -> 
 pub spec fn is_combination(directions: [List<Int>], row: [Int], prime: Int) -> Bool {
   opaque
 
+  claim if result and prime > 0 { are_remainders(row, prime) }
+
   any choices: Numbers {
     are_choices(choices.items, directions.size, prime)
       and combination(directions, choices.items, row.size, prime) == row
@@ -172,36 +174,66 @@ pub proof fn blank_is_combination(directions: [List<Int>], width: Int, prime: In
   combined_by(directions, Numbers { items: blank(directions.size) }, blank(width), prime)
 }
 
-pub proof fn combination_grows(
+pub proof fn direction_is_combination(directions: [List<Int>], at: Int, width: Int, prime: Int) {
+  require are_rows(directions, width, prime), 0 <= at < directions.size, prime >= 2
+  claim is_combination(directions, directions[at], prime)
+
+  items = lists.unit(at) + blank(directions.size - at - 1)
+  lone_choice(directions, items, at, width, prime)
+  combined_by(directions, Numbers { items }, directions[at], prime)
+}
+
+pub proof fn sum_is_combination(
   directions: [List<Int>],
-  row: [Int],
+  a: [Int],
   factor: Int,
-  at: Int,
+  b: [Int],
   prime: Int,
 ) {
-  require are_rows(directions, row.size, prime),
-    is_combination(directions, row, prime),
-    0 <= at < directions.size
+  require are_rows(directions, a.size, prime), a.size == b.size
+  require is_combination(directions, a, prime), is_combination(directions, b, prime)
 
-  spec grown = plus(row, factor, directions[at], prime)
-  claim is_combination(directions, grown, prime)
+  spec sum = plus(a, factor, b, prime)
+  claim is_combination(directions, sum, prime)
 
-  unfold is_combination(directions, row, prime)
-  lone_choice(directions, lists.unit(at), at, row.size, prime)
-  prove every choices: Numbers {
-    if are_choices(choices.items, directions.size, prime)
-        and combination(directions, choices.items, row.size, prime) == row {
-      is_combination(directions, grown, prime)
+  unfold is_combination(directions, a, prime)
+  unfold is_combination(directions, b, prime)
+  prove every x: Numbers {
+    every y: Numbers {
+      if x.items.size == directions.size
+          and combination(directions, x.items, a.size, prime) == a
+          and combination(directions, y.items, a.size, prime) == b {
+        is_combination(directions, sum, prime)
+      }
     }
   } by {
-    combinations_add(directions, choices.items, factor, lists.unit(at), row.size, prime)
-    combined_by(
-      directions,
-      Numbers { items: plus(choices.items, factor, lists.unit(at), prime) },
-      grown,
-      prime,
-    )
+    combinations_add(directions, x.items, factor, y.items, a.size, prime)
+    combined_by(directions, Numbers { items: plus(x.items, factor, y.items, prime) }, sum, prime)
   }
+}
+
+pub proof fn combination_vanishes(
+  rule: Rule,
+  directions: [List<Int>],
+  chosen: [Int],
+  generations: Int,
+  width: Int,
+) {
+  require width >= 0, every row in directions { leads_to(rule, row, generations, blank(width)) }
+  decreases directions.size
+  claim leads_to(
+    rule,
+    combination(directions, chosen, width, rule.prime),
+    generations,
+    blank(width),
+  )
+
+  rows.blank_stays(rule, width, generations)
+  if directions.size == 0 { return }
+  last = directions.size - 1
+  front = combination(directions[..last], chosen, width, rule.prime)
+  combination_vanishes(rule, directions[..last], chosen, generations, width)
+  rows.steps_are_additive(rule, front, item_at(chosen, last), directions[last], generations)
 }
 
 pub proof fn choices_are_unique(

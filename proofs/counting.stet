@@ -2,7 +2,7 @@
 
 import big
 import ../ancestry { Family }
-import ../meaning { are_remainders, blank, is_prime_number, leads_to }
+import ../meaning { are_remainders, is_prime_number }
 import ./choices { Numbers, are_choices, combination, is_combination }
 import ./rows { plus }
 
@@ -45,33 +45,17 @@ proof fn number_gives_digits_back(digits: [Int], base: Int) {
   }
 }
 
-proof fn combination_vanishes(family: Family, directions: [List<Int>], chosen: [Int]) {
-  spec steps = family.generations.value()
-  spec zeros = blank(family.target.size)
-
-  require every row in directions { leads_to(family.rule, row, steps, zeros) }
-  decreases directions.size
-
-  claim leads_to(
-    family.rule,
-    combination(directions, chosen, zeros.size, family.rule.prime),
-    steps,
-    zeros,
-  )
-
-  rows.blank_stays(family.rule, zeros.size, steps)
-  if directions.size == 0 { return }
-  last = directions.size - 1
-  front = combination(directions[..last], chosen, zeros.size, family.rule.prime)
-  combination_vanishes(family, directions[..last], chosen)
-  rows.steps_are_additive(family.rule, front, chosen.get(last) else 0, directions[last], steps)
-}
-
 proof fn chosen_row_is_ancestor(family: Family, chosen: [Int]) {
   claim family.has(family.row_for(chosen))
 
   offset = combination(family.directions(), chosen, family.target.size, family.rule.prime)
-  combination_vanishes(family, family.directions(), chosen)
+  choices.combination_vanishes(
+    family.rule,
+    family.directions(),
+    chosen,
+    family.generations.value(),
+    family.target.size,
+  )
   rows.steps_are_additive(family.rule, family.example, 1, offset, family.generations.value())
 }
 

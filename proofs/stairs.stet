@@ -141,7 +141,8 @@ proof fn vanishing_row_climbs_down(question: Question, directions: [List<Int>], 
     top_cancels(frame, row.items, directions[at])
     rows.steps_are_additive(question.rule, row.items, factor, directions[at], question.generations)
     vanishing_row_climbs_down(question, directions, lower)
-    choices.combination_grows(directions, lower.items, -factor, at, prime)
+    choices.direction_is_combination(directions, at, frame.width, prime)
+    choices.sum_is_combination(directions, lower.items, -factor, directions[at], prime)
     rows.sum_is_undone(row.items, factor, directions[at], prime)
   }
 }
