@@ -150,7 +150,8 @@ pub fn Rule.vanishing(self, width: Size) -> Family {
 }
 
 internal fn Rule.advance(self, row: [Int], generations: big.Nat) -> List<Int> {
-  claim if are_remainders(row, @prime) { result == after(self, row, generations.value()) }
+  proved require are_remainders(row, @prime)
+  claim result == after(self, row, generations.value())
 
   match @ends {
     :fixed => recurrence.jump(self, row, generations)

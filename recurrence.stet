@@ -15,14 +15,14 @@ import ./proofs/rows { mix }
 import ./stepping
 
 pub fn jump(rule: Rule, row: [Int], generations: big.Nat) -> List<Int> {
-  spec is_valid = are_remainders(row, rule.prime)
-  claim if is_valid { result == after(rule, row, generations.value()) }
+  proved require are_remainders(row, rule.prime)
+  claim result == after(rule, row, generations.value())
 
   // Learning the recurrence takes about this many steps, so a shorter trip is quicker without it.
   if generations.to_u64() is some(count) and count <= 4 * row.size {
     var current = copy row
     for done in 0..count {
-      invariant if is_valid { current == after(rule, row, done) }
+      invariant current == after(rule, row, done)
 
       current = stepping.step(rule, current)
     }
@@ -32,18 +32,15 @@ pub fn jump(rule: Rule, row: [Int], generations: big.Nat) -> List<Int> {
 
   divisor = learn(rule, row)
   remainder = polynomial.power_of_x(generations, divisor, rule.prime)
-  proof if is_valid {
-    polynomials.mix_of_power(rule, row, generations.value(), divisor)
-  }
-
+  proof polynomials.mix_of_power(rule, row, generations.value(), divisor)
   stepping.sum_of_generations(rule, row, remainder)
 }
 
 // Returns the shortest polynomial that ends in 1 and whose sum is the blank row. Its degree is at
 // most the row's width. This is Wiedemann's algorithm.
 fn learn(rule: Rule, row: [Int]) -> List<Int> {
-  claim are_remainders(result, rule.prime)
-  claim if are_remainders(row, rule.prime) { mix(rule, row, result) == blank(row.size) }
+  proved require are_remainders(row, rule.prime)
+  claim are_remainders(result, rule.prime) and mix(rule, row, result) == blank(row.size)
 
   // Each pass sums up every generation in one number, and finds those numbers' recurrence. That's a
   // factor of the one that's wanted, and usually most of it. Luck only decides how many passes it
@@ -56,6 +53,8 @@ fn learn(rule: Rule, row: [Int]) -> List<Int> {
     probe = List.filled_by(row.size, _ => rng.below(rule.prime))
     var terms = List<Int>()
     for _ in 0..2 * (row.size + 1 - known.size) {
+      invariant are_remainders(terms, rule.prime) and are_remainders(rest, rule.prime)
+
       terms.push(modular.dot(probe, rest, rule.prime))
       rest = stepping.step(rule, rest)
     }

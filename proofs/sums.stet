@@ -75,6 +75,13 @@ pub proof fn same_items(weights: [Int], f: fn(Int) -> Int, g: fn(Int) -> Int, pr
   }
 }
 
+pub proof fn sum_of_multiples(weights: [Int], f: fn(Int) -> Int, prime: Int) {
+  require prime > 0, every at in 0..weights.size { rem(f(at), prime) == 0 }
+  claim rem(weighted_sum(weights, f), prime) == 0
+
+  same_items(weights, f, _ => 0, prime)
+}
+
 pub proof fn next_term(weights: [Int], count: Int, f: fn(Int) -> Int, prime: Int) {
   require 0 <= count < weights.size, prime > 0
   claim rem(weighted_sum(weights[..count + 1], f), prime)
