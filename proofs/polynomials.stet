@@ -94,7 +94,15 @@ pub proof fn regroup(
   }
 }
 
-proof fn mix_of_sum(rule: Rule, row: [Int], a: [Int], at: Int, factor: Int, b: [Int], count: Int) {
+pub proof fn mix_of_sum(
+  rule: Rule,
+  row: [Int],
+  a: [Int],
+  at: Int,
+  factor: Int,
+  b: [Int],
+  count: Int,
+) {
   require 0 <= at, at + b.size <= a.size, 0 <= count <= a.size
   decreases count
 
@@ -122,6 +130,22 @@ proof fn mix_of_sum(rule: Rule, row: [Int], a: [Int], at: Int, factor: Int, b: [
   }
 }
 
+// The top term of a product is only added last.
+proof fn top_comes_last(a: [Int], b: [Int], count: Int, prime: Int) {
+  require 0 <= count < a.size, b.size > 0
+  decreases count
+  claim partial_product(a, b, count, prime)[a.size + b.size - 2] == 0
+
+  if count > 0 { top_comes_last(a, b, count - 1, prime) }
+}
+
+pub proof fn product_ends_in_one(a: [Int], b: [Int], prime: Int) {
+  require prime >= 2, a.last() == 1, b.last() == 1
+  claim times(a, b, prime).last() == 1 and times(a, b, prime).size == a.size + b.size - 1
+
+  top_comes_last(a, b, a.size - 1, prime)
+}
+
 proof fn mix_of_partial_product(rule: Rule, row: [Int], a: [Int], b: [Int], count: Int) {
   require 0 <= count <= a.size, b.size > 0
   decreases count
@@ -140,7 +164,7 @@ proof fn mix_of_partial_product(rule: Rule, row: [Int], a: [Int], b: [Int], coun
   rows.future_of_mix(rule, row, b, last)
 }
 
-proof fn mix_of_product(rule: Rule, row: [Int], a: [Int], b: [Int]) {
+pub proof fn mix_of_product(rule: Rule, row: [Int], a: [Int], b: [Int]) {
   claim mix(rule, row, times(a, b, rule.prime)) == mix(rule, mix(rule, row, b), a)
 
   if b.size == 0 {

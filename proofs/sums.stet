@@ -91,6 +91,24 @@ pub proof fn next_term(weights: [Int], count: Int, f: fn(Int) -> Int, prime: Int
   rem_of_sum(weighted_sum(weights[..count], f), weights[count], f(count), prime)
 }
 
+pub proof fn one_weight_changes(weights: [Int], at: Int, weight: Int, f: fn(Int) -> Int) {
+  require 0 <= at < weights.size
+  decreases weights.size
+
+  spec changed = weights.with_item_at(at, weight)
+  claim weighted_sum(changed, f) == weighted_sum(weights, f) + (weight - weights[at]) * f(at)
+
+  last = weights.size - 1
+  weighted_sum_grows(weights, last, f)
+  weighted_sum_grows(changed, last, f)
+  if at < last {
+    one_weight_changes(weights[..last], at, weight, f)
+    prove changed[..last] == weights[..last].with_item_at(at, weight)
+  } else {
+    prove changed[..last] == weights[..last]
+  }
+}
+
 pub proof fn items_add(weights: [Int], f: fn(Int) -> Int, factor: Int, g: fn(Int) -> Int) {
   decreases weights.size
   claim weighted_sum(weights, at => f(at) + factor * g(at))
