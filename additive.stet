@@ -48,6 +48,8 @@ pub type Rule { pub readonly weights: List<Int>, pub readonly prime: Int, pub re
 // The weights go from left to right, and the middle one is for the cell itself. So [1, 1, 0] adds
 // each cell to its left neighbor, which draws Pascal's triangle. A weight can be any Int.
 pub fn Rule.new(weights: [Int], prime: Int, ends: Ends) -> Rule fails Problem {
+  claim terminates
+  claim never panics
   claim fails == (not passes_miller_rabin(prime) or weights.size % 2 == 0)
   claim if fails problem {
     problem == if passes_miller_rabin(prime) { :no_middle_weight } else { :not_prime(prime) }
@@ -76,6 +78,8 @@ internal fn Rule.with_weights(self, weights: [Int]) -> Rule {
 
 // Returns the next generation.
 pub fn Rule.step(self, row: [Int]) -> List<Int> fails Problem {
+  claim terminates
+  claim never panics
   claim fails == not are_remainders(row, @prime)
   claim if fails problem { names_bad_number(problem, row, @prime) }
   claim if succeeds { result == next(self, row) }
@@ -86,6 +90,8 @@ pub fn Rule.step(self, row: [Int]) -> List<Int> fails Problem {
 
 // Returns the row that `generations` single steps would give.
 pub fn Rule.jump(self, row: [Int], generations: Int) -> List<Int> fails Problem {
+  claim terminates
+  claim never panics except [modular.not_really_prime]
   claim fails == (generations < 0 or not are_remainders(row, @prime))
   claim if fails problem { explains_trip(problem, row, generations, @prime) }
   claim if succeeds { result == after(self, row, generations) }
@@ -95,6 +101,8 @@ pub fn Rule.jump(self, row: [Int], generations: Int) -> List<Int> fails Problem 
 
 // The same as `jump`, for a number of generations that may not fit in an Int.
 pub fn Rule.jump_far(self, row: [Int], generations: big.Nat) -> List<Int> fails Problem {
+  claim terminates
+  claim never panics except [modular.not_really_prime]
   claim fails == not are_remainders(row, @prime)
   claim if fails problem { names_bad_number(problem, row, @prime) }
   claim if succeeds { result == after(self, row, generations.value()) }
@@ -106,6 +114,8 @@ pub fn Rule.jump_far(self, row: [Int], generations: big.Nat) -> List<Int> fails 
 // Returns the rows that become the target after exactly that many generations. If there are none,
 // it returns a check that shows why.
 pub fn Rule.ancestors(self, target: [Int], generations: Int = 1) -> Ancestry fails Problem {
+  claim terminates
+  claim never panics except [modular.not_really_prime]
   claim fails == (generations < 0 or not are_remainders(target, @prime))
   claim if fails problem { explains_trip(problem, target, generations, @prime) }
   claim if succeeds { result.answers(self, target, generations) }
@@ -115,6 +125,8 @@ pub fn Rule.ancestors(self, target: [Int], generations: Int = 1) -> Ancestry fai
 
 // The same as `ancestors`, for a number of generations that may not fit in an Int.
 pub fn Rule.ancestors_far(self, target: [Int], generations: big.Nat) -> Ancestry fails Problem {
+  claim terminates
+  claim never panics except [modular.not_really_prime]
   claim fails == not are_remainders(target, @prime)
   claim if fails problem { names_bad_number(problem, target, @prime) }
   claim if succeeds { result.answers(self, target, generations.value()) }
@@ -126,6 +138,8 @@ pub fn Rule.ancestors_far(self, target: [Int], generations: big.Nat) -> Ancestry
 // Returns all the rows of that width that ever become blank, including the blank row itself. For
 // those that are gone by a certain generation, ask for the blank row's ancestors.
 pub fn Rule.vanishing(self, width: Size) -> Family {
+  claim terminates
+  claim never panics except [modular.not_really_prime]
   claim result.is_for(self, blank(width), width)
 
   // However long it takes, no other row ever vanishes.

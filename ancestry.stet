@@ -30,6 +30,8 @@ pub type Check { pub readonly weights: List<Int>, pub readonly prime: Int }
   claim @prime >= 2 and are_remainders(@weights, @prime)
 
 pub fn Check.passes(self, row: [Int]) -> Bool fails Problem {
+  claim terminates
+  claim never panics
   claim fails == (row.size != @weights.size or not are_remainders(row, @prime))
   claim if fails problem { explains_list(problem, row, @weights.size, @prime) }
   claim if succeeds { result == passes(row, @weights, @prime) }
@@ -112,6 +114,8 @@ pub spec fn Family.row_for(self, choices: [Int]) -> [Int] {
 
 // Returns how many remainders can be chosen freely in `pick`.
 pub fn Family.freedom(self) -> Size {
+  claim terminates
+  claim never panics
   claim result == @directions().size
 
   @chains.sum(chain => chain.length)
@@ -119,6 +123,8 @@ pub fn Family.freedom(self) -> Size {
 
 // Returns how many rows there are, which is the prime to the power of `freedom()`.
 pub fn Family.count(self) -> big.Nat {
+  claim terminates
+  claim never panics except ["deep recursion"]
   claim result.value() == @rule.prime.power(@directions().size)
   claim if is_prime_number(@rule.prime) { @lists_each_row_once(result.value()) }
 
@@ -130,6 +136,8 @@ pub fn Family.count(self) -> big.Nat {
 // Returns the row for a list of `freedom()` remainders. Each list gives a different row, so random
 // choices give every row the same chance.
 pub fn Family.pick(self, choices: [Int]) -> List<Int> fails Problem {
+  claim terminates
+  claim never panics
   claim fails == (choices.size != @directions().size or not are_remainders(choices, @rule.prime))
   claim if fails problem {
     explains_list(problem, choices, @directions().size, @rule.prime)
@@ -145,6 +153,8 @@ pub fn Family.pick(self, choices: [Int]) -> List<Int> fails Problem {
 
 // Returns the rows one by one, from index 0, and none if the index isn't from 0 to `count() - 1`.
 pub fn Family.get(self, index: Int) -> List<Int>? {
+  claim terminates
+  claim never panics
   claim (result is not none) == (0 <= index < @rule.prime.power(@directions().size))
   claim if result is some(row) { leads_to(@rule, row, @generations.value(), @target) }
   claim if result is some(row) { row == @row_at(index) }
@@ -167,8 +177,9 @@ pub fn Family.get(self, index: Int) -> List<Int>? {
 }
 
 fn Family.member(self, choices: [Int]) -> List<Int> {
+  claim never panics
   spec steps = @generations.value()
-  proved require choices.size == @directions().size
+  proved require choices.size == @directions().size, are_remainders(choices, @rule.prime)
   claim leads_to(@rule, result, steps, @target) and result == @row_for(choices)
 
   var row = copy @example, used = 0
@@ -179,6 +190,8 @@ fn Family.member(self, choices: [Int]) -> List<Int> {
     invariant leads_to(@rule, row, steps, @target)
     invariant used == done.size and row == plus(@example, 1, offset, @rule.prime)
 
+    prove @chains[..at + 1][..at] == @chains[..at]
+    prove 0 <= used <= used + chain.length <= choices.size
     weights = choices[used..used + chain.length]
     change = stepping.sum_of_generations(@mover, chain.first, weights)
     spec before = row
@@ -188,7 +201,6 @@ fn Family.member(self, choices: [Int]) -> List<Int> {
     proof rows.steps_are_additive(@rule, before, 1, change, steps)
     proof choosing.chain_adds_its_mix(done, @mover, chain.first, chain.length, choices)
     proof rows.sums_regroup(@example, offset, change, @rule.prime)
-    prove @chains[..at + 1][..at] == @chains[..at]
     used += chain.length
   }
 
@@ -269,8 +281,9 @@ fn find_check(
   modular.not_really_prime(rule.prime)
 }
 
+// The search is proved to pass this. It stays as a second guard on the promise that matters most.
 fn confirm(rule: Rule, row: [Int], generations: big.Nat, target: [Int]) {
-  claim leads_to(rule, row, generations.value(), target)
+  proved require leads_to(rule, row, generations.value(), target)
 
   is_row = row.all(cell => 0 <= cell < rule.prime)
   if not is_row or rule.advance(row, generations) != target {

@@ -182,7 +182,8 @@ fn trim(edit list: List<Int>) {
 }
 
 fn Echelon.add_slid(self, edit totals: List<Int>, factor: Int, items: [Int], slide: Int) {
-  proved require are_remainders(totals, @prime), are_remainders(items, @prime), slide >= 0
+  proved require are_remainders(totals, @prime), are_remainders(items, @prime)
+  proved require 0 <= factor < @prime, 0 <= slide <= Size.largest()
   claim totals.size
     == if items.size == 0 { old totals.size } else { max(old totals.size, slide + items.size) }
   claim every at in 0..totals.size {

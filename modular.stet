@@ -14,6 +14,8 @@ const max_small_prime = (1 << 31) - 1
 const witnesses = [2, 3, 5, 7, 11, 13, 17, 19, 23, 29, 31, 37]
 
 pub fn negative(a: Int, prime: Int) -> Int {
+  proved require 0 <= a < prime
+
   if a == 0 { 0 } else { prime - a }
 }
 
@@ -121,18 +123,15 @@ fn is_probable_prime(n: Int, witness: Int) -> Bool {
 // Returns the remainder of the sum of each weight times its item.
 pub fn dot(weights: [Int], items: [Int], prime: Int) -> Int {
   require weights.size == items.size
-  claim if prime > 0 and are_remainders(weights, prime) and are_remainders(items, prime) {
-    result == rem(weighted_sum(weights, k => item_at(items, k)), prime)
-  }
+  proved require prime > 0, are_remainders(weights, prime), are_remainders(items, prime)
+  claim result == rem(weighted_sum(weights, k => item_at(items, k)), prime)
 
   var total: i128 = 0
   for at, weight in weights {
-    invariant if prime > 0 and are_remainders(weights, prime) and are_remainders(items, prime) {
-      total >= 0
-        and rem(total, prime) == rem(weighted_sum(weights[..at], k => item_at(items, k)), prime)
-    }
+    invariant 0 <= total < 1 << 126
+    invariant rem(total, prime) == rem(weighted_sum(weights[..at], k => item_at(items, k)), prime)
 
-    proof if prime > 0 {
+    proof {
       sums.weighted_sum_grows(weights, at, k => item_at(items, k))
       sums.rem_of_sum(total, weight, items[at], prime)
       sums.rem_of_sum(weighted_sum(weights[..at], k => item_at(items, k)), weight, items[at], prime)

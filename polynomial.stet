@@ -8,13 +8,14 @@ import ./proofs/recurrences { fails_at, fits, is_shortest, run_sum }
 import ./proofs/sums
 
 pub fn product(a: [Int], b: [Int], prime: Int) -> List<Int> {
-  claim if are_remainders(b, prime) { result == times(a, b, prime) }
+  proved require are_remainders(a, prime), are_remainders(b, prime)
+  claim result == times(a, b, prime)
 
   if a.is_empty() or b.is_empty() { return [] }
   var total = List.filled(a.size + b.size - 1, 0)
   for at, coefficient in a {
     // The terms of `a` before this one have been multiplied out.
-    invariant if are_remainders(b, prime) { total == partial_product(a, b, at, prime) }
+    invariant total == partial_product(a, b, at, prime)
 
     modular.add_multiple(edit total[at..at + b.size], coefficient, b, prime)
   }
@@ -25,15 +26,13 @@ pub fn product(a: [Int], b: [Int], prime: Int) -> List<Int> {
 // The result is shorter than the divisor, and may end in zeros.
 fn remainder(dividend: [Int], divisor: [Int], prime: Int) -> List<Int> {
   require divisor.last() == 1
-  spec is_valid = are_remainders(dividend, prime) and are_remainders(divisor, prime)
-  claim if is_valid { result == reduced(dividend, divisor, prime) }
+  proved require are_remainders(dividend, prime), are_remainders(divisor, prime)
+  claim result == reduced(dividend, divisor, prime)
 
   var left = copy dividend
   while left.size >= divisor.size {
-    invariant if is_valid {
-      are_remainders(left, prime)
-        and reduced(left, divisor, prime) == reduced(dividend, divisor, prime)
-    }
+    invariant are_remainders(left, prime)
+    invariant reduced(left, divisor, prime) == reduced(dividend, divisor, prime)
 
     factor = modular.negative(left[left.size - 1], prime)
     modular.add_multiple(edit left[left.size - divisor.size..], factor, divisor, prime)
@@ -46,14 +45,12 @@ fn remainder(dividend: [Int], divisor: [Int], prime: Int) -> List<Int> {
 // Returns the remainder of x to a power, by repeated squaring.
 pub fn power_of_x(exponent: big.Nat, divisor: [Int], prime: Int) -> List<Int> {
   require divisor.last() == 1
-  spec is_valid = are_remainders(divisor, prime)
-  claim if is_valid { result == x_to_the(exponent.value(), divisor, prime) }
+  proved require are_remainders(divisor, prime)
+  claim result == x_to_the(exponent.value(), divisor, prime)
 
   var power: List<Int> = [1]
   for bit in reverse 0..exponent.bit_length() {
-    invariant if is_valid {
-      power == x_to_the(exponent.value() / big.power(2, bit), divisor, prime)
-    }
+    invariant power == x_to_the(exponent.value() / big.power(2, bit), divisor, prime)
 
     power = product(power, power, prime)
     if exponent.has_bit(bit) { power = product([0, 1], power, prime) }

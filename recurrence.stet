@@ -109,7 +109,9 @@ fn probe_for(row: [Int], nonzero: Int, prime: Int, edit rng: random.Rng) -> List
 }
 
 fn read_generations(rule: Rule, probe: [Int], row: [Int], count: Int) -> List<Int> {
-  proved require are_remainders(probe, rule.prime), are_remainders(row, rule.prime)
+  proved require probe.size == row.size,
+    are_remainders(probe, rule.prime),
+    are_remainders(row, rule.prime)
   claim result == readings(rule, probe, row, count) and are_remainders(result, rule.prime)
 
   var terms = List<Int>(), current = copy row

@@ -25,6 +25,7 @@ pub fn jump(rule: Rule, row: [Int], generations: big.Nat) -> List<Int> {
     invariant done >= 0 and stride >= 1 and done + left.value() * stride == generations.value()
     invariant current.size == row.size and if is_valid { current == after(rule, row, done) }
     invariant left.value() == 0 or pattern == after(rule, lone_one(row.size), stride)
+    decreases left.value()
 
     (higher, digit) = split_last_digit(left, rule.prime)
     current = stamp_repeatedly(rule, pattern, current, digit, proof_only(Steps { count: stride }))
@@ -45,7 +46,8 @@ pub fn jump(rule: Rule, row: [Int], generations: big.Nat) -> List<Int> {
 fn split_last_digit(number: big.Nat, base: Int) -> (big.Nat, Int) {
   claim result.0.value() * base + result.1 == number.value() and result.1 >= 0
 
-  division = number.div_rem(big.Nat.from_u64(u64(base))) else panic("the base isn't 0")
+  // With a divisor of one word, long division is as quick as any, and it doesn't recurse.
+  division = number.long_div_rem(big.Nat.from_u64(u64(base))) else panic("the base isn't 0")
   (division.quotient, Int(division.remainder.to_u64() else panic("a digit is below its base")))
 }
 
@@ -92,6 +94,8 @@ fn stamp_repeatedly(
 // Takes the pattern's steps at once. It costs one pass over the row for each nonzero cell of the
 // pattern.
 fn stamp(rule: Rule, pattern: [Int], row: [Int]) -> List<Int> {
+  proved require are_remainders(pattern, rule.prime)
+
   spec is_valid = are_remainders(row, rule.prime)
   claim result.size == row.size and if is_valid { result == stamped(rule, pattern, row) }
 

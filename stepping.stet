@@ -38,6 +38,8 @@ spec fn total_so_far(rule: Rule, row: [Int], place: Int, count: Int) -> Int {
 
 // Returns weights[0] times the row, plus weights[1] times its next generation, and so on.
 pub fn sum_of_generations(rule: Rule, row: [Int], weights: [Int]) -> List<Int> {
+  proved require are_remainders(weights, rule.prime)
+
   spec is_valid = are_remainders(row, rule.prime)
   claim if is_valid { result == mix(rule, row, weights) }
 
@@ -57,6 +59,7 @@ pub fn sum_of_generations(rule: Rule, row: [Int], weights: [Int]) -> List<Int> {
 // Adds to each total `weight` times the cell that's `offset` places to its right in the row.
 pub fn add_neighbors(edit totals: [Int], weight: Int, row: [Int], offset: Int, rule: Rule) {
   require totals.size == row.size
+  proved require 0 <= weight < rule.prime, -Size.largest() <= offset <= Size.largest()
   claim if are_remainders(old totals, rule.prime) and are_remainders(row, rule.prime) {
     every at in 0..row.size {
       totals[at] == rem((old totals)[at] + weight * cell(rule, row, at + offset), rule.prime)
@@ -78,6 +81,7 @@ pub fn add_neighbors(edit totals: [Int], weight: Int, row: [Int], offset: Int, r
 // The same, but only for the neighbors that are inside the row.
 fn add_overlap(edit totals: [Int], weight: Int, row: [Int], offset: Int, prime: Int) {
   require totals.size == row.size
+  proved require 0 <= weight < prime, -Size.largest() <= offset <= Size.largest()
   claim if are_remainders(old totals, prime) and are_remainders(row, prime) {
     every at in 0..row.size {
       totals[at]
