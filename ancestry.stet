@@ -190,8 +190,6 @@ fn Family.member(self, choices: [Int]) -> List<Int> {
     invariant leads_to(@rule, row, steps, @target)
     invariant used == done.size and row == plus(@example, 1, offset, @rule.prime)
 
-    prove @chains[..at + 1][..at] == @chains[..at]
-    prove 0 <= used <= used + chain.length <= choices.size
     weights = choices[used..used + chain.length]
     change = stepping.sum_of_generations(@mover, chain.first, weights)
     spec before = row

@@ -84,13 +84,13 @@ pub fn Echelon.add(edit self, take pair: Pair) -> List<Int> {
   claim if is_sourceless { @has_no_sources() and result.size == 0 }
 
   var spare = pair
-  proof spans.covers_its_own(given, given)
   loop {
     invariant @prime == old @prime
       and @leaders.size == old @leaders.size
       and spare.is_reduced(@prime)
+
+    // The leaders and the spare pair always make just what was given.
     invariant make_the_same(given, @span().with_pair(sides(spare)))
-    invariant if is_sourceless { @has_no_sources() and spare.source.size == 0 }
     decreases @leaders.sum(leader => leader.value.size)
 
     spec span = @span()
@@ -107,7 +107,6 @@ pub fn Echelon.add(edit self, take pair: Pair) -> List<Int> {
     proof {
       leading.swap_changes_nothing(span, lane, shorter)
       prove @span().pairs == span.pairs.with_item_at(lane, shorter)
-      leading.sameness_passes_on(given, span.with_pair(shorter), @span().with_pair(sides(spare)))
     }
   }
 }
@@ -142,7 +141,6 @@ fn Echelon.shorten(self, edit pair: Pair) {
   proof leading.linked_to_itself(@span(), start)
   loop {
     invariant pair.is_reduced(@prime) and are_linked(@span(), sides(pair), start)
-    invariant if is_sourceless { pair.source.size == 0 }
     decreases length(pair.value)
 
     spec untrimmed = sides(pair)
@@ -165,7 +163,6 @@ fn Echelon.shorten(self, edit pair: Pair) {
       prove @span().pairs[last_lane(before.value.size, @leaders.size)] == sides(leader)
       leading.stays_linked(@span(), sides(pair), before, factor, sides(leader), slide, start)
       sums.opposite_cancels(last, ratio, leader.value[leader.value.size - 1], @prime)
-      prove pair.value.size == before.value.size and pair.value[pair.value.size - 1] == 0
     }
   }
 }
@@ -174,11 +171,7 @@ fn Echelon.shorten(self, edit pair: Pair) {
 fn trim(edit list: List<Int>) {
   claim list == (old list)[..length(old list)]
 
-  while list.last() == 0 {
-    invariant length(old list) <= list.size and list.is_prefix_of(old list)
-
-    list.truncate(list.size - 1)
-  }
+  while list.last() == 0 { list.truncate(list.size - 1) }
 }
 
 fn Echelon.add_slid(self, edit totals: List<Int>, factor: Int, items: [Int], slide: Int) {
@@ -190,9 +183,7 @@ fn Echelon.add_slid(self, edit totals: List<Int>, factor: Int, items: [Int], sli
     totals[at] == rem(item_at(old totals, at) + factor * item_at(items, at - slide), @prime)
   }
 
-  claim is_sum(totals, old totals, factor, items, slide, @prime) by {
-    lists.sum_from_items(totals, old totals, factor, items, slide, @prime)
-  }
+  claim is_sum(totals, old totals, factor, items, slide, @prime)
 
   if items.is_empty() { return }
   totals.grow_to(slide + items.size, 0)

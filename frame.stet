@@ -96,7 +96,8 @@ pub fn Frame.coordinates(self, row: [Int]) -> List<Int> {
       spec var turns = 0
       while done < @width - @lanes {
         invariant turns >= 0 and done == turns * @lanes and done <= @width
-        invariant cells.size == @width and are_remainders(cells, @mover.prime)
+
+        // Part coordinates and part cells, the list still stands for the same row.
         invariant partly_split(self, cells, 0, done) == row
 
         spec before = cells

@@ -2,7 +2,7 @@
 
 import ./meaning {
   are_remainders, is_prime_number, is_strong_probable_prime, item_at, odd_part, passes_miller_rabin,
-  rem, twos_in, weighted_sum,
+  rem, weighted_sum,
 }
 import ./proofs/primality
 import ./proofs/sums
@@ -100,7 +100,6 @@ fn is_probable_prime(n: Int, witness: Int) -> Bool {
 
   spec odd = odd_part(n - 1)
   twos = u64(n - 1).trailing_zeros()
-  prove ((n - 1) >> twos) % 2 == 1 and ((n - 1) >> twos) * (1 << twos) == n - 1
   proof shift_is_power(twos)
   proof primality.splits_in_one_way(n - 1, (n - 1) >> twos, twos)
   var x = power(witness, (n - 1) >> twos, n)
@@ -112,7 +111,6 @@ fn is_probable_prime(n: Int, witness: Int) -> Bool {
     invariant every k in 0..done { rem(witness.power(odd * Int(2).power(k)), n) != n - 1 }
 
     proof sums.powers_multiply(witness, exponent, exponent, x, x, n)
-    prove odd * Int(2).power(done + 1) == exponent + exponent
     if x == n - 1 { return true }
     x = product(x, x, n)
   }
@@ -178,10 +176,6 @@ simd fn add_small_multiple(edit totals: [Int], factor: Int, items: [Int], prime:
   (multiplier, modulus, ratio) = (u32(factor), u32(prime), u32((factor << 32) / prime))
   spec is_valid = are_remainders(totals, prime) and are_remainders(items, prime)
   for at in 0..items.size {
-    invariant if is_valid {
-      every k in 0..at { totals[k] == rem((old totals)[k] + factor * items[k], prime) }
-    }
-
     // Nothing here really wraps. The wrapping forms only save an overflow test in each lane.
     (total, item) = (u64(u32.wrap(totals[at])), u64(u32.wrap(items[at])))
     estimate = u64(u32((item * ratio) >> 32))

@@ -99,7 +99,6 @@ pub fn shortest_recurrence(terms: [Int], prime: Int) -> List<Int> {
     at = max(0, start)
     ratio = modular.quotient(error, previous_error, prime)
     factor = modular.negative(ratio, prime)
-    prove mended == blank(max(0, -start)) + current
     modular.add_multiple(edit mended[at..at + previous.size], factor, previous, prime)
     prove mended == plus_at(blank(max(0, -start)) + current, at, factor, previous, prime)
     proof if previous_end > 0 {

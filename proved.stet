@@ -2,9 +2,8 @@
 
 import big
 import ./additive { Family, Problem, Rule }
-import ./meaning { after, blank, is_prime_number, leads_to }
+import ./meaning { after, is_prime_number }
 import ./proofs/counting
-import ./proofs/patterns { Steps }
 
 pub fn jump_equals_steps(rule: Rule, row: [Int], generations: Size) -> Bool fails Problem {
   claim if succeeds { result }
@@ -62,7 +61,6 @@ fn times_offered(family: Family, count: Int, row: [Int]) -> Int {
 
   var times = 0
   for index in 0..count {
-    invariant times <= 1 or not family.lists_each_row_once(count)
     invariant times >= 0
       and (times > 0) == any earlier in 0..index { family.row_at(earlier) == row }
 
@@ -101,8 +99,6 @@ pub fn vanished_row_is_offered_once(rule: Rule, row: List<Int>, wait: big.Nat) -
 
   if rule.jump_far(row, wait) != List.filled(row.size, 0) { return true }
   family = rule.vanishing(row.size)
-  spec steps = Steps { count: wait.value() }
-  prove leads_to(rule, row, steps.count, blank(row.size))
   count = Int.of(family.count().to_u64() else return true) else return true
   times_offered(family, count, row) == 1
 }

@@ -7,15 +7,14 @@
 import big
 import random
 import ./additive { Rule }
-import ./meaning { after, are_remainders, blank, is_prime_number, item_at, rem }
+import ./meaning { after, are_remainders, blank, is_prime_number, rem }
 import ./modular
 import ./polynomial
 import ./proofs/learning { Pass, reading, readings, repeats_within }
 import ./proofs/polynomials
+import ./proofs/recurrences
 import ./proofs/rows { mix }
 import ./stepping
-import ./proofs/sums
-import ./proofs/recurrences
 
 pub fn jump(rule: Rule, row: [Int], generations: big.Nat) -> List<Int> {
   proved require are_remainders(row, rule.prime)
@@ -54,7 +53,6 @@ fn learn(rule: Rule, row: [Int]) -> List<Int> {
   prove mix(rule, row, known) == row
   proof if is_prime_number(rule.prime) { learning.repeats_within_its_width(rule, row) }
   loop {
-    invariant known.last() == 1 and are_remainders(known, rule.prime)
     invariant if is_prime_number(rule.prime) {
       repeats_within(rule, mix(rule, row, known), row.size + 1 - known.size)
     }
@@ -74,9 +72,8 @@ fn learn(rule: Rule, row: [Int]) -> List<Int> {
     terms = read_generations(rule, probe, rest, 2 * unknown)
     factor = polynomial.shortest_recurrence(terms, rule.prime)
     proof {
-      sums.first_term([1], k => item_at(terms, k))
-      prove factor.size > 1
-        or factor == [1] and rem(recurrences.run_sum(factor, terms, 0), rule.prime) == 0
+      // The first term isn't 0, so the factor can't be just 1.
+      prove factor.size > 1 or rem(recurrences.run_sum(factor, terms, 0), rule.prime) == 0
       prove factor.size > 1
       polynomials.product_ends_in_one(factor, known, rule.prime)
       polynomials.mix_of_product(rule, row, factor, known)

@@ -101,6 +101,7 @@ fn stamp(rule: Rule, pattern: [Int], row: [Int]) -> List<Int> {
 
   var total = List.filled(row.size, 0)
   for at, weight in pattern {
+    // The pattern's cells before this one have been stamped.
     invariant if is_valid { total == stamped(rule, pattern[..at], row) }
 
     stepping.add_neighbors(edit total, weight, row, -at, rule)

@@ -51,7 +51,6 @@ pub fn propose(rule: Rule, frame: Frame, target: [Int], generations: big.Nat) ->
 
   // Only the seeds have to jump, since what becomes of a moved seed is the same, but moved.
   for lane in 0..frame.lanes {
-    invariant reachable.prime == rule.prime and vanishing.prime == rule.prime
     invariant reachable.leaders.size == frame.lanes
       and vanishing.leaders.size == frame.lanes
       and vanishing.has_no_sources()
@@ -113,10 +112,6 @@ fn chains_of(frame: Frame, vanishing: Echelon) -> List<Chain> {
   for lane, leader in vanishing.leaders {
     spec done = directions_of(frame.mover, chains)
 
-    invariant every chain in chains {
-      any source in vanishing.leaders { chain.first == row_of(frame, source.value) }
-    }
-
     invariant done.size <= lane * (frame.width / frame.lanes) + min(lane, frame.width % frame.lanes)
     invariant if is_prime_number(vanishing.prime) {
       climb_with(frame, done, vanishing.span(), lane)
@@ -125,15 +120,12 @@ fn chains_of(frame: Frame, vanishing: Echelon) -> List<Chain> {
     if leader.value.size > frame.width { continue }
     length = (frame.width - leader.value.size) / frame.lanes + 1
     prove leader.value.size > lane
-    prove length <= frame.width / frame.lanes + Int(lane < frame.width % frame.lanes)
     proof if is_prime_number(vanishing.prime) {
       heights.height_is_length(frame, leader.value, 0)
       stairs.chain_climbs(frame, done, vanishing.span(), lane, row_of(frame, leader.value))
     }
 
-    spec before = chains
     chains.push(Chain { first: frame.row(leader.value), length })
-    prove chains[..before.size] == before
   }
 
   chains

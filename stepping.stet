@@ -1,6 +1,6 @@
 // Single steps, for rows that are known to hold remainders.
 
-import ./additive { Ends, Rule }
+import ./additive { Rule }
 import ./meaning { after, are_remainders, cell, next, rem, weighted_sum }
 import ./modular
 import ./proofs/rows { mix }

@@ -92,12 +92,6 @@ proof fn furthest_terms_cancel(span: Span, terms: [Term], made: Sides, top: Term
   } by {
     like_terms_add(terms, top, place)
     spans.total_at(up_to(terms, size), made, prime, place)
-    sums.multiples_add(
-      total(up_to(terms, size), place) - made.item(place),
-      -top.pair.item(place.back(top.slide)),
-      weight,
-      prime,
-    )
   }
 }
 
@@ -139,7 +133,6 @@ proof fn last_coordinate_has_a_term(span: Span, terms: [Term], made: Sides) {
     leaders.same_lane(size, terms[at].pair.value.size, span.lanes)
   } else {
     longer_terms_cancel(span, terms, made, size)
-    prove up_to(terms, size) == up_to(terms, size - 1)
     nothing_beyond(terms, size - 1, size - 1)
     spans.total_at(up_to(terms, size), made, span.prime, Place { is_source: false, at: size - 1 })
     sums.same_remainder(0, made.value[size - 1], span.prime)
@@ -151,7 +144,6 @@ pub proof fn made_value_has_a_leader(span: Span, made: Sides) {
   require length(made.value) > 0, are_remainders(made.value, span.prime)
   claim has_leader_for(span, length(made.value))
 
-  unfold span.makes(made)
   prove every recipe: Recipe {
     if span.allows(recipe.terms) and adds_up_to(recipe.terms, made, span.prime) {
       has_leader_for(span, length(made.value))
@@ -168,7 +160,6 @@ pub proof fn lost_source_is_made(span: Span, lost: Span, made: Sides) {
   require every pair in span.pairs { pair.value.size > 0 or lost.pairs.has(pair.flipped()) }
   claim lost.makes(made.flipped())
 
-  unfold span.makes(made)
   prove every recipe: Recipe {
     if span.allows(recipe.terms) and adds_up_to(recipe.terms, made, span.prime) {
       lost.makes(made.flipped())

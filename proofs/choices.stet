@@ -89,16 +89,12 @@ pub spec fn is_unreachable(rule: Rule, target: [Int], generations: Int) -> Bool 
 pub proof fn isnt_an_ancestor(rule: Rule, row: Numbers, target: [Int], generations: Int) {
   require is_unreachable(rule, target, generations)
   claim not leads_to(rule, row.items, generations, target)
-
-  unfold is_unreachable(rule, target, generations)
 }
 
 pub proof fn combined_by(directions: [List<Int>], choices: Numbers, row: [Int], prime: Int) {
   require are_choices(choices.items, directions.size, prime),
     combination(directions, choices.items, row.size, prime) == row
   claim is_combination(directions, row, prime)
-
-  unfold is_combination(directions, row, prime)
 }
 
 pub proof fn vanishing_row_is_combination(
@@ -113,8 +109,6 @@ pub proof fn vanishing_row_is_combination(
     leads_to(rule, row.items, generations, blank(width))
 
   claim is_combination(directions, row.items, rule.prime)
-
-  unfold are_complete(directions, rule, generations, width)
 }
 
 pub proof fn combinations_add(
@@ -171,7 +165,6 @@ pub proof fn blank_is_combination(directions: [List<Int>], width: Int, prime: In
   claim is_combination(directions, blank(width), prime)
 
   lone_choice(directions, blank(directions.size), -1, width, prime)
-  combined_by(directions, Numbers { items: blank(directions.size) }, blank(width), prime)
 }
 
 pub proof fn direction_is_combination(directions: [List<Int>], at: Int, width: Int, prime: Int) {
@@ -180,7 +173,6 @@ pub proof fn direction_is_combination(directions: [List<Int>], at: Int, width: I
 
   items = lists.unit(at) + blank(directions.size - at - 1)
   lone_choice(directions, items, at, width, prime)
-  combined_by(directions, Numbers { items }, directions[at], prime)
 }
 
 pub proof fn sum_is_combination(
@@ -196,8 +188,6 @@ pub proof fn sum_is_combination(
   spec sum = plus(a, factor, b, prime)
   claim is_combination(directions, sum, prime)
 
-  unfold is_combination(directions, a, prime)
-  unfold is_combination(directions, b, prime)
   prove every x: Numbers {
     every y: Numbers {
       if x.items.size == directions.size
@@ -253,7 +243,6 @@ pub proof fn choices_are_unique(
   unfold are_independent(directions, width, prime)
   prove combination(directions, gap.items, width, prime) == blank(width)
   prove gap.items == blank(directions.size)
-  rows.sum_is_undone(a, -1, b, prime)
 }
 
 // The first `count` generations of a row.
@@ -291,16 +280,11 @@ pub proof fn chain_adds_its_mix(
     == plus(start, 1, mix(mover, first, choices[front.size..front.size + count]), prime)
 
   all = front + generations_of(mover, first, count)
-  if count == 0 {
-    prove all == front
-    return
-  }
+  if count == 0 { return }
 
   last = front.size + count - 1
   (before, row) = (mix(mover, first, choices[front.size..last]), after(mover, first, count - 1))
   chain_adds_its_mix(front, mover, first, count - 1, choices)
   prove all[..last] == front + generations_of(mover, first, count - 1)
-  prove choices[front.size..last + 1][..count - 1] == choices[front.size..last]
   polynomials.regroup(start, 1, before, row, 0, choices[last], choices[last], prime)
-  prove plus(start, 0, row, prime) == start
 }

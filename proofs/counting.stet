@@ -3,7 +3,7 @@
 import big
 import ../ancestry { Family }
 import ../meaning { are_remainders, is_prime_number }
-import ./choices { Numbers, are_choices, combination, is_combination }
+import ./choices { Numbers, are_choices, combination }
 import ./rows { plus }
 
 // The number's lowest digits, from the lowest up.
@@ -26,10 +26,7 @@ proof fn digits_give_number_back(number: Int, base: Int, count: Int) {
   decreases count
   claim number_of(digits_of(number, base, count), base) == number
 
-  if count > 0 {
-    digits_give_number_back(number / base, base, count - 1)
-    prove digits_of(number, base, count)[1..] == digits_of(number / base, base, count - 1)
-  }
+  if count > 0 { digits_give_number_back(number / base, base, count - 1) }
 }
 
 proof fn number_gives_digits_back(digits: [Int], base: Int) {
@@ -39,10 +36,7 @@ proof fn number_gives_digits_back(digits: [Int], base: Int) {
   spec number = number_of(digits, base)
   claim 0 <= number < base.power(digits.size) and digits_of(number, base, digits.size) == digits
 
-  if digits.size > 0 {
-    number_gives_digits_back(digits[1..], base)
-    prove number % base == digits[0] and number / base == number_of(digits[1..], base)
-  }
+  if digits.size > 0 { number_gives_digits_back(digits[1..], base) }
 }
 
 proof fn chosen_row_is_ancestor(family: Family, chosen: [Int]) {
@@ -73,9 +67,6 @@ pub proof fn choices_give_their_own_rows(family: Family, a: [Int], b: [Int]) {
   width = family.target.size
   (x, y) = (combination(directions, a, width, prime), combination(directions, b, width, prime))
   prove plus(family.example, 1, x, prime) == plus(x, 1, family.example, prime)
-  prove plus(family.example, 1, y, prime) == plus(y, 1, family.example, prime)
-  rows.sum_is_undone(x, 1, family.example, prime)
-  rows.sum_is_undone(y, 1, family.example, prime)
   choices.choices_are_unique(directions, a, b, width, prime)
 }
 
@@ -94,7 +85,6 @@ proof fn ancestor_has_an_index(family: Family, row: [Int]) {
   choices.vanishing_row_is_combination(directions, family.rule, steps, gap)
   rows.sum_is_undone(row, -1, family.example, prime)
   prove plus(family.example, 1, gap.items, prime) == row
-  unfold is_combination(directions, gap.items, prime)
   prove every chosen: Numbers {
     if are_choices(chosen.items, directions.size, prime)
         and combination(directions, chosen.items, row.size, prime) == gap.items {
@@ -102,7 +92,6 @@ proof fn ancestor_has_an_index(family: Family, row: [Int]) {
     }
   } by {
     number_gives_digits_back(chosen.items, prime)
-    prove family.row_at(number_of(chosen.items, prime)) == row
   }
 }
 
@@ -122,7 +111,6 @@ pub proof fn count_is_exact(family: Family) {
     every earlier in 0..index { family.row_at(earlier) != family.row_at(index) }
   } by {
     digits_give_number_back(index, prime, freedom)
-    digits_give_number_back(earlier, prime, freedom)
     choices_give_their_own_rows(
       family,
       digits_of(earlier, prime, freedom),

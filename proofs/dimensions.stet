@@ -1,7 +1,7 @@
 // Of more rows than each has cells, one is a combination of those before it. That's because each
 // row that isn't gives the combinations a new length.
 
-import ../meaning { blank, is_prime_number }
+import ../meaning { is_prime_number }
 import ./choices { Numbers, are_choices, are_rows, combination, is_combination }
 import ./lists { cancelling_factor, length }
 import ./rows { plus }
@@ -24,13 +24,6 @@ spec fn lengths_made(directions: [List<Int>], width: Int, prime: Int, size: Int)
   if size <= 0 { return 0 }
   lengths_made(directions, width, prime, size - 1)
     + Int(is_length_made(directions, width, prime, size))
-}
-
-proof fn length_is_made(directions: [List<Int>], row: Numbers, prime: Int) {
-  require is_combination(directions, row.items, prime)
-  claim is_length_made(directions, row.items.size, prime, length(row.items))
-
-  unfold is_length_made(directions, row.items.size, prime, length(row.items))
 }
 
 proof fn same_choices(directions: [List<Int>], a: [Int], b: [Int], width: Int, prime: Int) {
@@ -80,7 +73,6 @@ proof fn lengths_stay_made(directions: [List<Int>], width: Int, prime: Int, size
 
   if size <= 0 { return }
   lengths_stay_made(directions, width, prime, size - 1, new)
-  unfold is_length_made(front, width, prime, size)
   prove every row: Numbers {
     if row.items.size == width
         and length(row.items) == size
@@ -89,7 +81,6 @@ proof fn lengths_stay_made(directions: [List<Int>], width: Int, prime: Int, size
     }
   } by {
     stays_a_combination(directions, row.items, prime)
-    length_is_made(directions, row, prime)
   }
 }
 
@@ -109,14 +100,11 @@ proof fn new_row_adds_a_length(directions: [List<Int>], row: [Int], prime: Int) 
   claim has_grown
 
   choices.blank_is_combination(front, width, prime)
-  prove length(row) > 0 or row == blank(width)
-  length_is_made(directions, Numbers { items: row }, prime)
   if not is_length_made(front, width, prime, length(row)) {
     lengths_stay_made(directions, width, prime, width, length(row))
     return
   }
 
-  unfold is_length_made(front, width, prime, length(row))
   prove every other: Numbers {
     if other.items.size == width
         and length(other.items) == length(row)
@@ -130,9 +118,6 @@ proof fn new_row_adds_a_length(directions: [List<Int>], row: [Int], prime: Int) 
     stays_a_combination(directions, other.items, prime)
     choices.sum_is_combination(directions, row, factor, other.items, prime)
     rows.sum_is_undone(row, factor, other.items, prime)
-    if is_combination(front, shorter, prime) {
-      choices.sum_is_combination(front, shorter, -factor, other.items, prime)
-    }
 
     new_row_adds_a_length(directions, shorter, prime)
   }
@@ -151,8 +136,6 @@ proof fn new_rows_take_lengths(directions: [List<Int>], width: Int, prime: Int, 
   if count == 0 { return }
   new_rows_take_lengths(directions, width, prime, count - 1)
   choices.direction_is_combination(directions[..count], count - 1, width, prime)
-  prove directions[..count][..count - 1] == directions[..count - 1]
-  prove not has_nothing_new(directions, count - 1, prime)
   new_row_adds_a_length(directions[..count], directions[count - 1], prime)
 }
 

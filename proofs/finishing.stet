@@ -113,7 +113,6 @@ proof fn ancestor_is_made(question: Question, finish: Finish, row: [Int], value:
 
   row_has_coordinates(frame, row, frame.width)
   heights.height_is_length(frame, source, 0)
-  unfold question.is_true(Sides { value, source })
   progress.true_pair_is_made(question, joined, finish.blanks, finish.images, Sides {
     value,
     source,
@@ -256,6 +255,4 @@ pub proof fn stuck_value_is_unreachable(question: Question, finish: Finish, valu
   } by {
     stuck_value_has_no_ancestor(question, finish, value, rest, row.items)
   }
-
-  unfold is_unreachable(question.rule, target, question.generations)
 }

@@ -83,7 +83,6 @@ proof fn sum_from(
   prove every at in 0..frame.width { left[at] == right[at] } by {
     (u, v, w) =
       (seeds(frame, a, from)[at], seeds(frame, b, from - slide)[at], seeds(frame, total, from)[at])
-    lists.sum_at(total, a, factor, b, slide, prime, from + place_of(frame, at))
     sums.same_remainder(u + factor * v, w, prime)
     polynomials.regroup_cell(
       next(frame.mover, x)[at],
@@ -104,11 +103,7 @@ proof fn slides_are_steps(frame: Frame, coordinates: [Int], turns: Int) {
   claim row_from(frame, coordinates, -turns * frame.lanes)
     == after(frame.mover, row_of(frame, coordinates), turns)
 
-  if turns > 0 {
-    slides_are_steps(frame, coordinates, turns - 1)
-    peel_seeds(frame, coordinates, -turns * frame.lanes)
-    prove seeds(frame, coordinates, -turns * frame.lanes) == blank(frame.width)
-  }
+  if turns > 0 { slides_are_steps(frame, coordinates, turns - 1) }
 }
 
 pub proof fn row_of_sum(frame: Frame, total: [Int], a: [Int], factor: Int, b: [Int], slide: Int) {

@@ -5,10 +5,10 @@ import ../frame { Frame }
 import ../meaning {
   after, are_remainders, blank, cell, is_prime_number, item_at, next, rem, weighted_sum,
 }
-import ./frames { place_of, row_from, row_of, seeds }
+import ./frames { place_of, row_from, row_of }
 import ./lists { length }
 import ./primality
-import ./rows { plus }
+import ./rows
 import ./sums
 
 // The row's cells in order of rank. Doing this twice gives the row back.
@@ -101,8 +101,6 @@ pub proof fn moves_raise(frame: Frame, row: [Int], moves: Int) {
       prime,
     )
   }
-
-  lists.length_is(cells, top)
 }
 
 pub proof fn only_blank_is_flat(frame: Frame, row: [Int]) {
@@ -180,7 +178,4 @@ pub proof fn ranked_cells_are_coordinates(frame: Frame, row: [Int]) {
   claim row_of(frame, cells) == row
 
   shifted_coordinates(frame, cells, 0)
-  prove every at in 0..frame.width {
-    row_of(frame, cells)[at] == ranked(frame, row_of(frame, cells))[place_of(frame, at)]
-  }
 }

@@ -11,8 +11,6 @@ pub spec fn last_lane(size: Int, lanes: Int) -> Int { rem(size - 1, lanes) }
 pub proof fn same_lane(a: Int, b: Int, lanes: Int) {
   require lanes > 0
   claim (last_lane(a, lanes) == last_lane(b, lanes)) == (rem(a - b, lanes) == 0)
-
-  sums.same_remainder(a - 1, b - 1, lanes)
 }
 
 // The span makes the difference between the two.
@@ -20,11 +18,7 @@ pub spec fn are_linked(span: Span, a: Sides, b: Sides) -> Bool {
   span.makes(a.plus(-1, b, 0, span.prime))
 }
 
-pub proof fn linked_to_itself(span: Span, pair: Sides) {
-  claim are_linked(span, pair, pair)
-
-  spans.makes_nothing(span, pair.plus(-1, pair, 0, span.prime))
-}
+pub proof fn linked_to_itself(span: Span, pair: Sides) { claim are_linked(span, pair, pair) }
 
 proof fn difference_grows(
   now: [Int],
@@ -45,13 +39,9 @@ proof fn difference_grows(
     item_at(grown, at) == rem(item_at(was, at) + factor * item_at(b, at - slide), prime)
   } by {
     (x, y) = (item_at(before, at) - item_at(start, at), item_at(now, at) - item_at(start, at))
-    prove item_at(was, at) == rem(x, prime) and item_at(grown, at) == rem(y, prime)
-    lists.sum_at(now, before, factor, b, slide, prime, at)
     sums.same_remainder(x + factor * item_at(b, at - slide), y, prime)
     sums.rem_of_sum(x, factor, item_at(b, at - slide), prime)
   }
-
-  lists.sum_from_items(grown, was, factor, b, slide, prime)
 }
 
 pub proof fn stays_linked(
@@ -89,8 +79,6 @@ pub proof fn trimmed_stays_linked(span: Span, now: Sides, before: Sides, start: 
   claim are_linked(span, now, start)
 
   leader = span.pairs[0]
-  unfold is_sum(now.value, before.value, 0, leader.value, 0, span.prime)
-  unfold is_sum(now.source, before.source, 0, leader.source, 0, span.prime)
   stays_linked(span, now, before, 0, leader, 0, start)
 }
 
@@ -103,9 +91,6 @@ pub proof fn opposite_is_cancelled(span: Span, value: [Int], source: [Int]) {
   require are_linked(span, Sides { value: [], source }, opposite(value, span.prime))
 
   claim span.makes(Sides { value, source })
-
-  lists.negated_is_opposite(value, span.prime)
-  prove plus_slid(source, -1, [], 0, span.prime) == source
 }
 
 pub proof fn linked_are_made_together(larger: Span, span: Span, a: Sides, b: Sides) {
@@ -116,11 +101,7 @@ pub proof fn linked_are_made_together(larger: Span, span: Span, a: Sides, b: Sid
   spans.made_by_larger(larger, span, gap, false)
   spans.plus_is_sum(a, -1, b, 0, prime)
   if larger.makes(b) { spans.makes_sum(larger, a, gap, 1, b, 0) }
-  if larger.makes(a) {
-    lists.difference_is_undone(a.value, b.value, prime)
-    lists.difference_is_undone(a.source, b.source, prime)
-    spans.makes_sum(larger, b, a, -1, gap, 0)
-  }
+  if larger.makes(a) { spans.makes_sum(larger, b, a, -1, gap, 0) }
 }
 
 pub spec fn make_the_same(a: Span, b: Span) -> Bool { a.covers(b) and b.covers(a) }
@@ -130,7 +111,6 @@ pub proof fn sameness_passes_on(a: Span, b: Span, c: Span) {
   claim make_the_same(a, c)
 
   spans.covering_passes_on(a, b, c)
-  spans.covering_passes_on(c, b, a)
 }
 
 pub proof fn either_link_will_do(span: Span, a: Sides, b: Sides) {
@@ -138,11 +118,9 @@ pub proof fn either_link_will_do(span: Span, a: Sides, b: Sides) {
   claim make_the_same(span.with_pair(a), span.with_pair(b))
 
   spans.covers_its_own(span.with_pair(a), span)
-  spans.covers_its_own(span.with_pair(b), span)
   spans.makes_its_own(span.with_pair(a), a)
   spans.makes_its_own(span.with_pair(b), b)
   linked_are_made_together(span.with_pair(a), span, a, b)
-  linked_are_made_together(span.with_pair(b), span, a, b)
 }
 
 pub proof fn swap_changes_nothing(span: Span, lane: Int, spare: Sides) {
@@ -152,12 +130,5 @@ pub proof fn swap_changes_nothing(span: Span, lane: Int, spare: Sides) {
     Span { ..span, pairs: span.pairs.with_item_at(lane, spare) }.with_pair(span.pairs[lane])
   claim make_the_same(span.with_pair(spare), swapped)
 
-  (whole, last) = (span.with_pair(spare), span.pairs.size)
-  prove every at in 0..=last {
-    other = if at == lane { last } else if at == last { lane } else { at }
-    whole.pairs[at] == swapped.pairs[other] and swapped.pairs[at] == whole.pairs[other]
-  }
-
-  spans.covers_its_own(whole, swapped)
-  spans.covers_its_own(swapped, whole)
+  spans.covers_its_own(span.with_pair(spare), swapped)
 }

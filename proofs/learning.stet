@@ -4,7 +4,7 @@
 import ../additive { Rule }
 import ../meaning { after, are_remainders, blank, is_prime_number, item_at, rem, weighted_sum }
 import ./choices { Numbers, are_choices, combination, generations_of, is_combination }
-import ./dimensions { has_nothing_new }
+import ./dimensions
 import ./polynomials { plus_at }
 import ./recurrences { fits, is_shortest, run_sum }
 import ./rows { mix, plus }
@@ -26,22 +26,11 @@ pub proof fn repeats_within_its_width(rule: Rule, row: [Int]) {
 
   all = generations_of(rule, row, row.size + 1)
   dimensions.too_many_rows(all, row.size, rule.prime)
-  prove every at in 0..all.size {
-    has_nothing_new(all, at, rule.prime) == repeats_at(rule, row, at)
-  } by {
-    prove all[..at] == generations_of(rule, row, at)
-  }
-
-  unfold repeats_within(rule, row, row.size)
 }
 
 pub proof fn only_blank_repeats_at_once(rule: Rule, row: [Int], limit: Int) {
   require repeats_within(rule, row, limit), limit <= 0
   claim row == blank(row.size)
-
-  unfold repeats_within(rule, row, limit)
-  prove repeats_at(rule, row, 0)
-  unfold is_combination(generations_of(rule, row, 0), row, rule.prime)
 }
 
 // The one number that a probe sums a row up in.
@@ -107,7 +96,6 @@ proof fn blank_is_unseen(rule: Rule, probe: [Int], width: Int, count: Int) {
   require width >= 0
   claim is_unseen(rule, probe, blank(width), count)
 
-  sums.zero_terms(probe, k => item_at(blank(width), k))
   prove every at in 0..count { after(rule, blank(width), at) == blank(width) } by {
     rows.blank_stays(rule, width, at)
   }
@@ -279,6 +267,8 @@ proof fn unseen_mix_is_divided(pass: Pass, weights: [Int], count: Int) {
     unseen_mix_is_divided(pass, weights[..last], count)
   } else {
     fitting_is_hiding(rule, pass.probe, pass.row, weights, pass.count, pass.count)
+
+    // These weights fit the readings, so they're no shorter than the factor.
     recurrences.none_is_shorter(
       pass.factor.size,
       readings(rule, pass.probe, pass.row, pass.count),
@@ -317,17 +307,9 @@ proof fn repeat_comes_sooner(pass: Pass, chosen: [Int]) {
   choices.chain_adds_its_mix([], rule, pass.row, chosen.size, chosen)
   prove mix(rule, pass.row, chosen) == repeat
   rows.cancels_itself(repeat, rule.prime)
-  prove rival[..chosen.size] == chosen
-  prove mix(rule, pass.row, rival) == blank(pass.row.size)
 
   blank_is_unseen(rule, pass.probe, pass.row.size, pass.count)
   fitting_is_hiding(rule, pass.probe, pass.row, rival, pass.count, pass.count)
-  recurrences.none_is_shorter(
-    pass.factor.size,
-    readings(rule, pass.probe, pass.row, pass.count),
-    Numbers { items: rival },
-    rule.prime,
-  )
   rest_stays_unseen(pass, rival, pass.count + sooner)
   shortening_is_unseen(pass, rival)
   unseen_mix_is_divided(pass, pass.shortened(rival), sooner)
@@ -335,8 +317,6 @@ proof fn repeat_comes_sooner(pass: Pass, chosen: [Int]) {
   prove every at in 0..pass.row.size { shorter[at] == later[at] } by {
     sums.rem_ignores_multiples(later[at], -later[at], rule.prime)
   }
-
-  prove shorter == later
 }
 
 pub proof fn pass_makes_progress(pass: Pass, limit: Int) {
@@ -347,12 +327,10 @@ pub proof fn pass_makes_progress(pass: Pass, limit: Int) {
   spec is_nearer = repeats_within(rule, pass.rest(), limit + 1 - pass.factor.size)
   claim is_nearer
 
-  unfold repeats_within(rule, pass.row, limit)
   prove every at in 0..=limit {
     if repeats_at(rule, pass.row, at) { is_nearer }
   } by {
     (directions, repeat) = (generations_of(rule, pass.row, at), after(rule, pass.row, at))
-    unfold is_combination(directions, repeat, rule.prime)
     prove every chosen: Numbers {
       if are_choices(chosen.items, at, rule.prime)
           and combination(directions, chosen.items, pass.row.size, rule.prime) == repeat {
@@ -360,7 +338,6 @@ pub proof fn pass_makes_progress(pass: Pass, limit: Int) {
       }
     } by {
       repeat_comes_sooner(pass, chosen.items)
-      unfold repeats_within(rule, pass.rest(), limit + 1 - pass.factor.size)
     }
   }
 }

@@ -3,7 +3,6 @@
 import ../meaning { are_remainders, is_prime_number, item_at, rem }
 import ./primality { ratio }
 import ./rows { plus }
-import ./sums
 
 // The list's size without the zeros at its end.
 pub spec fn length(list: [Int]) -> Int {
@@ -40,8 +39,6 @@ pub proof fn sum_at(
 ) {
   require prime > 0, slide >= 0, is_sum(total, a, factor, b, slide, prime)
   claim rem(item_at(a, at) + factor * item_at(b, at - slide) - item_at(total, at), prime) == 0
-
-  unfold is_sum(total, a, factor, b, slide, prime)
 }
 
 pub proof fn sum_from_items(total: [Int], a: [Int], factor: Int, b: [Int], slide: Int, prime: Int) {
@@ -51,33 +48,11 @@ pub proof fn sum_from_items(total: [Int], a: [Int], factor: Int, b: [Int], slide
   }
 
   claim is_sum(total, a, factor, b, slide, prime)
-
-  prove every at in 0..max(total.size, max(a.size, b.size + slide)) {
-    rem(item_at(a, at) + factor * item_at(b, at - slide) - item_at(total, at), prime) == 0
-  } by {
-    sums.same_remainder(item_at(a, at) + factor * item_at(b, at - slide), item_at(total, at), prime)
-  }
-
-  unfold is_sum(total, a, factor, b, slide, prime)
 }
 
 pub proof fn sum_is_undone(total: [Int], a: [Int], factor: Int, b: [Int], slide: Int, prime: Int) {
   require prime > 0, slide >= 0, is_sum(total, a, factor, b, slide, prime)
   claim is_sum(a, total, -factor, b, slide, prime)
-
-  prove every at in 0..max(a.size, max(total.size, b.size + slide)) {
-    rem(item_at(total, at) + -factor * item_at(b, at - slide) - item_at(a, at), prime) == 0
-  } by {
-    sum_at(total, a, factor, b, slide, prime, at)
-    sums.multiples_add(
-      0,
-      -1,
-      item_at(a, at) + factor * item_at(b, at - slide) - item_at(total, at),
-      prime,
-    )
-  }
-
-  unfold is_sum(a, total, -factor, b, slide, prime)
 }
 
 pub spec fn plus_slid(a: [Int], factor: Int, b: [Int], slide: Int, prime: Int) -> [Int] {
@@ -97,42 +72,10 @@ pub proof fn plus_slid_is_sum(a: [Int], factor: Int, b: [Int], slide: Int, prime
 
   spec total = plus_slid(a, factor, b, slide, prime)
   claim is_sum(total, a, factor, b, slide, prime) and are_remainders(total, prime)
-
-  sum_from_items(total, a, factor, b, slide, prime)
-}
-
-pub proof fn difference_is_undone(a: [Int], b: [Int], prime: Int) {
-  require prime > 0
-
-  spec gap = plus_slid(a, -1, b, 0, prime)
-  claim is_sum(b, a, -1, gap, 0, prime)
-
-  prove every at in 0..gap.size { rem(item_at(a, at) - gap[at] - item_at(b, at), prime) == 0 } by {
-    sums.same_remainder(item_at(a, at) - item_at(b, at), gap[at], prime)
-  }
-
-  unfold is_sum(b, a, -1, gap, 0, prime)
 }
 
 pub spec fn negated(list: [Int], prime: Int) -> [Int] {
   list.map(item => if item == 0 { 0 } else { prime - item })
-}
-
-// A list and its negation are each -1 times the other.
-pub proof fn negated_is_opposite(list: [Int], prime: Int) {
-  require prime > 0, are_remainders(list, prime)
-
-  spec opposite = negated(list, prime)
-  claim is_sum(opposite, [], -1, list, 0, prime) and plus_slid([], -1, opposite, 0, prime) == list
-
-  prove every at in 0..list.size {
-    opposite[at] == rem(-list[at], prime) and list[at] == rem(-opposite[at], prime)
-  } by {
-    sums.rem_ignores_multiples(-list[at], 1, prime)
-    sums.rem_ignores_multiples(list[at], -1, prime)
-  }
-
-  sum_from_items(opposite, [], -1, list, 0, prime)
 }
 
 // A list that ends in a 1 at that position, after nothing but zeros.

@@ -1,7 +1,7 @@
 // A mover turns a row that becomes blank into another that does.
 
 import ../additive { Rule }
-import ../meaning { after, are_remainders, blank, cell, leads_to, neighborhood_sum, next, rem }
+import ../meaning { after, are_remainders, blank, cell, leads_to, next }
 import ./rows { mix }
 import ./sums
 
@@ -48,8 +48,6 @@ proof fn shift_swaps_at(rule: Rule, mover: Rule, offset: Int, row: [Int], place:
     if weight != 0 {
       cell(rule, moved, place + k - middle) == cell(rule, row, source + k - middle)
     }
-  } by {
-    cell_of_shift(rule, mover, offset, row, place + k - middle)
   }
 
   sums.equal_items(

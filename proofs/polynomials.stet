@@ -187,9 +187,7 @@ proof fn mix_of_reduced(rule: Rule, row: [Int], a: [Int], divisor: [Int]) {
   mix_of_sum(rule, row, a, at, factor, divisor, a.size)
   rows.future_of_mix(rule, row, divisor, at)
   rows.blank_stays(rule, row.size, at)
-  prove mix(rule, row, sum) == mix(rule, row, a)
   prove sum[last] == 0
-  prove mix(rule, row, sum[..last]) == mix(rule, row, sum)
   mix_of_reduced(rule, row, sum[..last], divisor)
 }
 
@@ -209,7 +207,6 @@ pub proof fn mix_of_power(rule: Rule, row: [Int], exponent: Int, divisor: [Int])
   rows.steps_add(rule, row, exponent / 2, exponent / 2)
   even = after(rule, row, exponent / 2 * 2)
   if exponent % 2 == 1 {
-    mix_of_product(rule, row, [0, 1], square)
     prove mix(rule, even, [0, 1]) == next(rule, even)
     mix_of_reduced(rule, row, times([0, 1], square, rule.prime), divisor)
   } else {

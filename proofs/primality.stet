@@ -12,10 +12,6 @@ proof fn divides_other_factor(a: Int, b: Int, prime: Int) {
   claim rem(b, prime) == 0
 
   if a == 1 { return }
-  prove prime % a != 0 by { unfold is_prime_number(prime) }
-  sums.rem_ignores_multiples(0, b, prime)
-  sums.multiples_add(b * prime, -(prime / a), a * b, prime)
-  prove prime % a * b == b * prime - prime / a * (a * b)
   divides_other_factor(prime % a, b, prime)
 }
 
@@ -23,8 +19,6 @@ pub proof fn product_isnt_zero(a: Int, b: Int, prime: Int) {
   require is_prime_number(prime)
   claim (rem(a * b, prime) == 0) == (rem(a, prime) == 0 or rem(b, prime) == 0)
 
-  sums.rem_of_sum(0, b, a, prime)
-  sums.rem_of_sum(0, a, b, prime)
   if rem(a, prime) != 0 and rem(a * b, prime) == 0 { divides_other_factor(rem(a, prime), b, prime) }
 }
 
@@ -45,8 +39,6 @@ proof fn choose_one_first(n: Int, k: Int) {
   if n > 1 {
     choose_one_first(n - 1, k)
     choose_one_first(n - 1, k - 1)
-    prove choose(n, k) == choose(n - 1, k - 1) + choose(n - 1, k)
-    prove choose(n - 1, k - 1) == choose(n - 2, k - 2) + choose(n - 2, k - 1)
   }
 }
 
@@ -64,11 +56,7 @@ proof fn binomial_terms_grow(a: Int, n: Int, count: Int) {
   claim binomial_terms(a, n, count)
     == binomial_terms(a, n - 1, count) + a * binomial_terms(a, n - 1, count - 1)
 
-  if count > 0 {
-    binomial_terms_grow(a, n, count - 1)
-    prove choose(n, count - 1) == choose(n - 1, count - 2) + choose(n - 1, count - 1)
-    prove count == 1 or a.power(count - 1) == a * a.power(count - 2)
-  }
+  if count > 0 { binomial_terms_grow(a, n, count - 1) }
 }
 
 proof fn binomial_theorem(a: Int, n: Int) {
@@ -79,7 +67,6 @@ proof fn binomial_theorem(a: Int, n: Int) {
   if n > 0 {
     binomial_theorem(a, n - 1)
     binomial_terms_grow(a, n, n + 1)
-    prove binomial_terms(a, n - 1, n + 1) == binomial_terms(a, n - 1, n)
   }
 }
 
@@ -108,7 +95,6 @@ proof fn power_of_prime_changes_nothing(a: Int, prime: Int) {
   binomial_theorem(b, prime)
   middle_terms_vanish(b, prime, prime)
   prove a.power(prime) == binomial_terms(b, prime, prime) + b.power(prime)
-  sums.multiples_add(binomial_terms(b, prime, prime) - 1, 1, b.power(prime) - b, prime)
 }
 
 // Fermat's little theorem.
@@ -117,9 +103,7 @@ pub proof fn fermat(a: Int, prime: Int) {
   claim rem(a.power(prime - 1), prime) == 1
 
   power_of_prime_changes_nothing(a, prime)
-  prove a.power(prime) - a == a * (a.power(prime - 1) - 1)
   divides_other_factor(a, a.power(prime - 1) - 1, prime)
-  sums.rem_of_sum(a.power(prime - 1) - 1, 1, 1, prime)
 }
 
 // The only square roots of 1 are 1 and -1, so squaring can't get to 1 by any other way.
@@ -134,9 +118,7 @@ proof fn squares_pass_minus_one(base: Int, odd: Int, twos: Int, prime: Int) {
   half = odd * Int(2).power(twos - 1)
   x = base.power(half)
   power_of_sum(base, half, half)
-  prove odd * Int(2).power(twos) == half + half
   sums.rem_of_sum(x * x, 1, -1, prime)
-  prove rem((x - 1) * (x + 1), prime) == 0
   product_isnt_zero(x - 1, x + 1, prime)
   sums.rem_of_sum(x - 1, 1, 1, prime)
   sums.rem_of_sum(x + 1, 1, prime - 1, prime)
@@ -156,14 +138,9 @@ pub proof fn prime_passes_all(prime: Int) {
   require is_prime_number(prime)
   claim passes_miller_rabin(prime)
 
-  prove every divisor in 2..prime { prime % divisor != 0 } by { unfold is_prime_number(prime) }
   prove every base in 2..prime { is_strong_probable_prime(prime, base) } by {
     prime_passes(base, prime)
   }
-
-  prove prime <= 2 or prime % 2 != 0
-  prove prime <= 3 or prime % 3 != 0
-  prove prime <= 5 or prime % 5 != 0
 }
 
 // A composite number below 41 squared has one of the test's bases as a factor.
@@ -171,11 +148,9 @@ pub proof fn small_number_is_prime(n: Int) {
   require n < 41 * 41, passes_miller_rabin(n)
   claim is_prime_number(n)
 
-  prove every divisor in 2..min(n, 41) { n % divisor != 0 } by { cases divisor }
+  prove every divisor in 2..min(n, 41) { n % divisor != 0 }
   prove every divisor in 2..n { n % divisor != 0 } by {
     other = n / divisor
-    prove n == other * divisor
-    prove 2 <= other < min(n, 41)
     prove n % other == 0
   }
 }
@@ -202,6 +177,4 @@ pub proof fn ratio_cancels(a: Int, b: Int, prime: Int) {
   claim rem(a - ratio(a, b, prime) * b, prime) == 0
 
   fermat(b, prime)
-  prove ratio(a, b, prime) * b == a * b.power(prime - 1) by { unfold ratio(a, b, prime) }
-  sums.rem_of_sum(a, -a, b.power(prime - 1), prime)
 }

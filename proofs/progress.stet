@@ -3,15 +3,14 @@
 
 import ../additive { Rule }
 import ../frame { Frame }
-import ../meaning { after, are_remainders, blank, is_prime_number, item_at, rem }
+import ../meaning { after, are_remainders, is_prime_number, rem }
 import ./frames { row_of }
 import ./heights
 import ./leaders { make_the_same }
-import ./lists { length, plus_slid, unit }
+import ./lists { length, unit }
 import ./movers { is_mover }
 import ./rows
 import ./spans { Recipe, Sides, Span, Term, adds_up_to, is_whole_turns, less_last }
-import ./sums
 
 pub spec data Question { rule: Rule, frame: Frame, generations: Int }
   where is_mover(rule, frame.mover)
@@ -35,9 +34,6 @@ proof fn sum_is_true(question: Question, made: Sides, a: Sides, factor: Int, b: 
 
   (rule, frame, generations) = (question.rule, question.frame, question.generations)
   (start, turns) = (row_of(frame, b.source), slide / frame.lanes)
-  unfold question.is_true(a)
-  unfold question.is_true(b)
-  unfold question.is_true(made)
   frames.row_of_sum(frame, made.value, a.value, factor, b.value, slide)
   frames.row_of_sum(frame, made.source, a.source, factor, b.source, slide)
   rows.steps_are_additive(
@@ -59,7 +55,6 @@ proof fn total_is_true(question: Question, span: Span, terms: [Term], made: Side
     nothing = Sides { value: [], source: [] }
     spans.empty_sum(made, span.prime)
     rows.blank_stays(question.rule, question.frame.width, question.generations)
-    unfold question.is_true(nothing)
     sum_is_true(question, made, nothing, 0, nothing, 0)
     return
   }
@@ -74,7 +69,6 @@ pub proof fn made_is_true(question: Question, span: Span, made: Sides) {
   require question.holds_for(span), span.makes(made)
   claim question.is_true(made)
 
-  unfold span.makes(made)
   prove every recipe: Recipe {
     if span.allows(recipe.terms) and adds_up_to(recipe.terms, made, span.prime) {
       question.is_true(made)
@@ -103,10 +97,6 @@ pub proof fn joined_has_both(larger: Span, both: Echelons) {
   claim larger.covers(both.joined())
     == (larger.covers(both.reachable)
       and every pair in both.vanishing.pairs { larger.makes(pair.flipped()) })
-
-  (pairs, count) = (both.joined().pairs, both.reachable.pairs.size)
-  prove every at, pair in both.reachable.pairs { pairs[at] == pair }
-  prove every at, pair in both.vanishing.pairs { pairs[count + at] == pair.flipped() }
 }
 
 proof fn adding_keeps_what_is_made(
@@ -127,8 +117,6 @@ proof fn adding_keeps_what_is_made(
   spans.makes_nothing(larger, nothing)
   spans.covers_one_more(larger, before.reachable, pair)
   spans.covers_one_more(larger, now.reachable, kept.flipped())
-  spans.covers_one_more(given_lost, now.vanishing, nothing)
-  spans.covers_one_more(got_lost, before.vanishing, kept)
   if larger.covers(before.joined()) and larger.makes(pair) {
     spans.covering_passes_on(larger, given, got)
     prove every leader in now.vanishing.pairs { larger.makes(leader.flipped()) } by {
@@ -142,7 +130,6 @@ proof fn adding_keeps_what_is_made(
     }
 
     spans.made_by_larger(larger, got_lost, kept, true)
-    spans.covering_passes_on(larger, got, given)
   }
 }
 
@@ -173,9 +160,8 @@ pub proof fn search_begins(question: Question, span: Span, blanks: [List<Int>]) 
 
   both = echelons.joined()
   rows.blank_stays(question.rule, question.frame.width, question.generations)
-  prove every pair in both.pairs { question.is_true(pair) } by { unfold question.is_true(pair) }
+  prove every pair in both.pairs { question.is_true(pair) }
   spans.covers_its_own(both, both)
-  joined_has_both(both, echelons)
 }
 
 pub proof fn search_learns(
@@ -197,7 +183,6 @@ pub proof fn search_learns(
   (earlier, later) = (before.joined(), now.joined())
   given = earlier.with_pair(pair)
   spans.covers_its_own(given, given)
-  spans.covers_one_more(given, earlier, pair)
   spans.covers_its_own(later, later)
   adding_keeps_what_is_made(given, now, before, pair, lost)
   adding_keeps_what_is_made(later, now, before, pair, lost)
@@ -237,11 +222,9 @@ pub proof fn true_pair_is_made(
 
   (frame, has_source) = (question.frame, length(made.source) > 0)
   if not has_source and length(made.value) <= frame.width {
-    unfold question.is_true(made)
     heights.height_is_length(frame, made.source, 0)
     heights.height_is_length(frame, made.value, 0)
     heights.only_blank_is_flat(frame, row_of(frame, made.source))
-    heights.only_blank_is_flat(frame, row_of(frame, made.value))
     rows.blank_stays(question.rule, frame.width, question.generations)
     spans.makes_nothing(span, made)
     return
@@ -258,8 +241,6 @@ pub proof fn true_pair_is_made(
   ending = if has_source { known.source } else { known.value }
   (slide, factor) = (length(list) - ending.size, list[length(list) - 1])
   leaders.same_lane(length(list), ending.size, span.lanes)
-  sums.rem_ignores_multiples(slide, 1, span.lanes)
-  prove is_whole_turns(slide, span.lanes)
 
   rest = made.plus(-factor, known, slide, prime)
   spans.plus_is_sum(made, -factor, known, slide, prime)

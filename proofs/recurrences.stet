@@ -83,8 +83,6 @@ pub proof fn none_is_shorter(size: Int, terms: [Int], rival: Numbers, prime: Int
     has_top(rival.items, prime),
     fits(rival.items, terms, terms.size, prime)
   claim rival.items.size >= size
-
-  unfold is_shortest(size, terms, prime)
 }
 
 pub proof fn failure_sets_the_size(
@@ -109,8 +107,6 @@ pub proof fn failure_sets_the_size(
       rival_is_long(weights, rival.items, terms, count, error, prime)
     }
   }
-
-  unfold is_shortest(size, terms, prime)
 }
 
 proof fn run_of_sum(
@@ -136,12 +132,10 @@ proof fn run_of_sum(
   if count == 0 { return }
   last = count - 1
   run_of_sum(a, at, factor, b, terms, from, last, prime)
-  sums.weighted_sum_grows(a, last, k => item_at(terms, from + k))
   sums.weighted_sum_grows(sum, last, k => item_at(terms, from + k))
   if at <= last < at + b.size {
     (exact, term) = (a[last] + factor * b[last - at], item_at(terms, from + last))
     sums.weighted_sum_grows(b, last - at, k => item_at(terms, from + at + k))
-    sums.same_remainder(exact, sum[last], prime)
     sums.multiples_add(gap - term * (exact - sum[last]), term, exact - sum[last], prime)
   }
 }
@@ -172,7 +166,6 @@ pub proof fn mending_works(
   prove every from in 0..=end - mended.size { rem(run_sum(mended, terms, from), prime) == 0 } by {
     (own, other) = (run_sum(current, terms, from + zeros), run_sum(previous, terms, from + at))
     sums.only_terms_between(raised, zeros, raised.size, k => item_at(terms, from + k))
-    prove raised[zeros..raised.size] == current
     prove run_sum(raised, terms, from) == own
     run_of_sum(raised, at, factor, previous, terms, from, raised.size, prime)
     sums.rem_of_sum(own, factor, other, prime)

@@ -1,9 +1,7 @@
 // Lemmas that say that steps are additive: the future of a sum of rows is the sum of their futures.
 
 import ../additive { Rule }
-import ../meaning {
-  after, are_remainders, blank, cell, item_at, neighborhood_sum, next, rem, weighted_sum,
-}
+import ../meaning { after, are_remainders, blank, cell, item_at, neighborhood_sum, next, rem }
 import ./sums
 
 // The first row plus `factor` times the second.
@@ -29,10 +27,6 @@ pub spec fn mix(rule: Rule, row: [Int], weights: [Int]) -> [Int] {
 pub proof fn cancels_itself(row: [Int], prime: Int) {
   require prime > 0
   claim plus(row, prime - 1, row, prime) == blank(row.size)
-
-  prove every at in 0..row.size { plus(row, prime - 1, row, prime)[at] == 0 } by {
-    sums.rem_ignores_multiples(0, row[at], prime)
-  }
 }
 
 pub proof fn sum_is_undone(a: [Int], factor: Int, b: [Int], prime: Int) {
@@ -40,10 +34,6 @@ pub proof fn sum_is_undone(a: [Int], factor: Int, b: [Int], prime: Int) {
 
   spec undone = plus(plus(a, factor, b, prime), -factor, b, prime)
   claim undone == a
-
-  prove every at in 0..a.size { undone[at] == a[at] } by {
-    sums.rem_of_sum(a[at] + factor * item_at(b, at), -factor, item_at(b, at), prime)
-  }
 }
 
 pub proof fn sums_regroup(a: [Int], b: [Int], c: [Int], prime: Int) {

@@ -3,9 +3,9 @@
 
 import ../additive { Rule }
 import ../meaning {
-  after, are_remainders, blank, cell, is_prime_number, item_at, leads_to, passes, rem, weighted_sum,
+  after, are_remainders, cell, is_prime_number, item_at, leads_to, passes, rem, weighted_sum,
 }
-import ./choices { Numbers, are_rows, combination, is_basis, is_combination, is_unreachable }
+import ./choices { Numbers, are_rows, combination, is_basis, is_unreachable }
 import ./lists { length }
 import ./pairing { pairing }
 import ./primality { ratio }
@@ -25,8 +25,6 @@ proof fn weighing_is_mutual(rule: Rule, a: [Int], b: [Int]) {
   require a.size == b.size
   claim weighed(rule, a, b) == weighed(rule, b, a)
 
-  unfold weighed(rule, a, b)
-  unfold weighed(rule, b, a)
   pairing.weighing_backward(rule, a, b)
   prove weighted_sum(a.reversed(), at => item_at(b, at)) == pairing(rule, b, a, a.size - 1)
 }
@@ -40,9 +38,6 @@ proof fn weighing_adds(rule: Rule, a: [Int], x: [Int], factor: Int, y: [Int]) {
   claim weighed(rule, sum, a) == rem(weighed(rule, x, a) + factor * weighed(rule, y, a), prime)
 
   last = a.size - 1
-  unfold weighed(rule, a, sum)
-  unfold weighed(rule, a, x)
-  unfold weighed(rule, a, y)
   sums.same_items(
     a,
     k => cell(rule, sum, last - k),
@@ -52,8 +47,6 @@ proof fn weighing_adds(rule: Rule, a: [Int], x: [Int], factor: Int, y: [Int]) {
   sums.items_add(a, k => cell(rule, x, last - k), factor, k => cell(rule, y, last - k))
   sums.rem_of_sum(pairing(rule, a, x, last), factor, pairing(rule, a, y, last), prime)
   weighing_is_mutual(rule, a, sum)
-  weighing_is_mutual(rule, a, x)
-  weighing_is_mutual(rule, a, y)
 }
 
 // The row that picks out cell `at` of whatever it's weighed against.
@@ -74,7 +67,6 @@ proof fn picks_out(rule: Rule, row: [Int], at: Int, generations: Int) {
 
   (last, future) = (row.size - 1, after(rule, row, generations))
   weighing_is_mutual(rule, row, image)
-  unfold weighed(rule, image, row)
   pairing.steps_move_across(rule, picker(row.size, at), row, last, generations)
   sums.one_term(picker(row.size, at), last - at, k => cell(rule, future, last - k))
 }
@@ -129,8 +121,6 @@ proof fn stays_unreachable(rule: Rule, target: [Int], factor: Int, start: [Int],
       generations,
     )
   }
-
-  unfold is_unreachable(rule, moved, generations)
 }
 
 proof fn two_exposers_combine(
@@ -162,7 +152,6 @@ proof fn two_exposers_combine(
     ratio(weighed(rule, first, target), fault, prime),
   )
   rows.steps_are_additive(rule, second, -share, first, generations)
-  primality.ratio_cancels(after(rule, second, generations)[at], fault, prime)
   prove after(rule, row, generations)[at] == 0
 
   // The first row can't see the hidden target, and the new one can't see what was taken away.
@@ -184,8 +173,6 @@ proof fn unreachable_row_is_exposed(rule: Rule, target: [Int], generations: Int,
 
   if count == 0 {
     rows.blank_stays(rule, target.size, generations)
-    choices.isnt_an_ancestor(rule, Numbers { items: blank(target.size) }, target, generations)
-    prove length(target) > 0 or target == blank(target.size)
     picks_out(rule, target, length(target) - 1, 0)
     weighing_is_mutual(rule, target, picker(target.size, length(target) - 1))
     return
@@ -214,16 +201,11 @@ proof fn combination_is_passed(rule: Rule, directions: [List<Int>], chosen: [Int
   decreases directions.size
   claim weighed(rule, combination(directions, chosen, target.size, rule.prime), target) == 0
 
-  if directions.size == 0 {
-    unfold weighed(rule, blank(target.size), target)
-    sums.zero_terms(blank(target.size), k => cell(rule, target, target.size - 1 - k))
-    return
-  }
+  if directions.size == 0 { return }
 
   last = directions.size - 1
   combination_is_passed(rule, directions[..last], chosen, target)
   pairing.weighing_backward(rule, directions[last], target)
-  unfold weighed(rule, directions[last], target)
   weighing_adds(
     rule,
     target,
@@ -248,7 +230,6 @@ pub proof fn some_check_fails(
   check = exposer(rule, target, generations, target.size)
   unreachable_row_is_exposed(rule, target, generations, target.size)
   choices.vanishing_row_is_combination(directions, rule, generations, Numbers { items: check })
-  unfold is_combination(directions, check, rule.prime)
   prove every chosen: Numbers {
     combination(directions, chosen.items, target.size, rule.prime) != check
   } by {

@@ -71,8 +71,6 @@ pub spec fn Span.covers(self, other: Span) -> Bool {
 pub proof fn total_at(terms: [Term], made: Sides, prime: Int, place: Place) {
   require adds_up_to(terms, made, prime)
   claim rem(total(terms, place) - made.item(place), prime) == 0
-
-  unfold adds_up_to(terms, made, prime)
 }
 
 pub proof fn made_by(span: Span, recipe: Recipe, made: Sides) {
@@ -82,17 +80,11 @@ pub proof fn made_by(span: Span, recipe: Recipe, made: Sides) {
   }
 
   claim span.makes(made)
-
-  prove adds_up_to(recipe.terms, made, span.prime)
-
-  unfold span.makes(made)
 }
 
 pub proof fn makes_nothing(span: Span, made: Sides) {
   require length(made.value) == 0, length(made.source) == 0
   claim span.makes(made)
-
-  made_by(span, Recipe { terms: [] }, made)
 }
 
 pub proof fn makes_its_own(span: Span, pair: Sides) {
@@ -125,9 +117,6 @@ pub proof fn plus_is_sum(a: Sides, factor: Int, b: Sides, slide: Int, prime: Int
   claim made.is_sum(a, factor, b, slide, prime) and a.is_sum(made, -factor, b, slide, prime)
 
   lists.plus_slid_is_sum(a.value, factor, b.value, slide, prime)
-  lists.plus_slid_is_sum(a.source, factor, b.source, slide, prime)
-  lists.sum_is_undone(made.value, a.value, factor, b.value, slide, prime)
-  lists.sum_is_undone(made.source, a.source, factor, b.source, slide, prime)
 }
 
 spec fn moved(terms: [Term], factor: Int, slide: Int) -> [Term] {
@@ -164,9 +153,7 @@ proof fn recipes_add(
   claim span.makes(made)
 
   terms = first + moved(second, factor, slide)
-  prove every term in second { is_whole_turns(term.slide + slide, span.lanes) } by {
-    sums.multiples_add(term.slide, 1, slide, span.lanes)
-  }
+  prove every term in second { is_whole_turns(term.slide + slide, span.lanes) }
 
   prove every place: Place { rem(total(terms, place) - made.item(place), prime) == 0 } by {
     from = place.back(slide)
@@ -174,8 +161,6 @@ proof fn recipes_add(
     total_of_moved(second, factor, slide, place)
     total_at(first, a, prime, place)
     total_at(second, b, prime, from)
-    sum_at(made, a, factor, b, slide, prime, place)
-    sums.multiples_add(x, factor, y, prime)
     sums.multiples_add(
       x + factor * y,
       1,
@@ -192,8 +177,6 @@ pub proof fn makes_sum(span: Span, made: Sides, a: Sides, factor: Int, b: Sides,
   require made.is_sum(a, factor, b, slide, span.prime)
   claim span.makes(made)
 
-  unfold span.makes(a)
-  unfold span.makes(b)
   prove every first: Recipe {
     every second: Recipe {
       if span.allows(first.terms)
@@ -230,16 +213,7 @@ pub proof fn peel_last(terms: [Term], made: Sides, prime: Int) {
 
   plus_is_sum(made, -last.factor, last.pair, last.slide, prime)
   prove every place: Place { rem(total(front, place) - rest.item(place), prime) == 0 } by {
-    share = last.factor * last.pair.item(place.back(last.slide))
-    prove total(terms, place) == total(front, place) + share
-    total_at(terms, made, prime, place)
     sum_at(rest, made, -last.factor, last.pair, last.slide, prime, place)
-    sums.multiples_add(
-      total(terms, place) - made.item(place),
-      1,
-      made.item(place) - share - rest.item(place),
-      prime,
-    )
   }
 }
 
@@ -276,7 +250,6 @@ pub proof fn makes_total(span: Span, terms: [Term], made: Sides, is_flipped: Boo
   if terms.size == 0 {
     nothing = Sides { value: [], source: [] }
     empty_sum(made, span.prime)
-    makes_nothing(span, nothing)
     makes_sum(span, made.turned(is_flipped), nothing, 0, nothing, 0)
     return
   }
@@ -299,7 +272,6 @@ pub proof fn made_by_larger(larger: Span, span: Span, made: Sides, is_flipped: B
   require every pair in span.pairs { larger.makes(pair.turned(is_flipped)) }
   claim larger.makes(made.turned(is_flipped))
 
-  unfold span.makes(made)
   prove every recipe: Recipe {
     if span.allows(recipe.terms) and adds_up_to(recipe.terms, made, span.prime) {
       larger.makes(made.turned(is_flipped))
@@ -318,9 +290,6 @@ pub proof fn covering_passes_on(a: Span, b: Span, c: Span) {
 
 pub proof fn covers_one_more(larger: Span, span: Span, pair: Sides) {
   claim larger.covers(span.with_pair(pair)) == (larger.covers(span) and larger.makes(pair))
-
-  prove span.with_pair(pair).pairs[span.pairs.size] == pair
-  prove every at, own in span.pairs { span.with_pair(pair).pairs[at] == own }
 }
 
 pub proof fn covers_its_own(span: Span, part: Span) {

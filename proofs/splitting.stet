@@ -47,7 +47,6 @@ pub proof fn share_is_dot(frame: Frame, cells: [Int], at: Int) {
     }
 
   later = cells[at + 1..]
-  unfold share_of(frame, later, at)
   if from < to {
     items = cells[from..to]
     sums.only_terms_between(weights, from - at, to - at, k => if at + k < frame.lanes {
@@ -101,7 +100,6 @@ proof fn unsplit_is_step(frame: Frame, cells: [Int], at: Int) {
   }
 
   (later, own) = (cells[at + 1..], if at < frame.lanes { 0 } else { cells[at] })
-  unfold share_of(frame, later, at)
   sums.first_term(weights, k => Int(k == 0))
   sums.items_add(
     weights,
@@ -151,8 +149,6 @@ pub proof fn split_keeps_row(frame: Frame, before: [Int], cells: [Int], done: In
 
   if turns > 0 {
     split_keeps_row(frame, before, cells, done, turns - 1)
-    prove from + frame.lanes <= done
-    prove seeds(frame, cells, from) == seeds(frame, before, from)
     return
   }
 
@@ -162,9 +158,6 @@ pub proof fn split_keeps_row(frame: Frame, before: [Int], cells: [Int], done: In
   prove every at in 0..frame.width { whole[at] == padded(before[done..], frame.width)[at] } by {
     unsplit_is_step(frame, rest, at)
   }
-
-  prove seeds(frame, cells, done) == seeds(frame, rest, 0)
-  prove rest[frame.lanes..] == cells[done + frame.lanes..]
 }
 
 // A row that's no longer than the seeds is its own coordinates.
@@ -177,7 +170,6 @@ pub proof fn splitting_ends(frame: Frame, cells: [Int], done: Int, turns: Int) {
 
   claim partly_split(frame, cells, from, done) == row_from(frame, cells, from)
 
-  frames.peel_seeds(frame, cells, from)
   if turns > 0 {
     splitting_ends(frame, cells, done, turns - 1)
   } else {

@@ -59,7 +59,6 @@ proof fn higher_row_shows(frame: Frame, a: [Int], factor: Int, b: [Int]) {
 
   ranks_add(frame, a, factor, b)
   primality.product_isnt_zero(factor, ranked(frame, b)[top - 1], prime)
-  lists.length_is(ranked(frame, plus(a, factor, b, prime)), top)
 }
 
 proof fn some_chosen_row_shows(frame: Frame, directions: [List<Int>], chosen: [Int]) {
@@ -76,14 +75,11 @@ proof fn some_chosen_row_shows(frame: Frame, directions: [List<Int>], chosen: [I
     has_height(frame, directions, top)
   }
 
-  heights.only_blank_is_flat(frame, blank(frame.width))
   if directions.size == 0 { return }
   last = directions.size - 1
   front = combination(directions[..last], chosen, frame.width, prime)
   some_chosen_row_shows(frame, directions[..last], chosen)
-  if chosen[last] == 0 {
-    prove plus(front, 0, directions[last], prime) == front
-  } else {
+  if chosen[last] != 0 {
     higher_row_shows(frame, front, chosen[last], directions[last])
   }
 }
@@ -95,7 +91,6 @@ pub proof fn stairs_are_independent(frame: Frame, directions: [List<Int>]) {
 
   claim are_independent(directions, frame.width, prime)
 
-  heights.only_blank_is_flat(frame, blank(frame.width))
   prove every chosen: Numbers {
     if are_choices(chosen.items, directions.size, prime)
         and combination(directions, chosen.items, frame.width, prime) == blank(frame.width) {
@@ -104,8 +99,6 @@ pub proof fn stairs_are_independent(frame: Frame, directions: [List<Int>]) {
   } by {
     some_chosen_row_shows(frame, directions, chosen.items)
   }
-
-  unfold are_independent(directions, frame.width, prime)
 }
 
 pub spec fn vanishes(question: Question, row: [Int]) -> Bool {
@@ -157,8 +150,6 @@ pub proof fn stairs_are_complete(question: Question, directions: [List<Int>]) {
   } by {
     vanishing_row_climbs_down(question, directions, row)
   }
-
-  unfold are_complete(directions, question.rule, question.generations, question.frame.width)
 }
 
 // The heights of the rows are just those of the first few leaders' slides.
@@ -203,13 +194,10 @@ pub proof fn chain_climbs(
   }
 
   prove have_own_heights(frame, all)
-  prove every at, row in front { all[at] == row }
   prove every top in start..=frame.width {
     if last_lane(top, frame.lanes) == lane { has_height(frame, all, top) }
   } by {
-    leaders.same_lane(top, start, frame.lanes)
     turns = (top - start) / frame.lanes
-    prove top == start + turns * frame.lanes and turns < chain.size
     prove height(frame, all[front.size + turns]) == top
   }
 }

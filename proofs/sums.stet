@@ -22,24 +22,16 @@ pub proof fn rem_of_sum(a: Int, factor: Int, b: Int, prime: Int) {
 pub proof fn same_remainder(a: Int, b: Int, prime: Int) {
   require prime > 0
   claim (rem(a - b, prime) == 0) == (rem(a, prime) == rem(b, prime))
-
-  rem_of_sum(a, -1, b, prime)
-  rem_of_sum(a - b, 1, b, prime)
 }
 
 pub proof fn multiples_add(a: Int, factor: Int, b: Int, prime: Int) {
   require prime > 0, rem(a, prime) == 0, rem(b, prime) == 0
   claim rem(a + factor * b, prime) == 0
-
-  rem_of_sum(a, factor, b, prime)
 }
 
 pub proof fn opposite_cancels(a: Int, ratio: Int, b: Int, prime: Int) {
   require prime > 0, rem(ratio * b, prime) == rem(a, prime)
   claim rem(a - ratio * b, prime) == 0 and rem(a + (prime - ratio) * b, prime) == 0
-
-  same_remainder(a, ratio * b, prime)
-  rem_ignores_multiples(a - ratio * b, b, prime)
 }
 
 pub proof fn powers_multiply(base: Int, m: Int, n: Int, a: Int, b: Int, prime: Int) {
@@ -101,12 +93,7 @@ pub proof fn one_weight_changes(weights: [Int], at: Int, weight: Int, f: fn(Int)
   last = weights.size - 1
   weighted_sum_grows(weights, last, f)
   weighted_sum_grows(changed, last, f)
-  if at < last {
-    one_weight_changes(weights[..last], at, weight, f)
-    prove changed[..last] == weights[..last].with_item_at(at, weight)
-  } else {
-    prove changed[..last] == weights[..last]
-  }
+  if at < last { one_weight_changes(weights[..last], at, weight, f) }
 }
 
 pub proof fn items_add(weights: [Int], f: fn(Int) -> Int, factor: Int, g: fn(Int) -> Int) {

@@ -3,7 +3,7 @@
 
 import ../additive { Rule }
 import ../meaning { after, blank, is_prime_number, leads_to }
-import ./choices { Numbers, combination, is_combination }
+import ./choices { Numbers, combination }
 import ./dimensions { has_nothing_new }
 import ./rows
 
@@ -11,7 +11,6 @@ proof fn stays_gone(rule: Rule, row: [Int], generations: Int, later: Int) {
   require 0 <= generations <= later, after(rule, row, generations) == blank(row.size)
   claim after(rule, row, later) == blank(row.size)
 
-  rows.steps_add(rule, row, generations, later - generations)
   rows.blank_stays(rule, row.size, later - generations)
 }
 
@@ -39,7 +38,6 @@ proof fn each_generation_is_new(rule: Rule, row: [Int], last: Int, at: Int) {
   }
 
   rows.steps_add(rule, row, last - at, at)
-  unfold is_combination(later, own, rule.prime)
   prove every chosen: Numbers {
     combination(later, chosen.items, row.size, rule.prime) != own
   } by {
