@@ -104,6 +104,15 @@ test "rules that reach far have exactly the ancestors that trying every row find
   for width in [3, 5, 6] { compare_with_trying_all(rule, width, 1) }
 }
 
+test "asking again gives the same rows, and the first is the example" (seed: u64) {
+  var rng = random.new(seed)
+  rule = model.any_rule(edit rng)
+  target = rule.jump(model.any_row(edit rng, rng.below(14), rule.prime), 100)
+  (family, again) = (family_of(rule, target, 100), family_of(rule, target, 100))
+  expect family.get(0) == family.example
+  for index in 0..10 { expect family.get(index) == again.get(index) }
+}
+
 test "differences around a ring add up to nothing" {
   :unreachable(check) = Rule.new([-1, 1, 0], 5, :wrapping).ancestors([1, 2, 3]) else {
     panic("1 + 2 + 3 leaves a remainder")
