@@ -16,5 +16,6 @@
 ## Other rules
 - A weight can be any Int, and only its remainder matters. A cell that isn't a remainder is refused, not reduced.
 - A rule can reach past the whole row. On a ring it then goes around again, so one cell can count as several neighbors.
+- A call with two faults is refused for one: a modulus that isn't a prime comes before an even number of weights, and negative generations or a wrong size come before a bad cell. Positions count from 0.
 - A row can be empty, and a number of generations can be 0. Each row is its own only ancestor, 0 generations back.
 - The same call always gives the same answer. A family's rows come in no meaningful order, and `get(0)` is its example.

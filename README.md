@@ -79,14 +79,33 @@ These hold for every rule, width and number of generations. meaning.stet defines
 
 - A step makes each cell the remainder of the weighted sum of its neighbors.
 - A jump gives exactly the row that the same number of single steps would.
-- Every row of a family leads to its target, and every row from `vanishing` is all zeros after `width` steps. This rests on a check on every call: the few rows that a family is built from are run forward first, and the call panics if one is wrong.
-- When the answer is `:unreachable`, every reachable row passes its check, and the target fails it. So a row that has an ancestor is never said to have none. This rests on the same check on every call.
-- Once a rule is made, a call is refused exactly when a list holds something that isn't a remainder, a list for `pick` or `passes` has the wrong size, or the generations are negative.
+- Every row of a family leads to its target, and every row from `vanishing` is all zeros after `width` steps.
+- When the answer is `:unreachable`, every reachable row passes its check, and the target fails it. So a row that has an ancestor is never said to have none.
+- Once a rule is made, a call is refused exactly when a list holds something that isn't a remainder, a list for `pick` or `passes` has the wrong size, or the generations are negative. The `Problem` names that fault, with the first bad position or the right size.
+- `Rule.new` refuses exactly an even number of weights, or a modulus that fails the Miller-Rabin test for the first twelve primes, and its `Problem` says which. No prime fails that test, and below 1,681 every other number does.
+- Every call ends. `Rule.new`, `step`, `freedom`, `get`, `pick` and `passes` never panic.
 
-The proofs are about calls that return.
+These are proved for a modulus that really is a prime:
+
+- A count is exact. The indexes below it give every ancestor once, and so do the lists of choices for `pick`. So a count of 1 means that a puzzle has one answer. `get` only reaches the indexes that fit in an Int.
+- No row ever vanishes, however long you wait, but those that `vanishing` offers.
+- Jumps, `ancestors` and `vanishing` never panic. So for any valid target, you get either its ancestors or a check.
+
+### Where the proofs stop
+
+- **That a modulus from 1,681 up really is a prime** rests on a published result, that no composite number below 2^64 passes that test (Sorenson and Webster, 2017). Here it's only tested: against a sieve up to 100,000, on the composites that fool fewer bases, and on the largest Ints.
+- **Time and memory.** A call is proved to end, but not to end soon, and a row that's too wide can run out of memory. The speeds above were measured.
+- **`count` never panics, unless it runs out of stack** in the `big` library's multiplication. The proofs take that library's claims, and those of `random` and std, as given.
+
+## What's checked on every call
+
+Neither of these checks can fail for a prime, and that's proved. They panic if they do.
+
+- The few rows that a family is built from are run forward first, to see that they lead where they should.
+- Each inverse that a division uses is multiplied back.
 
 ## What's only tested
 
-- That each call ends and doesn't panic, and so that the search always finds either an ancestor or a check.
-- That a count is exact, that no row is left out of a family or offered twice, and that no other row ever vanishes. These are compared with trying every row at small widths, and with Gaussian elimination at up to 17 cells.
-- The test for primes.
+- The wording of each `Problem`.
+- That the same call gives the same rows in the same order, and that `get(0)` is a family's example.
+- That meaning.stet says what the spec means. The tests compare the calls with a separate model, by trying every row at small widths, and by Gaussian elimination at up to 40 cells, for rules that reach up to 20 cells each way. test/wide.stet compares counts with a formula at up to 1,535 cells, and jumps a million.

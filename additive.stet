@@ -1,4 +1,8 @@
 // Rows of cells in which each cell becomes a weighted sum of its neighbors, modulo a prime.
+//
+// A rule's modulus has passed a test for primes that's known to be exact, but isn't proved so here.
+// That's why some claims begin with `if is_prime_number(…)`, or allow the panic in
+// `modular.not_really_prime`, which is proved never to happen for a prime.
 
 pub module
 
@@ -148,7 +152,7 @@ pub fn Rule.vanishing(self, width: Size) -> Family {
       if is_prime_number(@prime)
           and wait.count >= 0
           and leads_to(self, row, wait.count, blank(width)) {
-        result.has(row)
+        result.is_ancestor(row)
       }
     }
   } by {

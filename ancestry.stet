@@ -72,6 +72,8 @@ pub type Family {
     leads_to(@rule, row, @generations.value(), blank(@target.size))
   }
   claim directions_of(@mover, @chains).size <= @target.size
+
+  // Each row that becomes blank is a weighted sum of the chains' rows, in exactly one way.
   claim if is_prime_number(@rule.prime) {
     is_basis(directions_of(@mover, @chains), @rule, @generations.value(), @target.size)
   }
@@ -81,17 +83,18 @@ pub spec fn Family.is_for(self, rule: Rule, target: [Int], generations: Int) -> 
 }
 
 // The row is one of those that the family should offer.
-pub spec fn Family.has(self, row: [Int]) -> Bool {
+pub spec fn Family.is_ancestor(self, row: [Int]) -> Bool {
   leads_to(@rule, row, @generations.value(), @target)
 }
 
 // The indexes below `count` give ancestors, all different, and there's no other ancestor.
 pub spec fn Family.lists_each_row_once(self, count: Int) -> Bool {
   (every index in 0..count {
-    @has(@row_at(index)) and every earlier in 0..index { @row_at(earlier) != @row_at(index) }
+    @is_ancestor(@row_at(index))
+      and every earlier in 0..index { @row_at(earlier) != @row_at(index) }
   })
     and every row: List<Int> {
-      if @has(row) {
+      if @is_ancestor(row) {
         any index in 0..count { @row_at(index) == row }
       }
     }
@@ -124,9 +127,13 @@ pub fn Family.freedom(self) -> Size {
 // Returns how many rows there are, which is the prime to the power of `freedom()`.
 pub fn Family.count(self) -> big.Nat {
   claim terminates
+
+  // Multiplying big numbers recurses, and no claim can rule out running out of stack there.
   claim never panics except ["deep recursion"]
-  claim result.value() == @rule.prime.power(@directions().size)
+
+  // The count is exact.
   claim if is_prime_number(@rule.prime) { @lists_each_row_once(result.value()) }
+  claim result.value() == @rule.prime.power(@directions().size)
 
   proof counting.powers_agree(@rule.prime, @directions().size)
   proof if is_prime_number(@rule.prime) { counting.count_is_exact(self) }
@@ -177,9 +184,9 @@ pub fn Family.get(self, index: Int) -> List<Int>? {
 }
 
 fn Family.member(self, choices: [Int]) -> List<Int> {
-  claim never panics
   spec steps = @generations.value()
   proved require choices.size == @directions().size, are_remainders(choices, @rule.prime)
+  claim never panics
   claim leads_to(@rule, result, steps, @target) and result == @row_for(choices)
 
   var row = copy @example, used = 0

@@ -40,7 +40,7 @@ proof fn number_gives_digits_back(digits: [Int], base: Int) {
 }
 
 proof fn chosen_row_is_ancestor(family: Family, chosen: [Int]) {
-  claim family.has(family.row_for(chosen))
+  claim family.is_ancestor(family.row_for(chosen))
 
   offset = combination(family.directions(), chosen, family.target.size, family.rule.prime)
   choices.combination_vanishes(
@@ -75,7 +75,7 @@ proof fn ancestor_has_an_index(family: Family, row: [Int]) {
   spec directions = family.directions()
   spec count = prime.power(directions.size)
 
-  require is_prime_number(prime), family.has(row)
+  require is_prime_number(prime), family.is_ancestor(row)
 
   claim any index in 0..count { family.row_at(index) == row }
 
@@ -103,7 +103,7 @@ pub proof fn count_is_exact(family: Family) {
 
   claim family.lists_each_row_once(prime.power(freedom))
 
-  prove every index in 0..prime.power(freedom) { family.has(family.row_at(index)) } by {
+  prove every index in 0..prime.power(freedom) { family.is_ancestor(family.row_at(index)) } by {
     chosen_row_is_ancestor(family, digits_of(index, prime, freedom))
   }
 
@@ -119,7 +119,7 @@ pub proof fn count_is_exact(family: Family) {
   }
 
   prove every row: List<Int> {
-    if family.has(row) {
+    if family.is_ancestor(row) {
       any index in 0..prime.power(freedom) { family.row_at(index) == row }
     }
   } by {
