@@ -1,0 +1,26 @@
+#!/bin/sh
+# Adds the package to a new project, as README.md says to, and proves and runs a program there.
+# An importer proves again the claims that its program relies on, and doesn't get proofs/found/. So
+# a proof that only just passes here can fail there, and then that program can't be released.
+set -eu
+
+package=$PWD
+work=$(mktemp -d)
+trap 'rm -rf "$work"' EXIT
+
+# A proof that an earlier run has cached would hide the failure.
+export STET_CACHE="$work/cache"
+
+stet new "$work/user" tool empty
+cd "$work/user"
+stet add "$package" patterns/additive
+
+# Prints one of README.md's fenced blocks, counting from 1.
+readme_block() {
+  awk -v wanted="$1" '/^```/ { fences += 1; next } fences == 2 * wanted - 1' "$package/README.md"
+}
+
+readme_block 2 > src/main.stet
+stet prove
+stet run src/main.stet > "$work/printed"
+readme_block 3 | diff - "$work/printed"
