@@ -1,5 +1,5 @@
 #!/bin/sh
-# Adds the package to a new project, as README.md says to, and proves and runs a program there.
+# Adds the package to a new project, as README.md says to, and proves and runs programs there.
 # An importer proves again the claims that its program relies on, and doesn't get proofs/found/. So
 # a proof that only just passes here can fail there, and then that program can't be released.
 set -eu
@@ -24,3 +24,8 @@ readme_block 2 > src/main.stet
 stet prove
 stet run src/main.stet > "$work/printed"
 readme_block 3 | diff - "$work/printed"
+
+# This program needs the proofs behind every public call.
+sed 's|^import additive|import patterns/additive|' "$package/test/importer/main.stet" > src/main.stet
+stet prove
+stet run src/main.stet

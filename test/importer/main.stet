@@ -1,0 +1,62 @@
+// A user's program that makes every public call, and rests claims of its own on the package's.
+// test/importers.sh proves it in a project of its own.
+import additive { Family, Problem, Rule }
+import big
+
+fn two_steps_are_a_jump(rule: Rule, row: [Int]) -> Bool fails Problem {
+  claim terminates
+  claim if succeeds { result }
+
+  rule.step(rule.step(row)) == rule.jump(row, 2)
+}
+
+fn solves_its_own_puzzle(rule: Rule, start: List<Int>, generations: big.Nat) -> Bool fails Problem {
+  claim terminates
+  claim if succeeds { result }
+
+  target = rule.jump_far(start, generations)
+  :found(family) = rule.ancestors_far(target, generations) else return false
+  rule.jump_far(family.get(1) else family.example, generations) == target
+}
+
+fn fails_its_check(rule: Rule, target: [Int]) -> Bool fails Problem {
+  claim terminates
+  claim if succeeds { result }
+
+  :unreachable(check) = rule.ancestors(target) else return true
+  not check.passes(target)
+}
+
+fn picked_row_vanishes(rule: Rule, width: Size) -> Bool fails Problem {
+  claim terminates
+  claim if succeeds { result }
+
+  family = rule.vanishing(width)
+  rule.jump(family.pick(List.filled(family.freedom(), 1)), width) == List.filled(width, 0)
+}
+
+fn ends_at_its_count(family: Family) -> Bool {
+  claim terminates
+  claim result
+
+  count = Int.of(family.count().to_u64() else return true) else return true
+  family.get(count) is none
+}
+
+fn ring_modulo(prime: Int) -> Rule fails Problem {
+  claim terminates
+  claim never panics
+  claim if succeeds { result.prime == prime }
+
+  Rule.new([1, 0, 1], prime, :wrapping)
+}
+
+fn main() -> u8 {
+  (rule, row) = (ring_modulo(2), List.filled_by(6, at => Int(at == 0)))
+  is_right = two_steps_are_a_jump(rule, row)
+    and solves_its_own_puzzle(rule, row, big.Nat.from_u64(1000))
+    and fails_its_check(rule, row)
+    and picked_row_vanishes(rule, 6)
+    and ends_at_its_count(rule.vanishing(6))
+  if is_right { 0 } else { 1 }
+}
