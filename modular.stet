@@ -197,6 +197,15 @@ simd fn add_small_multiple(edit totals: [Int], factor: Int, items: [Int], prime:
 proof fn estimate_is_close(item: Int, factor: Int, prime: Int) {
   require 0 <= item < 1 << 32, 0 <= factor < prime
 
-  spec estimate = item * (factor * (1 << 32) / prime) / (1 << 32)
+  spec ratio = factor * (1 << 32) / prime
+  spec estimate = item * ratio / (1 << 32)
   claim 0 <= item * factor - estimate * prime < 2 * prime
+
+  // Each of the two divisions drops a remainder.
+  (first, second) = (factor * (1 << 32) - ratio * prime, item * ratio - estimate * (1 << 32))
+
+  // The error is made of just those, and each costs less than one prime.
+  prove (item * factor - estimate * prime) * (1 << 32) == item * first + second * prime
+    and 0 <= item * first < prime * (1 << 32)
+    and 0 <= second * prime < prime * (1 << 32)
 }

@@ -42,6 +42,14 @@ proof fn shift_moves_across(rule: Rule, a: [Int], b: [Int], place: Int, offset: 
   }
 
   sums.window_slides(offset, width, k => cell(rule, a, k) * cell(rule, b, far - k))
+
+  // The claim's left side is the window once it has slid.
+  prove weighted_sum(backward(rule, b, place), k => cell(rule, a, k + offset))
+    == sums.window_sum(offset, width, k => cell(rule, a, k) * cell(rule, b, far - k))
+
+  // Its right side is the window where it began.
+  prove pairing(rule, a, b, far)
+    == sums.window_sum(0, width, k => cell(rule, a, k) * cell(rule, b, far - k))
 }
 
 // Weighing some cells of the next generation is the same as weighing each shift of this one.
