@@ -2,7 +2,8 @@
 //
 // A rule's modulus has passed a test for primes that's known to be exact, but isn't proved so here.
 // That's why some claims begin with `if is_prime_number(…)`, or allow the panic in
-// `modular.not_really_prime`, which is proved never to happen for a prime.
+// `modular.not_really_prime`. That's proved never to be given a prime, and a `claim before` says
+// that it's only ever given the rule's own modulus. It takes both to rule the panic out.
 
 pub module
 
@@ -96,6 +97,7 @@ pub fn Rule.step(self, row: [Int]) -> List<Int> fails Problem {
 pub fn Rule.jump(self, row: [Int], generations: Int) -> List<Int> fails Problem {
   claim terminates
   claim never panics except [modular.not_really_prime]
+  claim before modular.not_really_prime(modulus) { modulus == @prime }
   claim fails == (generations < 0 or not are_remainders(row, @prime))
   claim if fails problem { explains_trip(problem, row, generations, @prime) }
   claim if succeeds { result == after(self, row, generations) }
@@ -107,6 +109,7 @@ pub fn Rule.jump(self, row: [Int], generations: Int) -> List<Int> fails Problem 
 pub fn Rule.jump_far(self, row: [Int], generations: big.Nat) -> List<Int> fails Problem {
   claim terminates
   claim never panics except [modular.not_really_prime]
+  claim before modular.not_really_prime(modulus) { modulus == @prime }
   claim fails == not are_remainders(row, @prime)
   claim if fails problem { names_bad_number(problem, row, @prime) }
   claim if succeeds { result == after(self, row, generations.value()) }
@@ -120,6 +123,7 @@ pub fn Rule.jump_far(self, row: [Int], generations: big.Nat) -> List<Int> fails 
 pub fn Rule.ancestors(self, target: [Int], generations: Int = 1) -> Ancestry fails Problem {
   claim terminates
   claim never panics except [modular.not_really_prime]
+  claim before modular.not_really_prime(modulus) { modulus == @prime }
   claim fails == (generations < 0 or not are_remainders(target, @prime))
   claim if fails problem { explains_trip(problem, target, generations, @prime) }
   claim if succeeds { result.answers(self, target, generations) }
@@ -131,6 +135,7 @@ pub fn Rule.ancestors(self, target: [Int], generations: Int = 1) -> Ancestry fai
 pub fn Rule.ancestors_far(self, target: [Int], generations: big.Nat) -> Ancestry fails Problem {
   claim terminates
   claim never panics except [modular.not_really_prime]
+  claim before modular.not_really_prime(modulus) { modulus == @prime }
   claim fails == not are_remainders(target, @prime)
   claim if fails problem { names_bad_number(problem, target, @prime) }
   claim if succeeds { result.answers(self, target, generations.value()) }
@@ -144,6 +149,7 @@ pub fn Rule.ancestors_far(self, target: [Int], generations: big.Nat) -> Ancestry
 pub fn Rule.vanishing(self, width: Size) -> Family {
   claim terminates
   claim never panics except [modular.not_really_prime]
+  claim before modular.not_really_prime(modulus) { modulus == @prime }
   claim result.is_for(self, blank(width), width)
 
   // However long it takes, no other row ever vanishes.

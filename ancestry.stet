@@ -214,6 +214,7 @@ fn Family.member(self, choices: [Int]) -> List<Int> {
 
 internal fn find(rule: Rule, target: [Int], generations: big.Nat) -> Ancestry {
   proved require are_remainders(target, rule.prime)
+  claim before modular.not_really_prime(modulus) { modulus == rule.prime }
   claim result.answers(rule, target, generations.value())
 
   frame = Frame.new(rule, target.size)
@@ -246,6 +247,7 @@ fn find_check(
       and is_basis(directions_of(mover, chains), rule, steps, target.size)
   }
 
+  claim before modular.not_really_prime(modulus) { modulus == rule.prime }
   claim result.rules_out(rule, target, steps)
 
   for at, chain in chains {

@@ -77,6 +77,7 @@ pub fn Echelon.add(edit self, take pair: Pair) -> List<Int> {
 
   spec given = (old self).span().with_pair(sides(old pair))
   spec is_sourceless = (old self).has_no_sources() and old pair.source.size == 0
+  claim before modular.not_really_prime(modulus) { modulus == old @prime }
   claim make_the_same(given, @span().with_pair(Sides { value: [], source: result }))
   claim @prime == old @prime
     and @leaders.size == old @leaders.size
@@ -134,6 +135,7 @@ fn Echelon.shorten(self, edit pair: Pair) {
 
   spec start = sides(old pair)
   spec is_sourceless = @has_no_sources() and start.source.size == 0
+  claim before modular.not_really_prime(modulus) { modulus == @prime }
   claim pair.is_reduced(@prime) and are_linked(@span(), sides(pair), start)
   claim pair.value.size == 0 or @is_stuck(pair.value)
   claim if is_sourceless { pair.source.size == 0 }

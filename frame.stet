@@ -117,6 +117,7 @@ pub fn Frame.coordinates(self, row: [Int]) -> List<Int> {
 // the cells with the seeds' weights and then that shorter row, like one digit of a change of base.
 fn Frame.split_off_seeds(self, edit cells: [Int]) {
   proved require @kind == :two_sided, @lanes < @width, are_remainders(cells, @mover.prime)
+  claim before modular.not_really_prime(modulus) { modulus == @mover.prime }
   claim are_remainders(cells, @mover.prime) and is_split_of(self, cells, old cells)
 
   prime = @mover.prime

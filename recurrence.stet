@@ -43,6 +43,7 @@ pub fn jump(rule: Rule, row: [Int], generations: big.Nat) -> List<Int> {
 fn learn(rule: Rule, row: [Int]) -> List<Int> {
   proved require are_remainders(row, rule.prime)
   claim terminates
+  claim before modular.not_really_prime(modulus) { modulus == rule.prime }
   claim result.last() == 1 and are_remainders(result, rule.prime)
   claim mix(rule, row, result) == blank(row.size)
 
