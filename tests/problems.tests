@@ -1,4 +1,4 @@
-import additive { Problem, Rule }
+import additive { Ends, Problem, Rule }
 
 // Returns what a user who printed the call's failure would read.
 fn refusal(call: fn() fails Problem) -> Text {
@@ -37,4 +37,10 @@ test "a list of the wrong size is told the right one" {
     == "the list has to have exactly 1 number"
   expect refusal(() => { _ = rule.vanishing(3).pick([1]) })
     == "the list has to have exactly 3 numbers"
+}
+
+test "a width that no row could have is named as the reason" {
+  rule = Rule.new([1, 1, 1], 3, each(Ends.all))
+  width = each(-1, Int.min_value(), Size.largest() + 1, Int.max_value())
+  expect refusal(() => { _ = rule.vanishing(width) }) == "a row can't have {width} cells"
 }
