@@ -146,16 +146,18 @@ pub fn Rule.ancestors_far(self, target: [Int], generations: big.Nat) -> Ancestry
 
 // Returns all the rows of that width that ever become blank, including the blank row itself. For
 // those that are gone by a certain generation, ask for the blank row's ancestors.
-pub fn Rule.vanishing(self, width: Size) -> Family {
+pub fn Rule.vanishing(self, width: Int) -> Family fails Problem {
   claim terminates
   claim never panics except [modular.not_really_prime]
   claim before modular.not_really_prime(modulus) { modulus == @prime }
-  claim result.is_for(self, blank(width), width)
+  claim fails == not (0 <= width <= Size.largest())
+  claim if succeeds { result.is_for(self, blank(width), width) }
 
   // However long it takes, no other row ever vanishes.
   claim every row: List<Int> {
     every wait: Steps {
-      if is_prime_number(@prime)
+      if succeeds
+          and is_prime_number(@prime)
           and wait.count >= 0
           and leads_to(self, row, wait.count, blank(width)) {
         result.is_ancestor(row)
