@@ -81,7 +81,7 @@ These hold for every rule, width and number of generations. meaning.stet defines
 - A jump gives exactly the row that the same number of single steps would.
 - Every row of a family leads to its target, and every row from `vanishing` is all zeros after `width` steps.
 - When the answer is `:unreachable`, every reachable row passes its check, and the target fails it. So a row that has an ancestor is never said to have none.
-- Once a rule is made, a call is refused exactly when a list holds something that isn't a remainder, a list for `pick` or `passes` has the wrong size, or the generations are negative. The `Problem` names that fault, with the first bad position or the right size.
+- Once a rule is made, a call is refused exactly when a list holds something that isn't a remainder, a list for `pick` or `passes` has the wrong size, the generations are negative, or a width is negative or above 2^56. The `Problem` names that fault, with the first bad position or the right size.
 - `Rule.new` refuses exactly an even number of weights, or a modulus that fails the Miller-Rabin test for the first twelve primes, and its `Problem` says which. No prime fails that test, and below 1,681 every other number does.
 - Every call ends. `Rule.new`, `step`, `freedom`, `get`, `pick` and `passes` never panic.
 

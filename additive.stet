@@ -33,6 +33,7 @@ pub type Problem =
   | not_a_remainder(Int)  // This holds the position of the first such number in its list.
   | wrong_size(Int)       // This holds the size that the list should have had.
   | negative_generations
+  | not_a_width(Int)
 
 Problem is Shown {
   fn text(self) -> Text {
@@ -42,6 +43,7 @@ Problem is Shown {
       :not_a_remainder(at) => "the number at position {at} is negative, or isn't below the prime"
       :wrong_size(size) => "the list has to have exactly {size.with_noun("number", "numbers")}"
       :negative_generations => "the number of generations can't be negative"
+      :not_a_width(width) => "a row can't have {width} cells"
     }
   }
 }
@@ -151,6 +153,7 @@ pub fn Rule.vanishing(self, width: Int) -> Family fails Problem {
   claim never panics except [modular.not_really_prime]
   claim before modular.not_really_prime(modulus) { modulus == @prime }
   claim fails == not (0 <= width <= Size.largest())
+  claim if fails problem { problem == :not_a_width(width) }
   claim if succeeds { result.is_for(self, blank(width), width) }
 
   // However long it takes, no other row ever vanishes.
@@ -166,6 +169,8 @@ pub fn Rule.vanishing(self, width: Int) -> Family fails Problem {
   } by {
     waiting.vanishes_within_its_width(self, row, wait.count)
   }
+
+  if Size.of(width) is none { fail :not_a_width(width) }
 
   // Each generation adds a dimension to the rows that have vanished, until one adds none and so
   // no later one does. There are only `width` dimensions to add.
