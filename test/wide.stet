@@ -1,5 +1,6 @@
 // Tries each call on rows that are too wide for the other tests, in a built program.
 import additive { Ends, Rule }
+import big
 import random
 
 const far = 1_000_000_000_000_000_000
@@ -47,6 +48,14 @@ fn try_counting(reach: Size, width: Size, generations: Int) {
   insist(family.freedom() == losses.sum(loss => min(loss, generations)), "a count is wrong")
 }
 
+// Every row vanishes under this rule. No proof says that so large a count won't run out of stack.
+fn try_huge_count(prime: Int, width: Size) {
+  var expected = big.Nat.from_u64(1)
+  for _ in 0..width { expected = expected.mul(big.Nat.from_u64(u64(prime))) }
+  count = Rule.new([0], prime, :fixed).vanishing(width).count()
+  insist(count == expected, "a huge count is wrong")
+}
+
 fn main() {
   try_jump(Rule.new([1, 1, 1], 2, :wrapping), 1_000_000)
   for ends in Ends.all {
@@ -60,4 +69,5 @@ fn main() {
   try_counting(1, 1535, 100)
   try_counting(5, 957, 40)
   try_counting(32, 1000, 7)
+  try_huge_count(9_223_372_036_854_775_783, 10_000)
 }
