@@ -86,10 +86,6 @@ pub fn Echelon.add(edit self, take pair: Pair) -> List<Int> {
 
   var spare = pair
   loop {
-    invariant @prime == old @prime
-      and @leaders.size == old @leaders.size
-      and spare.is_reduced(@prime)
-
     // The leaders and the spare pair always make just what was given.
     invariant make_the_same(given, @span().with_pair(sides(spare)))
     decreases @leaders.sum(leader => leader.value.size)

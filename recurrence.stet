@@ -51,7 +51,6 @@ fn learn(rule: Rule, row: [Int]) -> List<Int> {
   // factor of the one that's wanted, and usually most of it. Luck only decides how many passes it
   // takes, and never the answer.
   var known: List<Int> = [1], rng = random.new(0)
-  prove mix(rule, row, known) == row
   proof if is_prime_number(rule.prime) { learning.repeats_within_its_width(rule, row) }
   loop {
     invariant if is_prime_number(rule.prime) {

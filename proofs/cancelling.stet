@@ -135,7 +135,6 @@ proof fn last_coordinate_has_a_term(span: Span, terms: [Term], made: Sides) {
     longer_terms_cancel(span, terms, made, size)
     nothing_beyond(terms, size - 1, size - 1)
     spans.total_at(up_to(terms, size), made, span.prime, Place { is_source: false, at: size - 1 })
-    sums.same_remainder(0, made.value[size - 1], span.prime)
   }
 }
 

@@ -79,9 +79,7 @@ proof fn middle_terms_vanish(a: Int, prime: Int, count: Int) {
   k = count - 1
   middle_terms_vanish(a, prime, k)
   choose_one_first(prime, k)
-  sums.rem_ignores_multiples(0, choose(prime - 1, k - 1), prime)
   divides_other_factor(k, choose(prime, k), prime)
-  sums.multiples_add(binomial_terms(a, prime, k) - 1, a.power(k), choose(prime, k), prime)
 }
 
 proof fn power_of_prime_changes_nothing(a: Int, prime: Int) {
@@ -94,6 +92,8 @@ proof fn power_of_prime_changes_nothing(a: Int, prime: Int) {
   power_of_prime_changes_nothing(b, prime)
   binomial_theorem(b, prime)
   middle_terms_vanish(b, prime, prime)
+
+  // Multiplied out, (b + 1)^prime ends in b^prime, and the terms before that leave 1.
   prove a.power(prime) == binomial_terms(b, prime, prime) + b.power(prime)
 }
 

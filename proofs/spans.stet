@@ -168,8 +168,6 @@ proof fn recipes_add(
       prime,
     )
   }
-
-  made_by(span, Recipe { terms }, made)
 }
 
 pub proof fn makes_sum(span: Span, made: Sides, a: Sides, factor: Int, b: Sides, slide: Int) {
@@ -248,9 +246,7 @@ pub proof fn makes_total(span: Span, terms: [Term], made: Sides, is_flipped: Boo
   claim span.makes(made.turned(is_flipped))
 
   if terms.size == 0 {
-    nothing = Sides { value: [], source: [] }
     empty_sum(made, span.prime)
-    makes_sum(span, made.turned(is_flipped), nothing, 0, nothing, 0)
     return
   }
 

@@ -48,24 +48,11 @@ pub proof fn share_is_dot(frame: Frame, cells: [Int], at: Int) {
 
   later = cells[at + 1..]
   if from < to {
-    items = cells[from..to]
     sums.only_terms_between(weights, from - at, to - at, k => if at + k < frame.lanes {
       0
     } else {
       item_at(later, k - 1)
     })
-
-    sums.equal_items(
-      weights[from - at..to - at],
-      k => if at + (k + (from - at)) < frame.lanes {
-        0
-      } else {
-        item_at(later, k + (from - at) - 1)
-      },
-      k => item_at(items, k),
-    )
-  } else {
-    sums.zero_terms(weights, k => if at + k < frame.lanes { 0 } else { item_at(later, k - 1) })
   }
 }
 
@@ -94,10 +81,7 @@ proof fn unsplit_is_step(frame: Frame, cells: [Int], at: Int) {
   (weights, shorter) = (carrying_weights(frame), padded(cells[frame.lanes..], frame.width))
   prove ranked(frame, shorter) == shorter
   heights.step_by_rank(frame, shorter, at)
-  if at >= cells.size {
-    sums.zero_terms(weights, k => item_at(shorter, at + k - frame.lanes))
-    return
-  }
+  if at >= cells.size { return }
 
   (later, own) = (cells[at + 1..], if at < frame.lanes { 0 } else { cells[at] })
   sums.first_term(weights, k => Int(k == 0))
@@ -174,6 +158,5 @@ pub proof fn splitting_ends(frame: Frame, cells: [Int], done: Int, turns: Int) {
     splitting_ends(frame, cells, done, turns - 1)
   } else {
     rows.blank_stays(frame.mover, frame.width, 1)
-    prove row_from(frame, cells, from + frame.lanes) == blank(frame.width)
   }
 }
