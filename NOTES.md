@@ -3,6 +3,8 @@
 ## Open questions about the spec
 - **What do fixed ends hold?** The spec doesn't say. Here every cell beyond an end is 0 forever, and the row's own first and last cells change like any other. Ends that held another value would keep feeding the row, so it could no longer vanish and stay gone.
 - **How far back is an ancestor?** The caller chooses the number of generations, and the default is one. "Reachable" means reachable in exactly that many.
+- **How wide a row, and how far a reach, have to be quick?** The spec gives no sizes. The search suits up to about 10,000 cells and a reach of a few cells, and refuses nothing for being slow (see Speed in README.md). Rules that reach hundreds of cells would need a second search, by Gaussian elimination.
+- **Is a published test enough to call a number a prime?** Here it is. To prove it instead, `Rule.new` would have to divide or factor, which is slow for the largest primes.
 
 ## Rules that must always hold
 1. A step makes each cell the weighted sum of its neighbors, keeping only the remainder.

@@ -73,6 +73,13 @@ A jump's time grows with the number of digits in its length. Between fixed ends 
 | wrapping | 2 | 98,304 | 0.06 s | 14 s |
 | wrapping | 2 | 1,000,000 | 1 s | not timed |
 
+Some calls cost much more than the table suggests:
+
+- **Going back one generation** still grows with the square of the width. For 30,000 cells between fixed ends it takes 22 s.
+- **A rule that reaches far on both sides,** between fixed ends, makes the time and memory of `ancestors` and `vanishing` grow with the square of its reach. At 1,000 cells, reaching 30 each way takes 5 s. At 400 cells, reaching 400 takes 33 s and 250 MB, even for one generation.
+- **A prime above 2^31** can be ten times as slow.
+- **On a ring, a length of many thousands of digits** takes time that grows with the square of their number. Modulo 2, 10^100,000 generations take 3 s, even for a few cells.
+
 ## What's proved
 
 These hold for every rule, width and number of generations. meaning.stet defines a step, and proved.stet states the promises as a user's own calls.
@@ -107,5 +114,6 @@ Neither of these checks can fail for a prime, and that's proved. They panic if t
 ## What's only tested
 
 - The wording of each `Problem`.
+- That a program which imports the package passes `stet prove`. It proves again the claims that it relies on, which takes about 20 s the first time. test/importers.sh tries the example above, and a program that makes every call.
 - That the same call gives the same rows in the same order, and that `get(0)` is a family's example.
 - That meaning.stet says what the spec means. The tests compare the calls with a separate model, by trying every row at small widths, and by Gaussian elimination at up to 40 cells, for rules that reach up to 20 cells each way. test/wide.stet compares counts with a formula at up to 1,535 cells, and jumps a million.
