@@ -26,6 +26,6 @@ stet run src/main.stet > "$work/printed"
 readme_block 3 | diff - "$work/printed"
 
 # This program needs the proofs behind every public call.
-sed 's|^import additive|import patterns/additive|' "$package/test/importer/main.stet" > src/main.stet
+sed 's|^import additive|import patterns/additive|' "$package/tests/importer/main.stet" > src/main.stet
 stet prove
 stet run src/main.stet
