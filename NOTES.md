@@ -1,10 +1,7 @@
 # Notes
 
 ## Open questions about the spec
-- **What do fixed ends hold?** The spec doesn't say. Here every cell beyond an end is 0 forever, and the row's own first and last cells change like any other. Ends that held another value would keep feeding the row, so it could no longer vanish and stay gone.
-- **How far back is an ancestor?** The caller chooses the number of generations, and the default is one. "Reachable" means reachable in exactly that many.
-- **How wide a row, and how far a reach, have to be quick?** The spec gives no sizes. The search suits up to about 10,000 cells and a reach of a few cells, and refuses nothing for being slow (see Speed in README.md). Rules that reach hundreds of cells would need a second search, by Gaussian elimination.
-- **Is a published test enough to call a number a prime?** Here it is. To prove it instead, `Rule.new` would have to divide or factor, which is slow for the largest primes.
+None.
 
 ## Rules that must always hold
 1. A step makes each cell the weighted sum of its neighbors, keeping only the remainder.
@@ -14,10 +11,23 @@
 5. The number of ancestors is exact: none is left out, and none is offered twice.
 6. The rows that I'm told will vanish do, and no other row ever does.
 7. Input that makes no sense is refused with the reason, and never gets an answer.
+8. Every solution that I'm offered shows every clue, and none is missed or counted twice.
+9. A cell is called forced exactly when all solutions agree on it, and trimming never changes the solutions.
+10. If I'm told that clues disagree, every real pattern passes the check and my values fail it.
 
 ## Other rules
+- Every cell beyond a fixed end is 0 forever, and the row's own first and last cells change like any other.
+- "Reachable" means reachable in exactly the chosen number of generations.
+- A modulus counts as a prime if it passes the published test that README.md names.
+- Jumps, ancestors and vanishing rows have to suit up to about 10,000 cells, with a reach of a few. Nothing is refused for being slow.
 - A weight can be any Int, and only its remainder matters. A cell that isn't a remainder is refused, not reduced.
 - A rule can reach past the whole row. On a ring it then goes around again, so one cell can count as several neighbors.
 - A call with two faults is refused for one: a modulus that isn't a prime comes before an even number of weights, and negative generations or a wrong size come before a bad cell. Positions count from 0.
 - A row can be empty, and a number of generations can be 0. Each row is its own only ancestor, 0 generations back.
 - The same call always gives the same answer. A family's rows come in no meaningful order, and `get(0)` is its example.
+- Clues are numbered from 0 in the order given. They may repeat, come in any order of generations, or be none at all.
+- A puzzle's solutions come in the same order each time, and index 0 is the example.
+- A clue is spare if removing it alone leaves the same solutions. Trimming keeps each clue unless those before it force its cell, and of the kept clues taken by themselves, none is spare. Both lists rise.
+- When clues disagree, the first that can't hold along with those before it has weight 1 in the check. Any other weight that isn't 0 is on a clue that trimming those earlier ones would keep. The weighted clues disagree, and would agree if any one of them went.
+- A puzzle's width is refused first, as it is for vanishing rows. Then its first bad clue is refused, even if earlier clues disagree, for the first of these that applies: a negative generation, a position outside the row (on a ring too), or a value that isn't a remainder. The forced cells of a negative generation are refused.
+- All of a puzzle's answers, with one generation's forced cells, have to take under 10 seconds for 200 cells, three weights, a prime up to 1,000,000,007 and 400 clues at different generations up to 10^18.
