@@ -166,21 +166,28 @@ pub fn Family.get(self, index: Int) -> List<Int>? {
   claim if result is some(row) { leads_to(@rule, row, @generations.value(), @target) }
   claim if result is some(row) { row == @row_at(index) }
 
+  @member(try choices_at(index, @rule.prime, @freedom()))
+}
+
+// Returns the list of choices that has this index, or none if there aren't that many lists.
+internal fn choices_at(index: Int, prime: Int, freedom: Size) -> List<Int>? {
+  proved require prime >= 2
+  claim (result is not none) == (0 <= index < prime.power(freedom))
+  claim if result is some(choices) { choices == digits_of(index, prime, freedom) }
+
   if index < 0 { return none }
-  spec freedom = @directions().size
   var digits = List<Int>(), left = index
-  for place in 0..@freedom() {
-    spec scale = @rule.prime.power(place)
+  for place in 0..freedom {
+    spec scale = prime.power(place)
 
     invariant left >= 0 and left * scale <= index < (left + 1) * scale
-    invariant digits + digits_of(left, @rule.prime, freedom - place)
-      == digits_of(index, @rule.prime, freedom)
+    invariant digits + digits_of(left, prime, freedom - place) == digits_of(index, prime, freedom)
 
-    digits.push(left % @rule.prime)
-    left /= @rule.prime
+    digits.push(left % prime)
+    left /= prime
   }
 
-  if left == 0 { @member(digits) } else { none }
+  if left == 0 { digits } else { none }
 }
 
 fn Family.member(self, choices: [Int]) -> List<Int> {
