@@ -16,8 +16,10 @@ import ./meaning {
 import ./modular
 import ./proofs/patterns { Steps }
 import ./proofs/waiting
+import ./puzzle { Puzzle }
 import ./recurrence
 import ./ring
+import ./solving
 import ./stepping
 
 // With fixed ends, every cell beyond the row is always 0. With wrapping ends, the row is a ring.
@@ -27,6 +29,11 @@ pub type Ancestry = ancestry.Ancestry
 pub type Check = ancestry.Check
 pub type Family = ancestry.Family
 
+pub type Clue = puzzle.Clue
+pub type ClueFault = puzzle.ClueFault
+pub type Solutions = solving.Solutions
+pub type Verdict = solving.Verdict
+
 pub type Problem =
   | not_prime(Int)
   | no_middle_weight
@@ -34,6 +41,7 @@ pub type Problem =
   | wrong_size(Int)       // This holds the size that the list should have had.
   | negative_generations
   | not_a_width(Int)
+  | bad_clue(Int, ClueFault)  // This holds the number of the first bad clue.
 
 Problem is Shown {
   fn text(self) -> Text {
@@ -44,6 +52,7 @@ Problem is Shown {
       :wrong_size(size) => "the list has to have exactly {size.with_noun("number", "numbers")}"
       :negative_generations => "the number of generations can't be negative"
       :not_a_width(width) => "a row can't have {width} cells"
+      :bad_clue(number, fault) => "clue {number} makes no sense: {fault}"
     }
   }
 }
@@ -178,6 +187,13 @@ pub fn Rule.vanishing(self, width: Int) -> Family fails Problem {
     :found(family) => family
     :unreachable(_) => panic("the blank row is its own ancestor")
   }
+}
+
+// Returns the starting rows of that width whose patterns show every clue. If there are none, it
+// returns a check on the clues' values, which weights the first clue that can't hold along with
+// those before it, and the earlier ones that it disagrees with.
+pub fn Rule.solve(self, width: Int, clues: [Clue]) -> Verdict fails Problem {
+  solving.solve(Puzzle.new(self, width, clues))
 }
 
 internal fn Rule.advance(self, row: [Int], generations: big.Nat) -> List<Int> {

@@ -26,8 +26,15 @@ pub spec fn Ancestry.answers(self, rule: Rule, target: [Int], generations: Int) 
 
 // Shows that a target has no ancestor. A row passes if multiplying each cell by its weight and
 // adding them up leaves no remainder. Every row that can be reached does, and the target doesn't.
+// For clues that disagree, the row is a list of values, one for each clue.
 pub type Check { pub readonly weights: List<Int>, pub readonly prime: Int }
   claim @prime >= 2 and are_remainders(@weights, @prime)
+
+internal fn Check.new(take weights: List<Int>, prime: Int) -> Check {
+  proved require prime >= 2, are_remainders(weights, prime)
+
+  Check { weights, prime }
+}
 
 pub fn Check.passes(self, row: [Int]) -> Bool fails Problem {
   claim terminates

@@ -1,4 +1,4 @@
-import additive { Ends, Problem, Rule }
+import additive { Clue, Ends, Problem, Rule }
 
 // Returns what a user who printed the call's failure would read.
 fn refusal(call: fn() fails Problem) -> Text {
@@ -43,4 +43,14 @@ test "a width that no row could have is named as the reason" {
   rule = Rule.new([1, 1, 1], 3, each(Ends.all))
   width = each(-1, Int.min_value(), Size.largest() + 1, Int.max_value())
   expect refusal(() => { _ = rule.vanishing(width) }) == "a row can't have {width} cells"
+}
+
+test "a refused clue is named, with its fault" {
+  rule = Rule.new([1, 1, 1], 3, :fixed)
+  expect refusal(() => { _ = rule.solve(2, [Clue(-1, 0, 0)]) })
+    == "clue 0 makes no sense: its generation is negative"
+  expect refusal(() => { _ = rule.solve(2, [Clue(0, 0, 0), Clue(0, 2, 0)]) })
+    == "clue 1 makes no sense: its position is outside the row"
+  expect refusal(() => { _ = rule.solve(2, [Clue(0, 0, 3)]) })
+    == "clue 0 makes no sense: its value is negative, or isn't below the prime"
 }

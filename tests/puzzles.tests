@@ -1,0 +1,134 @@
+// Puzzles whose answers were given by the owner, and the edges of each call.
+
+import additive { Check, Clue, Ends, Rule, Solutions }
+import big
+
+fn clues(triples: [(Int, Int, Int)]) -> List<Clue> {
+  triples.map(((generation, position, value)) => Clue(generation, position, value))
+}
+
+fn solved(rule: Rule, width: Int, given: [Clue]) -> Solutions {
+  :solved(solutions) = rule.solve(width, given) else panic("there should be a solution")
+  solutions
+}
+
+fn refuted(rule: Rule, width: Int, given: [Clue]) -> Check {
+  :impossible(check) = rule.solve(width, given) else panic("there should be no solution")
+  check
+}
+
+fn sorted_rows(solutions: Solutions) -> List<List<Int>> {
+  var rows = List<List<Int>>()
+  while solutions.get(rows.size) is some(row) { rows.push(row) }
+  rows.sorted()
+}
+
+test "a puzzle with one answer" {
+  given = clues([(0, 0, 1), (1, 3, 1), (2, 1, 0), (3, 1, 1)])
+  solutions = solved(Rule.new([1, 1, 1], 3, :fixed), 4, given)
+  expect sorted_rows(solutions) == [[1, 2, 0, 1]]
+}
+
+test "as many clues as cells can leave a puzzle open" {
+  given = clues([(0, 0, 1), (1, 0, 0), (2, 1, 0), (3, 1, 1)])
+  solutions = solved(Rule.new([1, 1, 1], 3, :fixed), 4, given)
+  expect sorted_rows(solutions) == [[1, 2, 0, 1], [1, 2, 1, 2], [1, 2, 2, 0]]
+  expect solutions.freedom() == 1
+}
+
+test "a clue can be repeated" {
+  given = clues([(0, 0, 2), (0, 3, 1), (0, 2, 4), (1, 1, 1), (0, 0, 2)])
+  solutions = solved(Rule.new([1, 0, 1], 5, :fixed), 4, given)
+  expect solutions.count().decimal() == "5"
+}
+
+test "of two mistakes, the check points at the first" {
+  given = clues([(0, 0, 2), (0, 3, 1), (0, 0, 2), (0, 2, 4), (1, 1, 3), (0, 3, 0)])
+  check = refuted(Rule.new([1, 0, 1], 5, :fixed), 4, given)
+  expect check.weights == [4, 0, 0, 4, 1, 0]
+  expect not check.passes([2, 1, 2, 4, 3, 0]) and check.passes([2, 1, 2, 4, 1, 1])
+  expect check.passes([2, 1, 2, 4]) fails :wrong_size(6)
+}
+
+test "the rule alone can force a cell" {
+  rule = Rule.new([1, 0, 1], 2, :fixed)
+  unclued = solved(rule, 3, [])
+  expect unclued.count().decimal() == "8"
+
+  clued = solved(rule, 3, [Clue(3, 1, 0)])
+  expect clued.count().decimal() == "8"
+  expect refuted(rule, 3, clues([(0, 0, 1), (3, 1, 1)])).weights == [0, 1]
+}
+
+test "at width 0, the one solution is the empty row" {
+  solutions = solved(Rule.new([1, 0, 1], 2, each(Ends.all)), 0, [])
+  expect sorted_rows(solutions) == [[]]
+}
+
+fn first_generation(row: [Int]) -> List<Clue> {
+  List.filled_by(row.size, position => Clue(1, position, row[position]))
+}
+
+test "a whole row as clues gives that row's ancestors" {
+  rule = Rule.new([1, 0, 1], 2, :wrapping)
+  expect refuted(rule, 6, first_generation([1, 0, 0, 0, 0, 0])).weights == [1, 0, 1, 0, 1, 0]
+
+  solutions = solved(rule, 6, first_generation([0, 0, 1, 0, 1, 0]))
+  expect sorted_rows(solutions)
+    == [[0, 0, 0, 1, 0, 0], [0, 1, 0, 0, 0, 1], [1, 0, 1, 1, 1, 0], [1, 1, 1, 0, 1, 1]]
+}
+
+test "clues can be as distant as any jump" {
+  googol = big.Nat.from_u64(10).pow(100)
+  given = [
+    Clue.far(googol, 0, 4),
+    Clue.far(googol.add(big.Nat.from_u64(1)), 3, 0),
+    Clue(1_000_000_000_000_000_007, 2, 1),
+    Clue(0, 1, 3),
+    Clue(5, 4, 6),
+  ]
+  solutions = solved(Rule.new([2, 1, 0], 7, :wrapping), 5, given)
+  expect sorted_rows(solutions) == [[1, 3, 0, 0, 3]]
+}
+
+test "the first bad clue is refused for its first fault, even if earlier clues disagree" {
+  rule = Rule.new([1, 0, 1], 5, each(Ends.all))
+  expect rule.solve(4, clues([(0, 0, 1), (0, 0, 2), (1, 4, 7), (1, 0, 5)])) fails :bad_clue(
+    2,
+    :position_outside_row,
+  )
+  expect rule.solve(4, clues([(0, 0, 1), (0, 0, 2), (1, 0, 5)])) fails :bad_clue(
+    2,
+    :value_not_a_remainder,
+  )
+  expect rule.solve(4, [Clue(-1, -1, 0)]) fails :bad_clue(0, :negative_generation)
+  expect rule.solve(4, [Clue(Int.min_value(), 0, 0)]) fails :bad_clue(0, :negative_generation)
+  expect rule.solve(4, [Clue(0, -1, 0)]) fails :bad_clue(0, :position_outside_row)
+  expect rule.solve(0, [Clue(0, 0, 0)]) fails :bad_clue(0, :position_outside_row)
+
+  // No row this wide would fit in memory, so the refusal has to come before any work.
+  expect rule.solve(Size.largest(), clues([(0, 0, 0), (0, 0, -1), (-1, 0, 0)])) fails :bad_clue(
+    1,
+    :value_not_a_remainder,
+  )
+}
+
+test "a bad width is refused before any clue" {
+  rule = Rule.new([1, 0, 1], 5, :wrapping)
+  expect rule.solve(-1, []) fails :not_a_width(-1)
+  expect rule.solve(-1, [Clue(-1, -1, 0)]) fails :not_a_width(-1)
+  expect rule.solve(Size.largest() + 1, [Clue(-1, -1, 0)]) fails :not_a_width(_)
+}
+
+test "choices and indexes are checked as they are for ancestors" {
+  solutions = solved(Rule.new([1, 0, 1], 5, :fixed), 3, [Clue(1, 0, 2)])
+  expect solutions.pick([9]) fails :wrong_size(2)
+  expect solutions.pick([0, 5]) fails :not_a_remainder(1)
+  expect solutions.get(each(-1, 25, Int.min_value(), Int.max_value())) is none
+}
+
+test "a count can be too large for an Int" {
+  solutions = solved(Rule.new([1, 0, 1], 2, :fixed), 101, [Clue(1, 0, 1)])
+  expect solutions.count().decimal() == "1267650600228229401496703205376"
+  expect solutions.get(Int.max_value()) is some(row) and row[1] == 1
+}
