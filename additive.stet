@@ -206,7 +206,7 @@ internal fn Rule.advance(self, row: [Int], generations: big.Nat) -> List<Int> {
   }
 }
 
-fn to_generations(count: Int) -> big.Nat fails Problem {
+internal fn to_generations(count: Int) -> big.Nat fails Problem {
   big.Nat.from_u64(u64.of(count) else fail :negative_generations)
 }
 

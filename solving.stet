@@ -1,9 +1,10 @@
 // The answers about a puzzle.
 
 import big
-import ./additive { Problem, check_remainders }
+import ./additive { Problem, check_remainders, to_generations }
 import ./ancestry { Check, choices_at }
 import ./deductions { Deductions }
+import ./modular
 import ./puzzle { Puzzle }
 
 pub type Verdict = solved(Solutions) | impossible(Check)
@@ -35,6 +36,26 @@ pub fn Solutions.pick(self, choices: [Int]) -> List<Int> fails Problem {
 // Returns the rows one by one, from index 0, and none if the index isn't from 0 to `count() - 1`.
 pub fn Solutions.get(self, index: Int) -> List<Int>? {
   @known.solution(try choices_at(index, @known.basis.prime, @freedom()))
+}
+
+// Returns, for each cell of that generation, the value that every solution has there, or none if
+// the cell is open because two solutions differ.
+pub fn Solutions.forced(self, generation: Int) -> List<Int?> fails Problem {
+  @forced_far(to_generations(generation))
+}
+
+// The same as `forced`, for a generation that may not fit in an Int.
+pub fn Solutions.forced_far(self, generation: big.Nat) -> List<Int?> {
+  List.filled_by(@example.size, position => @forced_cell(generation, position))
+}
+
+fn Solutions.forced_cell(self, generation: big.Nat, position: Int) -> Int? {
+  probe = @known.puzzle.probe(generation, position)
+  if @known.basis.determines(probe) {
+    modular.dot(probe, @example, @known.basis.prime)
+  } else {
+    none
+  }
 }
 
 internal fn solve(puzzle: Puzzle) -> Verdict {

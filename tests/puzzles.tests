@@ -27,6 +27,7 @@ test "a puzzle with one answer" {
   given = clues([(0, 0, 1), (1, 3, 1), (2, 1, 0), (3, 1, 1)])
   solutions = solved(Rule.new([1, 1, 1], 3, :fixed), 4, given)
   expect sorted_rows(solutions) == [[1, 2, 0, 1]]
+  expect solutions.forced(4) == [1, 0, 2, 1]
 }
 
 test "as many clues as cells can leave a puzzle open" {
@@ -34,12 +35,14 @@ test "as many clues as cells can leave a puzzle open" {
   solutions = solved(Rule.new([1, 1, 1], 3, :fixed), 4, given)
   expect sorted_rows(solutions) == [[1, 2, 0, 1], [1, 2, 1, 2], [1, 2, 2, 0]]
   expect solutions.freedom() == 1
+  expect solutions.forced(0) == [1, 2, none, none] and solutions.forced(4) == [none, none, 2, 1]
 }
 
 test "a clue can be repeated" {
   given = clues([(0, 0, 2), (0, 3, 1), (0, 2, 4), (1, 1, 1), (0, 0, 2)])
   solutions = solved(Rule.new([1, 0, 1], 5, :fixed), 4, given)
   expect solutions.count().decimal() == "5"
+  expect solutions.forced(0) == [2, none, 4, 1] and solutions.forced(1) == [none, 1, none, 4]
 }
 
 test "of two mistakes, the check points at the first" {
@@ -54,6 +57,7 @@ test "the rule alone can force a cell" {
   rule = Rule.new([1, 0, 1], 2, :fixed)
   unclued = solved(rule, 3, [])
   expect unclued.count().decimal() == "8"
+  expect unclued.forced(2) == [none, 0, none] and unclued.forced(3) == [0, 0, 0]
 
   clued = solved(rule, 3, [Clue(3, 1, 0)])
   expect clued.count().decimal() == "8"
@@ -63,6 +67,7 @@ test "the rule alone can force a cell" {
 test "at width 0, the one solution is the empty row" {
   solutions = solved(Rule.new([1, 0, 1], 2, each(Ends.all)), 0, [])
   expect sorted_rows(solutions) == [[]]
+  expect solutions.forced(each(0, Int.max_value())).is_empty()
 }
 
 fn first_generation(row: [Int]) -> List<Clue> {
@@ -76,6 +81,7 @@ test "a whole row as clues gives that row's ancestors" {
   solutions = solved(rule, 6, first_generation([0, 0, 1, 0, 1, 0]))
   expect sorted_rows(solutions)
     == [[0, 0, 0, 1, 0, 0], [0, 1, 0, 0, 0, 1], [1, 0, 1, 1, 1, 0], [1, 1, 1, 0, 1, 1]]
+  expect solutions.forced(0) == [none, none, none, none, none, none]
 }
 
 test "clues can be as distant as any jump" {
@@ -89,6 +95,7 @@ test "clues can be as distant as any jump" {
   ]
   solutions = solved(Rule.new([2, 1, 0], 7, :wrapping), 5, given)
   expect sorted_rows(solutions) == [[1, 3, 0, 0, 3]]
+  expect solutions.forced_far(googol) == [4, 5, 0, 0, 5]
 }
 
 test "the first bad clue is refused for its first fault, even if earlier clues disagree" {
@@ -118,6 +125,11 @@ test "a bad width is refused before any clue" {
   expect rule.solve(-1, []) fails :not_a_width(-1)
   expect rule.solve(-1, [Clue(-1, -1, 0)]) fails :not_a_width(-1)
   expect rule.solve(Size.largest() + 1, [Clue(-1, -1, 0)]) fails :not_a_width(_)
+}
+
+test "the forced cells of a negative generation are refused" {
+  solutions = solved(Rule.new([1, 0, 1], 5, :wrapping), each(4, 0), [])
+  expect solutions.forced(each(-1, Int.min_value())) fails :negative_generations
 }
 
 test "choices and indexes are checked as they are for ancestors" {

@@ -33,6 +33,10 @@ fn numbers_below(count: Int) -> List<Int> { List.filled_by(count, number => numb
 
 fn all_but(numbers: [Int], left_out: Int) -> List<Int> { numbers.filter(n => n != left_out) }
 
+fn shared_cell(rows: [List<Int>], at: Int) -> Int? {
+  if rows.all(row => row[at] == rows[0][at]) { rows[0][at] } else { none }
+}
+
 fn Sample.numbers(self) -> List<Int> { numbers_below(@clues.size) }
 
 fn Sample.shown(self, row: [Int], number: Int) -> Int {
@@ -61,6 +65,11 @@ fn Sample.compare_solutions_with_trying_all(self, solutions: Solutions) {
 
   :solved(again) = @rule.solve(@width, @clues) else panic("the verdict changed")
   for index, row in offered { expect again.get(index) == row }
+
+  for generation in 0..=5 {
+    rows = expected.map(row => model.steps(@rule, row, generation))
+    expect solutions.forced(generation) == List.filled_by(@width, at => shared_cell(rows, at))
+  }
 }
 
 fn Sample.compare_check_with_trying_all(self, check: Check) {
@@ -111,6 +120,13 @@ fn Sample.compare_solutions_with_ranks(self, solutions: Solutions, edit rng: ran
   row = solutions.pick(model.any_row(edit rng, solutions.freedom(), prime))
   for clue in @clues {
     expect @rule.jump(row, generation_of(clue))[clue.position] == clue.value
+  }
+
+  generation = if rng.choice(@clues) is some(clue) { generation_of(clue) } else { rng.below(80) }
+  (matrix, forced) = (model.matrix(@rule, @width, generation), solutions.forced(generation))
+  for at, cell in model.combine(matrix, row, prime) {
+    is_open = model.rank(equations + [matrix.map(image => image[at])], prime) > rank
+    expect forced[at] == if is_open { none } else { cell }
   }
 }
 
