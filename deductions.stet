@@ -41,6 +41,13 @@ pub fn Deductions.solution(self, choices: [Int]) -> List<Int> {
   @basis.solve(@kept_values(), choices)
 }
 
+// Returns true if the other clues don't force this one. If another's recipe uses a kept clue, that
+// recipe can be turned around to give the kept one.
+pub fn Deductions.is_needed(self, number: Int) -> Bool {
+  at = @kept.find(number) else return false
+  @recipes[number + 1..].all(recipe => recipe[at] == 0)
+}
+
 fn Deductions.kept_values(self) -> List<Int> { @kept.map(number => @puzzle.clues[number].value) }
 
 // The check takes what the recipe makes of the kept clues away from this clue.

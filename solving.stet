@@ -58,6 +58,21 @@ fn Solutions.forced_cell(self, generation: big.Nat, position: Int) -> Int? {
   }
 }
 
+// Returns the numbers, rising, of each clue that could be removed alone without changing the
+// solutions. They can't always go together.
+pub fn Solutions.spare(self) -> List<Int> {
+  var numbers = List<Int>()
+  for number in 0..@known.puzzle.clues.size {
+    if not @known.is_needed(number) { numbers.push(number) }
+  }
+
+  numbers
+}
+
+// Returns the numbers, rising, of the clues whose cells aren't forced by those before them. They
+// have the same solutions as the whole list, and taken by themselves none is spare.
+pub fn Solutions.trimmed(self) -> List<Int> { @known.kept }
+
 internal fn solve(puzzle: Puzzle) -> Verdict {
   var known = Deductions.new(puzzle)
   for _ in puzzle.clues {

@@ -28,6 +28,7 @@ test "a puzzle with one answer" {
   solutions = solved(Rule.new([1, 1, 1], 3, :fixed), 4, given)
   expect sorted_rows(solutions) == [[1, 2, 0, 1]]
   expect solutions.forced(4) == [1, 0, 2, 1]
+  expect solutions.spare() == [] and solutions.trimmed() == [0, 1, 2, 3]
 }
 
 test "as many clues as cells can leave a puzzle open" {
@@ -36,6 +37,7 @@ test "as many clues as cells can leave a puzzle open" {
   expect sorted_rows(solutions) == [[1, 2, 0, 1], [1, 2, 1, 2], [1, 2, 2, 0]]
   expect solutions.freedom() == 1
   expect solutions.forced(0) == [1, 2, none, none] and solutions.forced(4) == [none, none, 2, 1]
+  expect solutions.spare() == [0, 1, 3] and solutions.trimmed() == [0, 1, 2]
 }
 
 test "a clue can be repeated" {
@@ -43,6 +45,7 @@ test "a clue can be repeated" {
   solutions = solved(Rule.new([1, 0, 1], 5, :fixed), 4, given)
   expect solutions.count().decimal() == "5"
   expect solutions.forced(0) == [2, none, 4, 1] and solutions.forced(1) == [none, 1, none, 4]
+  expect solutions.spare() == [0, 2, 3, 4] and solutions.trimmed() == [0, 1, 2]
 }
 
 test "of two mistakes, the check points at the first" {
@@ -61,6 +64,7 @@ test "the rule alone can force a cell" {
 
   clued = solved(rule, 3, [Clue(3, 1, 0)])
   expect clued.count().decimal() == "8"
+  expect clued.spare() == [0] and clued.trimmed() == []
   expect refuted(rule, 3, clues([(0, 0, 1), (3, 1, 1)])).weights == [0, 1]
 }
 
@@ -68,6 +72,7 @@ test "at width 0, the one solution is the empty row" {
   solutions = solved(Rule.new([1, 0, 1], 2, each(Ends.all)), 0, [])
   expect sorted_rows(solutions) == [[]]
   expect solutions.forced(each(0, Int.max_value())).is_empty()
+  expect solutions.spare() == [] and solutions.trimmed() == []
 }
 
 fn first_generation(row: [Int]) -> List<Clue> {
@@ -82,6 +87,7 @@ test "a whole row as clues gives that row's ancestors" {
   expect sorted_rows(solutions)
     == [[0, 0, 0, 1, 0, 0], [0, 1, 0, 0, 0, 1], [1, 0, 1, 1, 1, 0], [1, 1, 1, 0, 1, 1]]
   expect solutions.forced(0) == [none, none, none, none, none, none]
+  expect solutions.spare() == [0, 1, 2, 3, 4, 5] and solutions.trimmed() == [0, 1, 2, 3]
 }
 
 test "clues can be as distant as any jump" {

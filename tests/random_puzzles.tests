@@ -48,6 +48,11 @@ fn Sample.rows_showing(self, numbers: [Int]) -> List<List<Int>> {
   rows.filter(row => numbers.all(number => @shown(row, number) == @clues[number].value))
 }
 
+fn Sample.spare_among(self, numbers: [Int]) -> List<Int> {
+  rows = @rows_showing(numbers)
+  numbers.filter(number => @rows_showing(all_but(numbers, number)) == rows)
+}
+
 fn Sample.trim_first(self, count: Int) -> List<Int> {
   numbers_below(count).filter(number => {
     rows = @rows_showing(numbers_below(number))
@@ -70,6 +75,11 @@ fn Sample.compare_solutions_with_trying_all(self, solutions: Solutions) {
     rows = expected.map(row => model.steps(@rule, row, generation))
     expect solutions.forced(generation) == List.filled_by(@width, at => shared_cell(rows, at))
   }
+
+  expect solutions.spare() == @spare_among(@numbers())
+  kept = solutions.trimmed()
+  expect kept == @trim_first(@clues.size)
+  expect @rows_showing(kept) == expected and @spare_among(kept).is_empty()
 }
 
 fn Sample.compare_check_with_trying_all(self, check: Check) {
@@ -128,6 +138,10 @@ fn Sample.compare_solutions_with_ranks(self, solutions: Solutions, edit rng: ran
     is_open = model.rank(equations + [matrix.map(image => image[at])], prime) > rank
     expect forced[at] == if is_open { none } else { cell }
   }
+
+  expect solutions.trimmed() == those_that_add_rank(equations, prime)
+  expect solutions.spare()
+    == @numbers().filter(n => model.rank(equations[..n] + equations[n + 1..], prime) == rank)
 }
 
 fn Sample.compare_check_with_ranks(self, check: Check) {
