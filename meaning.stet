@@ -6,6 +6,17 @@ pub spec fn are_remainders(numbers: [Int], prime: Int) -> Bool {
   every at in 0..numbers.size { 0 <= numbers[at] < prime }
 }
 
+pub spec fn is_row(row: [Int], width: Int, prime: Int) -> Bool {
+  row.size == width and are_remainders(row, prime)
+}
+
+// Each number is from 0 up to the limit, without reaching it, and is larger than those before it.
+pub spec fn rise_below(numbers: [Int], limit: Int) -> Bool {
+  every at in 0..numbers.size {
+    0 <= numbers[at] < limit and every earlier in 0..at { numbers[earlier] < numbers[at] }
+  }
+}
+
 // The problem gives the position of the first number that isn't a remainder.
 pub spec fn names_bad_number(problem: Problem, numbers: [Int], prime: Int) -> Bool {
   problem is :not_a_remainder(at)

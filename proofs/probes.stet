@@ -1,0 +1,73 @@
+// Lemmas about a probe's reading of a row.
+
+import ../meaning { item_at, rem, weighted_sum }
+import ./learning { reading }
+import ./rows { plus }
+import ./sums
+
+pub proof fn reading_is_mutual(a: [Int], b: [Int], prime: Int) {
+  require a.size == b.size
+  claim reading(a, b, prime) == reading(b, a, prime)
+}
+
+pub proof fn reading_of_sum(probe: [Int], a: [Int], factor: Int, b: [Int], prime: Int) {
+  require prime > 0, probe.size == a.size == b.size
+
+  spec sum = plus(a, factor, b, prime)
+  claim reading(probe, sum, prime)
+    == rem(reading(probe, a, prime) + factor * reading(probe, b, prime), prime)
+
+  sums.same_items(probe, k => item_at(sum, k), k => item_at(a, k) + factor * item_at(b, k), prime)
+  sums.items_add(probe, k => item_at(a, k), factor, k => item_at(b, k))
+  (x, y) = (weighted_sum(probe, k => item_at(a, k)), weighted_sum(probe, k => item_at(b, k)))
+  sums.rem_of_sum(x, factor, y, prime)
+}
+
+pub proof fn reading_by_sum(a: [Int], factor: Int, b: [Int], row: [Int], prime: Int) {
+  require prime > 0, row.size == a.size == b.size
+  claim reading(plus(a, factor, b, prime), row, prime)
+    == rem(reading(a, row, prime) + factor * reading(b, row, prime), prime)
+
+  reading_of_sum(row, a, factor, b, prime)
+  reading_is_mutual(row, plus(a, factor, b, prime), prime)
+  reading_is_mutual(row, a, prime)
+  reading_is_mutual(row, b, prime)
+}
+
+pub proof fn reads_nothing(probe: [Int], row: [Int], prime: Int) {
+  require prime > 0, every at in 0..probe.size { probe[at] == 0 or item_at(row, at) == 0 }
+  claim reading(probe, row, prime) == 0
+
+  sums.zero_terms(probe, k => item_at(row, k))
+}
+
+pub proof fn reads_one_cell(probe: [Int], at: Int, row: [Int], prime: Int) {
+  require 0 <= at < probe.size, every k in 0..probe.size { k == at or probe[k] == 0 }
+  claim reading(probe, row, prime) == rem(probe[at] * item_at(row, at), prime)
+
+  sums.one_term(probe, at, k => item_at(row, k))
+}
+
+pub proof fn weight_changes(probe: [Int], at: Int, weight: Int, row: [Int], prime: Int) {
+  require prime > 0, 0 <= at < probe.size
+  claim reading(probe.with_item_at(at, weight), row, prime)
+    == rem(reading(probe, row, prime) + (weight - probe[at]) * item_at(row, at), prime)
+
+  sums.one_weight_changes(probe, at, weight, k => item_at(row, k))
+  sums.rem_of_sum(
+    weighted_sum(probe, k => item_at(row, k)),
+    weight - probe[at],
+    item_at(row, at),
+    prime,
+  )
+}
+
+// Adding a multiple to one remainder and taking it from another leaves their sum alone.
+pub proof fn share_moves(a: Int, b: Int, share: Int, opposite: Int, item: Int, prime: Int) {
+  require prime > 0, share + opposite == 0 or share + opposite == prime
+  claim rem(rem(a + opposite * item, prime) + rem(b + share * item, prime), prime)
+    == rem(a + b, prime)
+
+  sums.rem_of_sum(a + opposite * item, 1, b + share * item, prime)
+  sums.rem_ignores_multiples(a + b, item, prime)
+}
