@@ -10,17 +10,27 @@ pub module
 import big
 import ./ancestry
 import ./meaning {
-  after, are_remainders, blank, explains_trip, is_prime_number, leads_to, names_bad_number, next,
-  passes_miller_rabin, rem,
+  after, are_remainders, blank, explains_puzzle, explains_trip, is_prime_number, leads_to,
+  makes_sense, names_bad_number, next, passes_miller_rabin, rem,
 }
 import ./modular
 import ./proofs/patterns { Steps }
 import ./proofs/waiting
-import ./puzzle { Puzzle }
+import ./puzzle
 import ./recurrence
 import ./ring
 import ./solving
 import ./stepping
+import ./deductions
+import ./basis
+
+pub type Pivot = basis.Pivot
+
+pub type Basis = basis.Basis
+
+pub type Puzzle = puzzle.Puzzle
+
+pub type Deductions = deductions.Deductions
 
 // With fixed ends, every cell beyond the row is always 0. With wrapping ends, the row is a ring.
 pub type Ends = fixed | wrapping
@@ -193,7 +203,17 @@ pub fn Rule.vanishing(self, width: Int) -> Family fails Problem {
 // returns a check on the clues' values, which weights the first clue that can't hold along with
 // those before it, and the earlier ones that it disagrees with.
 pub fn Rule.solve(self, width: Int, clues: [Clue]) -> Verdict fails Problem {
-  solving.solve(Puzzle.new(self, width, clues))
+  spec asked = Puzzle { rule: self, width, clues }
+  claim terminates
+  claim never panics except [modular.not_really_prime]
+  claim before modular.not_really_prime(modulus) { modulus == @prime }
+  claim fails == not makes_sense(asked)
+  claim if fails problem { explains_puzzle(problem, asked) }
+  claim if succeeds { result.answers(asked) }
+
+  given = Puzzle { rule: self, width, clues }
+  given.validate()
+  solving.solve(given)
 }
 
 internal fn Rule.advance(self, row: [Int], generations: big.Nat) -> List<Int> {

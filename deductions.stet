@@ -2,7 +2,11 @@
 
 import ./ancestry { Check }
 import ./basis { Basis }
+import ./meaning { are_remainders, given_values, is_row, makes_sense, rise_below, shows_first }
 import ./modular
+import ./proofs/clues { explains, is_probe_for_clue, solution_for }
+import ./proofs/levers { picked }
+import ./proofs/lists { unit }
 import ./puzzle { Puzzle }
 
 // What's known from the puzzle's first few clues, which agree.
@@ -16,17 +20,50 @@ pub type Deductions {
   // For each clue so far, the weights that make its cell from those of the clues kept up to it.
   pub readonly recipes: List<List<Int>>,
 }
+  claim makes_sense(@puzzle)
+    and @basis.width == @puzzle.width
+    and @basis.prime == @puzzle.rule.prime
+  claim @recipes.size <= @puzzle.clues.size and rise_below(@kept, @recipes.size)
+  claim @kept.size == @basis.pivots.size
+  claim every at, number in @kept {
+    is_probe_for_clue(@puzzle, number, @basis.pivots[at].probe) and @recipes[number] == unit(at)
+  }
+  claim every number, recipe in @recipes {
+    are_remainders(recipe, @basis.prime) and explains(@puzzle, number, recipe, @kept)
+  }
+  claim every number, recipe in @recipes {
+    every at in 0..@kept.size { (at < recipe.size) == (@kept[at] <= number) }
+  }
 
 pub fn Deductions.new(puzzle: Puzzle) -> Deductions {
+  proved require makes_sense(puzzle)
+  claim result.puzzle == puzzle and result.recipes.size == 0
+
   Deductions { puzzle, kept: [], basis: Basis.new(puzzle.width, puzzle.rule.prime), recipes: [] }
 }
 
 // If the next clue can't hold along with those so far, this returns a check and doesn't add it.
 pub fn Deductions.add_next_clue(edit self) -> Check? {
+  proved require @recipes.size < @puzzle.clues.size
+  claim before modular.not_really_prime(modulus) { modulus == old @puzzle.rule.prime }
+  claim @puzzle == old @puzzle
+  claim if result is none { @recipes.size == old @recipes.size + 1 }
+
   number = @recipes.size
   clue = @puzzle.clues[number]
-  recipe = @basis.add(@puzzle.probe(clue.generation.magnitude, clue.position))
+  probe = @puzzle.probe(clue.generation.magnitude, clue.position)
+  prove is_probe_for_clue(@puzzle, number, probe)
+  recipe = @basis.add(probe)
+  proof if recipe.size == @kept.size { clues.recipe_is_obeyed(old self, number, probe, recipe) }
+
   if recipe.size > @kept.size {
+    proof clues.kept_clue_explains_itself(@puzzle, number, @kept)
+    prove every earlier in 0..number {
+      explains(@puzzle, earlier, @recipes[earlier], @kept + [number])
+    } by {
+      clues.clue_stays_explained(@puzzle, earlier, @recipes[earlier], @kept, number)
+    }
+
     @kept.push(number)
   } else if modular.dot(recipe, @kept_values(), @basis.prime) != clue.value {
     return @check_against(number, recipe)
@@ -38,6 +75,10 @@ pub fn Deductions.add_next_clue(edit self) -> Check? {
 
 // Returns the row that shows the clues so far, and has the choices in its free cells.
 pub fn Deductions.solution(self, choices: [Int]) -> List<Int> {
+  proved require is_row(choices, @basis.free.size, @basis.prime)
+  claim result == solution_for(self, choices) and shows_first(@puzzle, result, @recipes.size)
+
+  proof clues.chosen_row_shows_clues(self, choices)
   @basis.solve(@kept_values(), choices)
 }
 
@@ -48,10 +89,17 @@ pub fn Deductions.is_needed(self, number: Int) -> Bool {
   @recipes[number + 1..].all(recipe => recipe[at] == 0)
 }
 
-fn Deductions.kept_values(self) -> List<Int> { @kept.map(number => @puzzle.clues[number].value) }
+fn Deductions.kept_values(self) -> List<Int> {
+  claim result == picked(given_values(@puzzle), @kept) and are_remainders(result, @basis.prime)
+
+  @kept.map(number => @puzzle.clues[number].value)
+}
 
 // The check takes what the recipe makes of the kept clues away from this clue.
 fn Deductions.check_against(self, number: Int, recipe: [Int]) -> Check {
+  proved require number == @recipes.size < @puzzle.clues.size,
+    is_row(recipe, @kept.size, @basis.prime)
+
   var weights = List.filled(@puzzle.clues.size, 0)
   for at, kept in @kept { weights[kept] = modular.negative(recipe[at], @basis.prime) }
   weights[number] = 1

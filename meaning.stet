@@ -1,6 +1,7 @@
 // What the package's claims mean. Nothing here is compiled, and none of it calls the code.
 
 import ./additive { Problem, Rule }
+import ./puzzle { Clue, ClueFault, Puzzle }
 
 pub spec fn are_remainders(numbers: [Int], prime: Int) -> Bool {
   every at in 0..numbers.size { 0 <= numbers[at] < prime }
@@ -110,6 +111,75 @@ pub spec fn leads_to(rule: Rule, row: [Int], generations: Int, target: [Int]) ->
 
 pub spec fn passes(row: [Int], weights: [Int], prime: Int) -> Bool {
   rem(weighted_sum(weights, at => item_at(row, at)), prime) == 0
+}
+
+// The first thing that's wrong with a clue.
+pub spec fn fault_of(puzzle: Puzzle, clue: Clue) -> ClueFault? {
+  if clue.generation.value() < 0 { return :negative_generation }
+  if clue.position < 0 or clue.position >= puzzle.width { return :position_outside_row }
+  if clue.value < 0 or clue.value >= puzzle.rule.prime { return :value_not_a_remainder }
+  none
+}
+
+// The width and each clue make sense by themselves, though the clues may disagree.
+pub spec fn makes_sense(puzzle: Puzzle) -> Bool {
+  0 <= puzzle.width <= Size.largest()
+    and every clue in puzzle.clues { fault_of(puzzle, clue) is none }
+}
+
+// The problem names a bad width, or else the first bad clue and its fault.
+pub spec fn explains_puzzle(problem: Problem, puzzle: Puzzle) -> Bool {
+  if not (0 <= puzzle.width <= Size.largest()) { return problem == :not_a_width(puzzle.width) }
+  problem is :bad_clue(number, fault)
+    and 0 <= number < puzzle.clues.size
+    and fault_of(puzzle, puzzle.clues[number]) == fault
+    and every earlier in 0..number { fault_of(puzzle, puzzle.clues[earlier]) is none }
+}
+
+pub spec fn is_start(puzzle: Puzzle, row: [Int]) -> Bool {
+  is_row(row, puzzle.width, puzzle.rule.prime)
+}
+
+// One cell of the pattern that grows from a starting row.
+pub spec fn cell_of(puzzle: Puzzle, start: [Int], generation: Int, position: Int) -> Int {
+  opaque
+
+  claim if is_start(puzzle, start) { 0 <= result < puzzle.rule.prime }
+
+  item_at(after(puzzle.rule, start, generation), position)
+}
+
+// What that pattern has at each clue's place.
+pub spec fn shown_values(puzzle: Puzzle, start: [Int]) -> [Int] {
+  opaque
+
+  claim result.size == puzzle.clues.size
+  claim every number, clue in puzzle.clues {
+    result[number] == cell_of(puzzle, start, clue.generation.value(), clue.position)
+  }
+
+  puzzle.clues.map(clue => cell_of(puzzle, start, clue.generation.value(), clue.position))
+}
+
+pub spec fn given_values(puzzle: Puzzle) -> [Int] {
+  opaque
+
+  claim result.size == puzzle.clues.size
+  claim every number, clue in puzzle.clues { result[number] == clue.value }
+
+  puzzle.clues.map(clue => clue.value)
+}
+
+pub spec fn shows(puzzle: Puzzle, start: [Int], number: Int) -> Bool {
+  item_at(shown_values(puzzle, start), number) == item_at(given_values(puzzle), number)
+}
+
+pub spec fn shows_first(puzzle: Puzzle, row: [Int], count: Int) -> Bool {
+  is_start(puzzle, row) and every number in 0..count { shows(puzzle, row, number) }
+}
+
+pub spec fn solves(puzzle: Puzzle, row: [Int]) -> Bool {
+  shows_first(puzzle, row, puzzle.clues.size)
 }
 
 pub spec fn is_prime_number(n: Int) -> Bool {

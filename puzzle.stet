@@ -2,16 +2,31 @@
 
 import big
 import ./additive { Problem, Rule }
+import ./meaning { explains_puzzle, fault_of, makes_sense }
+import ./proofs/clues { probe_for }
+import ./proofs/separating { picker }
 
 // Says that a cell has this value. The starting row is generation 0, and positions count from 0.
 pub data Clue { generation: big.Integer, position: Int, value: Int }
 
 pub fn Clue.new(generation: Int, position: Int, value: Int) -> Clue {
+  claim terminates
+  claim never panics
+  claim result.generation.value() == generation
+    and result.position == position
+    and result.value == value
+
   Clue { generation: big.Integer.from_int(generation), position, value }
 }
 
 // The same as `Clue.new`, for a generation that may not fit in an Int.
 pub fn Clue.far(generation: big.Nat, position: Int, value: Int) -> Clue {
+  claim terminates
+  claim never panics
+  claim result.generation.value() == generation.value()
+    and result.position == position
+    and result.value == value
+
   Clue { generation: generation.to_integer(), position, value }
 }
 
@@ -27,27 +42,29 @@ ClueFault is Shown {
   }
 }
 
-// Each clue makes sense by itself, though they may disagree.
-pub type Puzzle {
-  pub readonly rule: Rule,
-  pub readonly width: Size,
-  pub readonly clues: List<Clue>,
-}
+pub data Puzzle { rule: Rule, width: Int, clues: List<Clue> }
 
-internal fn Puzzle.new(rule: Rule, width: Int, clues: [Clue]) -> Puzzle fails Problem {
-  if Size.of(width) is none { fail :not_a_width(width) }
-  for number, clue in clues {
-    if clue.generation.negative { fail :bad_clue(number, :negative_generation) }
-    if not (0 <= clue.position < width) { fail :bad_clue(number, :position_outside_row) }
-    if not (0 <= clue.value < rule.prime) { fail :bad_clue(number, :value_not_a_remainder) }
+internal fn Puzzle.validate(self) fails Problem {
+  claim fails == not makes_sense(self)
+  claim if fails problem { explains_puzzle(problem, self) }
+
+  if Size.of(@width) is none { fail :not_a_width(@width) }
+  for number, clue in @clues {
+    invariant every earlier in 0..number { fault_of(self, @clues[earlier]) is none }
+
+    if clue.generation.sign() < 0 { fail :bad_clue(number, :negative_generation) }
+    if not (0 <= clue.position < @width) { fail :bad_clue(number, :position_outside_row) }
+    if not (0 <= clue.value < @rule.prime) { fail :bad_clue(number, :value_not_a_remainder) }
   }
-
-  Puzzle { rule, width, clues }
 }
 
 // Returns the weights that give a cell of that generation from the starting row. They're a row of
 // the jump's matrix, which is its own transpose once both of its axes are reversed.
 internal fn Puzzle.probe(self, generation: big.Nat, position: Int) -> List<Int> {
+  proved require 0 <= position < @width <= Size.largest()
+  claim result == probe_for(self, generation.value(), position)
+
   seed = List.filled_by(@width, at => Int(at == @width - 1 - position))
+  prove seed == picker(@width, position)
   @rule.advance(seed, generation).reversed()
 }

@@ -4,10 +4,21 @@ import big
 import ./additive { Problem, check_remainders, to_generations }
 import ./ancestry { Check, choices_at }
 import ./deductions { Deductions }
+import ./meaning { blank, explains_list, is_row, makes_sense, solves }
 import ./modular
+import ./proofs/clues { solution_for }
+import ./proofs/counting { digits_of }
 import ./puzzle { Puzzle }
 
 pub type Verdict = solved(Solutions) | impossible(Check)
+
+// The answer is about this very puzzle.
+pub spec fn Verdict.answers(self, puzzle: Puzzle) -> Bool {
+  match self {
+    :solved(solutions) => solutions.puzzle() == puzzle
+    :impossible(_) => true
+  }
+}
 
 // All of the starting rows whose patterns show every clue. There's at least one. There can be far
 // too many to list, so each is made when it's asked for.
@@ -16,18 +27,71 @@ pub type Solutions {
   pub readonly example: List<Int>,
   known: Deductions,
 }
+  claim @known.recipes.size == @known.puzzle.clues.size and solves(@known.puzzle, @example)
+  claim @example == solution_for(@known, blank(@known.basis.free.size))
+
+pub spec fn Solutions.deductions(self) -> Deductions { @known }
+
+pub spec fn Solutions.puzzle(self) -> Puzzle { @known.puzzle }
+
+pub spec fn Solutions.is_solution(self, row: [Int]) -> Bool { solves(@known.puzzle, row) }
+
+// The indexes below `count` give solutions, all different, and there's no other solution.
+pub spec fn Solutions.lists_each_row_once(self, count: Int) -> Bool {
+  (every index in 0..count {
+    @is_solution(@row_at(index))
+      and every earlier in 0..index { @row_at(earlier) != @row_at(index) }
+  })
+    and every row: List<Int> {
+      if @is_solution(row) {
+        any index in 0..count { @row_at(index) == row }
+      }
+    }
+}
+
+// What `get` returns, for an index of any size.
+pub spec fn Solutions.row_at(self, index: Int) -> [Int] {
+  require index >= 0
+
+  solution_for(@known, digits_of(index, @known.basis.prime, @known.basis.free.size))
+}
 
 // Returns how many remainders can be chosen freely in `pick`.
-pub fn Solutions.freedom(self) -> Size { @known.basis.free.size }
+pub fn Solutions.freedom(self) -> Size {
+  claim terminates
+  claim never panics
+
+  @known.basis.free.size
+}
 
 // Returns how many rows there are, which is the prime to the power of `freedom()`.
 pub fn Solutions.count(self) -> big.Nat {
+  claim terminates
+  claim never panics except ["deep recursion"]
+
+  // The count is exact.
+  claim @lists_each_row_once(result.value())
+  claim result.value() == @known.basis.prime.power(@freedom())
+
+  proof counting.powers_agree(@known.basis.prime, @freedom())
+  proof counting.solutions_are_counted(self)
   big.Nat.from_u64(u64(@known.basis.prime)).pow(@freedom())
 }
 
 // Returns the row for a list of `freedom()` remainders. Each list gives a different row, so random
 // choices give every row the same chance.
 pub fn Solutions.pick(self, choices: [Int]) -> List<Int> fails Problem {
+  claim terminates
+  claim never panics
+  claim fails == not is_row(choices, @freedom(), @known.basis.prime)
+  claim if fails problem {
+    explains_list(problem, choices, @freedom(), @known.basis.prime)
+  }
+
+  claim if succeeds {
+    @is_solution(result) and result == solution_for(@known, choices)
+  }
+
   if choices.size != @freedom() { fail :wrong_size(@freedom()) }
   check_remainders(choices, @known.basis.prime)
   @known.solution(choices)
@@ -35,6 +99,13 @@ pub fn Solutions.pick(self, choices: [Int]) -> List<Int> fails Problem {
 
 // Returns the rows one by one, from index 0, and none if the index isn't from 0 to `count() - 1`.
 pub fn Solutions.get(self, index: Int) -> List<Int>? {
+  claim terminates
+  claim never panics
+  claim (result is not none) == (0 <= index < @known.basis.prime.power(@freedom()))
+  claim if result is some(row) { @is_solution(row) and row == @row_at(index) }
+  claim if index == 0 { result == @example }
+
+  prove digits_of(0, @known.basis.prime, @freedom()) == blank(@freedom())
   @known.solution(try choices_at(index, @known.basis.prime, @freedom()))
 }
 
@@ -50,6 +121,8 @@ pub fn Solutions.forced_far(self, generation: big.Nat) -> List<Int?> {
 }
 
 fn Solutions.forced_cell(self, generation: big.Nat, position: Int) -> Int? {
+  proved require 0 <= position < @example.size
+
   probe = @known.puzzle.probe(generation, position)
   if @known.basis.determines(probe) {
     modular.dot(probe, @example, @known.basis.prime)
@@ -74,8 +147,14 @@ pub fn Solutions.spare(self) -> List<Int> {
 pub fn Solutions.trimmed(self) -> List<Int> { @known.kept }
 
 internal fn solve(puzzle: Puzzle) -> Verdict {
+  proved require makes_sense(puzzle)
+  claim before modular.not_really_prime(modulus) { modulus == puzzle.rule.prime }
+  claim result.answers(puzzle)
+
   var known = Deductions.new(puzzle)
-  for _ in puzzle.clues {
+  for number in 0..puzzle.clues.size {
+    invariant known.puzzle == puzzle and known.recipes.size == number
+
     if known.add_next_clue() is some(check) { return :impossible(check) }
   }
 

@@ -1,9 +1,13 @@
 // Each index below a family's count gives its own list of choices, and so its own ancestor.
+// The same goes for a puzzle's solutions.
 
 import big
 import ../ancestry { Family }
 import ../meaning { are_remainders, is_prime_number }
+import ../solving { Solutions }
 import ./choices { Numbers, are_choices, combination }
+import ./clues
+import ./levers { picked }
 import ./rows { plus }
 
 // The number's lowest digits, from the lowest up.
@@ -11,6 +15,9 @@ pub spec fn digits_of(number: Int, base: Int, count: Int) -> [Int] {
   require base >= 2, number >= 0
   decreases count
   claim result.size == max(count, 0) and are_remainders(result, base)
+  claim if number == 0 {
+    every digit in result { digit == 0 }
+  }
 
   if count <= 0 { [] } else { [number % base] + digits_of(number / base, base, count - 1) }
 }
@@ -124,6 +131,34 @@ pub proof fn count_is_exact(family: Family) {
     }
   } by {
     ancestor_has_an_index(family, row)
+  }
+}
+
+pub proof fn solutions_are_counted(solutions: Solutions) {
+  spec known = solutions.deductions()
+  spec prime = known.basis.prime
+  spec freedom = known.basis.free.size
+  spec count = prime.power(freedom)
+  claim solutions.lists_each_row_once(count)
+
+  // A solution's free cells are the digits of its index.
+  prove every index in 0..count {
+    solutions.is_solution(solutions.row_at(index))
+      and number_of(picked(solutions.row_at(index), known.basis.free), prime) == index
+  } by {
+    clues.chosen_row_shows_clues(known, digits_of(index, prime, freedom))
+    digits_give_number_back(index, prime, freedom)
+  }
+
+  prove every row: List<Int> {
+    if solutions.is_solution(row) {
+      any index in 0..count { solutions.row_at(index) == row }
+    }
+  } by {
+    digits = picked(row, known.basis.free)
+    clues.free_cells_choose_solution(known, row)
+    number_gives_digits_back(digits, prime)
+    prove solutions.row_at(number_of(digits, prime)) == row
   }
 }
 

@@ -41,6 +41,13 @@ pub proof fn reads_nothing(probe: [Int], row: [Int], prime: Int) {
   sums.zero_terms(probe, k => item_at(row, k))
 }
 
+pub proof fn reads_the_same(probe: [Int], a: [Int], b: [Int], prime: Int) {
+  require every at in 0..probe.size { probe[at] == 0 or item_at(a, at) == item_at(b, at) }
+  claim reading(probe, a, prime) == reading(probe, b, prime)
+
+  sums.equal_items(probe, k => item_at(a, k), k => item_at(b, k))
+}
+
 pub proof fn reads_one_cell(probe: [Int], at: Int, row: [Int], prime: Int) {
   require 0 <= at < probe.size, every k in 0..probe.size { k == at or probe[k] == 0 }
   claim reading(probe, row, prime) == rem(probe[at] * item_at(row, at), prime)

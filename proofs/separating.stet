@@ -21,7 +21,7 @@ spec fn weighed(rule: Rule, a: [Int], b: [Int]) -> Int {
   rem(pairing(rule, a, b, a.size - 1), rule.prime)
 }
 
-proof fn weighing_is_mutual(rule: Rule, a: [Int], b: [Int]) {
+pub proof fn weighing_is_mutual(rule: Rule, a: [Int], b: [Int]) {
   require a.size == b.size
   claim weighed(rule, a, b) == weighed(rule, b, a)
 
@@ -50,7 +50,7 @@ proof fn weighing_adds(rule: Rule, a: [Int], x: [Int], factor: Int, y: [Int]) {
 }
 
 // The row that picks out cell `at` of whatever it's weighed against.
-spec fn picker(width: Int, at: Int) -> [Int] {
+pub spec fn picker(width: Int, at: Int) -> [Int] {
   opaque
 
   claim result.size == max(width, 0)
@@ -59,7 +59,7 @@ spec fn picker(width: Int, at: Int) -> [Int] {
   range_list(0, width).map(k => Int(k == width - 1 - at))
 }
 
-proof fn picks_out(rule: Rule, row: [Int], at: Int, generations: Int) {
+pub proof fn picks_out(rule: Rule, row: [Int], at: Int, generations: Int) {
   require 0 <= at < row.size, are_remainders(row, rule.prime), generations >= 0
 
   spec image = after(rule, picker(row.size, at), generations)
