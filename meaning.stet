@@ -1,6 +1,7 @@
 // What the package's claims mean. Nothing here is compiled, and none of it calls the code.
 
 import ./additive { Problem, Rule }
+import ./proofs/choices { Numbers }
 import ./puzzle { Clue, ClueFault, Puzzle }
 
 pub spec fn are_remainders(numbers: [Int], prime: Int) -> Bool {
@@ -180,6 +181,43 @@ pub spec fn shows_first(puzzle: Puzzle, row: [Int], count: Int) -> Bool {
 
 pub spec fn solves(puzzle: Puzzle, row: [Int]) -> Bool {
   shows_first(puzzle, row, puzzle.clues.size)
+}
+
+// Every solution's pattern has that value there.
+pub spec fn is_forced(puzzle: Puzzle, generation: Int, position: Int, value: Int) -> Bool {
+  every row: List<Int> {
+    if solves(puzzle, row) { cell_of(puzzle, row, generation, position) == value }
+  }
+}
+
+// Two solutions' patterns differ there.
+pub spec fn is_open(puzzle: Puzzle, generation: Int, position: Int) -> Bool {
+  opaque
+
+  any a: Numbers {
+    any b: Numbers {
+      solves(puzzle, a.items)
+        and solves(puzzle, b.items)
+        and cell_of(puzzle, a.items, generation, position)
+          != cell_of(puzzle, b.items, generation, position)
+    }
+  }
+}
+
+pub spec fn describes_cell(cell: Int?, puzzle: Puzzle, generation: Int, position: Int) -> Bool {
+  opaque
+
+  if cell is some(value) {
+    is_forced(puzzle, generation, position, value)
+  } else {
+    is_open(puzzle, generation, position)
+  }
+}
+
+pub spec fn describes_generation(cells: [Int?], puzzle: Puzzle, generation: Int) -> Bool {
+  cells.size == puzzle.width and every position in 0..cells.size {
+    describes_cell(cells[position], puzzle, generation, position)
+  }
 }
 
 pub spec fn is_prime_number(n: Int) -> Bool {

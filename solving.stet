@@ -4,10 +4,13 @@ import big
 import ./additive { Problem, check_remainders, to_generations }
 import ./ancestry { Check, choices_at }
 import ./deductions { Deductions }
-import ./meaning { blank, explains_list, is_row, makes_sense, solves }
+import ./meaning {
+  blank, describes_cell, describes_generation, explains_list, is_row, makes_sense, solves,
+}
 import ./modular
 import ./proofs/clues { solution_for }
 import ./proofs/counting { digits_of }
+import ./proofs/forcing
 import ./puzzle { Puzzle }
 
 pub type Verdict = solved(Solutions) | impossible(Check)
@@ -112,17 +115,31 @@ pub fn Solutions.get(self, index: Int) -> List<Int>? {
 // Returns, for each cell of that generation, the value that every solution has there, or none if
 // the cell is open because two solutions differ.
 pub fn Solutions.forced(self, generation: Int) -> List<Int?> fails Problem {
+  claim terminates
+  claim never panics except [modular.not_really_prime]
+  claim before modular.not_really_prime(modulus) { modulus == @puzzle().rule.prime }
+  claim fails == (generation < 0)
+  claim if fails problem { problem is :negative_generations }
+  claim if succeeds { describes_generation(result, @puzzle(), generation) }
+
   @forced_far(to_generations(generation))
 }
 
 // The same as `forced`, for a generation that may not fit in an Int.
 pub fn Solutions.forced_far(self, generation: big.Nat) -> List<Int?> {
+  claim terminates
+  claim never panics except [modular.not_really_prime]
+  claim before modular.not_really_prime(modulus) { modulus == @puzzle().rule.prime }
+  claim describes_generation(result, @puzzle(), generation.value())
+
   List.filled_by(@example.size, position => @forced_cell(generation, position))
 }
 
 fn Solutions.forced_cell(self, generation: big.Nat, position: Int) -> Int? {
   proved require 0 <= position < @example.size
+  claim describes_cell(result, @puzzle(), generation.value(), position)
 
+  proof forcing.cell_is_forced_or_open(@known, @example, generation.value(), position)
   probe = @known.puzzle.probe(generation, position)
   if @known.basis.determines(probe) {
     modular.dot(probe, @example, @known.basis.prime)

@@ -185,8 +185,18 @@ pub proof fn chosen_row_shows_clues(known: Deductions, chosen: [Int]) {
   spec row = solution_for(known, chosen)
   claim shows_first(puzzle, row, known.recipes.size) and picked(row, known.basis.free) == chosen
 
-  given = picked(given_values(puzzle), known.kept)
-  levers.row_has_both(known.basis, given, chosen)
+  levers.row_has_both(known.basis, picked(given_values(puzzle), known.kept), chosen)
+  kept_readings_are_enough(known, row)
+}
+
+pub proof fn kept_readings_are_enough(known: Deductions, row: [Int]) {
+  spec puzzle = known.puzzle
+  spec given = picked(given_values(puzzle), known.kept)
+
+  require is_start(puzzle, row), readings_of(known.basis, row) == given
+
+  claim shows_first(puzzle, row, known.recipes.size)
+
   pivots_read_kept_clues(known, row)
   prove every at, kept in known.kept { shows(puzzle, row, kept) } by {
     prove picked(shown_values(puzzle, row), known.kept)[at] == given[at]
