@@ -2,11 +2,15 @@
 
 import ./ancestry { Check }
 import ./basis { Basis }
-import ./meaning { are_remainders, given_values, is_row, makes_sense, rise_below, shows_first }
+import ./meaning {
+  are_remainders, given_values, is_prime_number, is_row, is_spare, makes_sense, rise_below,
+  shows_first,
+}
 import ./modular
 import ./proofs/clues { explains, is_probe_for_clue, solution_for }
 import ./proofs/levers { picked }
 import ./proofs/lists { unit }
+import ./proofs/trimming
 import ./puzzle { Puzzle }
 
 // What's known from the puzzle's first few clues, which agree.
@@ -85,6 +89,10 @@ pub fn Deductions.solution(self, choices: [Int]) -> List<Int> {
 // Returns true if the other clues don't force this one. If another's recipe uses a kept clue, that
 // recipe can be turned around to give the kept one.
 pub fn Deductions.is_needed(self, number: Int) -> Bool {
+  proved require 0 <= number < @recipes.size == @puzzle.clues.size
+  claim if is_prime_number(@basis.prime) { result != is_spare(@puzzle, number) }
+
+  proof if is_prime_number(@basis.prime) { trimming.needed_clue_is_kept_and_unused(self, number) }
   at = @kept.find(number) else return false
   @recipes[number + 1..].all(recipe => recipe[at] == 0)
 }

@@ -220,6 +220,54 @@ pub spec fn describes_generation(cells: [Int?], puzzle: Puzzle, generation: Int)
   }
 }
 
+pub spec fn shows_others(puzzle: Puzzle, row: [Int], number: Int) -> Bool {
+  is_start(puzzle, row)
+    and every other in 0..puzzle.clues.size { other == number or shows(puzzle, row, other) }
+}
+
+// Removing just this clue lets in no new solution.
+pub spec fn is_spare(puzzle: Puzzle, number: Int) -> Bool {
+  opaque
+
+  every row: Numbers {
+    if shows_others(puzzle, row.items, number) { shows(puzzle, row.items, number) }
+  }
+}
+
+// The clues before this one force its cell to have its value.
+pub spec fn follows_from_earlier(puzzle: Puzzle, number: Int) -> Bool {
+  opaque
+
+  every row: Numbers {
+    if shows_first(puzzle, row.items, number) { shows(puzzle, row.items, number) }
+  }
+}
+
+pub spec fn is_trimmed_list(numbers: [Int], puzzle: Puzzle) -> Bool {
+  rise_below(numbers, puzzle.clues.size) and every number in 0..puzzle.clues.size {
+    numbers.has(number) != follows_from_earlier(puzzle, number)
+  }
+}
+
+// A starting row that shows the clues with these numbers shows them all.
+pub spec fn have_same_solutions(numbers: [Int], puzzle: Puzzle) -> Bool {
+  every row: List<Int> {
+    if is_start(puzzle, row) and (every number in numbers { shows(puzzle, row, number) }) {
+      solves(puzzle, row)
+    }
+  }
+}
+
+// Some starting row shows the other clues with these numbers, and doesn't show this one.
+pub spec fn is_needed_among(puzzle: Puzzle, numbers: [Int], number: Int) -> Bool {
+  opaque
+
+  any row: Numbers {
+    is_start(puzzle, row.items)
+      and every other in numbers { shows(puzzle, row.items, other) == (other != number) }
+  }
+}
+
 pub spec fn is_prime_number(n: Int) -> Bool {
   opaque
 

@@ -5,12 +5,14 @@ import ./additive { Problem, check_remainders, to_generations }
 import ./ancestry { Check, choices_at }
 import ./deductions { Deductions }
 import ./meaning {
-  blank, describes_cell, describes_generation, explains_list, is_row, makes_sense, solves,
+  blank, describes_cell, describes_generation, explains_list, have_same_solutions, is_needed_among,
+  is_prime_number, is_row, is_spare, is_trimmed_list, makes_sense, rise_below, solves,
 }
 import ./modular
 import ./proofs/clues { solution_for }
 import ./proofs/counting { digits_of }
 import ./proofs/forcing
+import ./proofs/trimming
 import ./puzzle { Puzzle }
 
 pub type Verdict = solved(Solutions) | impossible(Check)
@@ -151,8 +153,21 @@ fn Solutions.forced_cell(self, generation: big.Nat, position: Int) -> Int? {
 // Returns the numbers, rising, of each clue that could be removed alone without changing the
 // solutions. They can't always go together.
 pub fn Solutions.spare(self) -> List<Int> {
+  spec puzzle = @puzzle()
+  claim terminates
+  claim never panics
+  claim rise_below(result, puzzle.clues.size)
+  claim if is_prime_number(puzzle.rule.prime) {
+    every number in 0..puzzle.clues.size { result.has(number) == is_spare(puzzle, number) }
+  }
+
   var numbers = List<Int>()
   for number in 0..@known.puzzle.clues.size {
+    invariant rise_below(numbers, number)
+    invariant if is_prime_number(puzzle.rule.prime) {
+      every earlier in 0..number { numbers.has(earlier) == is_spare(puzzle, earlier) }
+    }
+
     if not @known.is_needed(number) { numbers.push(number) }
   }
 
@@ -161,7 +176,15 @@ pub fn Solutions.spare(self) -> List<Int> {
 
 // Returns the numbers, rising, of the clues whose cells aren't forced by those before them. They
 // have the same solutions as the whole list, and taken by themselves none is spare.
-pub fn Solutions.trimmed(self) -> List<Int> { @known.kept }
+pub fn Solutions.trimmed(self) -> List<Int> {
+  claim terminates
+  claim never panics
+  claim is_trimmed_list(result, @puzzle()) and have_same_solutions(result, @puzzle())
+  claim every number in result { is_needed_among(@puzzle(), result, number) }
+
+  proof trimming.kept_clues_are_trimmed(@known)
+  @known.kept
+}
 
 internal fn solve(puzzle: Puzzle) -> Verdict {
   proved require makes_sense(puzzle)

@@ -1,7 +1,8 @@
 // Lemmas about a probe's reading of a row.
 
-import ../meaning { item_at, rem, weighted_sum }
+import ../meaning { is_prime_number, item_at, rem, weighted_sum }
 import ./learning { reading }
+import ./primality
 import ./rows { plus }
 import ./sums
 
@@ -67,6 +68,32 @@ pub proof fn weight_changes(probe: [Int], at: Int, weight: Int, row: [Int], prim
     item_at(row, at),
     prime,
   )
+}
+
+pub proof fn cell_changes(probe: [Int], row: [Int], at: Int, value: Int, prime: Int) {
+  require prime > 0, 0 <= at < probe.size <= row.size
+  claim reading(probe, row.with_item_at(at, value), prime)
+    == rem(reading(probe, row, prime) + (value - row[at]) * probe[at], prime)
+
+  cells = row[..probe.size]
+  reads_the_same(probe, row, cells, prime)
+  reads_the_same(probe, row.with_item_at(at, value), cells.with_item_at(at, value), prime)
+  reading_is_mutual(probe, cells, prime)
+  reading_is_mutual(probe, cells.with_item_at(at, value), prime)
+  weight_changes(cells, at, value, probe, prime)
+}
+
+pub proof fn change_is_seen(probe: [Int], row: [Int], at: Int, value: Int, prime: Int) {
+  require is_prime_number(prime), 0 <= at < probe.size <= row.size
+  require 0 < probe[at] < prime, 0 <= row[at] < prime, 0 <= value < prime
+  claim value == row[at]
+    or reading(probe, row.with_item_at(at, value), prime) != reading(probe, row, prime)
+
+  before = reading(probe, row, prime)
+  cell_changes(probe, row, at, value, prime)
+  sums.same_remainder(before + (value - row[at]) * probe[at], before, prime)
+  primality.product_isnt_zero(value - row[at], probe[at], prime)
+  sums.same_remainder(value, row[at], prime)
 }
 
 // Adding a multiple to one remainder and taking it from another leaves their sum alone.
