@@ -3,7 +3,10 @@
 import big
 import ./additive { Problem, Rule, check_remainders }
 import ./frame { Frame }
-import ./meaning { after, are_remainders, blank, explains_list, is_prime_number, leads_to, passes }
+import ./meaning {
+  after, are_remainders, blank, explains_list, is_prime_number, leads_to, needs_each_weighted_clue,
+  passes, points_at, refutes,
+}
 import ./modular
 import ./proofs/choices as choosing { combination, directions_of, is_basis, is_unreachable }
 import ./proofs/counting { digits_of }
@@ -11,6 +14,7 @@ import ./proofs/movers { is_mover }
 import ./proofs/pairing
 import ./proofs/rows { plus }
 import ./proofs/separating
+import ./puzzle { Puzzle }
 import ./search { Chain }
 import ./stepping
 
@@ -56,6 +60,14 @@ pub spec fn Check.rules_out(self, rule: Rule, target: [Int], generations: Int) -
     and every start: List<Int> {
       if start.size == target.size { passes(after(rule, start, generations), @weights, @prime) }
     }
+}
+
+// The check shows that the puzzle has no solution, and which of its clues are to blame.
+pub spec fn Check.settles(self, puzzle: Puzzle) -> Bool {
+  @prime == puzzle.rule.prime
+    and refutes(@weights, puzzle)
+    and (any mistake in 0..@weights.size { points_at(@weights, puzzle, mistake) })
+    and if is_prime_number(@prime) { needs_each_weighted_clue(@weights, puzzle) }
 }
 
 // All of the rows that become the target after exactly so many generations. There's at least one.

@@ -10,6 +10,7 @@ import ./modular
 import ./proofs/clues { explains, is_probe_for_clue, solution_for }
 import ./proofs/levers { picked }
 import ./proofs/lists { unit }
+import ./proofs/refuting { is_broken, scattered }
 import ./proofs/trimming
 import ./puzzle { Puzzle }
 
@@ -52,6 +53,7 @@ pub fn Deductions.add_next_clue(edit self) -> Check? {
   claim before modular.not_really_prime(modulus) { modulus == old @puzzle.rule.prime }
   claim @puzzle == old @puzzle
   claim if result is none { @recipes.size == old @recipes.size + 1 }
+  claim if result is some(check) { check.settles(@puzzle) }
 
   number = @recipes.size
   clue = @puzzle.clues[number]
@@ -105,11 +107,23 @@ fn Deductions.kept_values(self) -> List<Int> {
 
 // The check takes what the recipe makes of the kept clues away from this clue.
 fn Deductions.check_against(self, number: Int, recipe: [Int]) -> Check {
-  proved require number == @recipes.size < @puzzle.clues.size,
-    is_row(recipe, @kept.size, @basis.prime)
+  proved require number == @recipes.size, is_broken(self, recipe)
+  claim result.settles(@puzzle)
 
   var weights = List.filled(@puzzle.clues.size, 0)
-  for at, kept in @kept { weights[kept] = modular.negative(recipe[at], @basis.prime) }
+  for at, kept in @kept {
+    invariant weights == scattered(self, recipe, at)
+
+    weights[kept] = modular.negative(recipe[at], @basis.prime)
+  }
+
   weights[number] = 1
+  proof {
+    prove weights == refuting.weights_against(self, recipe)
+    refuting.check_refutes(self, recipe)
+    refuting.check_points_at_clue(self, recipe)
+    if is_prime_number(@basis.prime) { refuting.check_needs_each_clue(self, recipe) }
+  }
+
   Check.new(weights, @basis.prime)
 }

@@ -268,6 +268,56 @@ pub spec fn is_needed_among(puzzle: Puzzle, numbers: [Int], number: Int) -> Bool
   }
 }
 
+// The values that were given fail the check, and what any real pattern has at their places passes.
+pub spec fn refutes(weights: [Int], puzzle: Puzzle) -> Bool {
+  weights.size == puzzle.clues.size
+    and not passes(given_values(puzzle), weights, puzzle.rule.prime)
+    and every start: List<Int> {
+      if is_start(puzzle, start) {
+        passes(shown_values(puzzle, start), weights, puzzle.rule.prime)
+      }
+    }
+}
+
+pub spec fn first_agree(puzzle: Puzzle, count: Int) -> Bool {
+  opaque
+
+  any row: Numbers { shows_first(puzzle, row.items, count) }
+}
+
+pub spec fn shows_weighted(puzzle: Puzzle, row: [Int], weights: [Int], left_out: Int?) -> Bool {
+  is_start(puzzle, row) and every number in 0..weights.size {
+    weights[number] == 0 or number == left_out or shows(puzzle, row, number)
+  }
+}
+
+// The clues that have a weight can all hold, apart from any that's left out.
+pub spec fn agree_without(puzzle: Puzzle, weights: [Int], left_out: Int?) -> Bool {
+  opaque
+
+  any row: Numbers { shows_weighted(puzzle, row.items, weights, left_out) }
+}
+
+// The mistake is the first clue that can't hold along with those before it, and its weight is 1.
+// Any other weight is on a clue that trimming those would keep, and the weighted clues disagree.
+pub spec fn points_at(weights: [Int], puzzle: Puzzle, mistake: Int) -> Bool {
+  opaque
+
+  first_agree(puzzle, mistake)
+    and not first_agree(puzzle, mistake + 1)
+    and not agree_without(puzzle, weights, none)
+    and every number in 0..weights.size {
+      weights[number] == Int(number == mistake)
+        or number < mistake and not follows_from_earlier(puzzle, number)
+    }
+}
+
+pub spec fn needs_each_weighted_clue(weights: [Int], puzzle: Puzzle) -> Bool {
+  every number in 0..weights.size {
+    weights[number] == 0 or agree_without(puzzle, weights, number)
+  }
+}
+
 pub spec fn is_prime_number(n: Int) -> Bool {
   opaque
 

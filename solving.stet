@@ -17,11 +17,11 @@ import ./puzzle { Puzzle }
 
 pub type Verdict = solved(Solutions) | impossible(Check)
 
-// The answer is about this very puzzle.
+// The answer is about this very puzzle, and if it's a check, that check settles it.
 pub spec fn Verdict.answers(self, puzzle: Puzzle) -> Bool {
   match self {
     :solved(solutions) => solutions.puzzle() == puzzle
-    :impossible(_) => true
+    :impossible(check) => check.settles(puzzle)
   }
 }
 

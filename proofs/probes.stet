@@ -2,7 +2,7 @@
 
 import ../meaning { is_prime_number, item_at, rem, weighted_sum }
 import ./learning { reading }
-import ./primality
+import ./primality { ratio }
 import ./rows { plus }
 import ./sums
 
@@ -94,6 +94,29 @@ pub proof fn change_is_seen(probe: [Int], row: [Int], at: Int, value: Int, prime
   sums.same_remainder(before + (value - row[at]) * probe[at], before, prime)
   primality.product_isnt_zero(value - row[at], probe[at], prime)
   sums.same_remainder(value, row[at], prime)
+}
+
+// What one cell has to become, for the row to have the reading that's wanted.
+pub spec fn cell_for(probe: [Int], row: [Int], at: Int, wanted: Int, prime: Int) -> Int {
+  rem(
+    item_at(row, at) + ratio(wanted - reading(probe, row, prime), item_at(probe, at), prime),
+    prime,
+  )
+}
+
+pub proof fn cell_sets_reading(probe: [Int], row: [Int], at: Int, wanted: Int, prime: Int) {
+  require is_prime_number(prime), 0 <= at < probe.size <= row.size
+  require 0 < probe[at] < prime, 0 <= wanted < prime
+
+  spec value = cell_for(probe, row, at, wanted, prime)
+  claim reading(probe, row.with_item_at(at, value), prime) == wanted
+
+  before = reading(probe, row, prime)
+  change = ratio(wanted - before, probe[at], prime)
+  cell_changes(probe, row, at, value, prime)
+  primality.ratio_cancels(wanted - before, probe[at], prime)
+  sums.rem_of_sum(before - row[at] * probe[at], probe[at], row[at] + change, prime)
+  sums.same_remainder(wanted, before + change * probe[at], prime)
 }
 
 // Adding a multiple to one remainder and taking it from another leaves their sum alone.
