@@ -83,6 +83,7 @@ pub fn Deductions.add_next_clue(edit self) -> Check? {
 pub fn Deductions.solution(self, choices: [Int]) -> List<Int> {
   proved require is_row(choices, @basis.free.size, @basis.prime)
   claim result == solution_for(self, choices) and shows_first(@puzzle, result, @recipes.size)
+  claim picked(result, @basis.free) == choices
 
   proof clues.chosen_row_shows_clues(self, choices)
   @basis.solve(@kept_values(), choices)

@@ -1,9 +1,12 @@
 // Laws about several calls, as a user would make them. This file is only here for its proofs.
 
 import big
-import ./additive { Family, Problem, Rule }
-import ./meaning { after, is_prime_number }
+import ./additive { Clue, Family, Problem, Rule, Solutions, check_remainders }
+import ./meaning {
+  after, cell_of, given_values, is_prime_number, is_start, makes_sense, shown_values,
+}
 import ./proofs/counting
+import ./puzzle { Puzzle }
 
 pub fn jump_equals_steps(rule: Rule, row: [Int], generations: Size) -> Bool fails Problem {
   claim if succeeds { result }
@@ -101,4 +104,81 @@ pub fn vanished_row_is_offered_once(rule: Rule, row: List<Int>, wait: big.Nat) -
   family = rule.vanishing(row.size)
   count = Int.of(family.count().to_u64() else return true) else return true
   times_offered(family, count, row) == 1
+}
+
+// What a starting row's pattern has at each clue's place, found by jumping there.
+fn values_shown(rule: Rule, start: [Int], clues: [Clue]) -> List<Int> fails Problem {
+  spec puzzle = Puzzle { rule, width: start.size, clues }
+  proved require makes_sense(puzzle)
+  claim if succeeds {
+    is_start(puzzle, start) and result == shown_values(puzzle, start)
+  }
+
+  check_remainders(start, rule.prime)
+  var values = List<Int>()
+  for number, clue in clues {
+    invariant values == shown_values(puzzle, start)[..number]
+
+    values.push(rule.jump_far(start, clue.generation.magnitude)[clue.position])
+    prove values[number] == cell_of(puzzle, start, clue.generation.value(), clue.position)
+  }
+
+  values
+}
+
+pub fn solution_shows_every_clue(rule: Rule, width: Int, clues: [Clue], index: Int) -> Bool
+    fails Problem {
+  claim if succeeds { result }
+
+  :solved(solutions) = rule.solve(width, clues) else return true
+  values_shown(rule, solutions.get(index) else solutions.example, clues)
+    == clues.map(clue => clue.value)
+}
+
+// Clues that were read from a real pattern are never said to disagree, and if the count is 1, the
+// answer is the row that the setter began with.
+pub fn real_clues_are_solved(rule: Rule, start: List<Int>, clues: [Clue]) -> Bool fails Problem {
+  claim if succeeds { result }
+
+  verdict = rule.solve(start.size, clues)
+  if values_shown(rule, start, clues) != clues.map(clue => clue.value) { return true }
+  spec puzzle = Puzzle { rule, width: start.size, clues }
+  prove shown_values(puzzle, start) == given_values(puzzle)
+  :solved(solutions) = verdict else return false
+  solutions.count().to_u64() != 1 or solutions.example == start
+}
+
+// A solver who fills in a forced cell is never wrong, whichever solution the setter had in mind.
+pub fn forced_cell_is_right(
+  rule: Rule,
+  start: List<Int>,
+  clues: [Clue],
+  generation: Int,
+  position: Int,
+) -> Bool fails Problem {
+  require 0 <= position < start.size
+  claim if succeeds { result }
+
+  :solved(solutions) = rule.solve(start.size, clues) else return true
+  if values_shown(rule, start, clues) != clues.map(clue => clue.value) { return true }
+  prove solutions.is_solution(start)
+  value = solutions.forced(generation)[position] else return true
+  prove cell_of(solutions.puzzle(), start, generation, position) == value
+  rule.jump(start, generation)[position] == value
+}
+
+pub fn choices_give_different_solutions(solutions: Solutions, a: [Int], b: [Int]) -> Bool
+    fails Problem {
+  claim if succeeds { result }
+
+  (solutions.pick(a) == solutions.pick(b)) == (a == b)
+}
+
+pub fn check_tells_values_apart(rule: Rule, start: List<Int>, clues: [Clue]) -> Bool fails Problem {
+  claim if succeeds { result }
+
+  :impossible(check) = rule.solve(start.size, clues) else return true
+  given = clues.map(clue => clue.value)
+  prove given == given_values(Puzzle { rule, width: start.size, clues })
+  check.passes(values_shown(rule, start, clues)) and not check.passes(given)
 }

@@ -12,6 +12,7 @@ import ./modular
 import ./proofs/clues { solution_for }
 import ./proofs/counting { digits_of }
 import ./proofs/forcing
+import ./proofs/levers { picked }
 import ./proofs/trimming
 import ./puzzle { Puzzle }
 
@@ -35,7 +36,7 @@ pub type Solutions {
   claim @known.recipes.size == @known.puzzle.clues.size and solves(@known.puzzle, @example)
   claim @example == solution_for(@known, blank(@known.basis.free.size))
 
-pub spec fn Solutions.deductions(self) -> Deductions { @known }
+internal spec fn Solutions.deductions(self) -> Deductions { @known }
 
 pub spec fn Solutions.puzzle(self) -> Puzzle { @known.puzzle }
 
@@ -94,7 +95,9 @@ pub fn Solutions.pick(self, choices: [Int]) -> List<Int> fails Problem {
   }
 
   claim if succeeds {
-    @is_solution(result) and result == solution_for(@known, choices)
+    @is_solution(result)
+      and result == solution_for(@known, choices)
+      and picked(result, @known.basis.free) == choices
   }
 
   if choices.size != @freedom() { fail :wrong_size(@freedom()) }
