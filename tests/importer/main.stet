@@ -1,6 +1,6 @@
 // A user's program that makes every public call, and rests claims of its own on the package's.
 // test/importers.sh proves it in a project of its own.
-import additive { Family, Problem, Rule }
+import additive { Clue, Family, Problem, Rule }
 import big
 
 fn two_steps_are_a_jump(rule: Rule, row: [Int]) -> Bool fails Problem {
@@ -43,6 +43,23 @@ fn ends_at_its_count(family: Family) -> Bool {
   family.get(count) is none
 }
 
+fn answers_a_puzzle(rule: Rule, width: Int, clues: [Clue]) -> Bool fails Problem {
+  claim terminates
+  claim if succeeds { result }
+
+  match rule.solve(width, clues) {
+    :solved(solutions) => {
+      solutions.get(0) == solutions.example
+        and solutions.count().to_u64() != 0
+        and solutions.pick(List.filled(solutions.freedom(), 1)).size == width
+        and solutions.forced(3).size == solutions.forced_far(big.Nat.from_u64(1000)).size
+        and solutions.spare().all(number => number < clues.size)
+        and solutions.trimmed().all(number => number < clues.size)
+    }
+    :impossible(check) => not check.passes(clues.map(clue => clue.value))
+  }
+}
+
 fn ring_modulo(prime: Int) -> Rule fails Problem {
   claim terminates
   claim never panics
@@ -58,5 +75,7 @@ fn main() -> u8 {
     and fails_its_check(rule, row)
     and picked_row_vanishes(rule, 6)
     and ends_at_its_count(rule.vanishing(6))
+    and answers_a_puzzle(rule, 6, [Clue(1, 0, 1), Clue.far(big.Nat.from_u64(1000), 1, 0)])
+    and answers_a_puzzle(rule, 6, [Clue(1, 0, 1), Clue(1, 0, 0)])
   if is_right { 0 } else { 1 }
 }
