@@ -200,6 +200,8 @@ internal fn choices_at(index: Int, prime: Int, freedom: Size) -> List<Int>? {
     spec scale = prime.power(place)
 
     invariant left >= 0 and left * scale <= index < (left + 1) * scale
+
+    // The digits so far, and then those of what's left, are the index's.
     invariant digits + digits_of(left, prime, freedom - place) == digits_of(index, prime, freedom)
 
     digits.push(left % prime)

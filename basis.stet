@@ -3,7 +3,7 @@
 // A *probe* is a list of weights, and its *reading* of a row is the remainder of their weighted
 // sum. A basis keeps each probe whose reading doesn't follow from those of the probes before it.
 
-import ./meaning { blank, is_row, rise_below }
+import ./meaning { is_row, rise_below }
 import ./modular
 import ./proofs/learning { reading }
 import ./proofs/levers {
@@ -61,7 +61,6 @@ pub fn Basis.add(edit self, probe: [Int]) -> List<Int> {
   }
 
   (recipe, rest) = @split(probe)
-  prove if rest.all(weight => weight == 0) { rest == blank(@width) }
   position = rest.find_where(weight => weight != 0) else return recipe
 
   var seed = List.filled(@width, 0)
@@ -71,7 +70,6 @@ pub fn Basis.add(edit self, probe: [Int]) -> List<Int> {
   spec before = self
   spec pivot = Pivot { probe, lever }
   proof {
-    prove seed == blank(@width).with_item_at(position, seed[position]) and zeros == blank(count)
     prove lever == levers.lever_from(self, position, seed[position])
     levers.lever_is_read(self, probe, recipe, rest, position, seed[position])
   }
@@ -114,11 +112,8 @@ fn Basis.split(self, probe: [Int]) -> (List<Int>, List<Int>) {
   claim is_split(self, probe, result.0, result.1) and misses_levers(self, result.1, 0)
 
   var recipe = List.filled(@pivots.size, 0), rest = copy probe
-  prove recipe == blank(@pivots.size)
-  proof levers.split_begins(self, probe)
   for at, pivot in reverse @pivots {
-    invariant is_row(recipe, @pivots.size, @prime) and every k in 0..at { recipe[k] == 0 }
-    invariant is_row(rest, @width, @prime)
+    // The recipe and the rest always add up to the probe, and each pass hides one more lever.
     invariant is_split(self, probe, recipe, rest) and misses_levers(self, rest, at)
 
     spec before = rest

@@ -113,6 +113,7 @@ fn Deductions.check_against(self, number: Int, recipe: [Int]) -> Check {
 
   var weights = List.filled(@puzzle.clues.size, 0)
   for at, kept in @kept {
+    // The kept clues before this one have their weights, and every other weight is 0.
     invariant weights == scattered(self, recipe, at)
 
     weights[kept] = modular.negative(recipe[at], @basis.prime)

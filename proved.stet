@@ -2,9 +2,7 @@
 
 import big
 import ./additive { Clue, Family, Problem, Rule, Solutions, check_remainders }
-import ./meaning {
-  after, cell_of, given_values, is_prime_number, is_start, makes_sense, shown_values,
-}
+import ./meaning { after, cell_of, is_prime_number, is_start, makes_sense, shown_values }
 import ./proofs/counting
 import ./puzzle { Puzzle }
 
@@ -116,11 +114,8 @@ fn values_shown(rule: Rule, start: [Int], clues: [Clue]) -> List<Int> fails Prob
 
   check_remainders(start, rule.prime)
   var values = List<Int>()
-  for number, clue in clues {
-    invariant values == shown_values(puzzle, start)[..number]
-
+  for clue in clues {
     values.push(rule.jump_far(start, clue.generation.magnitude)[clue.position])
-    prove values[number] == cell_of(puzzle, start, clue.generation.value(), clue.position)
   }
 
   values
@@ -142,8 +137,6 @@ pub fn real_clues_are_solved(rule: Rule, start: List<Int>, clues: [Clue]) -> Boo
 
   verdict = rule.solve(start.size, clues)
   if values_shown(rule, start, clues) != clues.map(clue => clue.value) { return true }
-  spec puzzle = Puzzle { rule, width: start.size, clues }
-  prove shown_values(puzzle, start) == given_values(puzzle)
   :solved(solutions) = verdict else return false
   solutions.count().to_u64() != 1 or solutions.example == start
 }
@@ -161,7 +154,6 @@ pub fn forced_cell_is_right(
 
   :solved(solutions) = rule.solve(start.size, clues) else return true
   if values_shown(rule, start, clues) != clues.map(clue => clue.value) { return true }
-  prove solutions.is_solution(start)
   value = solutions.forced(generation)[position] else return true
   prove cell_of(solutions.puzzle(), start, generation, position) == value
   rule.jump(start, generation)[position] == value
@@ -179,6 +171,5 @@ pub fn check_tells_values_apart(rule: Rule, start: List<Int>, clues: [Clue]) -> 
 
   :impossible(check) = rule.solve(start.size, clues) else return true
   given = clues.map(clue => clue.value)
-  prove given == given_values(Puzzle { rule, width: start.size, clues })
   check.passes(values_shown(rule, start, clues)) and not check.passes(given)
 }

@@ -4,7 +4,6 @@ import big
 import ./additive { Problem, Rule }
 import ./meaning { explains_puzzle, fault_of, makes_sense }
 import ./proofs/clues { probe_for }
-import ./proofs/separating { picker }
 
 // Says that a cell has this value. The starting row is generation 0, and positions count from 0.
 pub data Clue { generation: big.Integer, position: Int, value: Int }
@@ -50,6 +49,7 @@ internal fn Puzzle.validate(self) fails Problem {
 
   if Size.of(@width) is none { fail :not_a_width(@width) }
   for number, clue in @clues {
+    // The clues before this one make sense, so any fault here is the first.
     invariant every earlier in 0..number { fault_of(self, @clues[earlier]) is none }
 
     if clue.generation.sign() < 0 { fail :bad_clue(number, :negative_generation) }
@@ -65,6 +65,5 @@ internal fn Puzzle.probe(self, generation: big.Nat, position: Int) -> List<Int> 
   claim result == probe_for(self, generation.value(), position)
 
   seed = List.filled_by(@width, at => Int(at == @width - 1 - position))
-  prove seed == picker(@width, position)
   @rule.advance(seed, generation).reversed()
 }

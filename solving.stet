@@ -113,7 +113,6 @@ pub fn Solutions.get(self, index: Int) -> List<Int>? {
   claim if result is some(row) { @is_solution(row) and row == @row_at(index) }
   claim if index == 0 { result == @example }
 
-  prove digits_of(0, @known.basis.prime, @freedom()) == blank(@freedom())
   @known.solution(try choices_at(index, @known.basis.prime, @freedom()))
 }
 
@@ -167,9 +166,6 @@ pub fn Solutions.spare(self) -> List<Int> {
   var numbers = List<Int>()
   for number in 0..@known.puzzle.clues.size {
     invariant rise_below(numbers, number)
-    invariant if is_prime_number(puzzle.rule.prime) {
-      every earlier in 0..number { numbers.has(earlier) == is_spare(puzzle, earlier) }
-    }
 
     if not @known.is_needed(number) { numbers.push(number) }
   }

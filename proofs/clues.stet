@@ -1,6 +1,5 @@
 // A clue's cell is a probe's reading of the starting row, and its recipe makes it from kept clues.
 
-import ../basis { Basis }
 import ../deductions { Deductions }
 import ../meaning {
   after, are_remainders, cell_of, given_values, is_row, is_start, item_at, makes_sense,
@@ -29,7 +28,6 @@ pub proof fn probe_reads_cell(puzzle: Puzzle, row: [Int], generation: Int, posit
     == cell_of(puzzle, row, generation, position)
 
   image = after(puzzle.rule, picker(puzzle.width, position), generation)
-  unfold probe_for(puzzle, generation, position)
   separating.picks_out(puzzle.rule, row, position, generation)
   separating.weighing_is_mutual(puzzle.rule, row, image)
   pairing.weighing_backward(puzzle.rule, image, row)
@@ -46,7 +44,6 @@ proof fn probe_reads_clue(puzzle: Puzzle, number: Int, probe: [Int], row: [Int])
   require makes_sense(puzzle), is_start(puzzle, row), is_probe_for_clue(puzzle, number, probe)
   claim reading(probe, row, puzzle.rule.prime) == item_at(shown_values(puzzle, row), number)
 
-  unfold is_probe_for_clue(puzzle, number, probe)
   clue = puzzle.clues[number]
   probe_reads_cell(puzzle, row, clue.generation.value(), clue.position)
 }
@@ -80,8 +77,6 @@ pub spec fn patterns_obey(puzzle: Puzzle, number: Int, recipe: [Int], kept: [Int
 pub proof fn pattern_obeys(puzzle: Puzzle, number: Int, recipe: [Int], kept: [Int], row: Numbers) {
   require patterns_obey(puzzle, number, recipe, kept), is_start(puzzle, row.items)
   claim obeys(shown_values(puzzle, row.items), number, recipe, kept, puzzle.rule.prime)
-
-  unfold patterns_obey(puzzle, number, recipe, kept)
 }
 
 // Every real pattern obeys the recipe, and so do the values that were given.
@@ -147,7 +142,6 @@ pub proof fn clue_stays_explained(
     }
   } by {
     shown = shown_values(puzzle, row.items)
-    pattern_obeys(puzzle, number, recipe, kept, row)
     probes.reads_the_same(recipe, picked(shown, kept), picked(shown, longer), prime)
   }
 }
@@ -198,10 +192,8 @@ pub proof fn kept_readings_are_enough(known: Deductions, row: [Int]) {
   claim shows_first(puzzle, row, known.recipes.size)
 
   pivots_read_kept_clues(known, row)
-  prove every at, kept in known.kept { shows(puzzle, row, kept) } by {
-    prove picked(shown_values(puzzle, row), known.kept)[at] == given[at]
-  }
 
+  // The row shows the kept clues, and the recipes make all of the others from those.
   prove every number in 0..known.recipes.size { shows(puzzle, row, number) } by {
     recipe_forces_clue(known, number, row)
   }

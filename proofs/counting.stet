@@ -158,7 +158,6 @@ pub proof fn solutions_are_counted(solutions: Solutions) {
     digits = picked(row, known.basis.free)
     clues.free_cells_choose_solution(known, row)
     number_gives_digits_back(digits, prime)
-    prove solutions.row_at(number_of(digits, prime)) == row
   }
 }
 

@@ -1,14 +1,13 @@
 // Why a cell is forced just when the basis determines its probe.
 
 import ../deductions { Deductions }
-import ../meaning { cell_of, is_forced, is_open, shows, solves }
+import ../meaning { cell_of, is_forced, is_open, solves }
 import ./choices { Numbers }
 import ./clues { probe_for }
 import ./learning { reading }
-import ./levers { is_hidden, readings_of, sees_nothing_new }
+import ./levers { is_hidden, sees_nothing_new }
 import ./probes
 import ./rows { plus }
-import ./sums
 
 pub proof fn cell_is_forced_or_open(
   known: Deductions,
@@ -39,12 +38,9 @@ pub proof fn cell_is_forced_or_open(
       if solves(puzzle, row) { cell_of(puzzle, row, generation, position) == value }
     } by {
       gap = Numbers { items: plus(row, -1, example, prime) }
-      clues.solution_has_kept_readings(known, row)
       levers.gap_is_hidden(known.basis, row, example)
       prove reading(probe, gap.items, prime) == 0
       probes.reading_of_sum(probe, row, -1, example, prime)
-      sums.same_remainder(reading(probe, row, prime), value, prime)
-      clues.probe_reads_cell(puzzle, row, generation, position)
     }
 
     return
@@ -61,10 +57,8 @@ pub proof fn cell_is_forced_or_open(
     (first, second) =
       (Numbers { items: example }, Numbers { items: plus(example, 1, hidden.items, prime) })
     levers.hidden_row_changes_no_reading(known.basis, example, 1, hidden.items)
-    prove readings_of(known.basis, second.items) == readings_of(known.basis, example)
     clues.kept_readings_are_enough(known, second.items)
     probes.reading_of_sum(probe, example, 1, hidden.items, prime)
-    clues.probe_reads_cell(puzzle, second.items, generation, position)
     prove cell_of(puzzle, first.items, generation, position)
       != cell_of(puzzle, second.items, generation, position)
   }

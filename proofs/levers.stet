@@ -52,8 +52,6 @@ proof fn row_is_blank(basis: Basis, row: Numbers) {
     is_hidden(basis.pivots, row.items, basis.prime)
   require every position in basis.free { item_at(row.items, position) == 0 }
   claim row.items == blank(basis.width)
-
-  unfold pin_rows_down(basis.pivots, basis.free, basis.width, basis.prime)
 }
 
 pub proof fn gap_is_hidden(basis: Basis, a: [Int], b: [Int]) {
@@ -65,7 +63,6 @@ pub proof fn gap_is_hidden(basis: Basis, a: [Int], b: [Int]) {
   prove every at in 0..basis.pivots.size {
     reading(basis.pivots[at].probe, gap, basis.prime) == 0
   } by {
-    prove readings_of(basis, a)[at] == readings_of(basis, b)[at]
     probes.reading_of_sum(basis.pivots[at].probe, a, -1, b, basis.prime)
   }
 }
@@ -88,17 +85,10 @@ pub proof fn rows_are_equal(basis: Basis, a: [Int], b: [Int]) {
     picked(a, basis.free) == picked(b, basis.free)
   claim a == b
 
-  gap = plus(a, -1, b, basis.prime)
   gap_is_hidden(basis, a, b)
-  prove every at, position in basis.free { item_at(gap, position) == 0 } by {
-    prove picked(a, basis.free)[at] == picked(b, basis.free)[at]
-  }
 
-  row_is_blank(basis, Numbers { items: gap })
-  prove every at in 0..a.size { a[at] == b[at] } by {
-    prove gap[at] == 0
-    sums.same_remainder(a[at], b[at], basis.prime)
-  }
+  // The rows' difference is also 0 in every free cell.
+  row_is_blank(basis, Numbers { items: plus(a, -1, b, basis.prime) })
 }
 
 // The row once the first `count` levers have set their readings.
@@ -190,7 +180,6 @@ pub proof fn row_has_both(basis: Basis, readings: [Int], choices: [Int]) {
   claim is_row(row, basis.width, basis.prime)
   claim readings_of(basis, row) == readings and picked(row, basis.free) == choices
 
-  unfold row_with(basis, readings, choices)
   settling_works(basis, spread(basis, choices, basis.free.size), readings, basis.pivots.size)
 }
 
@@ -215,19 +204,6 @@ pub spec fn is_split(basis: Basis, probe: [Int], recipe: [Int], rest: [Int]) -> 
 proof fn split_reads(basis: Basis, probe: [Int], recipe: [Int], rest: [Int], row: Numbers) {
   require is_split(basis, probe, recipe, rest), row.items.size == basis.width
   claim reading(probe, row.items, basis.prime) == joined(basis, recipe, rest, row.items)
-
-  unfold is_split(basis, probe, recipe, rest)
-}
-
-pub proof fn split_begins(basis: Basis, probe: [Int]) {
-  spec recipe = blank(basis.pivots.size)
-  claim is_split(basis, probe, recipe, probe)
-
-  prove every row: Numbers {
-    reading(probe, row.items, basis.prime) == joined(basis, recipe, probe, row.items)
-  } by {
-    probes.reads_nothing(recipe, readings_of(basis, row.items), basis.prime)
-  }
 }
 
 pub proof fn split_goes_on(basis: Basis, probe: [Int], recipe: [Int], rest: [Int], at: Int) {
@@ -246,7 +222,6 @@ pub proof fn split_goes_on(basis: Basis, probe: [Int], recipe: [Int], rest: [Int
     reading(smaller, basis.pivots[k].lever, prime) == 0
   } by {
     probes.reading_by_sum(rest, opposite, pivot.probe, basis.pivots[k].lever, prime)
-    prove reading(pivot.probe, basis.pivots[k].lever, prime) == Int(k == at)
   }
 
   prove every row: Numbers {
@@ -274,7 +249,6 @@ pub proof fn recipe_reads(basis: Basis, probe: [Int], recipe: [Int], row: [Int])
   claim reading(probe, row, basis.prime) == reading(recipe, readings_of(basis, row), basis.prime)
 
   split_reads(basis, probe, recipe, blank(basis.width), Numbers { items: row })
-  probes.reads_nothing(blank(basis.width), row, basis.prime)
 }
 
 // The hidden row that settles from a lone cell.
@@ -346,20 +320,36 @@ pub proof fn pivot_replaces_cell(
       row.items == blank(basis.width)
     }
   } by {
+    // The row is hidden from the earlier pivots.
+    prove every at in 0..basis.pivots.size {
+      reading(basis.pivots[at].probe, row.items, prime) == 0
+    } by {
+      prove pivots[at] == basis.pivots[at]
+    }
+
+    // It's hidden from the new one too.
+    prove reading(pivot.probe, row.items, prime) == 0 by {
+      prove pivots[basis.pivots.size] == pivot
+    }
+
     cell = row.items[position]
     factor = rem(-cell * weight, prime)
     gap = plus(row.items, factor, pivot.lever, prime)
+
+    // That much of the lever clears the one free cell that wasn't known to be 0.
     prove every other in basis.free { item_at(gap, other) == 0 } by {
       if other == position { cell_cancels(cell, pivot.lever[position], weight, prime) }
     }
 
     hidden_row_changes_no_reading(basis, row.items, factor, pivot.lever)
-    prove every at in 0..basis.pivots.size { pivots[at] == basis.pivots[at] }
     row_is_blank(basis, Numbers { items: gap })
     probes.reading_of_sum(pivot.probe, row.items, factor, pivot.lever, prime)
     probes.reads_nothing(pivot.probe, gap, prime)
-    prove pivots[basis.pivots.size] == pivot
+
+    // The new probe reads the row and the gap as 0, so none of the lever was added after all.
     prove factor == 0
+
+    // That makes the row the same as the gap, which is blank.
     prove gap == row.items
   }
 }
@@ -388,15 +378,11 @@ pub proof fn rest_is_whats_new(basis: Basis, probe: [Int], recipe: [Int], rest: 
   require is_split(basis, probe, recipe, rest), misses_levers(basis, rest, 0)
   claim sees_nothing_new(basis, probe) == rest.all(weight => weight == 0)
 
-  unfold sees_nothing_new(basis, probe)
   if rest.find_where(weight => weight != 0) is some(position) {
-    lever = Numbers { items: lever_from(basis, position, 1) }
     lever_is_read(basis, probe, recipe, rest, position, 1)
-    prove reading(probe, lever.items, basis.prime) != 0
     return
   }
 
-  prove rest == blank(basis.width)
   prove every row: Numbers {
     if row.items.size == basis.width and is_hidden(basis.pivots, row.items, basis.prime) {
       reading(probe, row.items, basis.prime) == 0

@@ -31,15 +31,11 @@ pub proof fn reading_by_sum(a: [Int], factor: Int, b: [Int], row: [Int], prime: 
 
   reading_of_sum(row, a, factor, b, prime)
   reading_is_mutual(row, plus(a, factor, b, prime), prime)
-  reading_is_mutual(row, a, prime)
-  reading_is_mutual(row, b, prime)
 }
 
 pub proof fn reads_nothing(probe: [Int], row: [Int], prime: Int) {
   require prime > 0, every at in 0..probe.size { probe[at] == 0 or item_at(row, at) == 0 }
   claim reading(probe, row, prime) == 0
-
-  sums.zero_terms(probe, k => item_at(row, k))
 }
 
 pub proof fn reads_the_same(probe: [Int], a: [Int], b: [Int], prime: Int) {
@@ -76,9 +72,6 @@ pub proof fn cell_changes(probe: [Int], row: [Int], at: Int, value: Int, prime: 
     == rem(reading(probe, row, prime) + (value - row[at]) * probe[at], prime)
 
   cells = row[..probe.size]
-  reads_the_same(probe, row, cells, prime)
-  reads_the_same(probe, row.with_item_at(at, value), cells.with_item_at(at, value), prime)
-  reading_is_mutual(probe, cells, prime)
   reading_is_mutual(probe, cells.with_item_at(at, value), prime)
   weight_changes(cells, at, value, probe, prime)
 }
@@ -89,11 +82,8 @@ pub proof fn change_is_seen(probe: [Int], row: [Int], at: Int, value: Int, prime
   claim value == row[at]
     or reading(probe, row.with_item_at(at, value), prime) != reading(probe, row, prime)
 
-  before = reading(probe, row, prime)
   cell_changes(probe, row, at, value, prime)
-  sums.same_remainder(before + (value - row[at]) * probe[at], before, prime)
   primality.product_isnt_zero(value - row[at], probe[at], prime)
-  sums.same_remainder(value, row[at], prime)
 }
 
 // What one cell has to become, for the row to have the reading that's wanted.

@@ -2,15 +2,14 @@
 
 import ../deductions { Deductions }
 import ../meaning {
-  agree_without, are_remainders, blank, first_agree, follows_from_earlier, given_values,
-  is_prime_number, is_row, is_start, item_at, needs_each_weighted_clue, passes, points_at, refutes,
-  rem, shown_values, shows, shows_first, shows_weighted,
+  agree_without, are_remainders, blank, follows_from_earlier, given_values, is_prime_number, is_row,
+  is_start, item_at, needs_each_weighted_clue, passes, points_at, refutes, rem, shown_values,
+  shows_first, shows_weighted,
 }
 import ./choices { Numbers }
-import ./clues { obeys, patterns_obey, solution_for }
+import ./clues { obeys, patterns_obey }
 import ./learning { reading }
 import ./levers { picked }
-import ./primality { ratio }
 import ./probes
 import ./sums
 import ./trimming { rival }
@@ -39,10 +38,7 @@ proof fn scattering_negates(known: Deductions, recipe: [Int], values: [Int], cou
   spec made = reading(recipe[..count], cells, prime)
   claim rem(reading(scattered(known, recipe, count), values, prime) + made, prime) == 0
 
-  if count == 0 {
-    probes.reads_nothing(scattered(known, recipe, 0), values, prime)
-    return
-  }
+  if count == 0 { return }
 
   last = count - 1
   before = scattered(known, recipe, last)
@@ -83,7 +79,6 @@ proof fn passing_is_obeying(known: Deductions, recipe: [Int], values: [Int]) {
 
   others = scattered(known, recipe, known.kept.size)
   scattering_negates(known, recipe, values, known.kept.size)
-  prove others[number] == 0 and recipe[..known.kept.size] == recipe
   probes.weight_changes(others, number, 1, values, prime)
   made = reading(recipe, picked(values, known.kept), prime)
   one_opposite(reading(others, values, prime), made, item_at(values, number), prime)
@@ -136,10 +131,7 @@ pub proof fn check_points_at_clue(known: Deductions, recipe: [Int]) {
   spec weights = weights_against(known, recipe)
   claim points_at(weights, puzzle, number)
 
-  example = Numbers { items: solution_for(known, blank(known.basis.free.size)) }
   clues.chosen_row_shows_clues(known, blank(known.basis.free.size))
-  prove shows_first(puzzle, example.items, number)
-  prove first_agree(puzzle, number)
   prove every row: Numbers {
     not shows_weighted(puzzle, row.items, weights, none)
       and not shows_first(puzzle, row.items, number + 1)
@@ -147,8 +139,6 @@ pub proof fn check_points_at_clue(known: Deductions, recipe: [Int]) {
     if is_start(puzzle, row.items) { no_row_shows_the_weighted(known, recipe, row) }
   }
 
-  prove not first_agree(puzzle, number + 1)
-  prove not agree_without(puzzle, weights, none)
   prove every at, kept in known.kept { not follows_from_earlier(puzzle, kept) } by {
     trimming.kept_clue_is_needed(known, at)
   }
@@ -171,8 +161,6 @@ proof fn others_agree(known: Deductions, recipe: [Int], at: Int) {
   probes.cell_sets_reading(recipe, given, at, wanted, prime)
   trimming.rival_has_its_values(known, at, value)
   clues.pattern_obeys(puzzle, number, recipe, known.kept, row)
-  prove shows(puzzle, row.items, number)
-  prove shows_weighted(puzzle, row.items, weights, known.kept[at])
 }
 
 pub proof fn check_needs_each_clue(known: Deductions, recipe: [Int]) {
@@ -183,10 +171,7 @@ pub proof fn check_needs_each_clue(known: Deductions, recipe: [Int]) {
   spec weights = weights_against(known, recipe)
   claim needs_each_weighted_clue(weights, puzzle)
 
-  example = Numbers { items: solution_for(known, blank(known.basis.free.size)) }
   clues.chosen_row_shows_clues(known, blank(known.basis.free.size))
-  prove shows_weighted(puzzle, example.items, weights, known.recipes.size)
-  prove agree_without(puzzle, weights, known.recipes.size)
   prove every at, kept in known.kept {
     if recipe[at] != 0 { agree_without(puzzle, weights, kept) }
   } by {

@@ -4,16 +4,12 @@
 import ../deductions { Deductions }
 import ../meaning {
   blank, follows_from_earlier, given_values, have_same_solutions, is_needed_among, is_prime_number,
-  is_spare, is_start, is_trimmed_list, item_at, rem, shown_values, shows, shows_first, shows_others,
-  solves,
+  is_spare, is_start, is_trimmed_list, item_at, shown_values, shows, shows_others, solves,
 }
 import ./choices { Numbers }
 import ./clues
-import ./learning { reading }
 import ./levers { picked, row_with }
-import ./primality
 import ./probes
-import ./sums
 
 // A row that shows the kept clues, except that it has this value for the one that's `at` among
 // them.
@@ -33,8 +29,6 @@ pub proof fn rival_has_its_values(known: Deductions, at: Int, value: Int) {
   claim is_start(puzzle, row) and picked(shown_values(puzzle, row), known.kept) == readings
   claim every k, kept in known.kept {
     if k == at { shown_values(puzzle, row)[kept] == value } else { shows(puzzle, row, kept) }
-  } by {
-    prove picked(shown_values(puzzle, row), known.kept)[k] == readings[k]
   }
 
   levers.row_has_both(known.basis, readings, blank(known.basis.free.size))
@@ -61,29 +55,10 @@ pub proof fn kept_clue_is_needed(known: Deductions, at: Int) {
   wrong = Int(given_values(puzzle)[number] == 0)
   row = rival(known, at, wrong)
   rival_has_its_values(known, at, wrong)
-  prove not shows(puzzle, row.items, number)
   prove every other in 0..known.recipes.size {
     if other < number or other > number and is_unused(known, at) { shows(puzzle, row.items, other) }
   } by {
-    prove item_at(known.recipes[other], at) == 0
     clues.recipe_forces_clue(known, other, row.items)
-  }
-
-  unfold follows_from_earlier(puzzle, number)
-  unfold is_needed_among(puzzle, known.kept, number)
-  unfold is_spare(puzzle, number)
-}
-
-proof fn dropped_clue_follows(known: Deductions, number: Int) {
-  require 0 <= number < known.recipes.size, not known.kept.has(number)
-
-  spec puzzle = known.puzzle
-  claim follows_from_earlier(puzzle, number) and is_spare(puzzle, number)
-
-  prove every row: Numbers {
-    if shows_first(puzzle, row.items, number) { shows(puzzle, row.items, number) }
-  } by {
-    clues.recipe_forces_clue(known, number, row.items)
   }
 }
 
@@ -103,8 +78,6 @@ pub proof fn kept_clues_are_trimmed(known: Deductions) {
 
   prove every number in 0..puzzle.clues.size {
     if not known.kept.has(number) { follows_from_earlier(puzzle, number) }
-  } by {
-    dropped_clue_follows(known, number)
   }
 
   prove every row: List<Int> {
@@ -156,7 +129,5 @@ pub proof fn needed_clue_is_kept_and_unused(known: Deductions, number: Int) {
         recipe_turns_around(known, at, user, row)
       }
     }
-  } else {
-    dropped_clue_follows(known, number)
   }
 }
