@@ -1,6 +1,6 @@
 # additive
 
-A Stet package for rows of cells in which each cell becomes a weighted sum of its neighbors, modulo a prime. It jumps to distant generations, finds and counts the rows that could have come before, explains why a row has none, and gives the rows that eventually vanish.
+A Stet package for rows of cells in which each cell becomes a weighted sum of its neighbors, modulo a prime. It jumps to distant generations, finds and counts the rows that could have come before, explains why a row has none, gives the rows that eventually vanish, and solves puzzles from scattered clues.
 
 ```
 .......#.......
@@ -43,6 +43,35 @@ none, as it fails the check [1, 0, 1, 0, 1, 0]
 
 demo/main.stet is a longer tour, which draws its patterns.
 
+A puzzle shows a few cells of a pattern, and asks for its starting row:
+
+```stet
+import patterns/additive { Clue, Rule }
+
+fn main() {
+  rule = Rule.new([1, 1, 1], 3, :fixed)
+  for last_value in [1, 2] {
+    // Each clue is a generation, a position and that cell's value.
+    clues = [Clue(0, 0, 1), Clue(1, 0, 0), Clue(2, 1, 0), Clue(3, 1, last_value)]
+    match rule.solve(4, clues) {
+      :solved(solutions) => {
+        Console.print("{solutions.count()} solutions, such as {solutions.example}")
+        cells = solutions.forced(4).map(cell => cell.map(value => "{value}") else "?")
+        Console.print("generation 4 is {cells.join(" ")}")
+        Console.print("any one of {solutions.spare()} can go, and {solutions.trimmed()} are enough")
+      }
+      :impossible(check) => Console.print("none, as the values fail the check {check.weights}")
+    }
+  }
+}
+```
+```
+3 solutions, such as [1, 2, 2, 0]
+generation 4 is ? ? 2 1
+any one of [0, 1, 3] can go, and [0, 1, 2] are enough
+none, as the values fail the check [2, 2, 0, 1]
+```
+
 ## The calls
 
 A row is a list of remainders, from 0 to one less than the prime.
@@ -59,6 +88,15 @@ A row is a list of remainders, from 0 to one less than the prime.
 | `family.example`, `family.get(index)` | One of its rows, or each in turn from index 0. |
 | `family.pick(choices)` | The row for a list of `freedom()` remainders. Random choices give a random row. |
 | `check.weights`, `check.passes(row)` | A row passes if the sum of each cell times its weight is a multiple of the prime. |
+| `Clue(generation, position, value)` | A clue. The starting row is generation 0, and positions count from 0. |
+| `rule.solve(width, clues)` | `:solved(solutions)`, with all the starting rows whose patterns show every clue, or else `:impossible(check)`. Clues are numbered from 0 in your order. |
+| `solutions.count()`, `freedom()`, `example`, `get(index)`, `pick(choices)` | The same as a family's. |
+| `solutions.forced(generation)` | For each cell, the value that every solution has there, or `none` if the cell is open. |
+| `Clue.far`, `solutions.forced_far` | The same as `Clue` and `forced`, for a generation that's a `big.Nat`. |
+| `solutions.spare()` | The numbers of the clues that could each be removed alone without changing the solutions. |
+| `solutions.trimmed()` | The numbers of the clues whose cells aren't forced by those before them. They have the same solutions as the whole list, and taken by themselves none is spare. |
+
+A puzzle's check has one weight for each clue, and `passes` takes one value for each. The last weight that isn't 0 is a 1, on the first clue that can't hold along with those before it. The weighted clues disagree, and would agree if any one of them went.
 
 A call that's given bad input fails with a `Problem` that says what's wrong.
 
@@ -80,23 +118,41 @@ Some calls cost much more than the table suggests:
 - **A prime above 2^31** can be ten times as slow.
 - **On a ring, a length of many thousands of digits** takes time that grows with the square of their number. Modulo 2, 10^100,000 generations take 3 s, even for a few cells.
 
+A puzzle takes one jump for each clue, and `forced` takes one for each cell. Its memory grows with the width times the number of clues. These are for three weights, fixed ends and the prime 1,000,000,007:
+
+| Cells | Clues | Generations up to | `solve` | `forced` |
+|-:|-:|-:|-:|-:|
+| 200 | 400 | 10^18 | 0.7 s | 0.4 s |
+| 200 | 40,000 | 200 | 2.5 s | 0.02 s |
+| 1,000 | 1,000 | 10^18 | 40 s | 42 s |
+| 10,000 | 100 | 100 | 0.1 s | 17 s |
+
+All of these times are for a built program. `stet run` doesn't optimize, and takes 15 times as long over the first of those puzzles.
+
 ## What's proved
 
-These hold for every rule, width and number of generations. meaning.stet defines a step, and proved.stet states the promises as a user's own calls.
+These hold for every rule, width and number of generations. meaning.stet defines a step and the words about puzzles, and proved.stet states the promises as a user's own calls.
 
 - A step makes each cell the remainder of the weighted sum of its neighbors.
 - A jump gives exactly the row that the same number of single steps would.
 - Every row of a family leads to its target, and every row from `vanishing` is all zeros after `width` steps.
 - When the answer is `:unreachable`, every reachable row passes its check, and the target fails it. So a row that has an ancestor is never said to have none.
-- Once a rule is made, a call is refused exactly when a list holds something that isn't a remainder, a list for `pick` or `passes` has the wrong size, the generations are negative, or a width is negative or above 2^56. The `Problem` names that fault, with the first bad position or the right size.
+- Once a rule is made, a call is refused exactly when a list holds something that isn't a remainder, a list for `pick` or `passes` has the wrong size, the generations are negative, a width is negative or above 2^56, or a clue is bad. The `Problem` names that fault, with the first bad position or the right size.
+- A puzzle is refused for its width first. Otherwise it's refused for its first bad clue, with that clue's number and the first of these that applies: a negative generation, a position outside the row, or a value that isn't a remainder.
+- Every offered solution shows every clue. The indexes below the count give every solution once, and so do the lists of choices for `pick`. Index 0 is the example, and `get` only reaches the indexes that fit in an Int.
+- Every solution has a forced cell's value there, and at an open cell two solutions differ.
+- Trimming keeps exactly the clues that those before them don't force, in rising order. They have the same solutions as the whole list, and taken by themselves none is spare.
+- When the answer is `:impossible`, what any real pattern shows passes the check, and the given values fail it. The first clue that can't hold along with those before it has weight 1, any other weight is on an earlier clue that trimming would keep, and the weighted clues disagree.
 - `Rule.new` refuses exactly an even number of weights, or a modulus that fails the Miller-Rabin test for the first twelve primes, and its `Problem` says which. No prime fails that test, and below 1,681 every other number does.
-- Every call ends. `Rule.new`, `step`, `freedom`, `get`, `pick` and `passes` never panic.
+- Every call ends. `Rule.new`, `step`, `freedom`, `get`, `pick`, `passes`, `spare`, `trimmed` and making a clue never panic.
 
 These are proved for a modulus that really is a prime:
 
 - A count is exact. The indexes below it give every ancestor once, and so do the lists of choices for `pick`. So a count of 1 means that a puzzle has one answer. `get` only reaches the indexes that fit in an Int.
 - No row ever vanishes, however long you wait, but those that `vanishing` offers.
-- Jumps, `ancestors` and `vanishing` never panic. So for any valid target, you get either its ancestors or a check.
+- `spare` lists exactly the clues that could each go alone, in rising order.
+- The clues that a check weights would agree if any one of them went.
+- Jumps, `ancestors`, `vanishing`, `solve` and `forced` never panic. So for any valid target or puzzle, you get either its rows or a check.
 
 ### Where the proofs stop
 
@@ -114,6 +170,7 @@ Neither of these checks can fail for a prime, and that's proved. They panic if t
 ## What's only tested
 
 - The wording of each `Problem`.
-- That a program which imports the package passes `stet prove`. It proves again the claims that it relies on, which takes about 20 s the first time. test/importers.sh tries the example above, and a program that makes every call.
+- That a program which imports the package passes `stet prove`. It proves again the claims that it relies on, which takes about 20 s the first time. test/importers.sh tries the examples above, and a program that makes every call.
 - That the same call gives the same rows in the same order, and that `get(0)` is a family's example.
-- That meaning.stet says what the spec means. The tests compare the calls with a separate model, by trying every row at small widths, and by Gaussian elimination at up to 40 cells, for rules that reach up to 20 cells each way. test/wide.stet compares counts with a formula at up to 1,535 cells, and jumps a million.
+- That meaning.stet says what the spec means. The tests compare the calls with a separate model, by trying every row at small widths, and by Gaussian elimination at up to 40 cells, for rules that reach up to 20 cells each way. test/wide.stet compares counts with a formula at up to 1,535 cells, and jumps a million. Puzzles are compared with trying every row at up to 6 cells, and with the ranks of matrices at up to 12.
+- That a puzzle of 200 cells and 400 distant clues takes under 10 s, by test/large_puzzles.stet.

@@ -20,10 +20,13 @@ readme_block() {
   awk -v wanted="$1" '/^```/ { fences += 1; next } fences == 2 * wanted - 1' "$package/README.md"
 }
 
-readme_block 2 > src/main.stet
-stet prove
-stet run src/main.stet > "$work/printed"
-readme_block 3 | diff - "$work/printed"
+# Each example is followed by what it prints.
+for example in 2 4; do
+  readme_block "$example" > src/main.stet
+  stet prove
+  stet run src/main.stet > "$work/printed"
+  readme_block $((example + 1)) | diff - "$work/printed"
+done
 
 # This program needs the proofs behind every public call.
 sed 's|^import additive|import patterns/additive|' "$package/tests/importer/main.stet" > src/main.stet
