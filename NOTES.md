@@ -1,7 +1,7 @@
 # Notes
 
 ## Open questions about the spec
-None.
+- **Is a puzzle's 10 seconds for a built program?** Here it is, and the largest case takes about 1 s. Under `stet run`, which doesn't optimize, it takes up to 15 s. To meet the limit there too, the clues' jumps would have to share their work.
 
 ## Rules that must always hold
 1. A step makes each cell the weighted sum of its neighbors, keeping only the remainder.

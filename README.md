@@ -173,4 +173,4 @@ Neither of these checks can fail for a prime, and that's proved. They panic if t
 - That a program which imports the package passes `stet prove`. It proves again the claims that it relies on, which takes about 20 s the first time. test/importers.sh tries the examples above, and a program that makes every call.
 - That the same call gives the same rows in the same order, and that `get(0)` is a family's example.
 - That meaning.stet says what the spec means. The tests compare the calls with a separate model, by trying every row at small widths, and by Gaussian elimination at up to 40 cells, for rules that reach up to 20 cells each way. test/wide.stet compares counts with a formula at up to 1,535 cells, and jumps a million. Puzzles are compared with trying every row at up to 6 cells, and with the ranks of matrices at up to 12.
-- That a puzzle of 200 cells and 400 distant clues takes under 10 s, by test/large_puzzles.stet.
+- That a puzzle of 200 cells and 400 distant clues takes under 10 s in a built program, by test/large_puzzles.sh.

@@ -1,4 +1,5 @@
-// Solves puzzles of the size that has to take under 10 seconds, in a built program.
+// Solves puzzles of the size that has to take under 10 seconds.
+// test/large_puzzles.sh builds and runs this.
 import additive { Clue, Ends, Rule }
 import random
 
