@@ -1,7 +1,7 @@
 # Notes
 
 ## Open questions about the spec
-- **Is a puzzle's 10 seconds for a built program?** Here it is, and the largest case takes about 1 s. Under `stet run`, which doesn't optimize, it takes up to 15 s. To meet the limit there too, the clues' jumps would have to share their work.
+- **What should happen to a giveaway that the other clues can't replace?** The ticket says that trimming passes over giveaways, but dropping such a one would let in new solutions, against rule 9. So here it's kept. With weights [1, 1, 1] modulo 3, fixed ends, width 4 and the clues (0, 0, 1), (1, 3, 1), (2, 1, 0), (3, 1, 1), the giveaways [0] keep all four, since the other three alone have 3 solutions and not 1. The other choices are to refuse, or to relax rule 9.
 
 ## Rules that must always hold
 1. A step makes each cell the weighted sum of its neighbors, keeping only the remainder.
@@ -12,8 +12,10 @@
 6. The rows that I'm told will vanish do, and no other row ever does.
 7. Input that makes no sense is refused with the reason, and never gets an answer.
 8. Every solution that I'm offered shows every clue, and none is missed or counted twice.
-9. A cell is called forced exactly when all solutions agree on it, and trimming never changes the solutions.
+9. A cell is called forced exactly when all solutions agree on it, and trimming never changes the solutions, with or without giveaways.
 10. If I'm told that clues disagree, every real pattern passes the check and my values fail it.
+11. Of the clues that trimming keeps, taken by themselves, none is spare.
+12. With no giveaways, trimming keeps the same list as plain trimming.
 
 ## Other rules
 - Every cell beyond a fixed end is 0 forever, and the row's own first and last cells change like any other.
@@ -27,7 +29,10 @@
 - The same call always gives the same answer. A family's rows come in no meaningful order, and `get(0)` is its example.
 - Clues are numbered from 0 in the order given. They may repeat, come in any order of generations, or be none at all.
 - A puzzle's solutions come in the same order each time, and index 0 is the example.
-- A clue is spare if removing it alone leaves the same solutions. Trimming keeps each clue unless those before it force its cell, and of the kept clues taken by themselves, none is spare. Both lists rise.
+- A clue is spare if removing it alone leaves the same solutions. Trimming keeps each clue unless those before it force its cell. Both lists rise.
+- Trimming can be given clue numbers as giveaways, in any order, with repeats, or none. It goes through the other clues in order, and keeps each unless those already kept force its cell. Then it goes through the giveaways in the same way, by rising number, which keeps none if the others were enough. The kept numbers rise, and are those of the whole list.
+- A giveaway is one clue, and not its cell: a repeat of it that isn't named is like any other clue. A solved puzzle can be asked again with other giveaways, which doesn't solve it again or change its other answers.
+- The first giveaway in the list that isn't a clue's number is refused, and the refusal gives that number.
 - When clues disagree, the first that can't hold along with those before it has weight 1 in the check. Any other weight that isn't 0 is on a clue that trimming those earlier ones would keep. The weighted clues disagree, and would agree if any one of them went.
 - A puzzle's width is refused first, as it is for vanishing rows. Then its first bad clue is refused, even if earlier clues disagree, for the first of these that applies: a negative generation, a position outside the row (on a ring too), or a value that isn't a remainder. The forced cells of a negative generation are refused.
-- All of a puzzle's answers, with one generation's forced cells, have to take under 10 seconds for 200 cells, three weights, a prime up to 1,000,000,007 and 400 clues at different generations up to 10^18.
+- All of a puzzle's answers, with one generation's forced cells and one trimming with giveaways, have to take under 10 seconds in a built program, for 200 cells, three weights, a prime up to 1,000,000,007 and 400 clues at different generations up to 10^18.
