@@ -41,6 +41,7 @@ pub type Family = ancestry.Family
 
 pub type Clue = puzzle.Clue
 pub type ClueFault = puzzle.ClueFault
+pub type NotAClue = solving.NotAClue
 pub type Solutions = solving.Solutions
 pub type Verdict = solving.Verdict
 

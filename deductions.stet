@@ -100,6 +100,22 @@ pub fn Deductions.is_needed(self, number: Int) -> Bool {
   @recipes[number + 1..].all(recipe => recipe[at] == 0)
 }
 
+// Returns the clues that would have been kept, had they come in this order. The recipes depend on
+// each other just as the clues' cells do, so they can stand in for the probes, and save the jumps.
+pub fn Deductions.kept_in_order(self, order: [Int]) -> List<Int> {
+  var chosen = List<Int>(), seen = Basis.new(@kept.size, @basis.prime)
+  for number in order {
+    if seen.add(@full_recipe(number)).size > chosen.size { chosen.push(number) }
+  }
+
+  chosen
+}
+
+// A clue's recipe, with a 0 for each clue that was kept after it.
+fn Deductions.full_recipe(self, number: Int) -> List<Int> {
+  @recipes[number] + List.filled(@kept.size - @recipes[number].size, 0)
+}
+
 fn Deductions.kept_values(self) -> List<Int> {
   claim result == picked(given_values(@puzzle), @kept) and are_remainders(result, @basis.prime)
 

@@ -26,6 +26,14 @@ pub spec fn Verdict.answers(self, puzzle: Puzzle) -> Bool {
   }
 }
 
+// A giveaway that isn't the number of any clue. As a case of Problem, this would break each program
+// that matches on all of those.
+pub data NotAClue { number: Int }
+
+NotAClue is Shown {
+  fn text(self) -> Text { "giveaway {@number} isn't the number of a clue" }
+}
+
 // All of the starting rows whose patterns show every clue. There's at least one. There can be far
 // too many to list, so each is made when it's asked for.
 pub type Solutions {
@@ -183,6 +191,22 @@ pub fn Solutions.trimmed(self) -> List<Int> {
 
   proof trimming.kept_clues_are_trimmed(@known)
   @known.kept
+}
+
+// The same as `trimmed`, but the giveaways, which are clue numbers, wait until all of the other
+// clues have had their turn. So one is only kept if the solutions would change without it.
+pub fn Solutions.trimmed_avoiding(self, giveaways: [Int]) -> List<Int> fails NotAClue {
+  count = @known.puzzle.clues.size
+  if giveaways.find_where(number => number < 0 or number >= count) is some(at) {
+    fail NotAClue { number: giveaways[at] }
+  }
+
+  @known.kept_in_order(giveaways_last(count, giveaways)).sorted()
+}
+
+fn giveaways_last(count: Size, giveaways: [Int]) -> List<Int> {
+  (numbers, named) = (List.filled_by(count, number => number), Set.of(giveaways))
+  numbers.filter(number => not named.has(number)) + numbers.filter(number => named.has(number))
 }
 
 internal fn solve(puzzle: Puzzle) -> Verdict {

@@ -1,4 +1,4 @@
-import additive { Clue, Ends, Problem, Rule }
+import additive { Clue, Ends, NotAClue, Problem, Rule }
 
 // Returns what a user who printed the call's failure would read.
 fn refusal(call: fn() fails Problem) -> Text {
@@ -53,4 +53,9 @@ test "a refused clue is named, with its fault" {
     == "clue 1 makes no sense: its position is outside the row"
   expect refusal(() => { _ = rule.solve(2, [Clue(0, 0, 3)]) })
     == "clue 0 makes no sense: its value is negative, or isn't below the prime"
+}
+
+test "a refused giveaway is named" {
+  refused = NotAClue { number: -1 }
+  expect "{refused}" == "giveaway -1 isn't the number of a clue"
 }

@@ -1,6 +1,6 @@
 // Puzzles whose answers were given by the owner, and the edges of each call.
 
-import additive { Check, Clue, Ends, Rule, Solutions }
+import additive { Check, Clue, Ends, NotAClue, Rule, Solutions }
 import big
 
 fn clues(triples: [(Int, Int, Int)]) -> List<Clue> {
@@ -149,4 +149,84 @@ test "a count can be too large for an Int" {
   solutions = solved(Rule.new([1, 0, 1], 2, :fixed), 101, [Clue(1, 0, 1)])
   expect solutions.count().decimal() == "1267650600228229401496703205376"
   expect solutions.get(Int.max_value()) is some(row) and row[1] == 1
+}
+
+fn eight_clues() -> Solutions {
+  given =
+    clues([(0, 0, 1), (0, 2, 0), (1, 3, 1), (2, 1, 0), (3, 1, 1), (1, 0, 0), (2, 3, 1), (1, 1, 0)])
+  solved(Rule.new([1, 1, 1], 3, :fixed), 4, given)
+}
+
+test "other clues are kept in place of the starting cells" {
+  expect eight_clues().trimmed_avoiding([0, 1]) == [2, 3, 4, 5]
+  expect eight_clues().trimmed_avoiding([1, 0, 1]) == [2, 3, 4, 5]
+}
+
+test "a puzzle can be trimmed again with other giveaways, and its other answers stay" {
+  solutions = eight_clues()
+  expect solutions.trimmed_avoiding([0, 1]) == [2, 3, 4, 5]
+  expect solutions.trimmed_avoiding([2]) == [0, 1, 3, 4]
+  expect solutions.trimmed_avoiding([7]) == [0, 1, 2, 4]
+  expect solutions.trimmed_avoiding([]) == [0, 1, 2, 4] and solutions.trimmed() == [0, 1, 2, 4]
+  expect solutions.spare() == [0, 1, 2, 3, 4, 5, 6, 7]
+  expect sorted_rows(solutions) == [[1, 2, 0, 1]]
+}
+
+test "a giveaway is one clue, and not its cell" {
+  given = clues([(0, 0, 2), (0, 3, 1), (0, 2, 4), (1, 1, 1), (0, 0, 2)])
+  solutions = solved(Rule.new([1, 0, 1], 5, :fixed), 4, given)
+  expect solutions.trimmed_avoiding([0, 2]) == [1, 3, 4]
+  expect solutions.trimmed_avoiding([4, 0]) == [1, 2, 3]
+}
+
+test "giveaways are avoided on a ring" {
+  solutions = solved(Rule.new([1, 0, 1], 2, :wrapping), 6, first_generation([0, 0, 1, 0, 1, 0]))
+  expect solutions.trimmed_avoiding([0, 1]) == [2, 3, 4, 5]
+  expect solutions.trimmed_avoiding([3, 0, 3]) == [1, 2, 4, 5]
+}
+
+test "distant clues can take the place of giveaways" {
+  googol = big.Nat.from_u64(10).pow(100)
+  given = [
+    Clue.far(googol, 0, 4),
+    Clue.far(googol.add(big.Nat.from_u64(1)), 3, 0),
+    Clue(1_000_000_000_000_000_007, 2, 1),
+    Clue(0, 1, 3),
+    Clue(5, 4, 6),
+    Clue.far(googol, 1, 5),
+    Clue.far(googol, 4, 5),
+  ]
+  solutions = solved(Rule.new([2, 1, 0], 7, :wrapping), 5, given)
+  expect solutions.trimmed_avoiding([3]) == [0, 1, 2, 4, 5]
+  expect solutions.trimmed_avoiding([3, 4]) == [0, 1, 2, 5, 6]
+}
+
+test "the first giveaway that isn't a clue's number is refused" {
+  expect eight_clues().trimmed_avoiding([0, 8, -1]) fails NotAClue { number: 8 }
+  expect eight_clues().trimmed_avoiding([-1, 8]) fails NotAClue { number: -1 }
+
+  unclued = solved(Rule.new([1, 1, 1], 3, :fixed), each(4, 0), [])
+  bad = each(0, Int.min_value(), Int.max_value())
+  expect unclued.trimmed_avoiding([bad]) fails NotAClue { number } and number == bad
+  expect unclued.trimmed_avoiding([]) == []
+}
+
+// The ticket has no such case. NOTES.md asks the owner about it.
+test "a giveaway that the other clues can't replace stays, so that the solutions don't change" {
+  rule = Rule.new([1, 1, 1], 3, :fixed)
+  given = clues([(0, 0, 1), (1, 3, 1), (2, 1, 0), (3, 1, 1)])
+  expect solved(rule, 4, given[1..]).count().decimal() == "3"
+  expect solved(rule, 4, given).trimmed_avoiding([0]) == [0, 1, 2, 3]
+}
+
+test "of the giveaways that could fill a gap, the one with the lowest number does" {
+  given = clues([(0, 0, 2), (0, 3, 1), (0, 2, 4), (1, 1, 1), (0, 0, 2)])
+  solutions = solved(Rule.new([1, 0, 1], 5, :fixed), 4, given)
+  expect solutions.trimmed_avoiding([4, 2, 0]) == [0, 1, 3]
+  expect solutions.trimmed_avoiding([4, 3, 2, 1, 0]) == solutions.trimmed()
+}
+
+test "a clue that the rule alone forces is never kept" {
+  solutions = solved(Rule.new([1, 0, 1], 2, :fixed), 3, [Clue(3, 1, 0)])
+  expect solutions.trimmed_avoiding([]) == [] and solutions.trimmed_avoiding([0]) == []
 }
