@@ -82,6 +82,31 @@ fn Sample.compare_solutions_with_trying_all(self, solutions: Solutions) {
   expect @rows_showing(kept) == expected and @spare_among(kept).is_empty()
 }
 
+// Each sample names its own share of the clues, in any order and with repeats.
+fn Sample.any_giveaways(self, edit rng: random.Rng) -> List<Int> {
+  List.filled_by(rng.below(2 * @clues.size + 1), _ => rng.below(@clues.size))
+}
+
+// Adds each of the clues to the kept ones, unless those force its cell by then.
+fn Sample.keep_unforced(self, edit kept: List<Int>, numbers: [Int]) {
+  for number in numbers {
+    rows = @rows_showing(kept)
+    if rows.any(row => @shown(row, number) != @shown(rows[0], number)) { kept.push(number) }
+  }
+}
+
+fn Sample.compare_giveaways_with_trying_all(self, solutions: Solutions, giveaways: [Int]) {
+  (expected, kept) = (@rows_showing(@numbers()), solutions.trimmed_avoiding(giveaways))
+  expect @rows_showing(kept) == expected and @spare_among(kept).is_empty()
+  expect solutions.trimmed_avoiding([]) == solutions.trimmed()
+
+  // The ticket's list is the answer, unless it would let in new solutions.
+  var wanted = List<Int>()
+  @keep_unforced(edit wanted, @numbers().filter(number => not giveaways.has(number)))
+  if @rows_showing(wanted) != expected { @keep_unforced(edit wanted, giveaways.sorted()) }
+  expect kept == wanted.sorted()
+}
+
 fn Sample.compare_check_with_trying_all(self, check: Check) {
   expect not check.passes(@clues.map(clue => clue.value))
   for row in model.every_row(@width, @rule.prime) {
@@ -107,7 +132,10 @@ test "a small puzzle's answers are those of trying every row" (seed: u64) {
   (rule, width) = (Rule.new(weights, prime, Ends.all[rng.below(2)]), 1 + rng.below(max_width))
   sample = any_sample(edit rng, rule, width, [0, 1, 2, 3, 4])
   match rule.solve(width, sample.clues) {
-    :solved(solutions) => sample.compare_solutions_with_trying_all(solutions)
+    :solved(solutions) => {
+      sample.compare_giveaways_with_trying_all(solutions, sample.any_giveaways(edit rng))
+      sample.compare_solutions_with_trying_all(solutions)
+    }
     :impossible(check) => sample.compare_check_with_trying_all(check)
   }
 }
@@ -144,6 +172,12 @@ fn Sample.compare_solutions_with_ranks(self, solutions: Solutions, edit rng: ran
     == @numbers().filter(n => model.rank(equations[..n] + equations[n + 1..], prime) == rank)
 }
 
+fn Sample.compare_giveaways_with_ranks(self, solutions: Solutions, giveaways: [Int]) {
+  (equations, order) = (@equations(), @numbers().sorted_by(number => giveaways.has(number)))
+  turns = those_that_add_rank(order.map(number => equations[number]), @rule.prime)
+  expect solutions.trimmed_avoiding(giveaways) == turns.map(turn => order[turn]).sorted()
+}
+
 fn Sample.compare_check_with_ranks(self, check: Check) {
   (equations, prime) = (@equations(), @rule.prime)
   expect not check.passes(@clues.map(clue => clue.value))
@@ -166,7 +200,10 @@ test "with any rule and distant clues, the answers agree with ranks" (seed: u64)
   (width, generations) = (1 + rng.below(12), [0, 1, rng.below(80), rng.below(Int.max_value())])
   sample = any_sample(edit rng, rule, width, generations)
   match rule.solve(width, sample.clues) {
-    :solved(solutions) => sample.compare_solutions_with_ranks(solutions, edit rng)
+    :solved(solutions) => {
+      sample.compare_solutions_with_ranks(solutions, edit rng)
+      sample.compare_giveaways_with_ranks(solutions, sample.any_giveaways(edit rng))
+    }
     :impossible(check) => sample.compare_check_with_ranks(check)
   }
 }
