@@ -22,6 +22,8 @@ fn try_puzzle(rule: Rule) {
   began = Clock.monotonic()
   :solved(solutions) = rule.solve(width, clues) else panic("a real pattern's clues disagree")
   (forced, spare, kept) = (solutions.forced(far), solutions.spare(), solutions.trimmed())
+  giveaways = kept.filter(number => number % 2 == 0)
+  preferred = solutions.trimmed_avoiding(giveaways)
   row = solutions.pick(List.filled_by(solutions.freedom(), _ => rng.below(rule.prime)))
   insist(solutions.get(0) == solutions.example, "index 0 isn't the example")
   insist((solutions.count().to_u64() == 1) == (kept.size == width), "the count is wrong")
@@ -31,6 +33,11 @@ fn try_puzzle(rule: Rule) {
 
   insist(kept.size + solutions.freedom() == width, "the freedom is wrong")
   insist(spare.size >= clue_count - kept.size, "a clue that trimming drops isn't spare")
+  :solved(fewer) =
+    rule.solve(width, preferred.map(number => clues[number])) else panic("the kept clues disagree")
+  insist(fewer.count() == solutions.count(), "avoiding the giveaways changed the solutions")
+  insist(fewer.spare().is_empty(), "avoiding the giveaways left a spare clue")
+  insist(preferred != kept, "no giveaway was replaced")
   for clue in clues.last_items(20) + clues.first_items(20) {
     shown = rule.jump_far(row, clue.generation.magnitude)[clue.position]
     insist(shown == clue.value, "a solution doesn't show a clue")
