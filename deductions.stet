@@ -3,15 +3,17 @@
 import ./ancestry { Check }
 import ./basis { Basis }
 import ./meaning {
-  are_remainders, given_values, is_prime_number, is_row, is_spare, makes_sense, rise_below,
-  shows_first,
+  are_remainders, given_values, is_needed_among, is_prime_number, is_row, is_spare, makes_sense,
+  rise_below, shows_first,
 }
 import ./modular
 import ./proofs/clues { explains, is_probe_for_clue, solution_for }
 import ./proofs/levers { picked }
 import ./proofs/lists { unit }
 import ./proofs/refuting { is_broken, scattered }
+import ./proofs/reordering { holds_recipes, is_full_recipe }
 import ./proofs/trimming
+import ./proofs/turns { are_distinct, trims }
 import ./puzzle { Puzzle }
 
 // What's known from the puzzle's first few clues, which agree.
@@ -103,9 +105,31 @@ pub fn Deductions.is_needed(self, number: Int) -> Bool {
 // Returns the clues that would have been kept, had they come in this order. The recipes depend on
 // each other just as the clues' cells do, so they can stand in for the probes, and save the jumps.
 pub fn Deductions.kept_in_order(self, order: [Int]) -> List<Int> {
+  proved require are_distinct(order), every number in order { 0 <= number < @recipes.size }
+  claim before modular.not_really_prime(modulus) { modulus == @puzzle.rule.prime }
+  claim trims(result, @puzzle, order)
+  claim every number in result { is_needed_among(@puzzle, result, number) }
+
   var chosen = List<Int>(), seen = Basis.new(@kept.size, @basis.prime)
-  for number in order {
-    if seen.add(@full_recipe(number)).size > chosen.size { chosen.push(number) }
+  for turn, number in order {
+    invariant holds_recipes(seen, self, chosen) and trims(chosen, @puzzle, order[..turn])
+
+    spec before = chosen
+    probe = @full_recipe(number)
+    recipe = seen.add(probe)
+    prove order[..turn + 1] == order[..turn] + [number]
+    if recipe.size > chosen.size {
+      chosen.push(number)
+      proof reordering.chosen_clue_is_needed(seen, self, chosen, before.size)
+      proof turns.clue_is_chosen(before, @puzzle, order[..turn], number)
+    } else {
+      proof reordering.dropped_clue_follows(seen, self, chosen, number, probe, recipe)
+      proof turns.clue_is_dropped(chosen, @puzzle, order[..turn], number)
+    }
+  }
+
+  prove every at, number in chosen { is_needed_among(@puzzle, chosen, number) } by {
+    reordering.chosen_clue_is_needed(seen, self, chosen, at)
   }
 
   chosen
@@ -113,6 +137,9 @@ pub fn Deductions.kept_in_order(self, order: [Int]) -> List<Int> {
 
 // A clue's recipe, with a 0 for each clue that was kept after it.
 fn Deductions.full_recipe(self, number: Int) -> List<Int> {
+  proved require 0 <= number < @recipes.size
+  claim is_full_recipe(self, number, result) and is_row(result, @kept.size, @basis.prime)
+
   @recipes[number] + List.filled(@kept.size - @recipes[number].size, 0)
 }
 

@@ -249,6 +249,43 @@ pub spec fn is_trimmed_list(numbers: [Int], puzzle: Puzzle) -> Bool {
   }
 }
 
+// The clues with these numbers force this one's cell to have its value.
+pub spec fn follows_from(puzzle: Puzzle, numbers: [Int], number: Int) -> Bool {
+  opaque
+
+  every row: Numbers {
+    if is_start(puzzle, row.items)
+        and (every other in numbers { shows(puzzle, row.items, other) }) {
+      shows(puzzle, row.items, number)
+    }
+  }
+}
+
+// The giveaways take their turns after the other clues, and each group goes by rising number.
+pub spec fn goes_before(giveaways: [Int], a: Int, b: Int) -> Bool {
+  if giveaways.has(a) == giveaways.has(b) { a < b } else { giveaways.has(b) }
+}
+
+// The clues whose turns come before this one's force its cell to have its value.
+pub spec fn follows_in_turn(puzzle: Puzzle, giveaways: [Int], number: Int) -> Bool {
+  opaque
+
+  every row: Numbers {
+    if is_start(puzzle, row.items)
+        and (every other in 0..puzzle.clues.size {
+          not goes_before(giveaways, other, number) or shows(puzzle, row.items, other)
+        }) {
+      shows(puzzle, row.items, number)
+    }
+  }
+}
+
+pub spec fn is_trimmed_avoiding(numbers: [Int], puzzle: Puzzle, giveaways: [Int]) -> Bool {
+  rise_below(numbers, puzzle.clues.size) and every number in 0..puzzle.clues.size {
+    numbers.has(number) != follows_in_turn(puzzle, giveaways, number)
+  }
+}
+
 // A starting row that shows the clues with these numbers shows them all.
 pub spec fn have_same_solutions(numbers: [Int], puzzle: Puzzle) -> Bool {
   every row: List<Int> {

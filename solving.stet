@@ -6,7 +6,8 @@ import ./ancestry { Check, choices_at }
 import ./deductions { Deductions }
 import ./meaning {
   blank, describes_cell, describes_generation, explains_list, have_same_solutions, is_needed_among,
-  is_prime_number, is_row, is_spare, is_trimmed_list, makes_sense, rise_below, solves,
+  is_prime_number, is_row, is_spare, is_trimmed_avoiding, is_trimmed_list, makes_sense, rise_below,
+  solves,
 }
 import ./modular
 import ./proofs/clues { solution_for }
@@ -14,6 +15,7 @@ import ./proofs/counting { digits_of }
 import ./proofs/forcing
 import ./proofs/levers { picked }
 import ./proofs/trimming
+import ./proofs/turns { is_in_turn }
 import ./puzzle { Puzzle }
 
 pub type Verdict = solved(Solutions) | impossible(Check)
@@ -196,15 +198,37 @@ pub fn Solutions.trimmed(self) -> List<Int> {
 // The same as `trimmed`, but the giveaways, which are clue numbers, wait until all of the other
 // clues have had their turn. So one is only kept if the solutions would change without it.
 pub fn Solutions.trimmed_avoiding(self, giveaways: [Int]) -> List<Int> fails NotAClue {
+  spec puzzle = @puzzle()
+  claim terminates
+  claim never panics except [modular.not_really_prime]
+  claim before modular.not_really_prime(modulus) { modulus == @puzzle().rule.prime }
+  claim fails == any number in giveaways { not (0 <= number < puzzle.clues.size) }
+  claim if fails problem {
+    giveaways.first_where(number => not (0 <= number < puzzle.clues.size)) == problem.number
+  }
+
+  claim if succeeds {
+    is_trimmed_avoiding(result, puzzle, giveaways)
+      and have_same_solutions(result, puzzle)
+      and every number in result { is_needed_among(puzzle, result, number) }
+  }
+
   count = @known.puzzle.clues.size
   if giveaways.find_where(number => number < 0 or number >= count) is some(at) {
     fail NotAClue { number: giveaways[at] }
   }
 
-  @known.kept_in_order(giveaways_last(count, giveaways)).sorted()
+  order = giveaways_last(count, giveaways)
+  chosen = @known.kept_in_order(order)
+  spec unsorted = chosen
+  numbers = chosen.sorted()
+  proof turns.giveaways_are_avoided(puzzle, giveaways, order, unsorted, numbers)
+  numbers
 }
 
 fn giveaways_last(count: Size, giveaways: [Int]) -> List<Int> {
+  claim is_in_turn(result, count, giveaways)
+
   (numbers, named) = (List.filled_by(count, number => number), Set.of(giveaways))
   numbers.filter(number => not named.has(number)) + numbers.filter(number => named.has(number))
 }
