@@ -1,9 +1,12 @@
 // Laws about several calls, as a user would make them. This file is only here for its proofs.
 
 import big
-import ./additive { Clue, Family, Problem, Rule, Solutions, check_remainders }
-import ./meaning { after, cell_of, is_prime_number, is_start, makes_sense, shown_values }
+import ./additive { Clue, Family, NotAClue, Problem, Rule, Solutions, check_remainders }
+import ./meaning {
+  after, cell_of, have_same_solutions, is_prime_number, is_start, makes_sense, shown_values,
+}
 import ./proofs/counting
+import ./proofs/turns
 import ./puzzle { Puzzle }
 
 pub fn jump_equals_steps(rule: Rule, row: [Int], generations: Size) -> Bool fails Problem {
@@ -172,4 +175,28 @@ pub fn check_tells_values_apart(rule: Rule, start: List<Int>, clues: [Clue]) -> 
   :impossible(check) = rule.solve(start.size, clues) else return true
   given = clues.map(clue => clue.value)
   check.passes(values_shown(rule, start, clues)) and not check.passes(given)
+}
+
+pub fn no_giveaways_is_plain_trimming(solutions: Solutions) -> Bool fails NotAClue {
+  claim succeeds and result
+
+  (avoiding, plain) = (solutions.trimmed_avoiding([]), solutions.trimmed())
+  proof turns.no_giveaways_change_nothing(solutions.puzzle(), [], avoiding, plain)
+  avoiding == plain
+}
+
+// If some clues have the whole puzzle's solutions and none of them is named, no giveaway is kept.
+pub fn giveaways_go_if_others_are_enough(
+  solutions: Solutions,
+  giveaways: [Int],
+  others: [Int],
+) -> Bool fails NotAClue {
+  spec puzzle = solutions.puzzle()
+  spec are_enough = have_same_solutions(others, puzzle) and every number in others {
+    0 <= number < puzzle.clues.size and not giveaways.has(number)
+  }
+
+  claim if succeeds and are_enough { result }
+
+  solutions.trimmed_avoiding(giveaways).all(number => not giveaways.has(number))
 }

@@ -168,3 +168,33 @@ pub proof fn giveaways_are_avoided(
     }
   }
 }
+
+pub proof fn no_giveaways_change_nothing(
+  puzzle: Puzzle,
+  giveaways: [Int],
+  avoiding: [Int],
+  plain: [Int],
+) {
+  require giveaways.size == 0
+  require is_trimmed_avoiding(avoiding, puzzle, giveaways), is_trimmed_list(plain, puzzle)
+  claim avoiding == plain
+
+  prove every number in 0..puzzle.clues.size {
+    follows_in_turn(puzzle, giveaways, number) == follows_from_earlier(puzzle, number)
+  }
+
+  prove every number in 0..puzzle.clues.size { avoiding.has(number) == plain.has(number) }
+
+  rising_lists_are_equal(avoiding, plain, puzzle.clues.size)
+}
+
+proof fn rising_lists_are_equal(a: [Int], b: [Int], limit: Int) {
+  require rise_below(a, limit), rise_below(b, limit)
+  require every number in 0..limit { a.has(number) == b.has(number) }
+  claim a == b
+
+  prove every number in a { b.has(number) }
+  prove every number in b { a.has(number) }
+
+  same_members_sorted(a, b, (x, y) => x < y)
+}

@@ -1,6 +1,6 @@
 // A user's program that makes every public call, and rests claims of its own on the package's.
 // test/importers.sh proves it in a project of its own.
-import additive { Clue, Family, Problem, Rule }
+import additive { Clue, Family, NotAClue, Problem, Rule }
 import big
 
 fn two_steps_are_a_jump(rule: Rule, row: [Int]) -> Bool fails Problem {
@@ -60,6 +60,18 @@ fn answers_a_puzzle(rule: Rule, width: Int, clues: [Clue]) -> Bool fails Problem
   }
 }
 
+fn trims_around_first_clue(rule: Rule, width: Int, clues: [Clue]) -> Bool fails Problem {
+  claim terminates
+  claim if succeeds { result }
+
+  :solved(solutions) = rule.solve(width, clues) else return true
+  kept = solutions.trimmed_avoiding([0]) catch NotAClue(refused) {
+    return clues.is_empty() and refused.number == 0
+  }
+
+  kept.all(number => number < clues.size)
+}
+
 fn ring_modulo(prime: Int) -> Rule fails Problem {
   claim terminates
   claim never panics
@@ -77,5 +89,7 @@ fn main() -> u8 {
     and ends_at_its_count(rule.vanishing(6))
     and answers_a_puzzle(rule, 6, [Clue(1, 0, 1), Clue.far(big.Nat.from_u64(1000), 1, 0)])
     and answers_a_puzzle(rule, 6, [Clue(1, 0, 1), Clue(1, 0, 0)])
+    and trims_around_first_clue(rule, 6, [Clue(0, 0, 1), Clue(0, 0, 1)])
+    and trims_around_first_clue(rule, 6, [])
   if is_right { 0 } else { 1 }
 }
