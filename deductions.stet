@@ -117,7 +117,6 @@ pub fn Deductions.kept_in_order(self, order: [Int]) -> List<Int> {
     spec before = chosen
     probe = @full_recipe(number)
     recipe = seen.add(probe)
-    prove order[..turn + 1] == order[..turn] + [number]
     if recipe.size > chosen.size {
       chosen.push(number)
       proof reordering.chosen_clue_is_needed(seen, self, chosen, before.size)
@@ -128,6 +127,7 @@ pub fn Deductions.kept_in_order(self, order: [Int]) -> List<Int> {
     }
   }
 
+  // A clue is still needed once the later ones have been chosen too.
   prove every at, number in chosen { is_needed_among(@puzzle, chosen, number) } by {
     reordering.chosen_clue_is_needed(seen, self, chosen, at)
   }

@@ -42,8 +42,6 @@ proof fn zeros_add_nothing(long: [Int], short: [Int], row: [Int], prime: Int) {
   require short.size <= long.size, every at in 0..long.size { long[at] == item_at(short, at) }
   claim reading(long, row, prime) == reading(short, row, prime)
 
-  prove long[0..short.size] == short
-
   sums.only_terms_between(long, 0, short.size, k => item_at(row, k))
 }
 
@@ -94,6 +92,8 @@ pub proof fn dropped_clue_follows(
     shown = picked(shown_values(puzzle, row.items), known.kept)
     given = picked(given_values(puzzle), known.kept)
     pivots_read_chosen_clues(seen, known, chosen, row)
+
+    // The pivots can't tell the row's cells from the given values, so neither can this recipe.
     prove readings_of(seen, shown) == readings_of(seen, given)
     levers.recipe_reads(seen, probe, recipe, shown)
     levers.recipe_reads(seen, probe, recipe, given)
@@ -109,13 +109,13 @@ pub proof fn chosen_clue_is_needed(seen: Basis, known: Deductions, chosen: [Int]
 
   (puzzle, given) = (known.puzzle, picked(given_values(known.puzzle), chosen))
   readings = given.with_item_at(at, Int(given[at] == 0))
-  prove is_row(readings, seen.pivots.size, seen.prime)
   cells = row_with(seen, readings, blank(seen.free.size))
   levers.row_has_both(seen, readings, blank(seen.free.size))
   row = Numbers { items: row_with(known.basis, cells, blank(known.basis.free.size)) }
   levers.row_has_both(known.basis, cells, blank(known.basis.free.size))
   clues.pivots_read_kept_clues(known, row.items)
   pivots_read_chosen_clues(seen, known, chosen, row)
+
+  // The row shows every chosen clue but this one.
   prove every k in 0..chosen.size { shows(puzzle, row.items, chosen[k]) == (k != at) }
-  prove every other in chosen { shows(puzzle, row.items, other) == (other != chosen[at]) }
 }

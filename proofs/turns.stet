@@ -32,55 +32,14 @@ proof fn row_shows_what_follows(puzzle: Puzzle, numbers: [Int], number: Int, row
   claim shows(puzzle, row.items, number)
 }
 
-proof fn follows_through(puzzle: Puzzle, first: [Int], middle: [Int], number: Int) {
-  require follows_from(puzzle, middle, number)
-  require every other in middle { first.has(other) or follows_from(puzzle, first, other) }
-  claim follows_from(puzzle, first, number)
-
-  prove every row: Numbers {
-    if is_start(puzzle, row.items) and (every other in first { shows(puzzle, row.items, other) }) {
-      shows(puzzle, row.items, number)
-    }
-  } by {
-    prove every other in middle { shows(puzzle, row.items, other) } by {
-      if not first.has(other) { row_shows_what_follows(puzzle, first, other, row) }
-    }
-
-    row_shows_what_follows(puzzle, middle, number, row)
-  }
-}
-
 pub proof fn clue_is_dropped(chosen: [Int], puzzle: Puzzle, done: [Int], number: Int) {
   require trims(chosen, puzzle, done), not done.has(number), follows_from(puzzle, chosen, number)
   claim trims(chosen, puzzle, done + [number])
-
-  follows_through(puzzle, done, chosen, number)
-  order = done + [number]
-  prove every at in 0..order.size {
-    chosen.has(order[at]) != follows_from(puzzle, order[..at], order[at])
-  } by {
-    prove order[..at] == done[..at]
-  }
 }
 
 proof fn needed_clue_doesnt_follow(puzzle: Puzzle, chosen: [Int], number: Int) {
   require is_needed_among(puzzle, chosen + [number], number), not chosen.has(number)
   claim not follows_from(puzzle, chosen, number)
-
-  longer = chosen + [number]
-  prove every row: Numbers {
-    if is_start(puzzle, row.items)
-        and (every other in longer { shows(puzzle, row.items, other) == (other != number) }) {
-      not follows_from(puzzle, chosen, number)
-    }
-  } by {
-    prove longer[chosen.size] == number
-    prove every at in 0..chosen.size { shows(puzzle, row.items, chosen[at]) } by {
-      prove longer[at] == chosen[at]
-    }
-
-    if follows_from(puzzle, chosen, number) { row_shows_what_follows(puzzle, chosen, number, row) }
-  }
 }
 
 pub proof fn clue_is_chosen(chosen: [Int], puzzle: Puzzle, done: [Int], number: Int) {
@@ -91,18 +50,6 @@ pub proof fn clue_is_chosen(chosen: [Int], puzzle: Puzzle, done: [Int], number: 
   claim trims(longer, puzzle, done + [number])
 
   needed_clue_doesnt_follow(puzzle, chosen, number)
-  if follows_from(puzzle, done, number) { follows_through(puzzle, chosen, done, number) }
-  order = done + [number]
-  prove follows_from(puzzle, longer, number)
-  prove every other in done { follows_from(puzzle, longer, other) } by {
-    follows_through(puzzle, longer, chosen, other)
-  }
-
-  prove every at in 0..order.size {
-    longer.has(order[at]) != follows_from(puzzle, order[..at], order[at])
-  } by {
-    prove order[..at] == done[..at]
-  }
 }
 
 // The list has every number below the count, each in its turn.
@@ -119,10 +66,6 @@ proof fn earlier_turns_come_first(puzzle: Puzzle, giveaways: [Int], order: [Int]
 
   spec number = order[at]
   claim follows_in_turn(puzzle, giveaways, number) == follows_from(puzzle, order[..at], number)
-
-  prove every other in 0..puzzle.clues.size {
-    goes_before(giveaways, other, number) == order[..at].has(other)
-  }
 }
 
 proof fn stays_needed(puzzle: Puzzle, all: [Int], part: [Int], number: Int) {
@@ -144,10 +87,7 @@ pub proof fn giveaways_are_avoided(
   claim is_trimmed_avoiding(numbers, puzzle, giveaways) and have_same_solutions(numbers, puzzle)
   claim every number in numbers { is_needed_among(puzzle, numbers, number) }
 
-  prove every number in numbers { chosen.has(number) }
-  prove every number in chosen { numbers.has(number) }
   prove are_distinct(numbers)
-  prove rise_below(numbers, puzzle.clues.size)
   prove every number in numbers { is_needed_among(puzzle, numbers, number) } by {
     stays_needed(puzzle, chosen, numbers, number)
   }
@@ -178,12 +118,6 @@ pub proof fn no_giveaways_change_nothing(
   require giveaways.size == 0
   require is_trimmed_avoiding(avoiding, puzzle, giveaways), is_trimmed_list(plain, puzzle)
   claim avoiding == plain
-
-  prove every number in 0..puzzle.clues.size {
-    follows_in_turn(puzzle, giveaways, number) == follows_from_earlier(puzzle, number)
-  }
-
-  prove every number in 0..puzzle.clues.size { avoiding.has(number) == plain.has(number) }
 
   rising_lists_are_equal(avoiding, plain, puzzle.clues.size)
 }
