@@ -59,6 +59,7 @@ fn main() {
         cells = solutions.forced(4).map(cell => cell.map(value => "{value}") else "?")
         Console.print("generation 4 is {cells.join(" ")}")
         Console.print("any one of {solutions.spare()} can go, and {solutions.trimmed()} are enough")
+        Console.print("so are {solutions.trimmed_avoiding([0])}, with no starting cell")
       }
       :impossible(check) => Console.print("none, as the values fail the check {check.weights}")
     }
@@ -69,6 +70,7 @@ fn main() {
 3 solutions, such as [1, 2, 2, 0]
 generation 4 is ? ? 2 1
 any one of [0, 1, 3] can go, and [0, 1, 2] are enough
+so are [1, 2, 3], with no starting cell
 none, as the values fail the check [2, 2, 0, 1]
 ```
 
@@ -95,10 +97,13 @@ A row is a list of remainders, from 0 to one less than the prime.
 | `Clue.far`, `solutions.forced_far` | The same as `Clue` and `forced`, for a generation that's a `big.Nat`. |
 | `solutions.spare()` | The numbers of the clues that could each be removed alone without changing the solutions. |
 | `solutions.trimmed()` | The numbers of the clues whose cells aren't forced by those before them. They have the same solutions as the whole list, and taken by themselves none is spare. |
+| `solutions.trimmed_avoiding(giveaways)` | The same, but using your other clues in place of the giveaways, which are clue numbers in any order. You can ask again with others. |
+
+**A giveaway that your other clues can't replace is still kept,** since trimming never changes the solutions. The giveaways take their turns last, by rising number, so if one is in the answer, your other clues weren't enough.
 
 A puzzle's check has one weight for each clue, and `passes` takes one value for each. The last weight that isn't 0 is a 1, on the first clue that can't hold along with those before it. The weighted clues disagree, and would agree if any one of them went.
 
-A call that's given bad input fails with a `Problem` that says what's wrong.
+A call that's given bad input fails with a `Problem` that says what's wrong. The exception is `trimmed_avoiding`, which fails with `NotAClue { number }`, for the first giveaway that isn't the number of a clue.
 
 ## Speed
 
@@ -127,6 +132,8 @@ A puzzle takes one jump for each clue, and `forced` takes one for each cell. Its
 | 1,000 | 1,000 | 10^18 | 40 s | 42 s |
 | 10,000 | 100 | 100 | 0.1 s | 17 s |
 
+`trimmed_avoiding` takes no jumps. For the first of those puzzles it takes a fiftieth of `solve`'s time, and for the second about half.
+
 All of these times are for a built program. `stet run` doesn't optimize, and takes 15 times as long over the first of those puzzles.
 
 ## What's proved
@@ -142,6 +149,8 @@ These hold for every rule, width and number of generations. meaning.stet defines
 - Every offered solution shows every clue. The indexes below the count give every solution once, and so do the lists of choices for `pick`. Index 0 is the example, and `get` only reaches the indexes that fit in an Int.
 - Every solution has a forced cell's value there, and at an open cell two solutions differ.
 - Trimming keeps exactly the clues that those before them don't force, in rising order. They have the same solutions as the whole list, and taken by themselves none is spare.
+- With giveaways, trimming keeps exactly the clues that aren't forced by those whose turns come earlier, and lists them rising. They too have the same solutions as the whole list, and none is spare. If the other clues are enough, no giveaway is kept, and with no giveaways the list is that of `trimmed`.
+- Giveaways are refused exactly when one isn't the number of a clue, and the refusal gives the first such in the list.
 - When the answer is `:impossible`, what any real pattern shows passes the check, and the given values fail it. The first clue that can't hold along with those before it has weight 1, any other weight is on an earlier clue that trimming would keep, and the weighted clues disagree.
 - `Rule.new` refuses exactly an even number of weights, or a modulus that fails the Miller-Rabin test for the first twelve primes, and its `Problem` says which. No prime fails that test, and below 1,681 every other number does.
 - Every call ends. `Rule.new`, `step`, `freedom`, `get`, `pick`, `passes`, `spare`, `trimmed` and making a clue never panic.
@@ -152,7 +161,7 @@ These are proved for a modulus that really is a prime:
 - No row ever vanishes, however long you wait, but those that `vanishing` offers.
 - `spare` lists exactly the clues that could each go alone, in rising order.
 - The clues that a check weights would agree if any one of them went.
-- Jumps, `ancestors`, `vanishing`, `solve` and `forced` never panic. So for any valid target or puzzle, you get either its rows or a check.
+- Jumps, `ancestors`, `vanishing`, `solve`, `forced` and `trimmed_avoiding` never panic. So for any valid target or puzzle, you get either its rows or a check.
 
 ### Where the proofs stop
 
@@ -169,8 +178,8 @@ Neither of these checks can fail for a prime, and that's proved. They panic if t
 
 ## What's only tested
 
-- The wording of each `Problem`.
+- The wording of each refusal.
 - That a program which imports the package passes `stet prove`. It proves again the claims that it relies on, which takes about 20 s the first time. test/importers.sh tries the examples above, and a program that makes every call.
 - That the same call gives the same rows in the same order, and that `get(0)` is a family's example.
 - That meaning.stet says what the spec means. The tests compare the calls with a separate model, by trying every row at small widths, and by Gaussian elimination at up to 40 cells, for rules that reach up to 20 cells each way. test/wide.stet compares counts with a formula at up to 1,535 cells, and jumps a million. Puzzles are compared with trying every row at up to 6 cells, and with the ranks of matrices at up to 12.
-- That a puzzle of 200 cells and 400 distant clues takes under 10 s in a built program, by test/large_puzzles.sh.
+- That a puzzle of 200 cells and 400 distant clues takes under 10 s in a built program, with one trimming that avoids giveaways, by test/large_puzzles.sh.
