@@ -138,36 +138,57 @@ All of these times are for a built program. `stet run` doesn't optimize, and tak
 
 ## What's proved
 
-These hold for every rule, width and number of generations. meaning.stet defines a step and the words about puzzles, and proved.stet states the promises as a user's own calls.
+These hold for the calls in the table above, for every rule, width and number of generations. meaning.stet defines a step and the words about puzzles, and proved.stet states the promises as a user's own calls.
+
+A dagger (†) marks what's only proved for a modulus that really is a prime. `Rule.new` tests for that, but its test isn't fully proved: see [Where the proofs stop](#where-the-proofs-stop).
+
+### Jumps, ancestors and vanishing rows
 
 - A step makes each cell the remainder of the weighted sum of its neighbors.
 - A jump gives exactly the row that the same number of single steps would.
-- Every row of a family leads to its target, and every row from `vanishing` is all zeros after `width` steps.
+- Every row of a family leads to its target.
+- A family's count is exact. The indexes below it give every ancestor once, and so do the lists of choices for `pick`. †
 - When the answer is `:unreachable`, every reachable row passes its check, and the target fails it. So a row that has an ancestor is never said to have none.
-- Once a rule is made, a call is refused exactly when a list holds something that isn't a remainder, a list for `pick` or `passes` has the wrong size, the generations are negative, a width is negative or above 2^56, or a clue is bad. The `Problem` names that fault, with the first bad position or the right size.
-- A puzzle is refused for its width first. Otherwise it's refused for its first bad clue, with that clue's number and the first of these that applies: a negative generation, a position outside the row, or a value that isn't a remainder.
-- Every offered solution shows every clue. The indexes below the count give every solution once, and so do the lists of choices for `pick`. Index 0 is the example, and `get` only reaches the indexes that fit in an Int.
-- Every solution has a forced cell's value there, and at an open cell two solutions differ.
-- Trimming keeps exactly the clues that those before them don't force, in rising order. They have the same solutions as the whole list, and taken by themselves none is spare.
-- With giveaways, trimming keeps exactly the clues that aren't forced by those whose turns come earlier, and lists them rising. They too have the same solutions as the whole list, and none is spare. If the other clues are enough, no giveaway is kept, and with no giveaways the list is that of `trimmed`.
-- Giveaways are refused exactly when one isn't the number of a clue, and the refusal gives the first such in the list.
-- When the answer is `:impossible`, what any real pattern shows passes the check, and the given values fail it. The first clue that can't hold along with those before it has weight 1, any other weight is on an earlier clue that trimming would keep, and the weighted clues disagree.
-- `Rule.new` refuses exactly an even number of weights, or a modulus that fails the Miller-Rabin test for the first twelve primes, and its `Problem` says which. No prime fails that test, and below 1,681 every other number does.
-- Every call ends. `Rule.new`, `step`, `freedom`, `get`, `pick`, `passes`, `spare`, `trimmed` and making a clue never panic.
+- Every row from `vanishing` is all zeros after `width` steps.
+- No other row ever vanishes, however long you wait. †
 
-These are proved for a modulus that really is a prime:
+### Puzzles
 
-- A count is exact. The indexes below it give every ancestor once, and so do the lists of choices for `pick`. So a count of 1 means that a puzzle has one answer. `get` only reaches the indexes that fit in an Int.
-- No row ever vanishes, however long you wait, but those that `vanishing` offers.
-- `spare` lists exactly the clues that could each go alone, in rising order.
-- The clues that a check weights would agree if any one of them went.
-- Jumps, `ancestors`, `vanishing`, `solve`, `forced` and `trimmed_avoiding` never panic. So for any valid target or puzzle, you get either its rows or a check.
+- Every offered solution shows every clue.
+- The count of solutions is exact. The indexes below it give every solution once, starting with the example, and so do the lists of choices for `pick`.
+- If `forced` gives a cell a value, every solution has that value there. If it gives `none`, two solutions differ there.
+- `spare` lists exactly the clues that could each go alone without changing the solutions. †
+- `trimmed` goes through the clues in order, and keeps a clue exactly when those before it don't force its cell.
+- `trimmed_avoiding` does the same, with the giveaways moved to the end. It keeps no giveaway if your other clues are enough, and with no giveaways it gives the same list as `trimmed`.
+- After either trimming, the kept clues have the same solutions as the whole list, and taken by themselves none is spare.
+- The numbers from `spare` and from either trimming are in rising order.
+- When the answer is `:impossible`, your clues' values fail its check, and any real pattern's values at those places pass it.
+- That check gives weight 1 to the first clue that can't hold along with those before it. Its other weights are 0, except on earlier clues that trimming would keep. The weighted clues disagree.
+- They would agree if any one of them went. †
+
+### Refusals
+
+These are the only refusals, and such input is always refused.
+
+- `Rule.new` refuses an even number of weights, or a modulus that fails its test for primes. The `Problem` says which.
+- The other calls refuse a row or a list of choices or values that holds something other than remainders, a list of the wrong size for `pick` or `passes`, negative generations, and a width that's negative or above 2^56. The `Problem` names the fault, with the first bad position or the right size.
+- If the width is good, `solve` refuses the first bad clue. It gives that clue's number and the first of these that applies: a negative generation, a position outside the row, or a value that isn't a remainder.
+- `trimmed_avoiding` refuses the first giveaway in your list that isn't the number of a clue, and gives that number.
+
+### Ending without a panic
+
+- Every call ends.
+- `Rule.new`, `step`, `freedom`, `get`, `pick`, `passes`, `spare`, `trimmed` and making a clue never panic.
+- Nor do jumps, `ancestors`, `vanishing`, `solve`, `forced` and `trimmed_avoiding`. So for any valid target or puzzle, you get either its rows or a check. †
 
 ### Where the proofs stop
 
-- **That a modulus from 1,681 up really is a prime** rests on a published result, that no composite number below 2^64 passes that test (Sorenson and Webster, 2017). Here it's only tested: against a sieve up to 100,000, on the composites that fool fewer bases, and on the largest Ints.
-- **Time and memory.** A call is proved to end, but not to end soon, and a row that's too wide can run out of memory. The speeds above were measured.
-- **`count` never panics, unless it runs out of stack** in the `big` library's multiplication. The proofs take that library's claims, and those of `random` and std, as given.
+- **That a modulus from 1,681 up really is a prime.** `Rule.new` is proved to run the Miller-Rabin test for the first twelve primes. It's also proved that every prime passes, and that no other number below 1,681 does. The rest is a published result, that no composite number below 2^64 passes (Sorenson and Webster, 2017). Here it's only tested: against a sieve up to 100,000, on the composites that fool fewer bases, and on the largest Ints.
+- **Time and memory.** A call is proved to end, but not to end soon. A width that's allowed can still be too much for your memory, and that stops your program, with no `Problem` to catch. The speeds above were measured.
+- **`get` only reaches the indexes that fit in an Int.** If the count is larger, `pick` still reaches every row.
+- **`count` never panics, unless it runs out of stack** in the `big` library's multiplication.
+- **Other libraries.** The proofs take the claims of `big`, `random` and std as given.
+- **`Basis`, `Pivot`, `Deductions` and `Puzzle`** can be imported, but they're the package's inner parts. They don't refuse bad input, and can panic on it.
 
 ## What's checked on every call
 
