@@ -45,6 +45,21 @@ test "a width that no row could have is named as the reason" {
   expect refusal(() => { _ = rule.vanishing(width) }) == "a row can't have {width} cells"
 }
 
+test "a width just above a million is refused, even ahead of a bad clue" {
+  rule = Rule.new([1, 0, 1], 2, :wrapping)
+  reason = "a row can't have 1000001 cells"
+  expect refusal(() => { _ = rule.solve(1_000_001, []) }) == reason
+  expect refusal(() => { _ = rule.solve(1_000_001, [Clue(-1, 0, 1)]) }) == reason
+  expect refusal(() => { _ = rule.vanishing(1_000_001) }) == reason
+}
+
+test "a width that wouldn't fit in memory is refused before any work" {
+  rule = Rule.new([1, 0, 1], 2, :wrapping)
+  width = each(1_000_000_000_000, 1 << 56)
+  expect rule.solve(width, []) fails :not_a_width(named) and named == width
+  expect rule.vanishing(width) fails :not_a_width(named) and named == width
+}
+
 test "a refused clue is named, with its fault" {
   rule = Rule.new([1, 1, 1], 3, :fixed)
   expect refusal(() => { _ = rule.solve(2, [Clue(-1, 0, 0)]) })
