@@ -10,7 +10,7 @@ pub module
 import big
 import ./ancestry
 import ./meaning {
-  after, are_remainders, blank, explains_puzzle, explains_trip, is_prime_number, leads_to,
+  after, are_remainders, blank, explains_puzzle, explains_trip, is_prime_number, is_width, leads_to,
   makes_sense, names_bad_number, next, passes_miller_rabin, rem,
 }
 import ./modular
@@ -172,7 +172,7 @@ pub fn Rule.vanishing(self, width: Int) -> Family fails Problem {
   claim terminates
   claim never panics except [modular.not_really_prime]
   claim before modular.not_really_prime(modulus) { modulus == @prime }
-  claim fails == not (0 <= width <= Size.largest())
+  claim fails == not is_width(width)
   claim if fails problem { problem == :not_a_width(width) }
   claim if succeeds { result.is_for(self, blank(width), width) }
 

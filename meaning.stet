@@ -114,6 +114,9 @@ pub spec fn passes(row: [Int], weights: [Int], prime: Int) -> Bool {
   rem(weighted_sum(weights, at => item_at(row, at)), prime) == 0
 }
 
+// A width that a caller may ask for. A row that the caller supplies can be wider.
+pub spec fn is_width(width: Int) -> Bool { 0 <= width <= 1_000_000 }
+
 // The first thing that's wrong with a clue.
 pub spec fn fault_of(puzzle: Puzzle, clue: Clue) -> ClueFault? {
   if clue.generation.value() < 0 { return :negative_generation }
@@ -124,13 +127,12 @@ pub spec fn fault_of(puzzle: Puzzle, clue: Clue) -> ClueFault? {
 
 // The width and each clue make sense by themselves, though the clues may disagree.
 pub spec fn makes_sense(puzzle: Puzzle) -> Bool {
-  0 <= puzzle.width <= Size.largest()
-    and every clue in puzzle.clues { fault_of(puzzle, clue) is none }
+  is_width(puzzle.width) and every clue in puzzle.clues { fault_of(puzzle, clue) is none }
 }
 
 // The problem names a bad width, or else the first bad clue and its fault.
 pub spec fn explains_puzzle(problem: Problem, puzzle: Puzzle) -> Bool {
-  if not (0 <= puzzle.width <= Size.largest()) { return problem == :not_a_width(puzzle.width) }
+  if not is_width(puzzle.width) { return problem == :not_a_width(puzzle.width) }
   problem is :bad_clue(number, fault)
     and 0 <= number < puzzle.clues.size
     and fault_of(puzzle, puzzle.clues[number]) == fault
