@@ -10,7 +10,7 @@
 4. If I'm told that a row has no ancestor, I get a weighted check that every reachable row passes and my row fails.
 5. The number of ancestors is exact: none is left out, and none is offered twice.
 6. The rows that I'm told will vanish do, and no other row ever does.
-7. Input that makes no sense is refused with the reason, and never gets an answer.
+7. Whatever I can call refuses input that makes no sense, with the reason. A width that I ask for is refused exactly when it's negative or above 1,000,000.
 8. Every solution that I'm offered shows every clue, and none is missed or counted twice.
 9. A cell is called forced exactly when all solutions agree on it, and trimming never changes the solutions, with or without giveaways.
 10. If I'm told that clues disagree, every real pattern passes the check and my values fail it.

@@ -103,6 +103,8 @@ A row is a list of remainders, from 0 to one less than the prime.
 
 A puzzle's check has one weight for each clue, and `passes` takes one value for each. The last weight that isn't 0 is a 1, on the first clue that can't hold along with those before it. The weighted clues disagree, and would agree if any one of them went.
 
+**`vanishing` and `solve` take a width from 0 to 1,000,000,** and refuse any other. A row that you supply yourself can be wider.
+
 A call that's given bad input fails with a `Problem` that says what's wrong. The exception is `trimmed_avoiding`, which fails with `NotAClue { number }`, for the first giveaway that isn't the number of a clue.
 
 ## Speed
@@ -171,7 +173,7 @@ A dagger (†) marks what's only proved for a modulus that really is a prime. `R
 These are the only refusals, and such input is always refused.
 
 - `Rule.new` refuses an even number of weights, or a modulus that fails its test for primes. The `Problem` says which.
-- The other calls refuse a row or a list of choices or values that holds something other than remainders, a list of the wrong size for `pick` or `passes`, negative generations, and a width that's negative or above 2^56. The `Problem` names the fault, with the first bad position or the right size.
+- The other calls refuse a row or a list of choices or values that holds something other than remainders, a list of the wrong size for `pick` or `passes`, negative generations, and a width that's negative or above 1,000,000. The `Problem` names the fault, with the first bad position or the right size.
 - If the width is good, `solve` refuses the first bad clue. It gives that clue's number and the first of these that applies: a negative generation, a position outside the row, or a value that isn't a remainder.
 - `trimmed_avoiding` refuses the first giveaway in your list that isn't the number of a clue, and gives that number.
 

@@ -24,6 +24,9 @@ import ./stepping
 import ./deductions
 import ./basis
 
+// The widest row that a caller can ask for, so that a mistyped width doesn't use up their memory.
+const max_width = 1_000_000
+
 pub type Pivot = basis.Pivot
 
 pub type Basis = basis.Basis
@@ -190,7 +193,7 @@ pub fn Rule.vanishing(self, width: Int) -> Family fails Problem {
     waiting.vanishes_within_its_width(self, row, wait.count)
   }
 
-  if Size.of(width) is none { fail :not_a_width(width) }
+  check_width(width)
 
   // Each generation adds a dimension to the rows that have vanished, until one adds none and so
   // no later one does. There are only `width` dimensions to add.
@@ -229,6 +232,10 @@ internal fn Rule.advance(self, row: [Int], generations: big.Nat) -> List<Int> {
 
 internal fn to_generations(count: Int) -> big.Nat fails Problem {
   big.Nat.from_u64(u64.of(count) else fail :negative_generations)
+}
+
+internal fn check_width(width: Int) fails Problem {
+  if not (0 <= width <= max_width) { fail :not_a_width(width) }
 }
 
 internal fn check_remainders(numbers: [Int], prime: Int) fails Problem {

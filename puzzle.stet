@@ -1,7 +1,7 @@
 // A puzzle's clues, and what each of them says about the starting row.
 
 import big
-import ./additive { Problem, Rule }
+import ./additive { Problem, Rule, check_width }
 import ./meaning { explains_puzzle, fault_of, makes_sense }
 import ./proofs/clues { probe_for }
 
@@ -47,7 +47,7 @@ internal fn Puzzle.validate(self) fails Problem {
   claim fails == not makes_sense(self)
   claim if fails problem { explains_puzzle(problem, self) }
 
-  if Size.of(@width) is none { fail :not_a_width(@width) }
+  check_width(@width)
   for number, clue in @clues {
     // The clues before this one make sense, so any fault here is the first.
     invariant every earlier in 0..number { fault_of(self, @clues[earlier]) is none }

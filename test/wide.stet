@@ -1,5 +1,5 @@
 // Tries each call on rows that are too wide for the other tests, in a built program.
-import additive { Ends, Rule }
+import additive { Clue, Ends, Rule }
 import big
 import random
 
@@ -56,7 +56,21 @@ fn try_huge_count(prime: Int, width: Size) {
   insist(count == expected, "a huge count is wrong")
 }
 
+// The limit is on a width that's asked for, and not on a row that's supplied.
+fn try_widest() {
+  rule = Rule.new([1, 0, 1], 2, :wrapping)
+  :solved(solutions) = rule.solve(1_000_000, [Clue(0, 0, 1), Clue(1, 1, 0)])
+    else panic("the widest puzzle has no solution")
+  insist(solutions.freedom() == 999_998, "the widest puzzle's freedom is wrong")
+  expected = List.filled_by(1_000_000, at => Int(at == 0 or at == 2))
+  insist(solutions.example == expected, "the widest puzzle's example is wrong")
+
+  blank = List.filled(1_000_001, 0)
+  insist(rule.step(blank) == blank and rule.jump(blank, 2) == blank, "a blank row didn't stay so")
+}
+
 fn main() {
+  try_widest()
   try_jump(Rule.new([1, 1, 1], 2, :wrapping), 1_000_000)
   for ends in Ends.all {
     try_jump(Rule.new([3, 1, 4, 1, 5], 9_223_372_036_854_775_783, ends), 500)

@@ -119,11 +119,10 @@ test "the first bad clue is refused for its first fault, even if earlier clues d
   expect rule.solve(4, [Clue(0, -1, 0)]) fails :bad_clue(0, :position_outside_row)
   expect rule.solve(0, [Clue(0, 0, 0)]) fails :bad_clue(0, :position_outside_row)
 
-  // No row this wide would fit in memory, so the refusal has to come before any work.
-  expect rule.solve(Size.largest(), clues([(0, 0, 0), (0, 0, -1), (-1, 0, 0)])) fails :bad_clue(
-    1,
-    :value_not_a_remainder,
-  )
+  // Between fixed ends, the first clue would take hours, so the refusal has to come before any
+  // work.
+  slow = clues([(Int.max_value(), 0, 0), (0, 0, -1), (-1, 0, 0)])
+  expect rule.solve(1_000_000, slow) fails :bad_clue(1, :value_not_a_remainder)
 }
 
 test "a bad width is refused before any clue" {
