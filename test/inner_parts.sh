@@ -6,6 +6,20 @@ package=$PWD
 work=$(mktemp -d)
 trap 'rm -rf "$work"' EXIT
 
+stet doc additive.stet -v | grep '^pub fn' > "$work/calls"
+
+# Input that breaks a `require` gets a panic or a wrong answer, and not a refusal.
+if grep ' require ' "$work/calls"; then
+  echo "those public calls take their input on trust"
+  exit 1
+fi
+
+# These are the types whose calls README.md lists, and whose refusals are proved.
+if grep -vE '^pub fn (Rule|Family|Check|Clue|Solutions)\.' "$work/calls"; then
+  echo "those public calls belong to inner parts"
+  exit 1
+fi
+
 stet new "$work/user" tool empty
 cd "$work/user"
 stet add "$package" patterns/additive
