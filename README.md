@@ -107,6 +107,8 @@ A puzzle's check has one weight for each clue, and `passes` takes one value for 
 
 A call that's given bad input fails with a `Problem` that says what's wrong. The exception is `trimmed_avoiding`, which fails with `NotAClue { number }`, for the first giveaway that isn't the number of a clue.
 
+The names `Basis`, `Pivot`, `Deductions` and `Puzzle` can be imported too, but they're the package's inner parts, and have no calls that you can make.
+
 ## Speed
 
 A jump's time grows with the number of digits in its length. Between fixed ends it first takes some single steps to learn a recurrence, a few for each cell, however far it's going. Most of the work grows with the square of the width, but a jump on a ring with a small prime grows only with the width. These are for three weights and 10^18 generations, on one core:
@@ -190,7 +192,6 @@ These are the only refusals, and such input is always refused.
 - **`get` only reaches the indexes that fit in an Int.** If the count is larger, `pick` still reaches every row.
 - **`count` never panics, unless it runs out of stack** in the `big` library's multiplication.
 - **Other libraries.** The proofs take the claims of `big`, `random` and std as given.
-- **`Basis`, `Pivot`, `Deductions` and `Puzzle`** can be imported, but they're the package's inner parts. They don't refuse bad input, and can panic on it.
 
 ## What's checked on every call
 
@@ -202,6 +203,7 @@ Neither of these checks can fail for a prime, and that's proved. They panic if t
 ## What's only tested
 
 - The wording of each refusal.
+- That no call on an inner part is within your reach, by test/inner_parts.sh.
 - That a program which imports the package passes `stet prove`. It proves again the claims that it relies on, which takes about 20 s the first time. test/importers.sh tries the examples above, and a program that makes every call.
 - That the same call gives the same rows in the same order, and that `get(0)` is a family's example.
 - That meaning.stet says what the spec means. The tests compare the calls with a separate model, by trying every row at small widths, and by Gaussian elimination at up to 40 cells, for rules that reach up to 20 cells each way. test/wide.stet compares counts with a formula at up to 1,535 cells, and jumps a million. Puzzles are compared with trying every row at up to 6 cells, and with the ranks of matrices at up to 12.

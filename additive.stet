@@ -27,12 +27,10 @@ import ./basis
 // The widest row that a caller can ask for, so that a mistyped width doesn't use up their memory.
 const max_width = 1_000_000
 
+// These inner parts are only named because public claims mention them. They have no public calls.
 pub type Pivot = basis.Pivot
-
 pub type Basis = basis.Basis
-
 pub type Puzzle = puzzle.Puzzle
-
 pub type Deductions = deductions.Deductions
 
 // With fixed ends, every cell beyond the row is always 0. With wrapping ends, the row is a ring.

@@ -39,7 +39,7 @@ pub type Basis {
   }
   claim pin_rows_down(@pivots, @free, @width, @prime)
 
-pub fn Basis.new(width: Size, prime: Int) -> Basis {
+internal fn Basis.new(width: Size, prime: Int) -> Basis {
   proved require prime >= 2
   claim result.width == width and result.prime == prime and result.pivots.size == 0
 
@@ -48,7 +48,7 @@ pub fn Basis.new(width: Size, prime: Int) -> Basis {
 
 // Keeps the probe if its reading is new. Either way, it returns the probe's *recipe*: the weights
 // that make its reading from those of the pivots so far.
-pub fn Basis.add(edit self, probe: [Int]) -> List<Int> {
+internal fn Basis.add(edit self, probe: [Int]) -> List<Int> {
   proved require is_row(probe, @width, @prime)
 
   spec count = old @pivots.size
@@ -81,7 +81,7 @@ pub fn Basis.add(edit self, probe: [Int]) -> List<Int> {
 }
 
 // Returns true if the pivots' readings of a row are enough to tell this probe's.
-pub fn Basis.determines(self, probe: [Int]) -> Bool {
+internal fn Basis.determines(self, probe: [Int]) -> Bool {
   proved require is_row(probe, @width, @prime)
   claim result == sees_nothing_new(self, probe)
 
@@ -91,7 +91,7 @@ pub fn Basis.determines(self, probe: [Int]) -> Bool {
 }
 
 // Returns the row that has these readings, and the choices in its free cells.
-pub fn Basis.solve(self, readings: [Int], choices: [Int]) -> List<Int> {
+internal fn Basis.solve(self, readings: [Int], choices: [Int]) -> List<Int> {
   proved require is_row(readings, @pivots.size, @prime), is_row(choices, @free.size, @prime)
   claim result == row_with(self, readings, choices)
 

@@ -42,7 +42,7 @@ pub type Deductions {
     every at in 0..@kept.size { (at < recipe.size) == (@kept[at] <= number) }
   }
 
-pub fn Deductions.new(puzzle: Puzzle) -> Deductions {
+internal fn Deductions.new(puzzle: Puzzle) -> Deductions {
   proved require makes_sense(puzzle)
   claim result.puzzle == puzzle and result.recipes.size == 0
 
@@ -50,7 +50,7 @@ pub fn Deductions.new(puzzle: Puzzle) -> Deductions {
 }
 
 // If the next clue can't hold along with those so far, this returns a check and doesn't add it.
-pub fn Deductions.add_next_clue(edit self) -> Check? {
+internal fn Deductions.add_next_clue(edit self) -> Check? {
   proved require @recipes.size < @puzzle.clues.size
   claim before modular.not_really_prime(modulus) { modulus == old @puzzle.rule.prime }
   claim @puzzle == old @puzzle
@@ -82,7 +82,7 @@ pub fn Deductions.add_next_clue(edit self) -> Check? {
 }
 
 // Returns the row that shows the clues so far, and has the choices in its free cells.
-pub fn Deductions.solution(self, choices: [Int]) -> List<Int> {
+internal fn Deductions.solution(self, choices: [Int]) -> List<Int> {
   proved require is_row(choices, @basis.free.size, @basis.prime)
   claim result == solution_for(self, choices) and shows_first(@puzzle, result, @recipes.size)
   claim picked(result, @basis.free) == choices
@@ -93,7 +93,7 @@ pub fn Deductions.solution(self, choices: [Int]) -> List<Int> {
 
 // Returns true if the other clues don't force this one. If another's recipe uses a kept clue, that
 // recipe can be turned around to give the kept one.
-pub fn Deductions.is_needed(self, number: Int) -> Bool {
+internal fn Deductions.is_needed(self, number: Int) -> Bool {
   proved require 0 <= number < @recipes.size == @puzzle.clues.size
   claim if is_prime_number(@basis.prime) { result != is_spare(@puzzle, number) }
 
@@ -104,7 +104,7 @@ pub fn Deductions.is_needed(self, number: Int) -> Bool {
 
 // Returns the clues that would have been kept, had they come in this order. The recipes depend on
 // each other just as the clues' cells do, so they can stand in for the probes, and save the jumps.
-pub fn Deductions.kept_in_order(self, order: [Int]) -> List<Int> {
+internal fn Deductions.kept_in_order(self, order: [Int]) -> List<Int> {
   proved require are_distinct(order), every number in order { 0 <= number < @recipes.size }
   claim before modular.not_really_prime(modulus) { modulus == @puzzle.rule.prime }
   claim trims(result, @puzzle, order)

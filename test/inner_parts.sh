@@ -39,7 +39,7 @@ END
     exit 1
   fi
 
-  grep internal "$work/said"
+  grep -q 'error: not-public' "$work/said"
 }
 
 cant_add_to_basis 4 '[2, 0]'
