@@ -1,6 +1,7 @@
 // Finds forced cells at the two sizes that have to take under 10 seconds.
 // test/large_puzzles.sh builds and runs this.
-import additive { Clue, Rule, Solutions }
+import additive { Clue, Ends, Rule, Solutions }
+import random
 
 const large_prime = 1_000_000_007
 const far = 1_000_000_000_000_000_000
@@ -56,7 +57,48 @@ fn try_three_clues() {
   insist(cells.count(cell => cell is none) == 9999, "the wrong cells are open")
 }
 
+// Five clues are in the generation that's asked about. The rest are near, to keep solving quick.
+fn try_drawn_puzzle(edit rng: random.Rng, rule: Rule, width: Size, count: Size, generation: Int) {
+  start = List.filled_by(width, _ => rng.below(rule.prime))
+  near = rng.below(1000)
+  (near_row, asked_row) = (rule.jump(start, near), rule.jump(start, generation))
+  var positions = List.filled_by(width, at => at)
+  rng.shuffle(edit positions)
+  clues = positions[..5].map(at => Clue(generation, at, asked_row[at]))
+    + positions[5..count].map(at => Clue(near, at, near_row[at]))
+
+  solutions = solved(rule, width, clues)
+  cells = forced_in_time(solutions, generation)
+
+  // With these primes, it would be a freak for so many solutions to agree on an open cell.
+  others = List.filled_by(5, _ => {
+    rule.jump(
+      solutions.pick(List.filled_by(solutions.freedom(), _ => rng.below(rule.prime))),
+      generation,
+    )
+  })
+
+  for at, cell in asked_row {
+    is_forced = others.all(row => row[at] == cell)
+    insist(cells[at] == if is_forced { cell } else { none }, "a cell is wrong")
+  }
+}
+
+// Draws a puzzle of each size, for a rule that has a weight wherever the shape has a 1.
+fn try_shape(edit rng: random.Rng, shape: [Int], prime: Int, ends: Ends) {
+  rule = Rule.new(shape.map(has_weight => has_weight * (1 + rng.below(prime - 1))), prime, ends)
+  try_drawn_puzzle(edit rng, rule, 1000, 1000, far)
+  try_drawn_puzzle(edit rng, rule, 10_000, 10, 1000)
+}
+
 fn main() {
+  var rng = random.new(1)
+  try_shape(edit rng, [1, 1, 1], large_prime, :wrapping)
+  try_shape(edit rng, [1, 1, 1], 101, :fixed)
+  try_shape(edit rng, [1, 1, 0], large_prime, :fixed)
+  try_shape(edit rng, [0, 1, 1], large_prime, :fixed)
+  try_shape(edit rng, [0, 0, 1], 101, :fixed)
+
   try_one_solution()
   try_half_of_the_cells()
   try_three_clues()
