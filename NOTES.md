@@ -36,3 +36,4 @@
 - When clues disagree, the first that can't hold along with those before it has weight 1 in the check. Any other weight that isn't 0 is on a clue that trimming those earlier ones would keep. The weighted clues disagree, and would agree if any one of them went.
 - A puzzle's width is refused first, as it is for vanishing rows. Then its first bad clue is refused, even if earlier clues disagree, for the first of these that applies: a negative generation, a position outside the row (on a ring too), or a value that isn't a remainder. The forced cells of a negative generation are refused.
 - All of a puzzle's answers, with one generation's forced cells and one trimming with giveaways, have to take under 10 seconds in a built program, for 200 cells, three weights, a prime up to 1,000,000,007 and 400 clues at different generations up to 10^18.
+- Once a puzzle is solved, one generation's forced cells have to take under 10 seconds in a built program, for three weights, a prime up to 1,000,000,007 and either kind of ends. That's for 1,000 cells with up to 1,000 clues and a generation up to 10^18, and for 10,000 cells with up to 10 clues and a generation up to 1,000.

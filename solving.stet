@@ -17,6 +17,7 @@ import ./proofs/levers { picked }
 import ./proofs/trimming
 import ./proofs/turns { is_in_turn }
 import ./puzzle { Puzzle }
+import ./sweep { Sweep }
 
 pub type Verdict = solved(Solutions) | impossible(Check)
 
@@ -146,15 +147,35 @@ pub fn Solutions.forced_far(self, generation: big.Nat) -> List<Int?> {
   claim before modular.not_really_prime(modulus) { modulus == @puzzle().rule.prime }
   claim describes_generation(result, @puzzle(), generation.value())
 
-  List.filled_by(@example.size, position => @forced_cell(generation, position))
+  (rule, width) = (@known.puzzle.rule, @example.size)
+  var cells = List<Int?>.filled(width, none), probes = Sweep.new(rule, width, generation)
+  spec frame = probes.frame
+  for turn in 0..width {
+    invariant probes.rule == rule
+      and probes.width == width
+      and probes.generation == generation
+      and probes.frame == frame
+    invariant cells.size == width and every position in 0..width {
+      if probes.position_for(position) < turn {
+        describes_cell(cells[position], @puzzle(), generation.value(), position)
+      }
+    }
+
+    position = probes.position_for(turn)
+    cells[position] = @forced_cell(edit probes, position)
+  }
+
+  cells
 }
 
-fn Solutions.forced_cell(self, generation: big.Nat, position: Int) -> Int? {
-  proved require 0 <= position < @example.size
-  claim describes_cell(result, @puzzle(), generation.value(), position)
+fn Solutions.forced_cell(self, edit probes: Sweep, position: Int) -> Int? {
+  spec generation = old probes.generation.value()
+  proved require probes.rule == @puzzle().rule, 0 <= position < probes.width == @example.size
+  claim describes_cell(result, @puzzle(), generation, position)
 
-  proof forcing.cell_is_forced_or_open(@known, @example, generation.value(), position)
-  probe = @known.puzzle.probe(generation, position)
+  proof forcing.cell_is_forced_or_open(@known, @example, generation, position)
+  probe = probes.probe(position)
+  prove probe == clues.probe_for(@puzzle(), generation, position)
   if @known.basis.determines(probe) {
     modular.dot(probe, @example, @known.basis.prime)
   } else {
