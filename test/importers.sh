@@ -32,3 +32,16 @@ done
 sed 's|^import additive|import patterns/additive|' "$package/tests/importer/main.stet" > src/main.stet
 stet prove
 stet run src/main.stet
+
+# A program that forbids panics can take a step.
+cat > src/main.stet <<'END'
+must not panic
+
+import patterns/additive { Rule }
+
+fn main() {
+  Console.print("{Rule.new([1, 0, 1], 2, :wrapping).step([1, 0, 0])}")
+}
+END
+stet release
+test "$(out/main)" = "[0, 1, 1]"
