@@ -28,10 +28,13 @@ for example in 2 4; do
   readme_block $((example + 1)) | diff - "$work/printed"
 done
 
-# This program needs the proofs behind every public call.
-sed 's|^import additive|import patterns/additive|' "$package/tests/importer/main.stet" > src/main.stet
+# This program needs the proofs behind every public call, and one of its modules forbids panics.
+as_importer() { sed 's|^import additive|import patterns/additive|' "$package/tests/importer/$1"; }
+as_importer main.stet > src/main.stet
+{ printf 'must not panic\n\n'; as_importer strict.stet; } > src/strict.stet
 stet prove
 stet run src/main.stet
+rm src/strict.stet
 
 # A program that forbids panics can take a step.
 cat > src/main.stet <<'END'

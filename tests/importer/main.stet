@@ -2,6 +2,7 @@
 // test/importers.sh proves it in a project of its own.
 import additive { Clue, Family, NotAClue, Problem, Rule }
 import big
+import ./strict
 
 fn two_steps_are_a_jump(rule: Rule, row: [Int]) -> Bool fails Problem {
   claim terminates
@@ -80,6 +81,17 @@ fn ring_modulo(prime: Int) -> Rule fails Problem {
   Rule.new([1, 0, 1], prime, :wrapping)
 }
 
+fn strict_module_reads_answers(rule: Rule, row: [Int]) -> Bool fails Problem {
+  :solved(solutions) = rule.solve(2, [Clue(0, 0, 1), Clue(0, 0, 1)]) else return false
+  :unreachable(check) = rule.ancestors(row) else return false
+  strict.step(rule.weights, rule.prime, rule.ends, row) == rule.jump(row, 1)
+    and strict.is_same_row(rule.vanishing(6), 1, [1, 0])
+    and strict.is_same_clue(7, big.Nat.from_u64(7), 0, 1)
+    and strict.is_same_solution(solutions, 1, [1])
+    and strict.keeps_a_spare_clue(solutions)
+    and not strict.passes(check, row)
+}
+
 fn main() -> u8 {
   (rule, row) = (ring_modulo(2), List.filled_by(6, at => Int(at == 0)))
   is_right = two_steps_are_a_jump(rule, row)
@@ -91,5 +103,6 @@ fn main() -> u8 {
     and answers_a_puzzle(rule, 6, [Clue(1, 0, 1), Clue(1, 0, 0)])
     and trims_around_first_clue(rule, 6, [Clue(0, 0, 1), Clue(0, 0, 1)])
     and trims_around_first_clue(rule, 6, [])
+    and strict_module_reads_answers(rule, row)
   if is_right { 0 } else { 1 }
 }
