@@ -109,6 +109,37 @@ A call that's given bad input fails with a `Problem` that says what's wrong. The
 
 The names `Basis`, `Pivot`, `Deductions` and `Puzzle` can be imported too, but they're the package's inner parts, and have no calls that you can make.
 
+## If your program forbids panics
+
+Code under `must not panic` can call `Rule.new`, `step`, `freedom`, `get`, `pick`, `passes`, `spare` and `trimmed`, and can make clues.
+
+It can't call `jump`, `ancestors`, `forced`, their `_far` forms, `vanishing`, `solve`, `trimmed_avoiding` or `count`, whose proofs have [a dagger or an exception](#ending-without-a-panic). So it can use a family, solutions or a check, but has to be given them. `must not panic` also covers what a file imports, so put it on the module that uses the answers, such as this src/choosing.stet:
+
+```stet
+must not panic
+
+import patterns/additive { Family }
+
+pub fn second_row(family: Family) -> List<Int>? { family.get(1) }
+```
+
+Then make the other calls from a file that says `must only panic explicitly`, which accepts every call:
+
+```stet
+must only panic explicitly
+
+import patterns/additive { Rule }
+import ./choosing
+
+fn main() {
+  doomed = Rule.new([1, 0, 1], 2, :wrapping).vanishing(6)
+  if choosing.second_row(doomed) is some(row) { Console.print("{row}") }
+}
+```
+```
+[1, 0, 1, 0, 1, 0]
+```
+
 ## Speed
 
 A jump's time grows with the number of digits in its length. Between fixed ends it first takes some single steps to learn a recurrence, a few for each cell, however far it's going. Most of the work grows with the square of the width, but a jump on a ring with a small prime grows only with the width. These are for three weights and 10^18 generations, on one core:
@@ -205,6 +236,7 @@ Neither of these checks can fail for a prime, and that's proved. They panic if t
 - The wording of each refusal.
 - That no call on an inner part is within your reach, by test/inner_parts.sh.
 - That a program which imports the package passes `stet prove`. It proves again the claims that it relies on, which takes about 20 s the first time. test/importers.sh tries the examples above, and a program that makes every call.
+- That `must not panic` accepts the calls that never panic, by the same script.
 - That the same call gives the same rows in the same order, and that `get(0)` is a family's example.
 - That meaning.stet says what the spec means. The tests compare the calls with a separate model, by trying every row at small widths, and by Gaussian elimination at up to 40 cells, for rules that reach up to 20 cells each way. test/wide.stet compares counts with a formula at up to 1,535 cells, and jumps a million. Puzzles are compared with trying every row at up to 6 cells, and with the ranks of matrices at up to 12.
 - That a puzzle of 200 cells and 400 distant clues takes under 10 s in a built program, with one trimming that avoids giveaways, by test/large_puzzles.sh.

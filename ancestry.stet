@@ -140,6 +140,8 @@ pub fn Family.freedom(self) -> Size {
   claim never panics
   claim result == @directions().size
 
+  // The sum can't overflow. The claims don't need this step, but a caller's `must not panic` does.
+  prove @chains.sum(chain => chain.length) == @directions().size <= @target.size
   @chains.sum(chain => chain.length)
 }
 

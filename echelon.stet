@@ -172,9 +172,9 @@ fn trim(edit list: List<Int>) {
   while list.last() == 0 { list.truncate(list.size - 1) }
 }
 
-fn Echelon.add_slid(self, edit totals: List<Int>, factor: Int, items: [Int], slide: Int) {
+fn Echelon.add_slid(self, edit totals: List<Int>, factor: Int, items: [Int], slide: Size) {
   proved require are_remainders(totals, @prime), are_remainders(items, @prime)
-  proved require 0 <= factor < @prime, 0 <= slide <= Size.largest()
+  proved require 0 <= factor < @prime
   claim totals.size
     == if items.size == 0 { old totals.size } else { max(old totals.size, slide + items.size) }
   claim every at in 0..totals.size {

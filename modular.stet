@@ -20,7 +20,8 @@ pub fn negative(a: Int, prime: Int) -> Int {
 }
 
 pub fn product(a: Int, b: Int, prime: Int) -> Int {
-  claim if a >= 0 and b >= 0 and prime > 0 { result == rem(a * b, prime) }
+  proved require prime > 0
+  claim if a >= 0 and b >= 0 { result == rem(a * b, prime) }
 
   Int(i128(a) * b % prime)
 }

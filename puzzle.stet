@@ -2,7 +2,7 @@
 
 import big
 import ./additive { Problem, Rule, check_width }
-import ./meaning { explains_puzzle, fault_of, makes_sense }
+import ./meaning { explains_puzzle, fault_of, is_width, makes_sense }
 import ./proofs/clues { probe_for }
 
 // Says that a cell has this value. The starting row is generation 0, and positions count from 0.
@@ -61,7 +61,7 @@ internal fn Puzzle.validate(self) fails Problem {
 // Returns the weights that give a cell of that generation from the starting row. They're a row of
 // the jump's matrix, which is its own transpose once both of its axes are reversed.
 internal fn Puzzle.probe(self, generation: big.Nat, position: Int) -> List<Int> {
-  proved require 0 <= position < @width <= Size.largest()
+  proved require is_width(@width), 0 <= position < @width
   claim result == probe_for(self, generation.value(), position)
 
   seed = List.filled_by(@width, at => Int(at == @width - 1 - position))

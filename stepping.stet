@@ -59,7 +59,7 @@ pub fn sum_of_generations(rule: Rule, row: [Int], weights: [Int]) -> List<Int> {
 // Adds to each total `weight` times the cell that's `offset` places to its right in the row.
 pub fn add_neighbors(edit totals: [Int], weight: Int, row: [Int], offset: Int, rule: Rule) {
   require totals.size == row.size
-  proved require 0 <= weight < rule.prime, -Size.largest() <= offset <= Size.largest()
+  proved require 0 <= weight < rule.prime
   claim if are_remainders(old totals, rule.prime) and are_remainders(row, rule.prime) {
     every at in 0..row.size {
       totals[at] == rem((old totals)[at] + weight * cell(rule, row, at + offset), rule.prime)
@@ -81,7 +81,7 @@ pub fn add_neighbors(edit totals: [Int], weight: Int, row: [Int], offset: Int, r
 // The same, but only for the neighbors that are inside the row.
 fn add_overlap(edit totals: [Int], weight: Int, row: [Int], offset: Int, prime: Int) {
   require totals.size == row.size
-  proved require 0 <= weight < prime, -Size.largest() <= offset <= Size.largest()
+  proved require 0 <= weight < prime
   claim if are_remainders(old totals, prime) and are_remainders(row, prime) {
     every at in 0..row.size {
       totals[at]
@@ -93,8 +93,7 @@ fn add_overlap(edit totals: [Int], weight: Int, row: [Int], offset: Int, prime: 
     }
   }
 
+  if not (-row.size < offset < row.size) { return }
   (from, to) = (max(0, -offset), min(row.size, row.size - offset))
-  if from < to {
-    modular.add_multiple(edit totals[from..to], weight, row[from + offset..to + offset], prime)
-  }
+  modular.add_multiple(edit totals[from..to], weight, row[from + offset..to + offset], prime)
 }

@@ -21,12 +21,20 @@ readme_block() {
 }
 
 # Each example is followed by what it prints.
-for example in 2 4; do
-  readme_block "$example" > src/main.stet
+try_example() {
+  readme_block "$1" > src/main.stet
   stet prove
   stet run src/main.stet > "$work/printed"
-  readme_block $((example + 1)) | diff - "$work/printed"
-done
+  readme_block $(($1 + 1)) | diff - "$work/printed"
+}
+
+try_example 2
+try_example 4
+
+# The last example has a second module.
+readme_block 6 > src/choosing.stet
+try_example 7
+rm src/choosing.stet
 
 # This program needs the proofs behind every public call, and one of its modules forbids panics.
 as_importer() { sed 's|^import additive|import patterns/additive|' "$package/tests/importer/$1"; }
