@@ -111,9 +111,9 @@ The names `Basis`, `Pivot`, `Deductions` and `Puzzle` can be imported too, but t
 
 ## If your program forbids panics
 
-Code under `must not panic` can call `Rule.new`, `step`, `freedom`, `get`, `pick`, `passes`, `spare` and `trimmed`, and can make clues.
+Code under `must not panic` can call `Rule.new`, `step`, `count`, `freedom`, `get`, `pick`, `passes`, `spare` and `trimmed`, and can make clues.
 
-It can't call `jump`, `ancestors`, `forced`, their `_far` forms, `vanishing`, `solve`, `trimmed_avoiding` or `count`, whose proofs have [a dagger or an exception](#ending-without-a-panic). So it can use a family, solutions or a check, but has to be given them. `must not panic` also covers what a file imports, so put it on the module that uses the answers, such as this src/choosing.stet:
+It can't call `jump`, `ancestors`, `forced`, their `_far` forms, `vanishing`, `solve` or `trimmed_avoiding`, whose proofs have [a dagger](#ending-without-a-panic). So it can use a family, solutions or a check, but has to be given them. `must not panic` also covers what a file imports, so put it on the module that uses the answers, such as this src/choosing.stet:
 
 ```stet
 must not panic

@@ -88,6 +88,7 @@ fn strict_module_reads_answers(rule: Rule, row: [Int]) -> Bool fails Problem {
     and strict.is_same_row(rule.vanishing(6), 1, [1, 0])
     and strict.is_same_clue(7, big.Nat.from_u64(7), 0, 1)
     and strict.is_same_solution(solutions, 1, [1])
+    and not strict.is_same_count(rule.vanishing(6), solutions)
     and strict.keeps_a_spare_clue(solutions)
     and not strict.passes(check, row)
 }

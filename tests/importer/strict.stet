@@ -22,6 +22,10 @@ pub fn is_same_solution(solutions: Solutions, index: Int, choices: [Int]) -> Boo
   choices.size == solutions.freedom() and solutions.get(index) == solutions.pick(choices)
 }
 
+pub fn is_same_count(family: Family, solutions: Solutions) -> Bool {
+  family.count() == solutions.count()
+}
+
 pub fn keeps_a_spare_clue(solutions: Solutions) -> Bool {
   solutions.trimmed().any(number => solutions.spare().has(number))
 }
