@@ -154,22 +154,38 @@ A jump's time grows with the number of digits in its length. Between fixed ends 
 Some calls cost much more than the table suggests:
 
 - **Going back one generation** still grows with the square of the width. For 30,000 cells between fixed ends it takes 22 s.
-- **A rule that reaches far on both sides,** between fixed ends, makes the time and memory of `ancestors` and `vanishing` grow with the square of its reach. At 1,000 cells, reaching 30 each way takes 5 s. At 400 cells, reaching 400 takes 33 s and 250 MB, even for one generation.
-- **A prime above 2^31** can be ten times as slow.
+- **More weights** make every step slower, and between fixed ends `ancestors` takes a jump for each cell that the rule reaches to the left. With eleven weights of 1, the table's 15 s becomes 40 to 70 s.
+- **A rule that reaches far to the left, and at all to the right,** between fixed ends, makes the time and memory of `ancestors` and `vanishing` grow with the square of its left reach, even for one generation. At 400 cells modulo 1,000,000,007, reaching 399 left and 1 right takes 15 s, where its mirror image takes 0.03 s. So reverse a lopsided rule and its rows, if that shortens its left reach. Reaching 400 each way takes 33 s and 250 MB, and at 1,000 cells, reaching 30 each way takes 5 s.
+- **A prime above 2^31** can be ten times as slow. Modulo 2^61 - 1, the table's 15 s becomes 96 s.
+- **`vanishing`** grows with the square of the width too. At 10,000 cells between fixed ends it takes 4 s, so a width near the limit would take hours.
 - **On a ring, a length of many thousands of digits** takes time that grows with the square of their number. Modulo 2, 10^100,000 generations take 3 s, even for a few cells.
 
-A puzzle takes one jump for each clue, and `forced` takes one for each cell. Its memory grows with the width times the number of clues. These are for three weights, fixed ends and the prime 1,000,000,007:
+### A puzzle's speed
 
-| Cells | Clues | Generations up to | `solve` | `forced` |
-|-:|-:|-:|-:|-:|
-| 200 | 400 | 10^18 | 0.7 s | 0.4 s |
-| 200 | 40,000 | 200 | 2.5 s | 0.02 s |
-| 1,000 | 1,000 | 10^18 | 40 s | 42 s |
-| 10,000 | 100 | 100 | 0.1 s | 17 s |
+Here the *kept* clues are those that `trimmed` lists. There are never more of them than cells.
 
-`trimmed_avoiding` takes no jumps. For the first of those puzzles it takes a fiftieth of `solve`'s time, and for the second about half.
+- **`solve`** takes a jump for each clue, and then compares that clue with each one kept so far. The comparing grows with the width times the clues times the kept clues, however near their generations are. So with a clue for every cell, doubling the width takes at least eight times as long.
+- **`forced`** compares each cell with each kept clue, so it grows with the square of the width, times the kept clues plus a few. For a distant generation it also takes one jump, or between fixed ends, up to one for each cell that the rule reaches to the left.
+- **`trimmed_avoiding`** takes no jumps, but does all of the comparing again, even with an empty list of giveaways. So it can take as long as `solve`, where `trimmed` takes no time.
+- **Memory** grows with the width times the number of clues. A kept clue takes at least 16 bytes for each cell.
 
-All of these times are for a built program. `stet run` doesn't optimize, and takes 15 times as long over the first of those puzzles.
+These are for the weights [1, 1, 1] and fixed ends:
+
+| Prime | Cells | Clues | Generations | `solve` | `forced` | `trimmed_avoiding` |
+|-|-:|-:|-:|-:|-:|-:|
+| 1,000,000,007 | 200 | 400 | up to 10^18 | 1.6 s | 0.02 s | 0.02 s |
+| 1,000,000,007 | 200 | 40,000 | up to 200 | 4 s | 0.01 s | 2 s |
+| 1,000,000,007 | 1,000 | 1,000 | up to 10^18 | 40 to 90 s | 2 s | 1.4 s |
+| 1,000,000,007 | 10,000 | 10 | up to 1,000 | 0.2 s | 2 s | under 0.01 s |
+| 1,000,000,007 | 10,000 | 100 | up to 100 | 0.2 s | 13 s | under 0.01 s |
+| 1,000,000,007 | 100,000 | 2 | up to 1 | under 0.01 s | 70 s | under 0.01 s |
+| 3 | 1,000 | 1,000 | 1 | 1.7 s | 1 s | 1 s |
+| 3 | 2,000 | 2,000 | 1 | 14 s | 8 s | 11 s |
+| 3 | 4,000 | 4,000 | 1 | 95 to 180 s | 120 s | 160 s |
+
+In the last three, the clues are all of generation 1. **If your clues are one whole row, ask for its `ancestors` instead,** which takes 0.5 s at 4,000 cells.
+
+All of these times are for a built program, and can differ by a factor of two between runs or machines. `stet run` doesn't optimize, and takes 15 times as long over the first of those puzzles.
 
 ## What's proved
 
