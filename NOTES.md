@@ -1,7 +1,7 @@
 # Notes
 
 ## Open questions about the spec
-- **What should happen to a giveaway that the other clues can't replace?** The ticket says that trimming passes over giveaways, but dropping such a one would let in new solutions, against rule 9. So here it's kept. With weights [1, 1, 1] modulo 3, fixed ends, width 4 and the clues (0, 0, 1), (1, 3, 1), (2, 1, 0), (3, 1, 1), the giveaways [0] keep all four, since the other three alone have 3 solutions and not 1. The other choices are to refuse, or to relax rule 9.
+None.
 
 ## Rules that must always hold
 1. A step makes each cell the weighted sum of its neighbors, keeping only the remainder.

@@ -99,7 +99,7 @@ A row is a list of remainders, from 0 to one less than the prime.
 | `solutions.trimmed()` | The numbers of the clues whose cells aren't forced by those before them. They have the same solutions as the whole list, and taken by themselves none is spare. |
 | `solutions.trimmed_avoiding(giveaways)` | The same, but using your other clues in place of the giveaways, which are clue numbers in any order. You can ask again with others. |
 
-**A giveaway that your other clues can't replace is still kept,** since trimming never changes the solutions. The giveaways take their turns last, by rising number, so if one is in the answer, your other clues weren't enough.
+**A giveaway that your other clues can't replace is still kept,** with no refusal or warning, since trimming never changes the solutions. The giveaways take their turns last, by rising number, so if one is in the answer, your other clues weren't enough.
 
 A puzzle's check has one weight for each clue, and `passes` takes one value for each. The last weight that isn't 0 is a 1, on the first clue that can't hold along with those before it. The weighted clues disagree, and would agree if any one of them went.
 

@@ -210,7 +210,6 @@ test "the first giveaway that isn't a clue's number is refused" {
   expect unclued.trimmed_avoiding([]) == []
 }
 
-// The ticket has no such case. NOTES.md asks the owner about it.
 test "a giveaway that the other clues can't replace stays, so that the solutions don't change" {
   rule = Rule.new([1, 1, 1], 3, :fixed)
   given = clues([(0, 0, 1), (1, 3, 1), (2, 1, 0), (3, 1, 1)])
