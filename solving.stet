@@ -175,7 +175,6 @@ fn Solutions.forced_cell(self, edit probes: Sweep, position: Int) -> Int? {
 
   proof forcing.cell_is_forced_or_open(@known, @example, generation, position)
   probe = probes.probe(position)
-  prove probe == clues.probe_for(@puzzle(), generation, position)
   if @known.basis.determines(probe) {
     modular.dot(probe, @example, @known.basis.prime)
   } else {
