@@ -167,7 +167,7 @@ Here the *kept* clues are those that `trimmed` lists. There are never more of th
 - **`solve`** takes a jump for each clue, and then compares that clue with each one kept so far. The comparing grows with the width times the clues times the kept clues, however near their generations are. So with a clue for every cell, doubling the width takes at least eight times as long.
 - **`forced`** compares each cell with each kept clue, so it grows with the square of the width, times the kept clues plus a few. For a distant generation it also takes one jump, or between fixed ends, up to one for each cell that the rule reaches to the left.
 - **`trimmed_avoiding`** takes no jumps, but does all of the comparing again, even with an empty list of giveaways. So it can take as long as `solve`, where `trimmed` takes no time.
-- **Memory** grows with the width times the number of clues. A kept clue takes at least 16 bytes for each cell.
+- **Memory** grows with the width times the number of clues. A kept clue takes at least 16 bytes for each cell. For a distant generation, `forced` also holds up to one row for each weight.
 
 These are for the weights [1, 1, 1] and fixed ends:
 
