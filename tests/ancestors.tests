@@ -113,6 +113,14 @@ test "asking again gives the same rows, and the first is the example" (seed: u64
   for index in 0..10 { expect family.get(index) == again.get(index) }
 }
 
+test "ancestors keep their order" {
+  family = family_of(Rule.new([1, 1, 1], 3, :wrapping), [1, 1, 1], 1)
+  expect family.count().decimal() == "9"
+  expect family.get(0) == [1, 0, 0] and family.get(1) == [2, 2, 0]
+  expect family.get(2) == [0, 1, 0] and family.get(3) == [1, 1, 2]
+  expect family.pick([0, 1]) == [1, 1, 2]
+}
+
 test "differences around a ring add up to nothing" {
   :unreachable(check) = Rule.new([-1, 1, 0], 5, :wrapping).ancestors([1, 2, 3]) else {
     panic("1 + 2 + 3 leaves a remainder")
@@ -134,6 +142,12 @@ test "ancestors can be further back than an Int reaches" {
   googol = big.Nat.from_u64(10).pow(100)
   answer = Rule.new([1, 0, 0], 11, :wrapping).ancestors_far([4, 5, 6, 7, 1, 2, 3], googol)
   expect answer is :found(family) and family.example == [1, 2, 3, 4, 5, 6, 7]
+}
+
+test "the empty row is its own only ancestor, however far back" {
+  googol = big.Nat.from_u64(10).pow(100)
+  answer = Rule.new([1, 1, 1], 3, each(Ends.all)).ancestors_far([], googol)
+  expect answer is :found(family) and family.count().decimal() == "1" and family.example == []
 }
 
 test "bad targets, generations and choices are refused" {

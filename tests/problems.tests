@@ -29,6 +29,15 @@ test "negative generations are named as the reason" {
   expect refusal(() => { _ = rule.ancestors([1], generations) }) == reason
 }
 
+test "a call with two faults is refused for its modulus or its generations" {
+  expect refusal(() => { _ = Rule.new([1, 1], 4, :fixed) }) == "4 isn't a prime"
+
+  rule = Rule.new([1, 1, 1], 3, :fixed)
+  reason = "the number of generations can't be negative"
+  expect refusal(() => { _ = rule.jump([0, 3], -1) }) == reason
+  expect refusal(() => { _ = rule.ancestors([0, 3], -1) }) == reason
+}
+
 test "a list of the wrong size is told the right one" {
   rule = Rule.new([0], 2, :fixed)
   expect refusal(() => { _ = rule.vanishing(0).pick([1]) })

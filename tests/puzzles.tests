@@ -104,6 +104,41 @@ test "clues can be as distant as any jump" {
   expect solutions.forced_far(googol) == [4, 5, 0, 0, 5]
 }
 
+test "solutions keep their order" {
+  solutions = solved(Rule.new([1, 1, 1], 3, :fixed), 4, clues([(1, 0, 1), (1, 2, 2)]))
+  expect solutions.count().decimal() == "9"
+  expect solutions.get(0) == [2, 2, 0, 0] and solutions.get(1) == [0, 1, 1, 0]
+  expect solutions.get(2) == [1, 0, 2, 0] and solutions.get(3) == [0, 1, 0, 1]
+  expect solutions.pick([0, 1]) == [0, 1, 0, 1]
+}
+
+test "a one-sided rule and its mirror image force cells at opposite ends" {
+  distant = big.Nat.from_u64(10).pow(100).add(big.Nat.from_u64(3))
+  right = solved(Rule.new([0, 2, 1], 5, :fixed), 5, clues([(0, 4, 1), (0, 3, 2), (1, 2, 3)]))
+  expect right.forced(30) == [none, none, 2, 3, 4]
+  expect right.forced_far(distant) == [none, none, 4, 3, 3]
+
+  left = solved(Rule.new([1, 2, 0], 5, :fixed), 5, clues([(0, 0, 1), (0, 1, 2), (1, 2, 3)]))
+  expect left.forced(30) == [4, 3, 2, none, none]
+  expect left.forced_far(distant) == [3, 3, 4, none, none]
+}
+
+test "a rule that reaches two cells can force every other one" {
+  given = clues([(0, 0, 1), (0, 2, 2), (0, 4, 3)])
+  solutions = solved(Rule.new([1, 0, 1, 0, 2], 5, :fixed), 6, given)
+  expect solutions.count().decimal() == "125"
+  expect solutions.forced(1001) == [0, none, 4, none, 0, none]
+}
+
+test "a rule can go round the ring and again" {
+  rule = Rule.new([1, 2, 3, 4, 5, 6, 7], 101, :wrapping)
+  open = solved(rule, 2, [Clue(1, 0, 12)])
+  expect open.forced(1) == [12, none] and open.forced(20) == [none, none]
+
+  settled = solved(rule, 2, [Clue(1, 0, 12), Clue(0, 1, 0)])
+  expect sorted_rows(settled) == [[1, 0]] and settled.forced(20) == [15, 80]
+}
+
 test "the first bad clue is refused for its first fault, even if earlier clues disagree" {
   rule = Rule.new([1, 0, 1], 5, each(Ends.all))
   expect rule.solve(4, clues([(0, 0, 1), (0, 0, 2), (1, 4, 7), (1, 0, 5)])) fails :bad_clue(
