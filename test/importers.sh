@@ -39,10 +39,11 @@ rm src/choosing.stet
 # This program needs the proofs behind every public call, and one of its modules forbids panics.
 as_importer() { sed 's|^import additive|import patterns/additive|' "$package/tests/importer/$1"; }
 as_importer main.stet > src/main.stet
+as_importer words.stet > src/words.stet
 { printf 'must not panic\n\n'; as_importer strict.stet; } > src/strict.stet
 stet prove
 stet run src/main.stet
-rm src/strict.stet
+rm src/strict.stet src/words.stet
 
 # A program that forbids panics can take a step.
 cat > src/main.stet <<'END'

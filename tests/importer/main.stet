@@ -3,6 +3,7 @@
 import additive { Clue, Family, NotAClue, Problem, Rule }
 import big
 import ./strict
+import ./words
 
 fn two_steps_are_a_jump(rule: Rule, row: [Int]) -> Bool fails Problem {
   claim terminates
@@ -93,6 +94,14 @@ fn strict_module_reads_answers(rule: Rule, row: [Int]) -> Bool fails Problem {
     and not strict.passes(check, row)
 }
 
+fn claims_use_the_words(rule: Rule, row: [Int]) -> Bool fails Problem {
+  family = words.family_of(rule, rule.step(row)) else return false
+  words.picked(family, [0, 0]) == family.example
+    and words.check_against_row(rule, row) is not none
+    and words.solutions_of(rule, 6, []) is not none
+    and words.check_against_clues(rule, 6, [Clue(1, 0, 1), Clue(1, 0, 0)]) is not none
+}
+
 fn main() -> u8 {
   (rule, row) = (ring_modulo(2), List.filled_by(6, at => Int(at == 0)))
   is_right = two_steps_are_a_jump(rule, row)
@@ -105,5 +114,6 @@ fn main() -> u8 {
     and trims_around_first_clue(rule, 6, [Clue(0, 0, 1), Clue(0, 0, 1)])
     and trims_around_first_clue(rule, 6, [])
     and strict_module_reads_answers(rule, row)
+    and claims_use_the_words(rule, row)
   if is_right { 0 } else { 1 }
 }
