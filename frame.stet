@@ -172,7 +172,7 @@ fn Frame.blank_for(self, lane: Int) -> List<Int> {
   claim if 0 <= lane < @lanes { @is_blank_for(result, lane) }
 
   last = @width + (lane - @width).floor_mod(@lanes)
-  var coordinates = List.filled_by(last + 1, at => Int(at == last))
+  var coordinates = stepping.lone_one(last + 1, last)
   equivalent = @coordinates(@row(coordinates))
   spec before = coordinates
   modular.add_multiple(edit coordinates[..@width], @mover.prime - 1, equivalent, @mover.prime)

@@ -4,6 +4,7 @@ import big
 import ./additive { Problem, Rule, check_width }
 import ./meaning { explains_puzzle, fault_of, is_width, makes_sense }
 import ./proofs/clues { probe_for }
+import ./stepping
 
 // Says that a cell has this value. The starting row is generation 0, and positions count from 0.
 pub data Clue { generation: big.Integer, position: Int, value: Int }
@@ -64,6 +65,6 @@ internal fn Puzzle.probe(self, generation: big.Nat, position: Int) -> List<Int> 
   proved require is_width(@width), 0 <= position < @width
   claim result == probe_for(self, generation.value(), position)
 
-  seed = List.filled_by(@width, at => Int(at == @width - 1 - position))
+  seed = stepping.lone_one(@width, @width - 1 - position)
   @rule.advance(seed, generation).reversed()
 }

@@ -8,8 +8,8 @@
 import big
 import ./additive { Rule }
 import ./meaning { after, are_remainders, cell }
-import ./proofs/patterns { Steps, lone_one, pattern_takes_steps, stamped }
-import ./proofs/rows
+import ./proofs/patterns { Steps, pattern_takes_steps, stamped }
+import ./proofs/rows { lone_one }
 import ./proofs/sums
 import ./stepping
 
@@ -18,13 +18,13 @@ pub fn jump(rule: Rule, row: [Int], generations: big.Nat) -> List<Int> {
   spec is_valid = are_remainders(row, rule.prime)
   claim if is_valid { result == after(rule, row, generations.value()) }
 
-  seed = List.filled_by(row.size, at => Int(at == 0))
+  seed = stepping.lone_one(row.size, 0)
   var current = copy row, pattern = stepping.step(rule, seed), left = copy generations
   spec var done = 0, stride = 1
   while not left.is_zero() {
     invariant done >= 0 and stride >= 1 and done + left.value() * stride == generations.value()
     invariant current.size == row.size and if is_valid { current == after(rule, row, done) }
-    invariant left.value() == 0 or pattern == after(rule, lone_one(row.size), stride)
+    invariant left.value() == 0 or pattern == after(rule, lone_one(row.size, 0), stride)
     decreases left.value()
 
     (higher, digit) = split_last_digit(left, rule.prime)
@@ -61,7 +61,7 @@ fn stamp_repeatedly(
   steps: ProofOnly<Steps>,
 ) -> List<Int> {
   proved require rule.ends == :wrapping, times >= 0, steps.count >= 0
-  proved require pattern == after(rule, lone_one(row.size), steps.count)
+  proved require pattern == after(rule, lone_one(row.size, 0), steps.count)
   spec is_valid = are_remainders(row, rule.prime)
   claim result.size == row.size and if is_valid { result == after(rule, row, steps.count * times) }
 
@@ -73,12 +73,12 @@ fn stamp_repeatedly(
       and stride >= 0
       and done + left * stride == steps.count * times
     invariant current.size == row.size and if is_valid { current == after(rule, row, done) }
-    invariant left == 0 or doubled == after(rule, lone_one(row.size), stride)
+    invariant left == 0 or doubled == after(rule, lone_one(row.size, 0), stride)
 
     proof {
       if is_valid { pattern_takes_steps(rule, current, stride) }
       rows.steps_add(rule, row, done, stride)
-      rows.steps_add(rule, lone_one(row.size), stride, stride)
+      rows.steps_add(rule, lone_one(row.size, 0), stride, stride)
     }
 
     if left % 2 == 1 { current = stamp(rule, doubled, current) }

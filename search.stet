@@ -14,6 +14,7 @@ import ./proofs/movers { is_mover }
 import ./proofs/progress { Question }
 import ./proofs/spans { Sides }
 import ./proofs/stairs { climb_with }
+import ./stepping
 
 // Stands for `length` rows: the first one, and the mover's next generations of it.
 pub data Chain { first: List<Int>, length: Size }
@@ -57,7 +58,7 @@ pub fn propose(rule: Rule, frame: Frame, target: [Int], generations: big.Nat) ->
       and images.size == lane
     invariant question.has_learned(both(reachable, vanishing).joined(), blanks, images)
 
-    seed = List.filled_by(lane + 1, at => Int(at == lane))
+    seed = stepping.lone_one(lane + 1, lane)
     image = frame.coordinates(rule.advance(frame.row(seed), generations))
     spec before = both(reachable, vanishing)
     spec pair = Sides { value: image, source: seed }

@@ -1,10 +1,18 @@
-// Single steps, for rows that are known to hold remainders.
+// Makes rows and takes single steps, for rows that are known to hold remainders.
 
 import ./additive { Rule }
 import ./meaning { after, are_remainders, cell, next, rem, weighted_sum }
 import ./modular
 import ./proofs/rows { mix }
 import ./proofs/sums
+
+// Returns a row of zeros, apart from a 1 at that place, counting from the start.
+pub fn lone_one(width: Int, place: Int) -> List<Int> {
+  proved require width >= 0
+  claim result == rows.lone_one(width, place)
+
+  List.filled_by(width, at => Int(at == place))
+}
 
 pub fn step(rule: Rule, row: [Int]) -> List<Int> {
   spec is_valid = are_remainders(row, rule.prime)

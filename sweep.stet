@@ -10,13 +10,13 @@ import ./frame { Frame }
 import ./meaning { after, blank, is_row }
 import ./modular
 import ./proofs/movers { is_mover }
-import ./proofs/rows { plus }
+import ./proofs/rows { lone_one, plus }
 import ./proofs/separating { picker }
 import ./proofs/sweeping
 import ./stepping
 
-// What becomes of the lone 1 that stands for this position.
-data Future { position: Int, row: List<Int> }
+// What becomes of a lone 1 at that place.
+data Future { place: Int, row: List<Int> }
 
 pub type Sweep {
   pub readonly rule: Rule,
@@ -29,8 +29,8 @@ pub type Sweep {
 }
   claim is_mover(@rule, @frame.mover)
   claim every future in @recent {
-    0 <= future.position < @width
-      and future.row == after(@rule, picker(@width, future.position), @generation.value())
+    0 <= future.place < @width
+      and future.row == after(@rule, lone_one(@width, future.place), @generation.value())
   }
 
 pub fn Sweep.new(rule: Rule, width: Size, generation: big.Nat) -> Sweep {
@@ -48,7 +48,8 @@ pub fn Sweep.probe(edit self, position: Int) -> List<Int> {
   claim before modular.not_really_prime(modulus) { modulus == old @rule.prime }
   claim result == after(@rule, picker(@width, position), @generation.value()).reversed()
 
-  row = @derive(position) else @rule.advance(@lone_one(position), @generation)
+  place = @width - 1 - position
+  row = @derive(place) else @rule.advance(stepping.lone_one(@width, place), @generation)
   probe = row.reversed()
 
   // Futures are only kept for as many cells as a step spreads over. For a generation that's near,
@@ -56,49 +57,40 @@ pub fn Sweep.probe(edit self, position: Int) -> List<Int> {
   spread = @frame.mover.weights.size
   if @generation.to_u64() is some(count) and count <= 2 * spread { return probe }
   if @recent.size == spread { _ = @recent.remove(0) }
-  @recent.push(Future { position, row })
+  @recent.push(Future { place, row })
   probe
 }
 
-// Returns the position's future, if the recent ones are enough to tell it.
-fn Sweep.derive(self, position: Int) -> List<Int>? {
+// Returns the future of a lone 1 at that place, if the recent ones are enough to tell it.
+fn Sweep.derive(self, place: Int) -> List<Int>? {
   spec steps = @generation.value()
-  proved require 0 <= position < @width
+  proved require 0 <= place < @width
   claim before modular.not_really_prime(modulus) { modulus == @rule.prime }
-  claim if result is some(row) { row == after(@rule, picker(@width, position), steps) }
+  claim if result is some(row) { row == after(@rule, lone_one(@width, place), steps) }
 
   (mover, prime) = (@frame.mover, @rule.prime)
   source = try @recent.get(@recent.size - @frame.lanes)
-  var start = stepping.step(mover, @lone_one(source.position))
+  var start = stepping.step(mover, stepping.lone_one(@width, source.place))
   var end = stepping.step(mover, source.row)
-  proof movers.moves_swap(@rule, mover, picker(@width, source.position), steps, 1)
+  proof movers.moves_swap(@rule, mover, lone_one(@width, source.place), steps, 1)
   for future in @recent {
     // Each pass clears a cell of the start, and takes that cell's share out of what it becomes.
     invariant is_row(start, @width, prime) and end == after(@rule, start, steps)
 
-    place = @width - 1 - future.position
-    factor = modular.negative(start[place], prime)
+    factor = modular.negative(start[future.place], prime)
     spec before = end
-    proof sweeping.cell_is_cleared(@rule, start, future.position, factor, steps)
+    proof sweeping.cell_is_cleared(@rule, start, future.place, factor, steps)
     modular.add_multiple(edit end, factor, future.row, prime)
     prove end == plus(before, factor, future.row, prime)
-    start[place] = 0
+    start[future.place] = 0
   }
 
-  weight = start[@width - 1 - position]
+  weight = start[place]
   if weight == 0 or start.count(cell => cell != 0) > 1 { return none }
   var row = List.filled(@width, 0)
   inverse = modular.quotient(1, weight, prime)
   modular.add_multiple(edit row, inverse, end, prime)
   prove row == plus(blank(@width), inverse, end, prime)
-  proof sweeping.last_cell_is_scaled(@rule, start, position, inverse, steps)
+  proof sweeping.last_cell_is_scaled(@rule, start, place, inverse, steps)
   row
-}
-
-// A probe is read backward, so a position's lone 1 is that far from the other end.
-fn Sweep.lone_one(self, position: Int) -> List<Int> {
-  proved require 0 <= position < @width
-  claim result == picker(@width, position)
-
-  List.filled_by(@width, at => Int(at == @width - 1 - position))
 }

@@ -18,7 +18,7 @@ test "in its own order, a sweep only has to jump once for each lane" (seed: u64)
   var sweep = Sweep.new(asked.rule, asked.width, generation)
   for turn in 0..asked.width {
     position = sweep.position_for(turn)
-    expect (sweep.derive(position) is none) == (turn < sweep.frame.lanes)
+    expect (sweep.derive(asked.width - 1 - position) is none) == (turn < sweep.frame.lanes)
     expect sweep.probe(position) == asked.probe(generation, position)
   }
 }

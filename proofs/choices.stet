@@ -3,7 +3,6 @@
 import ../additive { Rule }
 import ../meaning { after, are_remainders, blank, item_at, leads_to }
 import ../search { Chain }
-import ./lists
 import ./polynomials
 import ./rows { mix, plus }
 
@@ -171,7 +170,7 @@ pub proof fn direction_is_combination(directions: [List<Int>], at: Int, width: I
   require are_rows(directions, width, prime), 0 <= at < directions.size, prime >= 2
   claim is_combination(directions, directions[at], prime)
 
-  items = lists.unit(at) + blank(directions.size - at - 1)
+  items = rows.lone_one(directions.size, at)
   lone_choice(directions, items, at, width, prime)
 }
 

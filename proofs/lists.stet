@@ -2,7 +2,7 @@
 
 import ../meaning { are_remainders, is_prime_number, item_at, rem }
 import ./primality { ratio }
-import ./rows { plus }
+import ./rows { lone_one, plus }
 
 // The list's size without the zeros at its end.
 pub spec fn length(list: [Int]) -> Int {
@@ -79,13 +79,7 @@ pub spec fn negated(list: [Int], prime: Int) -> [Int] {
 }
 
 // A list that ends in a 1 at that position, after nothing but zeros.
-pub spec fn unit(at: Int) -> [Int] {
-  opaque
-
-  claim result.size == max(at + 1, 0) and every k in 0..result.size { result[k] == Int(k == at) }
-
-  range_list(0, at + 1).map(k => Int(k == at))
-}
+pub spec fn unit(at: Int) -> [Int] { lone_one(at + 1, at) }
 
 pub proof fn last_item_cancels(list: [Int], other: [Int], prime: Int) {
   spec size = length(list)

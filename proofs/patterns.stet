@@ -3,18 +3,11 @@
 import ../additive { Rule }
 import ../meaning { after, are_remainders, cell, rem }
 import ./pairing { pairing, steps_move_across }
+import ./rows { lone_one }
 import ./sums
 
 // A number of steps that may not fit in an Int.
 pub spec data Steps { count: Int }
-
-pub spec fn lone_one(width: Int) -> [Int] {
-  opaque
-
-  claim result.size == max(width, 0) and every at in 0..width { result[at] == Int(at == 0) }
-
-  range_list(0, width).map(at => Int(at == 0))
-}
 
 pub spec fn stamped(rule: Rule, pattern: [Int], row: [Int]) -> [Int] {
   opaque
@@ -30,7 +23,7 @@ pub spec fn stamped(rule: Rule, pattern: [Int], row: [Int]) -> [Int] {
 pub proof fn pattern_takes_steps(rule: Rule, row: [Int], steps: Int) {
   require rule.ends == :wrapping, are_remainders(row, rule.prime), steps >= 0
 
-  spec seed = lone_one(row.size)
+  spec seed = lone_one(row.size, 0)
   spec future = after(rule, row, steps)
   claim stamped(rule, after(rule, seed, steps), row) == future
 

@@ -4,6 +4,15 @@ import ../additive { Rule }
 import ../meaning { after, are_remainders, blank, cell, item_at, neighborhood_sum, next, rem }
 import ./sums
 
+// A row of zeros, apart from a 1 at that place.
+pub spec fn lone_one(width: Int, place: Int) -> [Int] {
+  opaque
+
+  claim result.size == max(width, 0) and every at in 0..width { result[at] == Int(at == place) }
+
+  range_list(0, width).map(at => Int(at == place))
+}
+
 // The first row plus `factor` times the second.
 pub spec fn plus(a: [Int], factor: Int, b: [Int], prime: Int) -> [Int] {
   opaque

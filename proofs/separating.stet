@@ -9,7 +9,7 @@ import ./choices { Numbers, are_rows, combination, is_basis, is_unreachable }
 import ./lists { length }
 import ./pairing { pairing }
 import ./primality { ratio }
-import ./rows { plus }
+import ./rows { lone_one, plus }
 import ./sums
 
 // The remainder that's left by weighing the row against the other, read backward.
@@ -50,14 +50,7 @@ proof fn weighing_adds(rule: Rule, a: [Int], x: [Int], factor: Int, y: [Int]) {
 }
 
 // The row that picks out cell `at` of whatever it's weighed against.
-pub spec fn picker(width: Int, at: Int) -> [Int] {
-  opaque
-
-  claim result.size == max(width, 0)
-    and every k in 0..width { result[k] == Int(k == width - 1 - at) }
-
-  range_list(0, width).map(k => Int(k == width - 1 - at))
-}
+pub spec fn picker(width: Int, at: Int) -> [Int] { lone_one(width, width - 1 - at) }
 
 pub proof fn picks_out(rule: Rule, row: [Int], at: Int, generations: Int) {
   require 0 <= at < row.size, are_remainders(row, rule.prime), generations >= 0

@@ -2,16 +2,13 @@
 
 import ../additive { Rule }
 import ../meaning { after, are_remainders, blank, rem }
-import ./rows { plus }
-import ./separating { picker }
+import ./rows { lone_one, plus }
 
-pub proof fn cell_is_cleared(rule: Rule, start: [Int], position: Int, factor: Int, steps: Int) {
-  spec place = start.size - 1 - position
-
-  require are_remainders(start, rule.prime), 0 <= position < start.size
+pub proof fn cell_is_cleared(rule: Rule, start: [Int], place: Int, factor: Int, steps: Int) {
+  require are_remainders(start, rule.prime), 0 <= place < start.size
   require start[place] + factor == 0 or start[place] + factor == rule.prime
 
-  spec lone = picker(start.size, position)
+  spec lone = lone_one(start.size, place)
   claim after(rule, start.with_item_at(place, 0), steps)
     == plus(after(rule, start, steps), factor, after(rule, lone, steps), rule.prime)
 
@@ -19,19 +16,11 @@ pub proof fn cell_is_cleared(rule: Rule, start: [Int], position: Int, factor: In
   rows.steps_are_additive(rule, start, factor, lone, steps)
 }
 
-pub proof fn last_cell_is_scaled(
-  rule: Rule,
-  start: [Int],
-  position: Int,
-  inverse: Int,
-  steps: Int,
-) {
-  spec place = start.size - 1 - position
-
-  require 0 <= position < start.size, rem(inverse * start[place], rule.prime) == 1
+pub proof fn last_cell_is_scaled(rule: Rule, start: [Int], place: Int, inverse: Int, steps: Int) {
+  require 0 <= place < start.size, rem(inverse * start[place], rule.prime) == 1
   require every at, cell in start { at == place or cell == 0 }
 
-  spec lone = picker(start.size, position)
+  spec lone = lone_one(start.size, place)
   spec zeros = blank(start.size)
   claim after(rule, lone, steps) == plus(zeros, inverse, after(rule, start, steps), rule.prime)
 
