@@ -7,6 +7,7 @@ import ./meaning {
   rise_below, shows_first,
 }
 import ./modular
+import ./probing
 import ./proofs/clues { explains, is_probe_for_clue, solution_for }
 import ./proofs/levers { picked }
 import ./proofs/lists { unit }
@@ -59,7 +60,7 @@ internal fn Deductions.add_next_clue(edit self) -> Check? {
 
   number = @recipes.size
   clue = @puzzle.clues[number]
-  probe = @puzzle.probe(clue.generation.magnitude, clue.position)
+  probe = probing.find_probe(@puzzle.rule, @basis.width, clue.generation.magnitude, clue.position)
   prove is_probe_for_clue(@puzzle, number, probe)
   recipe = @basis.add(probe)
   proof if recipe.size == @kept.size { clues.recipe_is_obeyed(old self, number, probe, recipe) }

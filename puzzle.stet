@@ -1,10 +1,8 @@
-// A puzzle's clues, and what each of them says about the starting row.
+// A puzzle's clues, and what it takes for them to make sense.
 
 import big
 import ./additive { Problem, Rule, check_width }
 import ./meaning { explains_puzzle, fault_of, is_width, makes_sense }
-import ./proofs/clues { probe_for }
-import ./stepping
 
 // Says that a cell has this value. The starting row is generation 0, and positions count from 0.
 pub data Clue { generation: big.Integer, position: Int, value: Int }
@@ -57,14 +55,4 @@ internal fn Puzzle.validate(self) fails Problem {
     if not (0 <= clue.position < @width) { fail :bad_clue(number, :position_outside_row) }
     if not (0 <= clue.value < @rule.prime) { fail :bad_clue(number, :value_not_a_remainder) }
   }
-}
-
-// Returns the weights that give a cell of that generation from the starting row. They're a row of
-// the jump's matrix, which is its own transpose once both of its axes are reversed.
-internal fn Puzzle.probe(self, generation: big.Nat, position: Int) -> List<Int> {
-  proved require is_width(@width), 0 <= position < @width
-  claim result == probe_for(self, generation.value(), position)
-
-  seed = stepping.lone_one(@width, @width - 1 - position)
-  @rule.advance(seed, generation).reversed()
 }

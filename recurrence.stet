@@ -68,7 +68,7 @@ fn learn(rule: Rule, row: [Int]) -> List<Int> {
 
     if unknown <= 0 { modular.not_really_prime(rule.prime) }
 
-    probe = probe_for(rest, nonzero, rule.prime, edit rng)
+    probe = random_probe(rest, nonzero, rule.prime, edit rng)
     terms = read_generations(rule, probe, rest, 2 * unknown)
     factor = polynomial.shortest_recurrence(terms, rule.prime)
     proof {
@@ -90,7 +90,7 @@ fn learn(rule: Rule, row: [Int]) -> List<Int> {
 }
 
 // Returns random weights that don't sum the row up as 0, so that no pass can learn nothing.
-fn probe_for(row: [Int], nonzero: Int, prime: Int, edit rng: random.Rng) -> List<Int> {
+fn random_probe(row: [Int], nonzero: Int, prime: Int, edit rng: random.Rng) -> List<Int> {
   proved require prime >= 2, are_remainders(row, prime), 0 <= nonzero < row.size, row[nonzero] != 0
   claim result.size == row.size
     and are_remainders(result, prime)

@@ -4,7 +4,7 @@ test "a probe always sees its row, though half of the random ones modulo 2 would
   var rng = random.new(seed)
   for row in model.every_row(3, 2) {
     nonzero = row.find(1) else continue
-    expect modular.dot(probe_for(row, nonzero, 2, edit rng), row, 2) == 1
+    expect modular.dot(random_probe(row, nonzero, 2, edit rng), row, 2) == 1
   }
 }
 

@@ -17,7 +17,7 @@ import ./proofs/levers { picked }
 import ./proofs/trimming
 import ./proofs/turns { is_in_turn }
 import ./puzzle { Puzzle }
-import ./sweep { Sweep }
+import ./probing { Sweep }
 
 pub type Verdict = solved(Solutions) | impossible(Check)
 

@@ -1,5 +1,6 @@
 // A clue's cell is a probe's reading of the starting row, and its recipe makes it from kept clues.
 
+import ../additive { Rule }
 import ../deductions { Deductions }
 import ../meaning {
   after, are_remainders, cell_of, given_values, is_row, is_start, item_at, makes_sense,
@@ -14,18 +15,21 @@ import ./pairing
 import ./probes
 import ./separating { picker }
 
-pub spec fn probe_for(puzzle: Puzzle, generation: Int, position: Int) -> [Int] {
+pub spec fn probe_of_cell(rule: Rule, width: Int, generation: Int, position: Int) -> [Int] {
   opaque
 
-  claim puzzle.width < 0 or is_start(puzzle, result)
+  claim width < 0 or is_row(result, width, rule.prime)
 
-  after(puzzle.rule, picker(puzzle.width, position), generation).reversed()
+  after(rule, picker(width, position), generation).reversed()
 }
 
 pub proof fn probe_reads_cell(puzzle: Puzzle, row: [Int], generation: Int, position: Int) {
   require is_start(puzzle, row), generation >= 0, 0 <= position < puzzle.width
-  claim reading(probe_for(puzzle, generation, position), row, puzzle.rule.prime)
-    == cell_of(puzzle, row, generation, position)
+  claim reading(
+    probe_of_cell(puzzle.rule, puzzle.width, generation, position),
+    row,
+    puzzle.rule.prime,
+  ) == cell_of(puzzle, row, generation, position)
 
   image = after(puzzle.rule, picker(puzzle.width, position), generation)
   separating.picks_out(puzzle.rule, row, position, generation)
@@ -37,7 +41,7 @@ pub spec fn is_probe_for_clue(puzzle: Puzzle, number: Int, probe: [Int]) -> Bool
   opaque
 
   puzzle.clues.get(number) is some(clue)
-    and probe == probe_for(puzzle, clue.generation.value(), clue.position)
+    and probe == probe_of_cell(puzzle.rule, puzzle.width, clue.generation.value(), clue.position)
 }
 
 proof fn probe_reads_clue(puzzle: Puzzle, number: Int, probe: [Int], row: [Int]) {

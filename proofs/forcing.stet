@@ -3,7 +3,7 @@
 import ../deductions { Deductions }
 import ../meaning { cell_of, is_forced, is_open, solves }
 import ./choices { Numbers }
-import ./clues { probe_for }
+import ./clues { probe_of_cell }
 import ./learning { reading }
 import ./levers { is_hidden, sees_nothing_new }
 import ./probes
@@ -21,7 +21,7 @@ pub proof fn cell_is_forced_or_open(
   require generation >= 0, 0 <= position < puzzle.width
 
   spec prime = puzzle.rule.prime
-  spec probe = probe_for(puzzle, generation, position)
+  spec probe = probe_of_cell(puzzle.rule, puzzle.width, generation, position)
   spec value = reading(probe, example, prime)
   claim if sees_nothing_new(known.basis, probe) {
     is_forced(puzzle, generation, position, value)

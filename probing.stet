@@ -1,23 +1,49 @@
-// Finds the probes for all the cells of one generation, with only a few jumps.
+// Finds a cell's *probe*, which is the weights that give that cell from the starting row.
 //
-// A cell's probe is the future of a lone 1, read backward (see `Puzzle.probe`). A step of the
-// rule's mover spreads a lone 1 over nearby cells, and that step can just as well come after the
-// jump. So once the futures of all but one of those cells are known, the last is what's left over.
+// A probe is a row of the jump's matrix, which is its own transpose once both of its axes are
+// reversed. So it's the *future* of a lone 1 at the cell's mirror image, read backward. Here a
+// `position` is always where the cell is, and a `place` is where a lone 1 is.
 
 import big
 import ./additive { Rule }
 import ./frame { Frame }
 import ./meaning { after, blank, is_row }
 import ./modular
+import ./proofs/clues { probe_of_cell }
 import ./proofs/movers { is_mover }
 import ./proofs/rows { lone_one, plus }
-import ./proofs/separating { picker }
 import ./proofs/sweeping
 import ./stepping
+
+// Returns one cell's probe, which takes a jump. For a whole generation, a Sweep is quicker.
+pub fn find_probe(rule: Rule, width: Size, generation: big.Nat, position: Int) -> List<Int> {
+  proved require 0 <= position < width
+  claim result == probe_of_cell(rule, width, generation.value(), position)
+
+  future_by_jump(rule, width, generation, mirrored(width, position)).reversed()
+}
+
+// Turns a cell's position into the place of its lone 1, and back.
+fn mirrored(width: Size, at: Int) -> Int {
+  proved require 0 <= at < width
+
+  width - 1 - at
+}
+
+fn future_by_jump(rule: Rule, width: Size, generation: big.Nat, place: Int) -> List<Int> {
+  claim result == after(rule, lone_one(width, place), generation.value())
+
+  rule.advance(stepping.lone_one(width, place), generation)
+}
 
 // What becomes of a lone 1 at that place.
 data Future { place: Int, row: List<Int> }
 
+// Finds the probes for all the cells of one generation, with only a few jumps.
+//
+// A step of the rule's mover spreads a lone 1 over nearby places, and that step can just as well
+// come after the jump. So once the futures of all but one of those places are known, the last is
+// what's left over.
 pub type Sweep {
   pub readonly rule: Rule,
   pub readonly width: Size,
@@ -42,14 +68,14 @@ pub fn Sweep.position_for(self, turn: Size) -> Int {
   if @frame.kind == :shift_left { turn } else { @width - 1 - turn }
 }
 
-// Returns the same weights as `Puzzle.probe`.
+// Returns the same weights as `find_probe`.
 pub fn Sweep.probe(edit self, position: Int) -> List<Int> {
   proved require 0 <= position < @width
   claim before modular.not_really_prime(modulus) { modulus == old @rule.prime }
-  claim result == after(@rule, picker(@width, position), @generation.value()).reversed()
+  claim result == probe_of_cell(@rule, @width, @generation.value(), position)
 
-  place = @width - 1 - position
-  row = @derive(place) else @rule.advance(stepping.lone_one(@width, place), @generation)
+  place = mirrored(@width, position)
+  row = @derive(place) else future_by_jump(@rule, @width, @generation, place)
   probe = row.reversed()
 
   // Futures are only kept for as many cells as a step spreads over. For a generation that's near,
