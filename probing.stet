@@ -48,28 +48,51 @@ pub type Sweep {
   pub readonly rule: Rule,
   pub readonly width: Size,
   pub readonly generation: big.Nat,
-  pub readonly frame: Frame,
+
+  // How many cells' probes are still to come.
+  pub readonly remaining: Size,
+  frame: Frame,
 
   // The last few futures that were found, oldest first.
   recent: List<Future>,
 }
-  claim is_mover(@rule, @frame.mover)
+  claim @remaining <= @width and is_mover(@rule, @frame.mover)
   claim every future in @recent {
     0 <= future.place < @width
       and future.row == after(@rule, lone_one(@width, future.place), @generation.value())
   }
 
 pub fn Sweep.new(rule: Rule, width: Size, generation: big.Nat) -> Sweep {
-  Sweep { rule, width, generation, frame: Frame.new(rule, width), recent: [] }
+  Sweep { rule, width, generation, remaining: width, frame: Frame.new(rule, width), recent: [] }
 }
 
-// Returns the position to ask about on this turn. Any other order would only take more jumps.
-pub fn Sweep.position_for(self, turn: Size) -> Int {
-  if @frame.kind == :shift_left { turn } else { @width - 1 - turn }
+// `next` hasn't yet given this position's probe.
+pub spec fn Sweep.still_owes(self, position: Int) -> Bool {
+  if @frame.kind == :shift_left { position >= @width - @remaining } else { position < @remaining }
+}
+
+// Returns another cell's position and its probe, or none once it has given them all.
+pub fn Sweep.next(edit self) -> (Int, List<Int>)? {
+  claim (result is none) == (old @remaining == 0) and @remaining == max(old @remaining - 1, 0)
+  claim if result is some((position, probe)) {
+    0 <= position < @width
+      and probe == probe_of_cell(@rule, @width, @generation.value(), position)
+      and every other in 0..@width {
+        @still_owes(other) == ((old self).still_owes(other) and other != position)
+      }
+  }
+
+  if @remaining == 0 { return none }
+
+  // The lone 1s go the way that the mover carries them. Any other order would only take more jumps.
+  place = if @frame.kind == :shift_left { @remaining - 1 } else { @width - @remaining }
+  @remaining -= 1
+  position = mirrored(@width, place)
+  (position, @probe(position))
 }
 
 // Returns the same weights as `find_probe`.
-pub fn Sweep.probe(edit self, position: Int) -> List<Int> {
+fn Sweep.probe(edit self, position: Int) -> List<Int> {
   proved require 0 <= position < @width
   claim before modular.not_really_prime(modulus) { modulus == old @rule.prime }
   claim result == probe_of_cell(@rule, @width, @generation.value(), position)
@@ -95,6 +118,9 @@ fn Sweep.derive(self, place: Int) -> List<Int>? {
   claim if result is some(row) { row == after(@rule, lone_one(@width, place), steps) }
 
   (mover, prime) = (@frame.mover, @rule.prime)
+
+  // A step of the mover carries a lone 1 `lanes` places ahead, and no further. So a step of the one
+  // from `lanes` turns ago covers this place, and otherwise only places whose futures are known.
   source = try @recent.get(@recent.size - @frame.lanes)
   var start = stepping.step(mover, stepping.lone_one(@width, source.place))
   var end = stepping.step(mover, source.row)

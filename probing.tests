@@ -21,15 +21,20 @@ test "a probe's weights are what each starting cell adds to its cell" (seed: u64
     == model.matrix(rule, width, generation).map(future => future[position])
 }
 
-test "in its own order, a sweep only has to jump once for each lane" (seed: u64) {
+test "a sweep gives each probe once, and only has to jump once for each lane" (seed: u64) {
   var rng = random.new(seed)
   generation = 20 + rng.below(100)
   var sweep = any_sweep(edit rng, generation)
+  var positions = List<Int>()
   for turn in 0..sweep.width {
-    position = sweep.position_for(turn)
-    expect (sweep.derive(mirrored(sweep.width, position)) is none) == (turn < sweep.frame.lanes)
-    expect sweep.probe(position) == sweep.probe_by_jump(position)
+    before = sweep
+    (position, probe) = sweep.next() else panic("the sweep ended early")
+    expect (before.derive(mirrored(sweep.width, position)) is none) == (turn < sweep.frame.lanes)
+    expect probe == sweep.probe_by_jump(position)
+    positions.push(position)
   }
+
+  expect sweep.next() is none and positions.sorted() == List.filled_by(sweep.width, at => at)
 }
 
 test "in any order, its probes are those that jumps give" (seed: u64) {

@@ -148,38 +148,29 @@ pub fn Solutions.forced_far(self, generation: big.Nat) -> List<Int?> {
   claim describes_generation(result, @puzzle(), generation.value())
 
   (rule, width) = (@known.puzzle.rule, @example.size)
-  var cells = List<Int?>.filled(width, none), probes = Sweep.new(rule, width, generation)
-  spec frame = probes.frame
-  for turn in 0..width {
-    invariant probes.rule == rule
-      and probes.width == width
-      and probes.generation == generation
-      and probes.frame == frame
-    invariant cells.size == width and every position in 0..width {
-      if probes.position_for(position) < turn {
-        describes_cell(cells[position], @puzzle(), generation.value(), position)
-      }
+  var cells = List<Int?>.filled(width, none), sweep = Sweep.new(rule, width, generation)
+  while sweep.next() is some((position, probe)) {
+    invariant sweep.rule == rule and sweep.width == width and sweep.generation == generation
+    invariant cells.size == width and every at in 0..width {
+      sweep.still_owes(at) or describes_cell(cells[at], @puzzle(), generation.value(), at)
     }
 
-    position = probes.position_for(turn)
-    cells[position] = @forced_cell(edit probes, position)
+    decreases sweep.remaining
+
+    proof forcing.cell_is_forced_or_open(@known, @example, generation.value(), position)
+    cells[position] = @forced_reading(probe)
+    prove describes_cell(cells[position], @puzzle(), generation.value(), position)
   }
 
   cells
 }
 
-fn Solutions.forced_cell(self, edit probes: Sweep, position: Int) -> Int? {
-  spec generation = old probes.generation.value()
-  proved require probes.rule == @puzzle().rule, 0 <= position < probes.width == @example.size
-  claim describes_cell(result, @puzzle(), generation, position)
+// Returns what the probe reads from every solution, or none if that differs between them.
+fn Solutions.forced_reading(self, probe: [Int]) -> Int? {
+  proved require is_row(probe, @known.basis.width, @known.basis.prime)
 
-  proof forcing.cell_is_forced_or_open(@known, @example, generation, position)
-  probe = probes.probe(position)
-  if @known.basis.determines(probe) {
-    modular.dot(probe, @example, @known.basis.prime)
-  } else {
-    none
-  }
+  if not @known.basis.determines(probe) { return none }
+  modular.dot(probe, @example, @known.basis.prime)
 }
 
 // Returns the numbers, rising, of each clue that could be removed alone without changing the
