@@ -9,6 +9,9 @@ pub module
 
 import big
 import ./ancestry
+import ./basis
+import ./check
+import ./deductions
 import ./meaning {
   after, are_remainders, blank, explains_puzzle, explains_trip, is_prime_number, is_width, leads_to,
   makes_sense, names_bad_number, next, passes_miller_rabin, rem,
@@ -21,8 +24,6 @@ import ./recurrence
 import ./ring
 import ./solving
 import ./stepping
-import ./deductions
-import ./basis
 
 // The widest row that a caller can ask for, so that a mistyped width doesn't use up their memory.
 const max_width = 1_000_000
@@ -37,7 +38,7 @@ pub type Deductions = deductions.Deductions
 pub type Ends = fixed | wrapping
 
 pub type Ancestry = ancestry.Ancestry
-pub type Check = ancestry.Check
+pub type Check = check.Check
 pub type Family = ancestry.Family
 
 pub type Clue = puzzle.Clue

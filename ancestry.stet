@@ -2,11 +2,9 @@
 
 import big
 import ./additive { Problem, Rule, check_remainders }
+import ./check { Check }
 import ./frame { Frame }
-import ./meaning {
-  after, are_remainders, blank, explains_list, is_prime_number, leads_to, needs_each_weighted_clue,
-  passes, points_at, refutes,
-}
+import ./meaning { after, are_remainders, blank, explains_list, is_prime_number, leads_to, passes }
 import ./modular
 import ./proofs/choices as choosing { combination, directions_of, is_basis, is_unreachable }
 import ./proofs/counting { digits_of }
@@ -14,7 +12,6 @@ import ./proofs/movers { is_mover }
 import ./proofs/pairing
 import ./proofs/rows { plus }
 import ./proofs/separating
-import ./puzzle { Puzzle }
 import ./search { Chain }
 import ./stepping
 
@@ -26,48 +23,6 @@ pub spec fn Ancestry.answers(self, rule: Rule, target: [Int], generations: Int) 
     :found(family) => family.is_for(rule, target, generations)
     :unreachable(check) => check.rules_out(rule, target, generations)
   }
-}
-
-// Shows that a target has no ancestor. A row passes if multiplying each cell by its weight and
-// adding them up leaves no remainder. Every row that can be reached does, and the target doesn't.
-// For clues that disagree, the row is a list of values, one for each clue.
-pub type Check { pub readonly weights: List<Int>, pub readonly prime: Int }
-  claim @prime >= 2 and are_remainders(@weights, @prime)
-
-internal fn Check.new(take weights: List<Int>, prime: Int) -> Check {
-  proved require prime >= 2, are_remainders(weights, prime)
-
-  Check { weights, prime }
-}
-
-pub fn Check.passes(self, row: [Int]) -> Bool fails Problem {
-  claim terminates
-  claim never panics
-  claim fails == (row.size != @weights.size or not are_remainders(row, @prime))
-  claim if fails problem { explains_list(problem, row, @weights.size, @prime) }
-  claim if succeeds { result == passes(row, @weights, @prime) }
-
-  if row.size != @weights.size { fail :wrong_size(@weights.size) }
-  check_remainders(row, @prime)
-  modular.dot(@weights, row, @prime) == 0
-}
-
-// The target fails, and whatever a starting row becomes in that many generations passes.
-pub spec fn Check.rules_out(self, rule: Rule, target: [Int], generations: Int) -> Bool {
-  @prime == rule.prime
-    and @weights.size == target.size
-    and not passes(target, @weights, @prime)
-    and every start: List<Int> {
-      if start.size == target.size { passes(after(rule, start, generations), @weights, @prime) }
-    }
-}
-
-// The check shows that the puzzle has no solution, and which of its clues are to blame.
-pub spec fn Check.settles(self, puzzle: Puzzle) -> Bool {
-  @prime == puzzle.rule.prime
-    and refutes(@weights, puzzle)
-    and (any mistake in 0..@weights.size { points_at(@weights, puzzle, mistake) })
-    and if is_prime_number(@prime) { needs_each_weighted_clue(@weights, puzzle) }
 }
 
 // All of the rows that become the target after exactly so many generations. There's at least one.
@@ -301,7 +256,7 @@ fn find_check(
           pairing.reachable_row_passes(rule, row, start, steps)
         }
 
-        return Check { weights, prime: rule.prime }
+        return Check.new(weights, rule.prime)
       }
 
       proof movers.moved_row_vanishes(rule, mover, row, steps, 1)

@@ -1,7 +1,7 @@
 // Goes through a puzzle's clues in order, and works out which ones follow from which.
 
-import ./ancestry { Check }
 import ./basis { Basis }
+import ./check { Check }
 import ./meaning {
   are_remainders, given_values, is_needed_among, is_prime_number, is_row, is_spare, makes_sense,
   rise_below, shows_first,

@@ -114,6 +114,15 @@ pub spec fn passes(row: [Int], weights: [Int], prime: Int) -> Bool {
   rem(weighted_sum(weights, at => item_at(row, at)), prime) == 0
 }
 
+// The target fails the check, and whatever a starting row becomes in that many generations passes.
+pub spec fn rules_out(weights: [Int], rule: Rule, target: [Int], generations: Int) -> Bool {
+  weights.size == target.size
+    and not passes(target, weights, rule.prime)
+    and every start: List<Int> {
+      if start.size == target.size { passes(after(rule, start, generations), weights, rule.prime) }
+    }
+}
+
 // A width that a caller may ask for. A row that the caller supplies can be wider.
 pub spec fn is_width(width: Int) -> Bool { 0 <= width <= 1_000_000 }
 
@@ -355,6 +364,13 @@ pub spec fn needs_each_weighted_clue(weights: [Int], puzzle: Puzzle) -> Bool {
   every number in 0..weights.size {
     weights[number] == 0 or agree_without(puzzle, weights, number)
   }
+}
+
+// The check refutes the puzzle, points at its first mistake, and blames no clue needlessly.
+pub spec fn settles(weights: [Int], puzzle: Puzzle) -> Bool {
+  refutes(weights, puzzle)
+    and (any mistake in 0..weights.size { points_at(weights, puzzle, mistake) })
+    and if is_prime_number(puzzle.rule.prime) { needs_each_weighted_clue(weights, puzzle) }
 }
 
 pub spec fn is_prime_number(n: Int) -> Bool {

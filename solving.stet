@@ -2,7 +2,8 @@
 
 import big
 import ./additive { Problem, check_remainders, to_generations }
-import ./ancestry { Check, choices_at }
+import ./ancestry { choices_at }
+import ./check { Check }
 import ./deductions { Deductions }
 import ./meaning {
   blank, describes_cell, describes_generation, explains_list, have_same_solutions, is_needed_among,
