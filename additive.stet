@@ -13,8 +13,8 @@ import ./basis
 import ./check
 import ./deductions
 import ./meaning {
-  after, are_remainders, blank, explains_puzzle, explains_trip, is_prime_number, is_width, leads_to,
-  makes_sense, names_bad_number, next, passes_miller_rabin, rem,
+  after, are_remainders, blank, explains_list, explains_puzzle, explains_trip, is_prime_number,
+  is_row, is_width, leads_to, makes_sense, names_bad_number, next, passes_miller_rabin, rem,
 }
 import ./modular
 import ./proofs/patterns { Steps }
@@ -235,6 +235,14 @@ internal fn to_generations(count: Int) -> big.Nat fails Problem {
 
 internal fn check_width(width: Int) fails Problem {
   if not (0 <= width <= max_width) { fail :not_a_width(width) }
+}
+
+internal fn check_list(numbers: [Int], size: Size, prime: Int) fails Problem {
+  claim fails == not is_row(numbers, size, prime)
+  claim if fails problem { explains_list(problem, numbers, size, prime) }
+
+  if numbers.size != size { fail :wrong_size(size) }
+  check_remainders(numbers, prime)
 }
 
 internal fn check_remainders(numbers: [Int], prime: Int) fails Problem {

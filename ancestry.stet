@@ -1,13 +1,17 @@
 // The answers about earlier rows. Each is made from what the search proposes, after a check of it.
 
 import big
-import ./additive { Problem, Rule, check_remainders }
+import ./additive { Problem, Rule, check_list }
 import ./check { Check }
 import ./frame { Frame }
-import ./meaning { after, are_remainders, blank, explains_list, is_prime_number, leads_to, passes }
+import ./meaning {
+  after, are_remainders, blank, explains_list, is_prime_number, leads_to, lists_each_once, passes,
+}
 import ./modular
+import ./numbering
 import ./proofs/choices as choosing { combination, directions_of, is_basis, is_unreachable }
-import ./proofs/counting { digits_of }
+import ./proofs/counting
+import ./proofs/digits { digits_of }
 import ./proofs/movers { is_mover }
 import ./proofs/pairing
 import ./proofs/rows { plus }
@@ -63,15 +67,7 @@ pub spec fn Family.is_ancestor(self, row: [Int]) -> Bool {
 
 // The indexes below `count` give ancestors, all different, and there's no other ancestor.
 pub spec fn Family.lists_each_row_once(self, count: Int) -> Bool {
-  (every index in 0..count {
-    @is_ancestor(@row_at(index))
-      and every earlier in 0..index { @row_at(earlier) != @row_at(index) }
-  })
-    and every row: List<Int> {
-      if @is_ancestor(row) {
-        any index in 0..count { @row_at(index) == row }
-      }
-    }
+  lists_each_once(count, index => @row_at(index), row => @is_ancestor(row))
 }
 
 // What `get` returns, for an index of any size.
@@ -111,9 +107,8 @@ pub fn Family.count(self) -> big.Nat {
   claim if is_prime_number(@rule.prime) { @lists_each_row_once(result.value()) }
   claim result.value() == @rule.prime.power(@directions().size)
 
-  proof counting.powers_agree(@rule.prime, @directions().size)
   proof if is_prime_number(@rule.prime) { counting.count_is_exact(self) }
-  big.Nat.from_u64(u64(@rule.prime)).pow(@freedom())
+  numbering.count(@rule.prime, @freedom())
 }
 
 // Returns the row for a list of `freedom()` remainders. Each list gives a different row, so random
@@ -129,8 +124,7 @@ pub fn Family.pick(self, choices: [Int]) -> List<Int> fails Problem {
   claim if succeeds { leads_to(@rule, result, @generations.value(), @target) }
   claim if succeeds { result == @row_for(choices) }
 
-  if choices.size != @freedom() { fail :wrong_size(@freedom()) }
-  check_remainders(choices, @rule.prime)
+  check_list(choices, @freedom(), @rule.prime)
   @member(choices)
 }
 
@@ -142,30 +136,7 @@ pub fn Family.get(self, index: Int) -> List<Int>? {
   claim if result is some(row) { leads_to(@rule, row, @generations.value(), @target) }
   claim if result is some(row) { row == @row_at(index) }
 
-  @member(try choices_at(index, @rule.prime, @freedom()))
-}
-
-// Returns the list of choices that has this index, or none if there aren't that many lists.
-internal fn choices_at(index: Int, prime: Int, freedom: Size) -> List<Int>? {
-  proved require prime >= 2
-  claim (result is not none) == (0 <= index < prime.power(freedom))
-  claim if result is some(choices) { choices == digits_of(index, prime, freedom) }
-
-  if index < 0 { return none }
-  var digits = List<Int>(), left = index
-  for place in 0..freedom {
-    spec scale = prime.power(place)
-
-    invariant left >= 0 and left * scale <= index < (left + 1) * scale
-
-    // The digits so far, and then those of what's left, are the index's.
-    invariant digits + digits_of(left, prime, freedom - place) == digits_of(index, prime, freedom)
-
-    digits.push(left % prime)
-    left /= prime
-  }
-
-  if left == 0 { digits } else { none }
+  @member(try numbering.choices_at(index, @rule.prime, @freedom()))
 }
 
 fn Family.member(self, choices: [Int]) -> List<Int> {

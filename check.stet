@@ -1,6 +1,6 @@
 // The evidence that a question has no answer, which ancestors and puzzles both give.
 
-import ./additive { Problem, Rule, check_remainders }
+import ./additive { Problem, Rule, check_list }
 import ./meaning { are_remainders, explains_list, passes, rules_out, settles }
 import ./puzzle { Puzzle }
 import ./modular
@@ -24,8 +24,7 @@ pub fn Check.passes(self, row: [Int]) -> Bool fails Problem {
   claim if fails problem { explains_list(problem, row, @weights.size, @prime) }
   claim if succeeds { result == passes(row, @weights, @prime) }
 
-  if row.size != @weights.size { fail :wrong_size(@weights.size) }
-  check_remainders(row, @prime)
+  check_list(row, @weights.size, @prime)
   modular.dot(@weights, row, @prime) == 0
 }
 

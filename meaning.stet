@@ -110,6 +110,22 @@ pub spec fn leads_to(rule: Rule, row: [Int], generations: Int, target: [Int]) ->
   are_remainders(row, rule.prime) and after(rule, row, generations) == target
 }
 
+// The indexes below `count` give rows that are wanted, all different, and no other row is wanted.
+pub spec fn lists_each_once(
+  count: Int,
+  row_at: fn(Int) -> [Int],
+  is_wanted: fn([Int]) -> Bool,
+) -> Bool {
+  (every index in 0..count {
+    is_wanted(row_at(index)) and every earlier in 0..index { row_at(earlier) != row_at(index) }
+  })
+    and every row: List<Int> {
+      if is_wanted(row) {
+        any index in 0..count { row_at(index) == row }
+      }
+    }
+}
+
 pub spec fn passes(row: [Int], weights: [Int], prime: Int) -> Bool {
   rem(weighted_sum(weights, at => item_at(row, at)), prime) == 0
 }

@@ -1,19 +1,20 @@
 // The answers about a puzzle.
 
 import big
-import ./additive { Problem, check_remainders, to_generations }
-import ./ancestry { choices_at }
+import ./additive { Problem, check_list, to_generations }
 import ./check { Check }
 import ./deductions { Deductions }
 import ./meaning {
   blank, describes_cell, describes_generation, explains_list, have_same_solutions, is_needed_among,
-  is_prime_number, is_row, is_spare, is_trimmed_avoiding, is_trimmed_list, makes_sense, rise_below,
-  solves,
+  is_prime_number, is_row, is_spare, is_trimmed_avoiding, is_trimmed_list, lists_each_once,
+  makes_sense, rise_below, solves,
 }
 import ./modular
+import ./numbering
 import ./proofs/clues { solution_for }
-import ./proofs/counting { digits_of }
+import ./proofs/digits { digits_of }
 import ./proofs/forcing
+import ./proofs/indexing
 import ./proofs/levers { picked }
 import ./proofs/trimming
 import ./proofs/turns { is_in_turn }
@@ -56,15 +57,7 @@ pub spec fn Solutions.is_solution(self, row: [Int]) -> Bool { solves(@known.puzz
 
 // The indexes below `count` give solutions, all different, and there's no other solution.
 pub spec fn Solutions.lists_each_row_once(self, count: Int) -> Bool {
-  (every index in 0..count {
-    @is_solution(@row_at(index))
-      and every earlier in 0..index { @row_at(earlier) != @row_at(index) }
-  })
-    and every row: List<Int> {
-      if @is_solution(row) {
-        any index in 0..count { @row_at(index) == row }
-      }
-    }
+  lists_each_once(count, index => @row_at(index), row => @is_solution(row))
 }
 
 // What `get` returns, for an index of any size.
@@ -91,9 +84,8 @@ pub fn Solutions.count(self) -> big.Nat {
   claim @lists_each_row_once(result.value())
   claim result.value() == @known.basis.prime.power(@freedom())
 
-  proof counting.powers_agree(@known.basis.prime, @freedom())
-  proof counting.solutions_are_counted(self)
-  big.Nat.from_u64(u64(@known.basis.prime)).pow(@freedom())
+  proof indexing.solutions_are_counted(self)
+  numbering.count(@known.basis.prime, @freedom())
 }
 
 // Returns the row for a list of `freedom()` remainders. Each list gives a different row, so random
@@ -112,8 +104,7 @@ pub fn Solutions.pick(self, choices: [Int]) -> List<Int> fails Problem {
       and picked(result, @known.basis.free) == choices
   }
 
-  if choices.size != @freedom() { fail :wrong_size(@freedom()) }
-  check_remainders(choices, @known.basis.prime)
+  check_list(choices, @freedom(), @known.basis.prime)
   @known.solution(choices)
 }
 
@@ -125,7 +116,7 @@ pub fn Solutions.get(self, index: Int) -> List<Int>? {
   claim if result is some(row) { @is_solution(row) and row == @row_at(index) }
   claim if index == 0 { result == @example }
 
-  @known.solution(try choices_at(index, @known.basis.prime, @freedom()))
+  @known.solution(try numbering.choices_at(index, @known.basis.prime, @freedom()))
 }
 
 // Returns, for each cell of that generation, the value that every solution has there, or none if

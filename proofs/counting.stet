@@ -1,50 +1,10 @@
 // Each index below a family's count gives its own list of choices, and so its own ancestor.
-// The same goes for a puzzle's solutions.
 
-import big
 import ../ancestry { Family }
-import ../meaning { are_remainders, is_prime_number }
-import ../solving { Solutions }
+import ../meaning { is_prime_number }
 import ./choices { Numbers, are_choices, combination }
-import ./clues
-import ./levers { picked }
+import ./digits { digits_give_number_back, digits_of, number_gives_digits_back }
 import ./rows { plus }
-
-// The number's lowest digits, from the lowest up.
-pub spec fn digits_of(number: Int, base: Int, count: Int) -> [Int] {
-  require base >= 2, number >= 0
-  decreases count
-  claim result.size == max(count, 0) and are_remainders(result, base)
-  claim if number == 0 {
-    every digit in result { digit == 0 }
-  }
-
-  if count <= 0 { [] } else { [number % base] + digits_of(number / base, base, count - 1) }
-}
-
-spec fn number_of(digits: [Int], base: Int) -> Int {
-  decreases digits.size
-
-  if digits.size == 0 { 0 } else { digits[0] + base * number_of(digits[1..], base) }
-}
-
-proof fn digits_give_number_back(number: Int, base: Int, count: Int) {
-  require base >= 2, count >= 0, 0 <= number < base.power(count)
-  decreases count
-  claim number_of(digits_of(number, base, count), base) == number
-
-  if count > 0 { digits_give_number_back(number / base, base, count - 1) }
-}
-
-proof fn number_gives_digits_back(digits: [Int], base: Int) {
-  require base >= 2, are_remainders(digits, base)
-  decreases digits.size
-
-  spec number = number_of(digits, base)
-  claim 0 <= number < base.power(digits.size) and digits_of(number, base, digits.size) == digits
-
-  if digits.size > 0 { number_gives_digits_back(digits[1..], base) }
-}
 
 proof fn chosen_row_is_ancestor(family: Family, chosen: [Int]) {
   claim family.is_ancestor(family.row_for(chosen))
@@ -132,39 +92,4 @@ pub proof fn count_is_exact(family: Family) {
   } by {
     ancestor_has_an_index(family, row)
   }
-}
-
-pub proof fn solutions_are_counted(solutions: Solutions) {
-  spec known = solutions.deductions()
-  spec prime = known.basis.prime
-  spec freedom = known.basis.free.size
-  spec count = prime.power(freedom)
-  claim solutions.lists_each_row_once(count)
-
-  // A solution's free cells are the digits of its index.
-  prove every index in 0..count {
-    solutions.is_solution(solutions.row_at(index))
-      and number_of(picked(solutions.row_at(index), known.basis.free), prime) == index
-  } by {
-    clues.chosen_row_shows_clues(known, digits_of(index, prime, freedom))
-    digits_give_number_back(index, prime, freedom)
-  }
-
-  prove every row: List<Int> {
-    if solutions.is_solution(row) {
-      any index in 0..count { solutions.row_at(index) == row }
-    }
-  } by {
-    digits = picked(row, known.basis.free)
-    clues.free_cells_choose_solution(known, row)
-    number_gives_digits_back(digits, prime)
-  }
-}
-
-pub proof fn powers_agree(base: Int, exponent: Int) {
-  require exponent >= 0
-  decreases exponent
-  claim big.power(base, exponent) == base.power(exponent)
-
-  if exponent > 0 { powers_agree(base, exponent - 1) }
 }
