@@ -254,6 +254,6 @@ Neither of these checks can fail for a prime, and that's proved. They panic if t
 - That a program which imports the package passes `stet prove`. It proves again the claims that it relies on, which takes about 20 s the first time. test/importers.sh tries the examples above, and a program that makes every call.
 - That `must not panic` accepts the calls that never panic, by the same script.
 - That the same call gives the same rows in the same order, and that `get(0)` is a family's example.
-- That meaning.stet says what the spec means. The tests compare the calls with a separate model, by trying every row at small widths, and by Gaussian elimination at up to 40 cells, for rules that reach up to 20 cells each way. test/wide.stet compares counts with a formula at up to 1,535 cells, and jumps a million. Puzzles are compared with trying every row at up to 6 cells, and with the ranks of matrices at up to 12.
-- That a puzzle of 200 cells and 400 distant clues takes under 10 s in a built program, with one trimming that avoids giveaways, by test/large_puzzles.sh.
+- That meaning.stet says what the spec means. The tests compare the calls with a separate model, by trying every row at small widths, and by Gaussian elimination at up to 40 cells, for rules that reach up to 20 cells each way. test/wide_rows.stet compares counts with a formula at up to 1,535 cells, and jumps a million. Puzzles are compared with trying every row at up to 6 cells, and with the ranks of matrices at up to 12.
+- That a puzzle of 200 cells and 400 distant clues takes under 10 s in a built program, with one trimming that avoids giveaways, by test/timed.sh.
 - That `forced` takes under 10 s for three weights, at 1,000 cells with 1,000 clues and generation 10^18, and at 10,000 cells with 10 clues and generation 1,000, by the same script.

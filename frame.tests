@@ -1,4 +1,5 @@
 import random
+import ./tests/helpers { any_row }
 import ./tests/model
 
 test "a rule needs more than one lane only between fixed ends, with neighbors on both sides" {
@@ -12,7 +13,7 @@ test "a rule needs more than one lane only between fixed ends, with neighbors on
 test "coordinates stand for their row, and slide when the mover steps" (seed: u64) {
   var rng = random.new(seed)
   rule = model.any_rule(edit rng)
-  row = model.any_row(edit rng, rng.below(14), rule.prime)
+  row = any_row(edit rng, rng.below(14), rule.prime)
   frame = Frame.new(rule, row.size)
   coordinates = frame.coordinates(row)
   expect frame.row(coordinates) == row

@@ -1,4 +1,5 @@
 import random
+import ./tests/helpers { any_row }
 
 test product {
   [1, 1], [1, 1], 2    => [1, 0, 1]
@@ -21,8 +22,8 @@ test shortest_recurrence {
 test "a recurrence is found from twice as many terms as it looks back" (seed: u64) {
   var rng = random.new(seed)
   (prime, order) = ([2, 3, 101][rng.below(3)], rng.below(9))
-  weights = List.filled_by(order, _ => rng.below(prime))
-  var terms = List.filled_by(order, _ => rng.below(prime))
+  weights = any_row(edit rng, order, prime)
+  var terms = any_row(edit rng, order, prime)
   for at in 0..40 { terms.push(modular.dot(weights, terms[at..], prime)) }
 
   found = shortest_recurrence(terms[..2 * order], prime)

@@ -1,3 +1,4 @@
+import ./tests/helpers { any_row }
 import ./tests/model
 
 test "a probe always sees its row, though half of the random ones modulo 2 wouldn't" (seed: u64) {
@@ -11,7 +12,7 @@ test "a probe always sees its row, though half of the random ones modulo 2 would
 test "the recurrence that's learned is as long as the generations are independent" (seed: u64) {
   var rng = random.new(seed)
   rule = model.any_rule(edit rng)
-  row = model.any_row(edit rng, rng.below(14), rule.prime)
+  row = any_row(edit rng, rng.below(14), rule.prime)
   generations = List.filled_by(row.size + 1, count => model.steps(rule, row, count))
   expect learn(rule, row).size == model.rank(generations, rule.prime) + 1
 }

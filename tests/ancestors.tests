@@ -1,12 +1,8 @@
 import additive { Ends, Family, Rule }
 import big
 import random
+import ./helpers { any_row, family_of, googol }
 import ./model
-
-fn family_of(rule: Rule, target: [Int], generations: Int) -> Family {
-  :found(family) = rule.ancestors(target, generations) else panic("there should be an ancestor")
-  family
-}
 
 // Compares the answer for every target with what trying every starting row gives.
 fn compare_with_trying_all(rule: Rule, width: Int, generations: Int) {
@@ -45,12 +41,12 @@ test "so do small rules modulo 3" {
 fn compare_family_with_elimination(rule: Rule, width: Int, edit rng: random.Rng) {
   generations = rng.below([4, 30, Int.max_value()][rng.below(3)])
   matrix = model.matrix(rule, width, generations)
-  target = model.combine(matrix, model.any_row(edit rng, width, rule.prime), rule.prime)
+  target = model.combine(matrix, any_row(edit rng, width, rule.prime), rule.prime)
 
   family = family_of(rule, target, generations)
   freedom = family.freedom()
   expect freedom == width - model.rank(matrix, rule.prime)
-  picked = family.pick(model.any_row(edit rng, freedom, rule.prime))
+  picked = family.pick(any_row(edit rng, freedom, rule.prime))
   expect [family.example, picked].all(row => model.combine(matrix, row, rule.prime) == target)
 
   // Each choice moves the row in a new direction, so no two lists of choices give the same row.
@@ -65,7 +61,7 @@ fn compare_family_with_elimination(rule: Rule, width: Int, edit rng: random.Rng)
 fn compare_check_with_elimination(rule: Rule, width: Int, edit rng: random.Rng) {
   generations = rng.below([4, 30, Int.max_value()][rng.below(3)])
   matrix = model.matrix(rule, width, generations)
-  target = model.any_row(edit rng, width, rule.prime)
+  target = any_row(edit rng, width, rule.prime)
   is_reachable = model.rank(matrix + [target], rule.prime) == model.rank(matrix, rule.prime)
 
   match rule.ancestors(target, generations) {
@@ -107,7 +103,7 @@ test "rules that reach far have exactly the ancestors that trying every row find
 test "asking again gives the same rows, and the first is the example" (seed: u64) {
   var rng = random.new(seed)
   rule = model.any_rule(edit rng)
-  target = rule.jump(model.any_row(edit rng, rng.below(14), rule.prime), 100)
+  target = rule.jump(any_row(edit rng, rng.below(14), rule.prime), 100)
   (family, again) = (family_of(rule, target, 100), family_of(rule, target, 100))
   expect family.get(0) == family.example
   for index in 0..10 { expect family.get(index) == again.get(index) }
@@ -139,14 +135,12 @@ test "a count can be too large for an Int" {
 }
 
 test "ancestors can be further back than an Int reaches" {
-  googol = big.Nat.from_u64(10).pow(100)
-  answer = Rule.new([1, 0, 0], 11, :wrapping).ancestors_far([4, 5, 6, 7, 1, 2, 3], googol)
+  answer = Rule.new([1, 0, 0], 11, :wrapping).ancestors_far([4, 5, 6, 7, 1, 2, 3], googol())
   expect answer is :found(family) and family.example == [1, 2, 3, 4, 5, 6, 7]
 }
 
 test "the empty row is its own only ancestor, however far back" {
-  googol = big.Nat.from_u64(10).pow(100)
-  answer = Rule.new([1, 1, 1], 3, each(Ends.all)).ancestors_far([], googol)
+  answer = Rule.new([1, 1, 1], 3, each(Ends.all)).ancestors_far([], googol())
   expect answer is :found(family) and family.count().decimal() == "1" and family.example == []
 }
 

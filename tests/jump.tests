@@ -1,12 +1,13 @@
 import additive { Ends, Rule }
 import big
 import random
+import ./helpers { any_row, googol }
 import ./model
 
 test "a jump equals the same number of single steps" (seed: u64) {
   var rng = random.new(seed)
   rule = model.any_rule(edit rng)
-  row = model.any_row(edit rng, rng.below(9), rule.prime)
+  row = any_row(edit rng, rng.below(9), rule.prime)
   var stepped = copy row
   for generations in 0..50 {
     expect rule.jump(row, generations) == stepped
@@ -17,7 +18,7 @@ test "a jump equals the same number of single steps" (seed: u64) {
 test "so does a jump by a rule that reaches far" (seed: u64) {
   var rng = random.new(seed)
   rule = model.any_wide_rule(edit rng)
-  row = model.any_row(edit rng, rng.below(25), rule.prime)
+  row = any_row(edit rng, rng.below(25), rule.prime)
   generations = rng.below(200)
   expect rule.jump(row, generations) == model.steps(rule, row, generations)
 }
@@ -25,7 +26,7 @@ test "so does a jump by a rule that reaches far" (seed: u64) {
 test "a distant jump equals a power of the rule's matrix" (seed: u64) {
   var rng = random.new(seed)
   rule = model.any_rule(edit rng)
-  row = model.any_row(edit rng, rng.below(14), rule.prime)
+  row = any_row(edit rng, rng.below(14), rule.prime)
   generations = Int.max_value() - rng.below(Int.max_value())
   matrix = model.matrix(rule, row.size, generations)
   expect rule.jump(row, generations) == model.combine(matrix, row, rule.prime)
@@ -39,15 +40,14 @@ test "row 10^18 of Pascal's triangle begins with the right remainders" {
 
 test "a jump can be too long for an Int" {
   // This rule turns the ring one place to the right, and 10^100 leaves 4 when it's divided by 7.
-  googol = big.Nat.from_u64(10).pow(100)
   rule = Rule.new([1, 0, 0], 11, :wrapping)
-  expect rule.jump_far([1, 2, 3, 4, 5, 6, 7], googol) == [4, 5, 6, 7, 1, 2, 3]
+  expect rule.jump_far([1, 2, 3, 4, 5, 6, 7], googol()) == [4, 5, 6, 7, 1, 2, 3]
 }
 
 test "two jumps of 10^30 equal one of twice that" (seed: u64) {
   var rng = random.new(seed)
   rule = model.any_rule(edit rng)
-  row = model.any_row(edit rng, rng.below(14), rule.prime)
+  row = any_row(edit rng, rng.below(14), rule.prime)
   far = big.Nat.from_u64(10).pow(30)
   expect rule.jump_far(rule.jump_far(row, far), far) == rule.jump_far(row, far.add(far))
 }

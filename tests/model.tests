@@ -1,4 +1,4 @@
-// A slow and obvious version of the spec, and the inputs that the tests share. It reads a rule's
+// A slow and obvious version of the spec, and the rules that the tests share. It reads a rule's
 // fields, and calls nothing else of the package's but `Rule.new`.
 
 import additive { Ends, Rule }
@@ -90,8 +90,4 @@ pub fn any_wide_rule(edit rng: random.Rng) -> Rule {
 // Returns the rule that adds up the two cells that are `reach` places away.
 pub fn two_neighbors(reach: Int, prime: Int, ends: Ends) -> Rule {
   Rule.new(List.filled_by(2 * reach + 1, at => Int(at == 0 or at == 2 * reach)), prime, ends)
-}
-
-pub fn any_row(edit rng: random.Rng, width: Int, prime: Int) -> List<Int> {
-  List.filled_by(width, _ => rng.below(prime))
 }

@@ -1,20 +1,11 @@
 // Puzzles whose answers were given by the owner, and the edges of each call.
 
-import additive { Check, Clue, Ends, NotAClue, Rule, Solutions }
+import additive { Clue, Ends, NotAClue, Rule, Solutions }
 import big
+import ./helpers { googol, refuted, solved }
 
 fn clues(triples: [(Int, Int, Int)]) -> List<Clue> {
   triples.map(((generation, position, value)) => Clue(generation, position, value))
-}
-
-fn solved(rule: Rule, width: Int, given: [Clue]) -> Solutions {
-  :solved(solutions) = rule.solve(width, given) else panic("there should be a solution")
-  solutions
-}
-
-fn refuted(rule: Rule, width: Int, given: [Clue]) -> Check {
-  :impossible(check) = rule.solve(width, given) else panic("there should be no solution")
-  check
 }
 
 fn sorted_rows(solutions: Solutions) -> List<List<Int>> {
@@ -91,17 +82,16 @@ test "a whole row as clues gives that row's ancestors" {
 }
 
 test "clues can be as distant as any jump" {
-  googol = big.Nat.from_u64(10).pow(100)
   given = [
-    Clue.far(googol, 0, 4),
-    Clue.far(googol.add(big.Nat.from_u64(1)), 3, 0),
+    Clue.far(googol(), 0, 4),
+    Clue.far(googol().add(big.Nat.from_u64(1)), 3, 0),
     Clue(1_000_000_000_000_000_007, 2, 1),
     Clue(0, 1, 3),
     Clue(5, 4, 6),
   ]
   solutions = solved(Rule.new([2, 1, 0], 7, :wrapping), 5, given)
   expect sorted_rows(solutions) == [[1, 3, 0, 0, 3]]
-  expect solutions.forced_far(googol) == [4, 5, 0, 0, 5]
+  expect solutions.forced_far(googol()) == [4, 5, 0, 0, 5]
 }
 
 test "solutions keep their order" {
@@ -113,7 +103,7 @@ test "solutions keep their order" {
 }
 
 test "a one-sided rule and its mirror image force cells at opposite ends" {
-  distant = big.Nat.from_u64(10).pow(100).add(big.Nat.from_u64(3))
+  distant = googol().add(big.Nat.from_u64(3))
   right = solved(Rule.new([0, 2, 1], 5, :fixed), 5, clues([(0, 4, 1), (0, 3, 2), (1, 2, 3)]))
   expect right.forced(30) == [none, none, 2, 3, 4]
   expect right.forced_far(distant) == [none, none, 4, 3, 3]
@@ -220,15 +210,14 @@ test "giveaways are avoided on a ring" {
 }
 
 test "distant clues can take the place of giveaways" {
-  googol = big.Nat.from_u64(10).pow(100)
   given = [
-    Clue.far(googol, 0, 4),
-    Clue.far(googol.add(big.Nat.from_u64(1)), 3, 0),
+    Clue.far(googol(), 0, 4),
+    Clue.far(googol().add(big.Nat.from_u64(1)), 3, 0),
     Clue(1_000_000_000_000_000_007, 2, 1),
     Clue(0, 1, 3),
     Clue(5, 4, 6),
-    Clue.far(googol, 1, 5),
-    Clue.far(googol, 4, 5),
+    Clue.far(googol(), 1, 5),
+    Clue.far(googol(), 4, 5),
   ]
   solutions = solved(Rule.new([2, 1, 0], 7, :wrapping), 5, given)
   expect solutions.trimmed_avoiding([3]) == [0, 1, 2, 4, 5]

@@ -4,13 +4,14 @@
 import additive { Check, Clue, Ends, Rule, Solutions }
 import big
 import random
+import ./helpers { any_row, solved }
 import ./model
 
 data Sample { rule: Rule, width: Int, clues: List<Clue> }
 
 // The clues come from a real pattern, and in half of the samples some are then given any value.
 fn any_sample(edit rng: random.Rng, rule: Rule, width: Int, generations: [Int]) -> Sample {
-  (start, is_damaged) = (model.any_row(edit rng, width, rule.prime), rng.below(2) == 0)
+  (start, is_damaged) = (any_row(edit rng, width, rule.prime), rng.below(2) == 0)
   rows =
     generations.map(count => model.combine(model.matrix(rule, width, count), start, rule.prime))
   clues = List.filled_by(rng.below(2 * width + 2), _ => {
@@ -68,7 +69,7 @@ fn Sample.compare_solutions_with_trying_all(self, solutions: Solutions) {
   picked = model.every_row(solutions.freedom(), @rule.prime).map(list => solutions.pick(list))
   expect picked.sorted() == expected.sorted()
 
-  :solved(again) = @rule.solve(@width, @clues) else panic("the verdict changed")
+  again = solved(@rule, @width, @clues)
   for index, row in offered { expect again.get(index) == row }
 
   for generation in 0..=5 {
@@ -128,7 +129,7 @@ test "a small puzzle's answers are those of trying every row" (seed: u64) {
   set_time_limit(120s)
   var rng = random.new(seed)
   (prime, max_width) = [(2, 6), (3, 4), (5, 3)][rng.below(3)]
-  weights = model.any_row(edit rng, [1, 3, 3, 5][rng.below(4)], prime)
+  weights = any_row(edit rng, [1, 3, 3, 5][rng.below(4)], prime)
   (rule, width) = (Rule.new(weights, prime, Ends.all[rng.below(2)]), 1 + rng.below(max_width))
   sample = any_sample(edit rng, rule, width, [0, 1, 2, 3, 4])
   match rule.solve(width, sample.clues) {
@@ -155,7 +156,7 @@ fn Sample.compare_solutions_with_ranks(self, solutions: Solutions, edit rng: ran
   (equations, prime) = (@equations(), @rule.prime)
   rank = model.rank(equations, prime)
   expect solutions.freedom() == @width - rank
-  row = solutions.pick(model.any_row(edit rng, solutions.freedom(), prime))
+  row = solutions.pick(any_row(edit rng, solutions.freedom(), prime))
   for clue in @clues {
     expect @rule.jump(row, generation_of(clue))[clue.position] == clue.value
   }

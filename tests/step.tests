@@ -1,5 +1,6 @@
 import additive { Ends, Rule }
 import random
+import ./helpers { any_row }
 import ./model
 
 test "adding the left neighbor draws Pascal's triangle" {
@@ -40,6 +41,6 @@ test "a cell has to be a remainder" {
 test "a step agrees with the model" (seed: u64) {
   var rng = random.new(seed)
   rule = model.any_rule(edit rng)
-  row = model.any_row(edit rng, rng.below(20), rule.prime)
+  row = any_row(edit rng, rng.below(20), rule.prime)
   expect rule.step(row) == model.step(rule, row)
 }

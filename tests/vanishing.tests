@@ -1,5 +1,6 @@
 import additive { Ends, Rule }
 import random
+import ./helpers { any_row }
 import ./model
 
 // Follows a row until it's blank or repeats, so it assumes nothing about how long that takes.
@@ -41,7 +42,7 @@ fn compare_with_longest_wait(rule: Rule, width: Size, edit rng: random.Rng) {
   matrix = model.matrix(rule, width, Int.max_value())
   expect family.freedom() == width - model.rank(matrix, rule.prime)
 
-  row = family.pick(model.any_row(edit rng, family.freedom(), rule.prime))
+  row = family.pick(any_row(edit rng, family.freedom(), rule.prime))
   expect model.steps(rule, row, width) == List.filled(width, 0)
 }
 

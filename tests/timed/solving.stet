@@ -1,30 +1,26 @@
 // Solves puzzles of the size that has to take under 10 seconds.
-// test/large_puzzles.sh builds and runs this.
+// test/timed.sh builds and runs this.
 import additive { Clue, Ends, Rule }
 import random
+import ../helpers { any_row, far, insist, refuted, solved }
 
 const width = 200
 const clue_count = 400
-const far = 1_000_000_000_000_000_000
-
-fn insist(holds: Bool, what: Str) {
-  if not holds { panic("{what}") }
-}
 
 fn try_puzzle(rule: Rule) {
   var rng = random.new(1)
-  start = List.filled_by(width, _ => rng.below(rule.prime))
+  start = any_row(edit rng, width, rule.prime)
   var clues = List.filled_by(clue_count, _ => {
     (generation, position) = (rng.below(far), rng.below(width))
     Clue(generation, position, rule.jump(start, generation)[position])
   })
 
   began = Clock.monotonic()
-  :solved(solutions) = rule.solve(width, clues) else panic("a real pattern's clues disagree")
+  solutions = solved(rule, width, clues)
   (forced, spare, kept) = (solutions.forced(far), solutions.spare(), solutions.trimmed())
   giveaways = kept.filter(number => number % 2 == 0)
   preferred = solutions.trimmed_avoiding(giveaways)
-  row = solutions.pick(List.filled_by(solutions.freedom(), _ => rng.below(rule.prime)))
+  row = solutions.pick(any_row(edit rng, solutions.freedom(), rule.prime))
   insist(solutions.get(0) == solutions.example, "index 0 isn't the example")
   insist((solutions.count().to_u64() == 1) == (kept.size == width), "the count is wrong")
   time = Clock.monotonic() - began
@@ -33,8 +29,7 @@ fn try_puzzle(rule: Rule) {
 
   insist(kept.size + solutions.freedom() == width, "the freedom is wrong")
   insist(spare.size >= clue_count - kept.size, "a clue that trimming drops isn't spare")
-  :solved(fewer) =
-    rule.solve(width, preferred.map(number => clues[number])) else panic("the kept clues disagree")
+  fewer = solved(rule, width, preferred.map(number => clues[number]))
   insist(fewer.count() == solutions.count(), "avoiding the giveaways changed the solutions")
   insist(fewer.spare().is_empty(), "avoiding the giveaways left a spare clue")
   insist(preferred != kept, "no giveaway was replaced")
@@ -50,7 +45,7 @@ fn try_puzzle(rule: Rule) {
   mistake = spare[spare.size - 1]
   real_values = clues.map(clue => clue.value)
   clues[mistake].value = (clues[mistake].value + 1) % rule.prime
-  :impossible(check) = rule.solve(width, clues) else panic("a wrong spare clue went unnoticed")
+  check = refuted(rule, width, clues)
   insist(check.weights[mistake] == 1, "the check doesn't point at the mistake")
   insist(check.passes(real_values), "a real pattern fails the check")
   insist(not check.passes(clues.map(clue => clue.value)), "the mistake passes the check")

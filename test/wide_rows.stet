@@ -1,29 +1,20 @@
-// Tries each call on rows that are too wide for the other tests, in a built program.
+// Tries each call on rows that are too wide for the other tests, in a built program. It checks
+// their answers, and the programs in tests/timed/ check the limits on time.
 import additive { Clue, Ends, Rule }
 import big
 import random
+import ../tests/helpers { any_row, family_of, far, insist, solved }
 
-const far = 1_000_000_000_000_000_000
-
-fn any_row(width: Size, prime: Int) -> List<Int> {
-  var rng = random.new(1)
-  List.filled_by(width, _ => rng.below(prime))
-}
-
-fn insist(holds: Bool, what: Str) {
-  if not holds { panic("{what}") }
-}
-
-fn try_jump(rule: Rule, width: Size) {
-  row = any_row(width, rule.prime)
+fn try_jump(edit rng: random.Rng, rule: Rule, width: Size) {
+  row = any_row(edit rng, width, rule.prime)
   insist(rule.step(rule.jump(row, far - 1)) == rule.jump(row, far), "a jump is one step off")
 }
 
 // The rule has to be one that loses some rows at this width.
-fn try_going_back(rule: Rule, width: Size) {
-  var target = rule.jump(any_row(width, rule.prime), far)
-  :found(family) = rule.ancestors(target, far) else panic("a reachable row has no ancestor")
-  ancestor = family.pick(any_row(family.freedom(), rule.prime))
+fn try_going_back(edit rng: random.Rng, rule: Rule, width: Size) {
+  var target = rule.jump(any_row(edit rng, width, rule.prime), far)
+  family = family_of(rule, target, far)
+  ancestor = family.pick(any_row(edit rng, family.freedom(), rule.prime))
   insist(rule.jump(ancestor, far) == target, "an ancestor leads elsewhere")
   insist(rule.vanishing(width).count() == family.count(), "the counts differ")
 
@@ -36,15 +27,15 @@ fn try_going_back(rule: Rule, width: Size) {
 // Adding the two cells that are `reach` places away, modulo 2, runs Rule 90 on `reach` interleaved
 // rows. Between fixed ends, one of n cells loses a dimension in each generation, until it has lost
 // one less than the largest power of 2 that divides n + 1.
-fn try_counting(reach: Size, width: Size, generations: Int) {
+fn try_counting(edit rng: random.Rng, reach: Size, width: Size, generations: Int) {
   weights = List.filled_by(2 * reach + 1, at => Int(at == 0 or at == 2 * reach))
   rule = Rule.new(weights, 2, :fixed)
   sizes = List.filled_by(reach, start => (width - start).ceil_div(reach))
   losses = sizes.map(size => (1 << u64(size + 1).trailing_zeros()) - 1)
   insist(rule.vanishing(width).freedom() == losses.sum(), "the wrong number of rows vanish")
 
-  target = rule.jump(any_row(width, 2), generations)
-  :found(family) = rule.ancestors(target, generations) else panic("a reachable row has no ancestor")
+  target = rule.jump(any_row(edit rng, width, 2), generations)
+  family = family_of(rule, target, generations)
   insist(family.freedom() == losses.sum(loss => min(loss, generations)), "a count is wrong")
 }
 
@@ -59,8 +50,7 @@ fn try_huge_count(prime: Int, width: Size) {
 // The limit is on a width that's asked for, and not on a row that's supplied.
 fn try_widest() {
   rule = Rule.new([1, 0, 1], 2, :wrapping)
-  :solved(solutions) = rule.solve(1_000_000, [Clue(0, 0, 1), Clue(1, 1, 0)])
-    else panic("the widest puzzle has no solution")
+  solutions = solved(rule, 1_000_000, [Clue(0, 0, 1), Clue(1, 1, 0)])
   insist(solutions.freedom() == 999_998, "the widest puzzle's freedom is wrong")
   expected = List.filled_by(1_000_000, at => Int(at == 0 or at == 2))
   insist(solutions.example == expected, "the widest puzzle's example is wrong")
@@ -70,18 +60,19 @@ fn try_widest() {
 }
 
 fn main() {
+  var rng = random.new(1)
   try_widest()
-  try_jump(Rule.new([1, 1, 1], 2, :wrapping), 1_000_000)
+  try_jump(edit rng, Rule.new([1, 1, 1], 2, :wrapping), 1_000_000)
   for ends in Ends.all {
-    try_jump(Rule.new([3, 1, 4, 1, 5], 9_223_372_036_854_775_783, ends), 500)
+    try_jump(edit rng, Rule.new([3, 1, 4, 1, 5], 9_223_372_036_854_775_783, ends), 500)
   }
 
-  try_going_back(Rule.new([1, 0, 1], 2, :wrapping), 10_240)
-  try_going_back(Rule.new([1, 0, 1], 1_000_000_007, :fixed), 2001)
-  try_going_back(Rule.new([1, 0, 0, 0, 0, 0, 1], 2, :fixed), 2001)
+  try_going_back(edit rng, Rule.new([1, 0, 1], 2, :wrapping), 10_240)
+  try_going_back(edit rng, Rule.new([1, 0, 1], 1_000_000_007, :fixed), 2001)
+  try_going_back(edit rng, Rule.new([1, 0, 0, 0, 0, 0, 1], 2, :fixed), 2001)
 
-  try_counting(1, 1535, 100)
-  try_counting(5, 957, 40)
-  try_counting(32, 1000, 7)
+  try_counting(edit rng, 1, 1535, 100)
+  try_counting(edit rng, 5, 957, 40)
+  try_counting(edit rng, 32, 1000, 7)
   try_huge_count(9_223_372_036_854_775_783, 10_000)
 }

@@ -1,35 +1,25 @@
 // Finds forced cells at the two sizes that have to take under 10 seconds.
-// test/large_puzzles.sh builds and runs this.
+// test/timed.sh builds and runs this.
 import additive { Clue, Ends, Rule, Solutions }
 import random
+import ../helpers { any_row, far, insist, solved }
 
 const large_prime = 1_000_000_007
-const far = 1_000_000_000_000_000_000
 
-fn insist(holds: Bool, what: Str) {
-  if not holds { panic("{what}") }
-}
-
-fn solved(rule: Rule, width: Int, clues: [Clue]) -> Solutions {
-  Console.print(
-    "{rule.weights} modulo {rule.prime}, {rule.ends}: {width} cells, {clues.size} clues"
-  )
-  :solved(solutions) = rule.solve(width, clues) else panic("there should be a solution")
-  solutions
-}
-
-fn forced_in_time(solutions: Solutions, generation: Int) -> List<Int?> {
+fn forced_in_time(rule: Rule, solutions: Solutions, generation: Int) -> List<Int?> {
   began = Clock.monotonic()
   cells = solutions.forced(generation)
   time = Clock.monotonic() - began
+  Console.print("{rule.weights} modulo {rule.prime}, {rule.ends}: {cells.size} cells")
   Console.print("  {cells.count(cell => cell is not none)} forced, in {time}")
   insist(time < 10s, "the forced cells took too long")
   cells
 }
 
 fn try_one_solution() {
+  rule = Rule.new([1, 1, 1], large_prime, :fixed)
   clues = List.filled_by(1000, at => Clue(0, at, at * at))
-  cells = forced_in_time(solved(Rule.new([1, 1, 1], large_prime, :fixed), 1000, clues), far)
+  cells = forced_in_time(rule, solved(rule, 1000, clues), far)
   insist(cells.all(cell => cell is not none), "a cell of the only solution is open")
   insist(
     cells[0] == 940_935_464 and cells[1] == 382_116_382 and cells[999] == 59_782_816,
@@ -38,8 +28,9 @@ fn try_one_solution() {
 }
 
 fn try_half_of_the_cells() {
+  rule = Rule.new([1, 0, 1], large_prime, :fixed)
   clues = List.filled_by(500, half => Clue(0, 2 * half, 4 * half * half))
-  cells = forced_in_time(solved(Rule.new([1, 0, 1], large_prime, :fixed), 1000, clues), far)
+  cells = forced_in_time(rule, solved(rule, 1000, clues), far)
   for at in 0..1000 {
     insist((cells[at] is none) == (at % 2 == 1), "the wrong cells are open")
   }
@@ -51,15 +42,16 @@ fn try_half_of_the_cells() {
 }
 
 fn try_three_clues() {
+  rule = Rule.new([1, 1, 1], large_prime, :fixed)
   clues = [Clue(0, 0, 1), Clue(0, 1, 2), Clue(1000, 5000, 3)]
-  cells = forced_in_time(solved(Rule.new([1, 1, 1], large_prime, :fixed), 10_000, clues), 1000)
+  cells = forced_in_time(rule, solved(rule, 10_000, clues), 1000)
   insist(cells[5000] == 3, "a clue's own cell isn't forced")
   insist(cells.count(cell => cell is none) == 9999, "the wrong cells are open")
 }
 
 // Five clues are in the generation that's asked about. The rest are near, to keep solving quick.
 fn try_drawn_puzzle(edit rng: random.Rng, rule: Rule, width: Size, count: Size, generation: Int) {
-  start = List.filled_by(width, _ => rng.below(rule.prime))
+  start = any_row(edit rng, width, rule.prime)
   near = rng.below(1000)
   (near_row, asked_row) = (rule.jump(start, near), rule.jump(start, generation))
   var positions = List.filled_by(width, at => at)
@@ -68,14 +60,11 @@ fn try_drawn_puzzle(edit rng: random.Rng, rule: Rule, width: Size, count: Size, 
     + positions[5..count].map(at => Clue(near, at, near_row[at]))
 
   solutions = solved(rule, width, clues)
-  cells = forced_in_time(solutions, generation)
+  cells = forced_in_time(rule, solutions, generation)
 
   // With these primes, it would be a freak for so many solutions to agree on an open cell.
   others = List.filled_by(5, _ => {
-    rule.jump(
-      solutions.pick(List.filled_by(solutions.freedom(), _ => rng.below(rule.prime))),
-      generation,
-    )
+    rule.jump(solutions.pick(any_row(edit rng, solutions.freedom(), rule.prime)), generation)
   })
 
   for at, cell in asked_row {
