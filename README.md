@@ -14,7 +14,7 @@ A Stet package for rows of cells in which each cell becomes a weighted sum of it
 
 Add it to your project with `stet add DIR patterns/additive`, where DIR is this folder.
 
-```stet
+```stet rows/main.stet
 import patterns/additive { Rule }
 
 fn main() {
@@ -34,7 +34,7 @@ fn main() {
   if doomed.get(1) is some(row) { Console.print("{doomed.count()} rows vanish, such as {row}") }
 }
 ```
-```
+```text rows/output
 [0, 0, 1, 0, 1, 0]
 4 ancestors, such as [0, 0, 0, 1, 0, 0]
 none, as it fails the check [1, 0, 1, 0, 1, 0]
@@ -45,7 +45,7 @@ demo/main.stet is a longer tour, which draws its patterns.
 
 A puzzle shows a few cells of a pattern, and asks for its starting row:
 
-```stet
+```stet puzzle/main.stet
 import patterns/additive { Clue, Rule }
 
 fn main() {
@@ -66,7 +66,7 @@ fn main() {
   }
 }
 ```
-```
+```text puzzle/output
 3 solutions, such as [1, 2, 2, 0]
 generation 4 is ? ? 2 1
 any one of [0, 1, 3] can go, and [0, 1, 2] are enough
@@ -115,7 +115,7 @@ Code under `must not panic` can call `Rule.new`, `step`, `count`, `freedom`, `ge
 
 It can't call `jump`, `ancestors`, `forced`, their `_far` forms, `vanishing`, `solve` or `trimmed_avoiding`, whose proofs have [a dagger](#ending-without-a-panic). So it can use a family, solutions or a check, but has to be given them. `must not panic` also covers what a file imports, so put it on the module that uses the answers, such as this src/choosing.stet:
 
-```stet
+```stet strict/choosing.stet
 must not panic
 
 import patterns/additive { Family }
@@ -125,7 +125,7 @@ pub fn second_row(family: Family) -> List<Int>? { family.get(1) }
 
 Then make the other calls from a file that says `must only panic explicitly`, which accepts every call:
 
-```stet
+```stet strict/main.stet
 must only panic explicitly
 
 import patterns/additive { Rule }
@@ -136,7 +136,7 @@ fn main() {
   if choosing.second_row(doomed) is some(row) { Console.print("{row}") }
 }
 ```
-```
+```text strict/output
 [1, 0, 1, 0, 1, 0]
 ```
 

@@ -15,26 +15,28 @@ stet new "$work/user" tool empty
 cd "$work/user"
 stet add "$package" patterns/additive
 
-# Prints one of README.md's fenced blocks, counting from 1.
+# README.md names each part of an example on its fence, as in "```stet puzzle/main.stet", and
+# "```text puzzle/output" is what that example prints.
 readme_block() {
-  awk -v wanted="$1" '/^```/ { fences += 1; next } fences == 2 * wanted - 1' "$package/README.md"
+  awk -v name="$1" '/^```/ { is_wanted = $2 == name; next } is_wanted' "$package/README.md"
 }
 
-# Each example is followed by what it prints.
-try_example() {
-  readme_block "$1" > src/main.stet
+sources=$(awk '$1 == "```stet" { print $2 }' "$package/README.md")
+if [ -z "$sources" ] || grep -n '^```stet *$' "$package/README.md"; then
+  echo "README.md's examples need names on their fences, or they can't be tried"
+  exit 1
+fi
+
+for example in $(echo "$sources" | cut -d / -f 1 | uniq); do
+  for source in $(echo "$sources" | grep "^$example/"); do
+    readme_block "$source" > "src/${source#*/}"
+  done
+
   stet prove
   stet run src/main.stet > "$work/printed"
-  readme_block $(($1 + 1)) | diff - "$work/printed"
-}
-
-try_example 2
-try_example 4
-
-# The last example has a second module.
-readme_block 6 > src/choosing.stet
-try_example 7
-rm src/choosing.stet
+  readme_block "$example/output" | diff - "$work/printed"
+  rm src/*.stet
+done
 
 # This program needs the proofs behind every public call, and one of its modules forbids panics.
 as_importer() { sed 's|^import additive|import patterns/additive|' "$package/tests/importer/$1"; }
