@@ -54,11 +54,15 @@ fn Sample.spare_among(self, numbers: [Int]) -> List<Int> {
   numbers.filter(number => @rows_showing(all_but(numbers, number)) == rows)
 }
 
-fn Sample.trim_first(self, count: Int) -> List<Int> {
-  numbers_below(count).filter(number => {
-    rows = @rows_showing(numbers_below(number))
-    rows.any(row => @shown(row, number) != @shown(rows[0], number))
-  })
+// Goes through the clues in this order, and keeps each unless those before it force its cell.
+fn Sample.trim(self, order: [Int]) -> List<Int> {
+  var kept = List<Int>()
+  for turn, number in order {
+    rows = @rows_showing(order[..turn])
+    if rows.any(row => @shown(row, number) != @shown(rows[0], number)) { kept.push(number) }
+  }
+
+  kept.sorted()
 }
 
 fn Sample.compare_solutions_with_trying_all(self, solutions: Solutions) {
@@ -79,7 +83,7 @@ fn Sample.compare_solutions_with_trying_all(self, solutions: Solutions) {
 
   expect solutions.spare() == @spare_among(@numbers())
   kept = solutions.trimmed()
-  expect kept == @trim_first(@clues.size)
+  expect kept == @trim(@numbers())
   expect @rows_showing(kept) == expected and @spare_among(kept).is_empty()
 }
 
@@ -88,24 +92,15 @@ fn Sample.any_giveaways(self, edit rng: random.Rng) -> List<Int> {
   List.filled_by(rng.below(2 * @clues.size + 1), _ => rng.below(@clues.size))
 }
 
-// Adds each of the clues to the kept ones, unless those force its cell by then.
-fn Sample.keep_unforced(self, edit kept: List<Int>, numbers: [Int]) {
-  for number in numbers {
-    rows = @rows_showing(kept)
-    if rows.any(row => @shown(row, number) != @shown(rows[0], number)) { kept.push(number) }
-  }
-}
-
 fn Sample.compare_giveaways_with_trying_all(self, solutions: Solutions, giveaways: [Int]) {
   (expected, kept) = (@rows_showing(@numbers()), solutions.trimmed_avoiding(giveaways))
   expect @rows_showing(kept) == expected and @spare_among(kept).is_empty()
   expect solutions.trimmed_avoiding([]) == solutions.trimmed()
 
-  // The ticket's list is the answer, unless it would let in new solutions.
-  var wanted = List<Int>()
-  @keep_unforced(edit wanted, @numbers().filter(number => not giveaways.has(number)))
-  if @rows_showing(wanted) != expected { @keep_unforced(edit wanted, giveaways.sorted()) }
-  expect kept == wanted.sorted()
+  // The giveaways only get a turn if the other clues would let in new solutions.
+  others = @trim(@numbers().filter(number => not giveaways.has(number)))
+  are_enough = @rows_showing(others) == expected
+  expect kept == if are_enough { others } else { @trim(others + giveaways.sorted()) }
 }
 
 fn Sample.compare_check_with_trying_all(self, check: Check) {
@@ -117,7 +112,7 @@ fn Sample.compare_check_with_trying_all(self, check: Check) {
   mistake = @numbers().find_where(number => @rows_showing(numbers_below(number + 1)).is_empty())
     else panic("clues that agree were given a check")
   weighted = @numbers().filter(number => check.weights[number] != 0)
-  kept = @trim_first(mistake)
+  kept = @trim(numbers_below(mistake))
   expect check.weights[mistake] == 1 and all_but(weighted, mistake).all(number => kept.has(number))
   expect @rows_showing(weighted).is_empty()
   for number in weighted {
