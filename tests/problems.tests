@@ -48,25 +48,13 @@ test "a list of the wrong size is told the right one" {
     == "the list has to have exactly 3 numbers"
 }
 
-test "a width that no row could have is named as the reason" {
+test "a width below 0 or above a million is refused, before any clue and any work" {
   rule = Rule.new([1, 1, 1], 3, each(Ends.all))
-  width = each(-1, Int.min_value(), Size.largest() + 1, Int.max_value())
-  expect refusal(() => { _ = rule.vanishing(width) }) == "a row can't have {width} cells"
-}
-
-test "a width just above a million is refused, even ahead of a bad clue" {
-  rule = Rule.new([1, 0, 1], 2, :wrapping)
-  reason = "a row can't have 1000001 cells"
-  expect refusal(() => { _ = rule.solve(1_000_001, []) }) == reason
-  expect refusal(() => { _ = rule.solve(1_000_001, [Clue(-1, 0, 1)]) }) == reason
-  expect refusal(() => { _ = rule.vanishing(1_000_001) }) == reason
-}
-
-test "a width that wouldn't fit in memory is refused before any work" {
-  rule = Rule.new([1, 0, 1], 2, :wrapping)
-  width = each(1_000_000_000_000, 1 << 56)
-  expect rule.solve(width, []) fails :not_a_width(named) and named == width
+  width = each(Int.min_value(), -1, 1_000_001, 1_000_000_000_000, 1 << 56, Int.max_value())
   expect rule.vanishing(width) fails :not_a_width(named) and named == width
+  expect rule.solve(width, []) fails :not_a_width(named) and named == width
+  expect rule.solve(width, [Clue(-1, -1, 0)]) fails :not_a_width(named) and named == width
+  expect refusal(() => { _ = rule.vanishing(width) }) == "a row can't have {width} cells"
 }
 
 test "a refused clue is named, with its fault" {
