@@ -13,11 +13,11 @@ import ./basis
 import ./check
 import ./deductions
 import ./meaning {
-  after, are_remainders, blank, explains_list, explains_puzzle, explains_trip, is_prime_number,
-  is_row, is_width, leads_to, makes_sense, names_bad_number, next, passes_miller_rabin, rem,
+  Steps, after, are_remainders, blank, explains_list, explains_puzzle, explains_trip,
+  is_prime_number, is_row, is_width, leads_to, makes_sense, names_bad_number, next,
+  passes_miller_rabin, rem,
 }
 import ./modular
-import ./proofs/patterns { Steps }
 import ./proofs/waiting
 import ./puzzle
 import ./recurrence

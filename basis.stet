@@ -5,11 +5,11 @@
 
 import ./meaning { is_row, rise_below }
 import ./modular
-import ./proofs/learning { reading }
 import ./proofs/levers {
   is_recipe, is_split, misses_levers, pin_rows_down, row_with, sees_nothing_new, settled, spread,
 }
 import ./proofs/lists { unit }
+import ./proofs/probes { reading }
 import ./proofs/rows { plus }
 
 // The probe reads its lever as 1, and every earlier probe reads it as 0. So adding some of the

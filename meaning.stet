@@ -1,8 +1,13 @@
 // What the package's claims mean. Nothing here is compiled, and none of it calls the code.
 
 import ./additive { Problem, Rule }
-import ./proofs/choices { Numbers }
 import ./puzzle { Clue, ClueFault, Puzzle }
+
+// A list without code's limit on its size.
+pub spec data Numbers { items: List<Int> }
+
+// A number of steps that may not fit in an Int.
+pub spec data Steps { count: Int }
 
 pub spec fn are_remainders(numbers: [Int], prime: Int) -> Bool {
   every at in 0..numbers.size { 0 <= numbers[at] < prime }

@@ -2,7 +2,7 @@
 
 import big
 import ./additive { Problem, Rule, check_width }
-import ./meaning { explains_puzzle, fault_of, is_width, makes_sense }
+import ./meaning { explains_puzzle, fault_of, makes_sense }
 
 // Says that a cell has this value. The starting row is generation 0, and positions count from 0.
 pub data Clue { generation: big.Integer, position: Int, value: Int }

@@ -10,8 +10,9 @@ import ./additive { Rule }
 import ./meaning { after, are_remainders, blank, is_prime_number, rem }
 import ./modular
 import ./polynomial
-import ./proofs/learning { Pass, reading, readings, repeats_within }
+import ./proofs/learning { Pass, readings, repeats_within }
 import ./proofs/polynomials
+import ./proofs/probes { reading }
 import ./proofs/recurrences
 import ./proofs/rows { mix }
 import ./stepping

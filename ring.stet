@@ -7,8 +7,8 @@
 
 import big
 import ./additive { Rule }
-import ./meaning { after, are_remainders, cell }
-import ./proofs/patterns { Steps, pattern_takes_steps, stamped }
+import ./meaning { Steps, after, are_remainders, cell }
+import ./proofs/patterns { pattern_takes_steps, stamped }
 import ./proofs/rows { lone_one }
 import ./proofs/sums
 import ./stepping

@@ -11,6 +11,7 @@ import ./meaning {
 }
 import ./modular
 import ./numbering
+import ./probing { Sweep }
 import ./proofs/clues { solution_for }
 import ./proofs/digits { digits_of }
 import ./proofs/forcing
@@ -19,7 +20,6 @@ import ./proofs/levers { picked }
 import ./proofs/trimming
 import ./proofs/turns { is_in_turn }
 import ./puzzle { Puzzle }
-import ./probing { Sweep }
 
 pub type Verdict = solved(Solutions) | impossible(Check)
 

@@ -1,13 +1,10 @@
 // Weighted sums of a list of rows, and what it takes for those to be each vanishing row just once.
 
 import ../additive { Rule }
-import ../meaning { after, are_remainders, blank, item_at, leads_to }
+import ../meaning { Numbers, after, are_remainders, blank, item_at, leads_to }
 import ../search { Chain }
 import ./polynomials
 import ./rows { mix, plus }
-
-// A list without code's limit on its size.
-pub spec data Numbers { items: List<Int> }
 
 // Each row times its choice, added up. Any further choices are ignored.
 pub spec fn combination(directions: [List<Int>], choices: [Int], width: Int, prime: Int) -> [Int] {

@@ -3,17 +3,14 @@
 import ../additive { Rule }
 import ../deductions { Deductions }
 import ../meaning {
-  after, are_remainders, cell_of, given_values, is_row, is_start, item_at, makes_sense,
+  Numbers, after, are_remainders, cell_of, given_values, is_row, is_start, item_at, makes_sense,
   shown_values, shows, shows_first,
 }
 import ../puzzle { Puzzle }
-import ./choices { Numbers }
-import ./learning { reading }
 import ./levers { is_recipe, picked, readings_of, row_with }
 import ./lists { unit }
-import ./pairing
-import ./probes
-import ./separating { picker }
+import ./pairing { picker }
+import ./probes { reading }
 
 pub spec fn probe_of_cell(rule: Rule, width: Int, generation: Int, position: Int) -> [Int] {
   opaque
@@ -32,8 +29,8 @@ pub proof fn probe_reads_cell(puzzle: Puzzle, row: [Int], generation: Int, posit
   ) == cell_of(puzzle, row, generation, position)
 
   image = after(puzzle.rule, picker(puzzle.width, position), generation)
-  separating.picks_out(puzzle.rule, row, position, generation)
-  separating.weighing_is_mutual(puzzle.rule, row, image)
+  pairing.picks_out(puzzle.rule, row, position, generation)
+  pairing.weighing_is_mutual(puzzle.rule, row, image)
   pairing.weighing_backward(puzzle.rule, image, row)
 }
 

@@ -1,8 +1,8 @@
 // Each index below a family's count gives its own list of choices, and so its own ancestor.
 
 import ../ancestry { Family }
-import ../meaning { is_prime_number }
-import ./choices { Numbers, are_choices, combination }
+import ../meaning { Numbers, is_prime_number }
+import ./choices { are_choices, combination }
 import ./digits { digits_give_number_back, digits_of, number_gives_digits_back }
 import ./rows { plus }
 

@@ -1,8 +1,8 @@
 // Of more rows than each has cells, one is a combination of those before it. That's because each
 // row that isn't gives the combinations a new length.
 
-import ../meaning { is_prime_number }
-import ./choices { Numbers, are_choices, are_rows, combination, is_combination }
+import ../meaning { Numbers, is_prime_number }
+import ./choices { are_choices, are_rows, combination, is_combination }
 import ./lists { cancelling_factor, length }
 import ./rows { plus }
 

@@ -2,10 +2,10 @@
 
 import ../echelon { Echelon, Pair }
 import ../frame { Frame }
-import ../meaning { are_remainders, is_prime_number, item_at, leads_to }
+import ../meaning { Numbers, are_remainders, is_prime_number, item_at, leads_to }
 import ../search { Chain }
 import ./cancelling { is_in_echelon }
-import ./choices { Numbers, directions_of, is_basis, is_unreachable }
+import ./choices { directions_of, is_basis, is_unreachable }
 import ./frames { row_of }
 import ./heights { height, ranked }
 import ./leaders { last_lane, opposite }

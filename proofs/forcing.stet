@@ -1,12 +1,10 @@
 // Why a cell is forced just when the basis determines its probe.
 
 import ../deductions { Deductions }
-import ../meaning { cell_of, is_forced, is_open, solves }
-import ./choices { Numbers }
+import ../meaning { Numbers, cell_of, is_forced, is_open, solves }
 import ./clues { probe_of_cell }
-import ./learning { reading }
 import ./levers { is_hidden, sees_nothing_new }
-import ./probes
+import ./probes { reading }
 import ./rows { plus }
 
 pub proof fn cell_is_forced_or_open(

@@ -2,10 +2,13 @@
 // the earlier ones, and each pass brings that generation nearer, by the degree of its factor.
 
 import ../additive { Rule }
-import ../meaning { after, are_remainders, blank, is_prime_number, item_at, rem, weighted_sum }
-import ./choices { Numbers, are_choices, combination, generations_of, is_combination }
+import ../meaning {
+  Numbers, after, are_remainders, blank, is_prime_number, item_at, rem, weighted_sum,
+}
+import ./choices { are_choices, combination, generations_of, is_combination }
 import ./dimensions
 import ./polynomials { plus_at }
+import ./probes { reading }
 import ./recurrences { fits, is_shortest, run_sum }
 import ./rows { mix, plus }
 import ./sums
@@ -31,11 +34,6 @@ pub proof fn repeats_within_its_width(rule: Rule, row: [Int]) {
 pub proof fn only_blank_repeats_at_once(rule: Rule, row: [Int], limit: Int) {
   require repeats_within(rule, row, limit), limit <= 0
   claim row == blank(row.size)
-}
-
-// The one number that a probe sums a row up in.
-pub spec fn reading(probe: [Int], row: [Int], prime: Int) -> Int {
-  rem(weighted_sum(probe, k => item_at(row, k)), prime)
 }
 
 pub spec fn readings(rule: Rule, probe: [Int], row: [Int], count: Int) -> [Int] {

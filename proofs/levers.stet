@@ -1,10 +1,8 @@
 // Why a basis has exactly one row for any readings and choices, and keeps just the new probes.
 
 import ../basis { Basis, Pivot }
-import ../meaning { blank, is_row, item_at, rem }
-import ./choices { Numbers }
-import ./learning { reading }
-import ./probes
+import ../meaning { Numbers, blank, is_row, item_at, rem }
+import ./probes { reading }
 import ./rows { plus }
 import ./sums
 

@@ -1,9 +1,12 @@
 // When one row is weighed against another that's read backward, it makes no difference which of
-// the two takes a step. Jumps on a ring rest on that, and so do the checks for unreachable rows.
+// the two takes a step. Jumps on a ring rest on that, and so do the checks for unreachable rows
+// and the probes of a puzzle's cells.
 
 import ../additive { Rule }
-import ../meaning { after, blank, cell, item_at, neighborhood_sum, next, passes, rem, weighted_sum }
-import ./rows
+import ../meaning {
+  after, are_remainders, blank, cell, item_at, neighborhood_sum, next, passes, rem, weighted_sum,
+}
+import ./rows { lone_one, plus }
 import ./sums
 
 // Row `b` is read backward from `place`.
@@ -165,4 +168,56 @@ pub proof fn weighing_backward(rule: Rule, a: [Int], b: [Int]) {
   prove every k in 0..a.size { weights[k] == item_at(a, last - k) }
   prove weighted_sum(weights, at => item_at(b, at))
     == places.sum(k => item_at(a, last - k) * item_at(b, k))
+}
+
+// The remainder that's left by weighing the row against the other, read backward.
+pub spec fn weighed(rule: Rule, a: [Int], b: [Int]) -> Int {
+  opaque
+
+  claim 0 <= result < rule.prime
+
+  rem(pairing(rule, a, b, a.size - 1), rule.prime)
+}
+
+pub proof fn weighing_is_mutual(rule: Rule, a: [Int], b: [Int]) {
+  require a.size == b.size
+  claim weighed(rule, a, b) == weighed(rule, b, a)
+
+  weighing_backward(rule, a, b)
+  prove weighted_sum(a.reversed(), at => item_at(b, at)) == pairing(rule, b, a, a.size - 1)
+}
+
+pub proof fn weighing_adds(rule: Rule, a: [Int], x: [Int], factor: Int, y: [Int]) {
+  require a.size == x.size == y.size
+
+  spec prime = rule.prime
+  spec sum = plus(x, factor, y, prime)
+  claim weighed(rule, a, sum) == rem(weighed(rule, a, x) + factor * weighed(rule, a, y), prime)
+  claim weighed(rule, sum, a) == rem(weighed(rule, x, a) + factor * weighed(rule, y, a), prime)
+
+  last = a.size - 1
+  sums.same_items(
+    a,
+    k => cell(rule, sum, last - k),
+    k => cell(rule, x, last - k) + factor * cell(rule, y, last - k),
+    prime,
+  )
+  sums.items_add(a, k => cell(rule, x, last - k), factor, k => cell(rule, y, last - k))
+  sums.rem_of_sum(pairing(rule, a, x, last), factor, pairing(rule, a, y, last), prime)
+  weighing_is_mutual(rule, a, sum)
+}
+
+// The row that picks out cell `at` of whatever it's weighed against.
+pub spec fn picker(width: Int, at: Int) -> [Int] { lone_one(width, width - 1 - at) }
+
+pub proof fn picks_out(rule: Rule, row: [Int], at: Int, generations: Int) {
+  require 0 <= at < row.size, are_remainders(row, rule.prime), generations >= 0
+
+  spec image = after(rule, picker(row.size, at), generations)
+  claim weighed(rule, row, image) == after(rule, row, generations)[at]
+
+  (last, future) = (row.size - 1, after(rule, row, generations))
+  weighing_is_mutual(rule, row, image)
+  steps_move_across(rule, picker(row.size, at), row, last, generations)
+  sums.one_term(picker(row.size, at), last - at, k => cell(rule, future, last - k))
 }

@@ -6,9 +6,6 @@ import ./pairing { pairing, steps_move_across }
 import ./rows { lone_one }
 import ./sums
 
-// A number of steps that may not fit in an Int.
-pub spec data Steps { count: Int }
-
 pub spec fn stamped(rule: Rule, pattern: [Int], row: [Int]) -> [Int] {
   opaque
 

@@ -1,10 +1,15 @@
-// Lemmas about a probe's reading of a row.
+// A *probe* is a list of weights, and its *reading* of a row is the remainder of their weighted
+// sum. Jumps use random probes to learn a recurrence, and puzzles have a probe for each cell.
 
 import ../meaning { is_prime_number, item_at, rem, weighted_sum }
-import ./learning { reading }
 import ./primality { ratio }
 import ./rows { plus }
 import ./sums
+
+// The one number that a probe sums a row up in.
+pub spec fn reading(probe: [Int], row: [Int], prime: Int) -> Int {
+  rem(weighted_sum(probe, k => item_at(row, k)), prime)
+}
 
 pub proof fn reading_is_mutual(a: [Int], b: [Int], prime: Int) {
   require a.size == b.size

@@ -1,7 +1,6 @@
 // Why the Berlekamp-Massey algorithm finds a recurrence, and why there's no shorter one.
 
-import ../meaning { blank, is_prime_number, item_at, rem, weighted_sum }
-import ./choices { Numbers }
+import ../meaning { Numbers, blank, is_prime_number, item_at, rem, weighted_sum }
 import ./polynomials { plus_at }
 import ./primality
 import ./sums

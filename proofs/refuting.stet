@@ -2,15 +2,13 @@
 
 import ../deductions { Deductions }
 import ../meaning {
-  agree_without, are_remainders, blank, follows_from_earlier, given_values, is_prime_number, is_row,
-  is_start, item_at, needs_each_weighted_clue, passes, points_at, refutes, rem, shown_values,
-  shows_first, shows_weighted,
+  Numbers, agree_without, are_remainders, blank, follows_from_earlier, given_values,
+  is_prime_number, is_row, is_start, item_at, needs_each_weighted_clue, passes, points_at, refutes,
+  rem, shown_values, shows_first, shows_weighted,
 }
-import ./choices { Numbers }
 import ./clues { obeys, patterns_obey }
-import ./learning { reading }
 import ./levers { picked }
-import ./probes
+import ./probes { reading }
 import ./sums
 import ./trimming { rival }
 

@@ -4,14 +4,12 @@
 import ../basis { Basis }
 import ../deductions { Deductions }
 import ../meaning {
-  blank, follows_from, given_values, is_needed_among, is_row, is_start, item_at, shown_values,
+  Numbers, blank, follows_from, given_values, is_needed_among, is_start, item_at, shown_values,
   shows,
 }
-import ../puzzle { Puzzle }
-import ./choices { Numbers }
 import ./clues
-import ./learning { reading }
 import ./levers { is_recipe, picked, readings_of, row_with }
+import ./probes { reading }
 import ./sums
 
 pub spec fn is_full_recipe(known: Deductions, number: Int, probe: [Int]) -> Bool {

@@ -2,67 +2,12 @@
 // built up one cell at a time, as in the usual proof of the Fredholm alternative.
 
 import ../additive { Rule }
-import ../meaning {
-  after, are_remainders, cell, is_prime_number, item_at, leads_to, passes, rem, weighted_sum,
-}
-import ./choices { Numbers, are_rows, combination, is_basis, is_unreachable }
+import ../meaning { Numbers, after, are_remainders, is_prime_number, item_at, leads_to, passes }
+import ./choices { are_rows, combination, is_basis, is_unreachable }
 import ./lists { length }
-import ./pairing { pairing }
+import ./pairing { picker, picks_out, weighed, weighing_adds, weighing_is_mutual }
 import ./primality { ratio }
-import ./rows { lone_one, plus }
-import ./sums
-
-// The remainder that's left by weighing the row against the other, read backward.
-spec fn weighed(rule: Rule, a: [Int], b: [Int]) -> Int {
-  opaque
-
-  claim 0 <= result < rule.prime
-
-  rem(pairing(rule, a, b, a.size - 1), rule.prime)
-}
-
-pub proof fn weighing_is_mutual(rule: Rule, a: [Int], b: [Int]) {
-  require a.size == b.size
-  claim weighed(rule, a, b) == weighed(rule, b, a)
-
-  pairing.weighing_backward(rule, a, b)
-  prove weighted_sum(a.reversed(), at => item_at(b, at)) == pairing(rule, b, a, a.size - 1)
-}
-
-proof fn weighing_adds(rule: Rule, a: [Int], x: [Int], factor: Int, y: [Int]) {
-  require a.size == x.size == y.size
-
-  spec prime = rule.prime
-  spec sum = plus(x, factor, y, prime)
-  claim weighed(rule, a, sum) == rem(weighed(rule, a, x) + factor * weighed(rule, a, y), prime)
-  claim weighed(rule, sum, a) == rem(weighed(rule, x, a) + factor * weighed(rule, y, a), prime)
-
-  last = a.size - 1
-  sums.same_items(
-    a,
-    k => cell(rule, sum, last - k),
-    k => cell(rule, x, last - k) + factor * cell(rule, y, last - k),
-    prime,
-  )
-  sums.items_add(a, k => cell(rule, x, last - k), factor, k => cell(rule, y, last - k))
-  sums.rem_of_sum(pairing(rule, a, x, last), factor, pairing(rule, a, y, last), prime)
-  weighing_is_mutual(rule, a, sum)
-}
-
-// The row that picks out cell `at` of whatever it's weighed against.
-pub spec fn picker(width: Int, at: Int) -> [Int] { lone_one(width, width - 1 - at) }
-
-pub proof fn picks_out(rule: Rule, row: [Int], at: Int, generations: Int) {
-  require 0 <= at < row.size, are_remainders(row, rule.prime), generations >= 0
-
-  spec image = after(rule, picker(row.size, at), generations)
-  claim weighed(rule, row, image) == after(rule, row, generations)[at]
-
-  (last, future) = (row.size - 1, after(rule, row, generations))
-  weighing_is_mutual(rule, row, image)
-  pairing.steps_move_across(rule, picker(row.size, at), row, last, generations)
-  sums.one_term(picker(row.size, at), last - at, k => cell(rule, future, last - k))
-}
+import ./rows { plus }
 
 // The row's first `count` cells become 0, and it tells the target from the blank row.
 spec fn exposes(rule: Rule, row: [Int], target: [Int], generations: Int, count: Int) -> Bool {

@@ -1,7 +1,7 @@
 // Why splitting off the seeds, again and again, gives a row's coordinates.
 
 import ../frame { Frame }
-import ../meaning { are_remainders, blank, item_at, next, rem, weighted_sum }
+import ../meaning { are_remainders, item_at, next, rem, weighted_sum }
 import ./frames { row_from, seeds }
 import ./heights { carrying_weights, ranked }
 import ./rows { plus }

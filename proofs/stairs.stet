@@ -2,10 +2,9 @@
 // can have, they're complete too.
 
 import ../frame { Frame }
-import ../meaning { are_remainders, blank, is_prime_number, leads_to }
+import ../meaning { Numbers, are_remainders, blank, is_prime_number, leads_to }
 import ./choices {
-  Numbers, are_choices, are_complete, are_independent, are_rows, combination, generations_of,
-  is_combination,
+  are_choices, are_complete, are_independent, are_rows, combination, generations_of, is_combination,
 }
 import ./heights { height, ranked }
 import ./leaders { last_lane }

@@ -3,10 +3,10 @@
 
 import ../deductions { Deductions }
 import ../meaning {
-  blank, follows_from_earlier, given_values, have_same_solutions, is_needed_among, is_prime_number,
-  is_spare, is_start, is_trimmed_list, item_at, shown_values, shows, shows_others, solves,
+  Numbers, blank, follows_from_earlier, given_values, have_same_solutions, is_needed_among,
+  is_prime_number, is_spare, is_start, is_trimmed_list, item_at, shown_values, shows, shows_others,
+  solves,
 }
-import ./choices { Numbers }
 import ./clues
 import ./levers { picked, row_with }
 import ./probes

@@ -1,11 +1,10 @@
 // What's kept when the clues take their turns in some order, and what that means for giveaways.
 
 import ../meaning {
-  follows_from, follows_from_earlier, follows_in_turn, goes_before, have_same_solutions,
-  is_needed_among, is_start, is_trimmed_avoiding, is_trimmed_list, rise_below, shows,
+  Numbers, follows_from, follows_in_turn, goes_before, have_same_solutions, is_needed_among,
+  is_start, is_trimmed_avoiding, is_trimmed_list, rise_below, shows,
 }
 import ../puzzle { Puzzle }
-import ./choices { Numbers }
 
 pub spec fn are_distinct(numbers: [Int]) -> Bool {
   every at in 0..numbers.size {

@@ -2,8 +2,8 @@
 // generations before then is a combination of the later ones, since those all vanish sooner.
 
 import ../additive { Rule }
-import ../meaning { after, blank, is_prime_number, leads_to }
-import ./choices { Numbers, combination }
+import ../meaning { Numbers, after, blank, is_prime_number, leads_to }
+import ./choices { combination }
 import ./dimensions { has_nothing_new }
 import ./rows
 
