@@ -5,13 +5,13 @@ import ./additive { Problem, Rule, check_list }
 import ./check { Check }
 import ./frame { Frame }
 import ./meaning {
-  after, are_remainders, blank, explains_list, is_prime_number, leads_to, lists_each_once, passes,
+  after, are_remainders, blank, digits_of, explains_list, is_prime_number, leads_to,
+  lists_each_once, passes,
 }
 import ./modular
 import ./numbering
 import ./proofs/choices as choosing { combination, directions_of, is_basis, is_unreachable }
 import ./proofs/counting
-import ./proofs/digits { digits_of }
 import ./proofs/movers { is_mover }
 import ./proofs/pairing
 import ./proofs/rows { plus }

@@ -3,6 +3,8 @@
 import ./additive { Problem, Rule }
 import ./puzzle { Clue, ClueFault, Puzzle }
 
+// Numbers and lists.
+
 // A list without code's limit on its size.
 pub spec data Numbers { items: List<Int> }
 
@@ -24,32 +26,6 @@ pub spec fn rise_below(numbers: [Int], limit: Int) -> Bool {
   }
 }
 
-// The problem gives the position of the first number that isn't a remainder.
-pub spec fn names_bad_number(problem: Problem, numbers: [Int], prime: Int) -> Bool {
-  problem is :not_a_remainder(at)
-    and 0 <= at < numbers.size
-    and are_remainders(numbers[..at], prime)
-    and not (0 <= numbers[at] < prime)
-}
-
-// The same, unless the list has the wrong size, and then the problem gives the right one.
-pub spec fn explains_list(problem: Problem, numbers: [Int], size: Int, prime: Int) -> Bool {
-  if numbers.size == size {
-    names_bad_number(problem, numbers, prime)
-  } else {
-    problem is :wrong_size(wanted) and wanted == size
-  }
-}
-
-// The same as `names_bad_number`, unless the generations are negative, and then it says that.
-pub spec fn explains_trip(problem: Problem, row: [Int], generations: Int, prime: Int) -> Bool {
-  if generations < 0 {
-    problem is :negative_generations
-  } else {
-    names_bad_number(problem, row, prime)
-  }
-}
-
 // This is never negative, unlike the result of `%`.
 pub spec fn rem(number: Int, prime: Int) -> Int {
   opaque
@@ -63,6 +39,13 @@ pub spec fn rem(number: Int, prime: Int) -> Int {
 
 pub spec fn item_at(numbers: [Int], at: Int) -> Int { numbers.get(at) else 0 }
 
+// weights[0] * item(0) + weights[1] * item(1) + ...
+pub spec fn weighted_sum(weights: [Int], item: fn(Int) -> Int) -> Int {
+  range_list(0, weights.size).sum(at => weights[at] * item(at))
+}
+
+// Steps and jumps.
+
 // The cell at a place that may be beyond the row's ends.
 pub spec fn cell(rule: Rule, row: [Int], place: Int) -> Int {
   if 0 <= place < row.size {
@@ -72,11 +55,6 @@ pub spec fn cell(rule: Rule, row: [Int], place: Int) -> Int {
   } else {
     0
   }
-}
-
-// weights[0] * item(0) + weights[1] * item(1) + ...
-pub spec fn weighted_sum(weights: [Int], item: fn(Int) -> Int) -> Int {
-  range_list(0, weights.size).sum(at => weights[at] * item(at))
 }
 
 pub spec fn neighborhood_sum(rule: Rule, row: [Int], place: Int) -> Int {
@@ -115,6 +93,20 @@ pub spec fn leads_to(rule: Rule, row: [Int], generations: Int, target: [Int]) ->
   are_remainders(row, rule.prime) and after(rule, row, generations) == target
 }
 
+// Counts and checks.
+
+// The number's lowest digits, from the lowest up.
+pub spec fn digits_of(number: Int, base: Int, count: Int) -> [Int] {
+  require base >= 2, number >= 0
+  decreases count
+  claim result.size == max(count, 0) and are_remainders(result, base)
+  claim if number == 0 {
+    every digit in result { digit == 0 }
+  }
+
+  if count <= 0 { [] } else { [number % base] + digits_of(number / base, base, count - 1) }
+}
+
 // The indexes below `count` give rows that are wanted, all different, and no other row is wanted.
 pub spec fn lists_each_once(
   count: Int,
@@ -144,30 +136,7 @@ pub spec fn rules_out(weights: [Int], rule: Rule, target: [Int], generations: In
     }
 }
 
-// A width that a caller may ask for. A row that the caller supplies can be wider.
-pub spec fn is_width(width: Int) -> Bool { 0 <= width <= 1_000_000 }
-
-// The first thing that's wrong with a clue.
-pub spec fn fault_of(puzzle: Puzzle, clue: Clue) -> ClueFault? {
-  if clue.generation.value() < 0 { return :negative_generation }
-  if clue.position < 0 or clue.position >= puzzle.width { return :position_outside_row }
-  if clue.value < 0 or clue.value >= puzzle.rule.prime { return :value_not_a_remainder }
-  none
-}
-
-// The width and each clue make sense by themselves, though the clues may disagree.
-pub spec fn makes_sense(puzzle: Puzzle) -> Bool {
-  is_width(puzzle.width) and every clue in puzzle.clues { fault_of(puzzle, clue) is none }
-}
-
-// The problem names a bad width, or else the first bad clue and its fault.
-pub spec fn explains_puzzle(problem: Problem, puzzle: Puzzle) -> Bool {
-  if not is_width(puzzle.width) { return problem == :not_a_width(puzzle.width) }
-  problem is :bad_clue(number, fault)
-    and 0 <= number < puzzle.clues.size
-    and fault_of(puzzle, puzzle.clues[number]) == fault
-    and every earlier in 0..number { fault_of(puzzle, puzzle.clues[earlier]) is none }
-}
+// Puzzles, and their forced cells.
 
 pub spec fn is_start(puzzle: Puzzle, row: [Int]) -> Bool {
   is_row(row, puzzle.width, puzzle.rule.prime)
@@ -251,6 +220,8 @@ pub spec fn describes_generation(cells: [Int?], puzzle: Puzzle, generation: Int)
     describes_cell(cells[position], puzzle, generation, position)
   }
 }
+
+// Spare clues and trimming.
 
 pub spec fn shows_others(puzzle: Puzzle, row: [Int], number: Int) -> Bool {
   is_start(puzzle, row)
@@ -337,6 +308,8 @@ pub spec fn is_needed_among(puzzle: Puzzle, numbers: [Int], number: Int) -> Bool
   }
 }
 
+// Clues that disagree.
+
 // The values that were given fail the check, and what any real pattern has at their places passes.
 pub spec fn refutes(weights: [Int], puzzle: Puzzle) -> Bool {
   weights.size == puzzle.clues.size
@@ -393,6 +366,61 @@ pub spec fn settles(weights: [Int], puzzle: Puzzle) -> Bool {
     and (any mistake in 0..weights.size { points_at(weights, puzzle, mistake) })
     and if is_prime_number(puzzle.rule.prime) { needs_each_weighted_clue(weights, puzzle) }
 }
+
+// Refusals.
+
+// The problem gives the position of the first number that isn't a remainder.
+pub spec fn names_bad_number(problem: Problem, numbers: [Int], prime: Int) -> Bool {
+  problem is :not_a_remainder(at)
+    and 0 <= at < numbers.size
+    and are_remainders(numbers[..at], prime)
+    and not (0 <= numbers[at] < prime)
+}
+
+// The same, unless the list has the wrong size, and then the problem gives the right one.
+pub spec fn explains_list(problem: Problem, numbers: [Int], size: Int, prime: Int) -> Bool {
+  if numbers.size == size {
+    names_bad_number(problem, numbers, prime)
+  } else {
+    problem is :wrong_size(wanted) and wanted == size
+  }
+}
+
+// The same as `names_bad_number`, unless the generations are negative, and then it says that.
+pub spec fn explains_trip(problem: Problem, row: [Int], generations: Int, prime: Int) -> Bool {
+  if generations < 0 {
+    problem is :negative_generations
+  } else {
+    names_bad_number(problem, row, prime)
+  }
+}
+
+// A width that a caller may ask for. A row that the caller supplies can be wider.
+pub spec fn is_width(width: Int) -> Bool { 0 <= width <= 1_000_000 }
+
+// The first thing that's wrong with a clue.
+pub spec fn fault_of(puzzle: Puzzle, clue: Clue) -> ClueFault? {
+  if clue.generation.value() < 0 { return :negative_generation }
+  if clue.position < 0 or clue.position >= puzzle.width { return :position_outside_row }
+  if clue.value < 0 or clue.value >= puzzle.rule.prime { return :value_not_a_remainder }
+  none
+}
+
+// The width and each clue make sense by themselves, though the clues may disagree.
+pub spec fn makes_sense(puzzle: Puzzle) -> Bool {
+  is_width(puzzle.width) and every clue in puzzle.clues { fault_of(puzzle, clue) is none }
+}
+
+// The problem names a bad width, or else the first bad clue and its fault.
+pub spec fn explains_puzzle(problem: Problem, puzzle: Puzzle) -> Bool {
+  if not is_width(puzzle.width) { return problem == :not_a_width(puzzle.width) }
+  problem is :bad_clue(number, fault)
+    and 0 <= number < puzzle.clues.size
+    and fault_of(puzzle, puzzle.clues[number]) == fault
+    and every earlier in 0..number { fault_of(puzzle, puzzle.clues[earlier]) is none }
+}
+
+// Primes.
 
 pub spec fn is_prime_number(n: Int) -> Bool {
   opaque

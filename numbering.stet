@@ -2,7 +2,8 @@
 // are called *choices*. A row's index is the number that has its choices for digits.
 
 import big
-import ./proofs/digits { digits_of, powers_agree }
+import ./meaning { digits_of }
+import ./proofs/digits { powers_agree }
 
 // Returns how many lists of choices there are.
 pub fn count(prime: Int, freedom: Size) -> big.Nat {

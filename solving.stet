@@ -5,15 +5,14 @@ import ./additive { Problem, check_list, to_generations }
 import ./check { Check }
 import ./deductions { Deductions }
 import ./meaning {
-  blank, describes_cell, describes_generation, explains_list, have_same_solutions, is_needed_among,
-  is_prime_number, is_row, is_spare, is_trimmed_avoiding, is_trimmed_list, lists_each_once,
-  makes_sense, rise_below, solves,
+  blank, describes_cell, describes_generation, digits_of, explains_list, have_same_solutions,
+  is_needed_among, is_prime_number, is_row, is_spare, is_trimmed_avoiding, is_trimmed_list,
+  lists_each_once, makes_sense, rise_below, solves,
 }
 import ./modular
 import ./numbering
 import ./probing { Sweep }
 import ./proofs/clues { solution_for }
-import ./proofs/digits { digits_of }
 import ./proofs/forcing
 import ./proofs/indexing
 import ./proofs/levers { picked }

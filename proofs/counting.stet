@@ -1,9 +1,9 @@
 // Each index below a family's count gives its own list of choices, and so its own ancestor.
 
 import ../ancestry { Family }
-import ../meaning { Numbers, is_prime_number }
+import ../meaning { Numbers, digits_of, is_prime_number }
 import ./choices { are_choices, combination }
-import ./digits { digits_give_number_back, digits_of, number_gives_digits_back }
+import ./digits { digits_give_number_back, number_gives_digits_back }
 import ./rows { plus }
 
 proof fn chosen_row_is_ancestor(family: Family, chosen: [Int]) {

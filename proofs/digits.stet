@@ -1,19 +1,7 @@
 // Each number below a power of the base has its own list of digits, and each list has a number.
 
 import big
-import ../meaning { are_remainders }
-
-// The number's lowest digits, from the lowest up.
-pub spec fn digits_of(number: Int, base: Int, count: Int) -> [Int] {
-  require base >= 2, number >= 0
-  decreases count
-  claim result.size == max(count, 0) and are_remainders(result, base)
-  claim if number == 0 {
-    every digit in result { digit == 0 }
-  }
-
-  if count <= 0 { [] } else { [number % base] + digits_of(number / base, base, count - 1) }
-}
+import ../meaning { are_remainders, digits_of }
 
 pub spec fn number_of(digits: [Int], base: Int) -> Int {
   decreases digits.size

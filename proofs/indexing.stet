@@ -1,8 +1,9 @@
 // Each index below a puzzle's count gives its own list of choices, and so its own solution.
 
+import ../meaning { digits_of }
 import ../solving { Solutions }
 import ./clues
-import ./digits { digits_give_number_back, digits_of, number_gives_digits_back, number_of }
+import ./digits { digits_give_number_back, number_gives_digits_back, number_of }
 import ./levers { picked }
 
 pub proof fn solutions_are_counted(solutions: Solutions) {
