@@ -2,15 +2,16 @@
 
 import ../ancestry { Family }
 import ../meaning { Numbers, digits_of, is_prime_number }
-import ./choices { are_choices, combination }
+import ./combinations { are_choices, combination }
 import ./digits { digits_give_number_back, number_gives_digits_back }
+import ./families
 import ./rows { plus }
 
 proof fn chosen_row_is_ancestor(family: Family, chosen: [Int]) {
   claim family.is_ancestor(family.row_for(chosen))
 
   offset = combination(family.directions(), chosen, family.target.size, family.rule.prime)
-  choices.combination_vanishes(
+  combinations.combination_vanishes(
     family.rule,
     family.directions(),
     chosen,
@@ -34,7 +35,7 @@ pub proof fn choices_give_their_own_rows(family: Family, a: [Int], b: [Int]) {
   width = family.target.size
   (x, y) = (combination(directions, a, width, prime), combination(directions, b, width, prime))
   prove plus(family.example, 1, x, prime) == plus(x, 1, family.example, prime)
-  choices.choices_are_unique(directions, a, b, width, prime)
+  families.choices_are_unique(directions, a, b, width, prime)
 }
 
 proof fn ancestor_has_an_index(family: Family, row: [Int]) {
@@ -49,7 +50,7 @@ proof fn ancestor_has_an_index(family: Family, row: [Int]) {
   (gap, steps) =
     (Numbers { items: plus(row, -1, family.example, prime) }, family.generations.value())
   rows.steps_are_additive(family.rule, row, -1, family.example, steps)
-  choices.vanishing_row_is_combination(directions, family.rule, steps, gap)
+  families.vanishing_row_is_combination(directions, family.rule, steps, gap)
   rows.sum_is_undone(row, -1, family.example, prime)
   prove plus(family.example, 1, gap.items, prime) == row
   prove every chosen: Numbers {

@@ -2,7 +2,7 @@
 // row that isn't gives the combinations a new length.
 
 import ../meaning { Numbers, is_prime_number }
-import ./choices { are_choices, are_rows, combination, is_combination }
+import ./combinations { are_choices, are_rows, combination, is_combination }
 import ./lists { cancelling_factor, length }
 import ./rows { plus }
 
@@ -55,7 +55,7 @@ proof fn stays_a_combination(directions: [List<Int>], row: [Int], prime: Int) {
     }
   } by {
     same_choices(front, chosen.items, chosen.items + [0], row.size, prime)
-    choices.combined_by(directions, Numbers { items: chosen.items + [0] }, row, prime)
+    combinations.combined_by(directions, Numbers { items: chosen.items + [0] }, row, prime)
   }
 }
 
@@ -99,7 +99,7 @@ proof fn new_row_adds_a_length(directions: [List<Int>], row: [Int], prime: Int) 
     lengths_made(directions, width, prime, width) > lengths_made(front, width, prime, width)
   claim has_grown
 
-  choices.blank_is_combination(front, width, prime)
+  combinations.blank_is_combination(front, width, prime)
   if not is_length_made(front, width, prime, length(row)) {
     lengths_stay_made(directions, width, prime, width, length(row))
     return
@@ -116,7 +116,7 @@ proof fn new_row_adds_a_length(directions: [List<Int>], row: [Int], prime: Int) 
     shorter = plus(row, factor, other.items, prime)
     lists.ends_cancel(row, other.items, prime)
     stays_a_combination(directions, other.items, prime)
-    choices.sum_is_combination(directions, row, factor, other.items, prime)
+    combinations.sum_is_combination(directions, row, factor, other.items, prime)
     rows.sum_is_undone(row, factor, other.items, prime)
 
     new_row_adds_a_length(directions, shorter, prime)
@@ -135,7 +135,7 @@ proof fn new_rows_take_lengths(directions: [List<Int>], width: Int, prime: Int, 
 
   if count == 0 { return }
   new_rows_take_lengths(directions, width, prime, count - 1)
-  choices.direction_is_combination(directions[..count], count - 1, width, prime)
+  combinations.direction_is_combination(directions[..count], count - 1, width, prime)
   new_row_adds_a_length(directions[..count], directions[count - 1], prime)
 }
 

@@ -5,7 +5,8 @@ import ../frame { Frame }
 import ../meaning { Numbers, are_remainders, is_prime_number, item_at, leads_to }
 import ../search { Chain }
 import ./cancelling { is_in_echelon }
-import ./choices { directions_of, is_basis, is_unreachable }
+import ./combinations
+import ./families
 import ./frames { row_of }
 import ./heights { height, ranked }
 import ./leaders { last_lane, opposite }
@@ -143,12 +144,14 @@ pub proof fn chains_vanish(question: Question, finish: Finish, chains: [Chain]) 
 pub proof fn directions_vanish(question: Question, chains: [Chain]) {
   require every chain in chains { vanishes(question, chain.first) }
   decreases chains.size
-  claim every row in directions_of(question.frame.mover, chains) { vanishes(question, row) }
+  claim every row in families.directions_of(question.frame.mover, chains) {
+    vanishes(question, row)
+  }
 
   if chains.last() is some(last) {
     mover = question.frame.mover
     directions_vanish(question, chains[..chains.size - 1])
-    prove every moves, row in choices.generations_of(mover, last.first, last.length) {
+    prove every moves, row in combinations.generations_of(mover, last.first, last.length) {
       vanishes(question, row)
     } by {
       movers.moved_row_vanishes(question.rule, mover, last.first, question.generations, moves)
@@ -158,14 +161,14 @@ pub proof fn directions_vanish(question: Question, chains: [Chain]) {
 
 pub proof fn chains_are_a_basis(question: Question, finish: Finish, chains: [Chain]) {
   spec frame = question.frame
-  spec directions = directions_of(frame.mover, chains)
+  spec directions = families.directions_of(frame.mover, chains)
   spec lost = finish.vanishing.span()
 
   require is_prime_number(question.rule.prime), finish.settles(question)
   require climb_with(frame, directions, lost, frame.lanes)
   require every chain in chains { vanishes(question, chain.first) }
 
-  claim is_basis(directions, question.rule, question.generations, frame.width)
+  claim families.is_basis(directions, question.rule, question.generations, frame.width)
 
   joined = both(finish.reachable, finish.vanishing).joined()
   prove every at, pair in joined.pairs {
@@ -244,7 +247,7 @@ pub proof fn stuck_value_is_unreachable(question: Question, finish: Finish, valu
   require is_prime_number(question.rule.prime), finish.settles(question)
   require are_remainders(value, question.rule.prime), finish.reachable.gets_stuck_on(value)
 
-  claim is_unreachable(question.rule, target, question.generations)
+  claim families.is_unreachable(question.rule, target, question.generations)
 
   prove every rest: Pair {
     every row: Numbers {

@@ -3,7 +3,6 @@
 import ../frame { Frame }
 import ../meaning { after, are_remainders, blank, item_at, next, rem }
 import ./lists { is_sum }
-import ./polynomials
 import ./rows { plus }
 import ./sums
 
@@ -84,16 +83,7 @@ proof fn sum_from(
     (u, v, w) =
       (seeds(frame, a, from)[at], seeds(frame, b, from - slide)[at], seeds(frame, total, from)[at])
     sums.same_remainder(u + factor * v, w, prime)
-    polynomials.regroup_cell(
-      next(frame.mover, x)[at],
-      factor,
-      next(frame.mover, y)[at],
-      1,
-      u,
-      v,
-      w,
-      prime,
-    )
+    sums.regroup_cell(next(frame.mover, x)[at], factor, next(frame.mover, y)[at], 1, u, v, w, prime)
   }
 }
 

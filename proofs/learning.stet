@@ -5,7 +5,7 @@ import ../additive { Rule }
 import ../meaning {
   Numbers, after, are_remainders, blank, is_prime_number, item_at, rem, weighted_sum,
 }
-import ./choices { are_choices, combination, generations_of, is_combination }
+import ./combinations { are_choices, combination, generations_of, is_combination }
 import ./dimensions
 import ./polynomials { plus_at }
 import ./probes { reading }
@@ -259,7 +259,7 @@ proof fn unseen_mix_is_divided(pass: Pass, weights: [Int], count: Int) {
 
   (last, at) = (weights.size - 1, weights.size - pass.factor.size)
   if weights.size == 0 {
-    choices.blank_is_combination(directions, pass.row.size, rule.prime)
+    combinations.blank_is_combination(directions, pass.row.size, rule.prime)
   } else if weights[last] == 0 {
     prove mix(rule, pass.row, weights[..last]) == mixed
     unseen_mix_is_divided(pass, weights[..last], count)
@@ -275,8 +275,8 @@ proof fn unseen_mix_is_divided(pass: Pass, weights: [Int], count: Int) {
     )
     shortening_is_unseen(pass, weights)
     unseen_mix_is_divided(pass, pass.shortened(weights), count)
-    choices.direction_is_combination(directions, at, pass.row.size, rule.prime)
-    choices.sum_is_combination(
+    combinations.direction_is_combination(directions, at, pass.row.size, rule.prime)
+    combinations.sum_is_combination(
       directions,
       mix(rule, pass.row, pass.shortened(weights)),
       weights[last],
@@ -302,7 +302,7 @@ proof fn repeat_comes_sooner(pass: Pass, chosen: [Int]) {
   claim sooner >= 0 and repeats_at(rule, pass.rest(), sooner)
 
   (rival, repeat) = (chosen + [rule.prime - 1], after(rule, pass.row, chosen.size))
-  choices.chain_adds_its_mix([], rule, pass.row, chosen.size, chosen)
+  combinations.chain_adds_its_mix([], rule, pass.row, chosen.size, chosen)
   prove mix(rule, pass.row, chosen) == repeat
   rows.cancels_itself(repeat, rule.prime)
 

@@ -4,7 +4,6 @@
 import ../additive { Rule }
 import ../meaning { after, are_remainders, blank, next, rem }
 import ./rows { mix, plus }
-import ./sums
 
 // The first polynomial plus factor * x^at times the second.
 pub spec fn plus_at(a: [Int], at: Int, factor: Int, b: [Int], prime: Int) -> [Int] {
@@ -54,46 +53,6 @@ pub spec fn x_to_the(exponent: Int, divisor: [Int], prime: Int) -> [Int] {
   reduced(if exponent % 2 == 1 { times([0, 1], square, prime) } else { square }, divisor, prime)
 }
 
-pub proof fn regroup_cell(
-  a: Int,
-  factor: Int,
-  b: Int,
-  c: Int,
-  u: Int,
-  v: Int,
-  weight: Int,
-  prime: Int,
-) {
-  require prime > 0, rem(weight, prime) == rem(u + factor * v, prime)
-  claim rem(rem(a + factor * b, prime) + weight * c, prime)
-    == rem(rem(a + u * c, prime) + factor * rem(b + v * c, prime), prime)
-
-  sums.rem_of_sum(a + factor * b, c, weight, prime)
-  sums.rem_of_sum(a + factor * b, c, u + factor * v, prime)
-  sums.rem_of_sum(a + u * c, factor, b + v * c, prime)
-}
-
-pub proof fn regroup(
-  a: [Int],
-  factor: Int,
-  b: [Int],
-  c: [Int],
-  u: Int,
-  v: Int,
-  weight: Int,
-  prime: Int,
-) {
-  require a.size == b.size == c.size, prime > 0, rem(weight, prime) == rem(u + factor * v, prime)
-
-  spec left = plus(plus(a, factor, b, prime), weight, c, prime)
-  spec right = plus(plus(a, u, c, prime), factor, plus(b, v, c, prime), prime)
-  claim left == right
-
-  prove every at in 0..a.size { left[at] == right[at] } by {
-    regroup_cell(a[at], factor, b[at], c[at], u, v, weight, prime)
-  }
-}
-
 pub proof fn mix_of_sum(
   rule: Rule,
   row: [Int],
@@ -123,9 +82,9 @@ pub proof fn mix_of_sum(
   generation = after(rule, row, last)
   if at <= last < at + b.size {
     rows.steps_add(rule, row, at, last - at)
-    regroup(mix_a, factor, mix_b, generation, a[last], b[last - at], sum[last], rule.prime)
+    rows.regroup(mix_a, factor, mix_b, generation, a[last], b[last - at], sum[last], rule.prime)
   } else {
-    regroup(mix_a, factor, mix_b, generation, a[last], 0, sum[last], rule.prime)
+    rows.regroup(mix_a, factor, mix_b, generation, a[last], 0, sum[last], rule.prime)
     prove plus(mix_b, 0, generation, rule.prime) == mix_b
   }
 }

@@ -167,3 +167,24 @@ pub proof fn cell_of_next(rule: Rule, row: [Int], place: Int) {
     k => cell(rule, row, place + k - middle),
   )
 }
+
+pub proof fn regroup(
+  a: [Int],
+  factor: Int,
+  b: [Int],
+  c: [Int],
+  u: Int,
+  v: Int,
+  weight: Int,
+  prime: Int,
+) {
+  require a.size == b.size == c.size, prime > 0, rem(weight, prime) == rem(u + factor * v, prime)
+
+  spec left = plus(plus(a, factor, b, prime), weight, c, prime)
+  spec right = plus(plus(a, u, c, prime), factor, plus(b, v, c, prime), prime)
+  claim left == right
+
+  prove every at in 0..a.size { left[at] == right[at] } by {
+    sums.regroup_cell(a[at], factor, b[at], c[at], u, v, weight, prime)
+  }
+}

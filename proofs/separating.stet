@@ -3,7 +3,8 @@
 
 import ../additive { Rule }
 import ../meaning { Numbers, after, are_remainders, is_prime_number, item_at, leads_to, passes }
-import ./choices { are_rows, combination, is_basis, is_unreachable }
+import ./combinations { are_rows, combination }
+import ./families
 import ./lists { length }
 import ./pairing { picker, picks_out, weighed, weighing_adds, weighing_is_mutual }
 import ./primality { ratio }
@@ -41,18 +42,18 @@ spec fn exposer(rule: Rule, target: [Int], generations: Int, count: Int) -> [Int
 }
 
 proof fn stays_unreachable(rule: Rule, target: [Int], factor: Int, start: [Int], generations: Int) {
-  require is_unreachable(rule, target, generations),
+  require families.is_unreachable(rule, target, generations),
     are_remainders(target, rule.prime),
     start.size == target.size
 
   spec image = after(rule, start, generations)
   spec moved = plus(target, factor, image, rule.prime)
-  claim is_unreachable(rule, moved, generations)
+  claim families.is_unreachable(rule, moved, generations)
 
   rows.sum_is_undone(target, factor, image, rule.prime)
   prove every row: Numbers { not leads_to(rule, row.items, generations, moved) } by {
     rows.steps_are_additive(rule, row.items, -factor, start, generations)
-    choices.isnt_an_ancestor(
+    families.isnt_an_ancestor(
       rule,
       Numbers { items: plus(row.items, -factor, start, rule.prime) },
       target,
@@ -105,7 +106,7 @@ proof fn two_exposers_combine(
 
 proof fn unreachable_row_is_exposed(rule: Rule, target: [Int], generations: Int, count: Int) {
   require is_prime_number(rule.prime), generations >= 0, 0 <= count <= target.size
-  require is_unreachable(rule, target, generations), are_remainders(target, rule.prime)
+  require families.is_unreachable(rule, target, generations), are_remainders(target, rule.prime)
   decreases count
   claim exposes(rule, exposer(rule, target, generations, count), target, generations, count)
 
@@ -160,14 +161,14 @@ pub proof fn some_check_fails(
   generations: Int,
 ) {
   require is_prime_number(rule.prime), generations >= 0, are_remainders(target, rule.prime)
-  require is_basis(directions, rule, generations, target.size),
-    is_unreachable(rule, target, generations)
+  require families.is_basis(directions, rule, generations, target.size),
+    families.is_unreachable(rule, target, generations)
   claim any row in directions { not passes(target, row.reversed(), rule.prime) }
 
   if any row in directions { not passes(target, row.reversed(), rule.prime) } { return }
   check = exposer(rule, target, generations, target.size)
   unreachable_row_is_exposed(rule, target, generations, target.size)
-  choices.vanishing_row_is_combination(directions, rule, generations, Numbers { items: check })
+  families.vanishing_row_is_combination(directions, rule, generations, Numbers { items: check })
   prove every chosen: Numbers {
     combination(directions, chosen.items, target.size, rule.prime) != check
   } by {

@@ -3,9 +3,8 @@
 
 import ../frame { Frame }
 import ../meaning { Numbers, are_remainders, blank, is_prime_number, leads_to }
-import ./choices {
-  are_choices, are_complete, are_independent, are_rows, combination, generations_of, is_combination,
-}
+import ./combinations { are_choices, are_rows, combination, generations_of, is_combination }
+import ./families
 import ./heights { height, ranked }
 import ./leaders { last_lane }
 import ./lists { cancelling_factor }
@@ -88,7 +87,7 @@ pub proof fn stairs_are_independent(frame: Frame, directions: [List<Int>]) {
 
   require is_prime_number(prime), have_own_heights(frame, directions)
 
-  claim are_independent(directions, frame.width, prime)
+  claim families.are_independent(directions, frame.width, prime)
 
   prove every chosen: Numbers {
     if are_choices(chosen.items, directions.size, prime)
@@ -126,15 +125,15 @@ proof fn vanishing_row_climbs_down(question: Question, directions: [List<Int>], 
   top = height(frame, row.items)
   if top == 0 {
     heights.only_blank_is_flat(frame, row.items)
-    choices.blank_is_combination(directions, frame.width, prime)
+    combinations.blank_is_combination(directions, frame.width, prime)
   } else if directions.find_where(direction => height(frame, direction) == top) is some(at) {
     factor = cancelling_factor(ranked(frame, row.items), ranked(frame, directions[at]), prime)
     lower = Numbers { items: plus(row.items, factor, directions[at], prime) }
     top_cancels(frame, row.items, directions[at])
     rows.steps_are_additive(question.rule, row.items, factor, directions[at], question.generations)
     vanishing_row_climbs_down(question, directions, lower)
-    choices.direction_is_combination(directions, at, frame.width, prime)
-    choices.sum_is_combination(directions, lower.items, -factor, directions[at], prime)
+    combinations.direction_is_combination(directions, at, frame.width, prime)
+    combinations.sum_is_combination(directions, lower.items, -factor, directions[at], prime)
     rows.sum_is_undone(row.items, factor, directions[at], prime)
   }
 }
@@ -142,7 +141,7 @@ proof fn vanishing_row_climbs_down(question: Question, directions: [List<Int>], 
 pub proof fn stairs_are_complete(question: Question, directions: [List<Int>]) {
   require is_prime_number(question.rule.prime), matches_every_height(question, directions)
   require every direction in directions { vanishes(question, direction) }
-  claim are_complete(directions, question.rule, question.generations, question.frame.width)
+  claim families.are_complete(directions, question.rule, question.generations, question.frame.width)
 
   prove every row: Numbers {
     if vanishes(question, row.items) { is_combination(directions, row.items, question.rule.prime) }

@@ -208,3 +208,22 @@ pub proof fn window_slides(from: Int, count: Int, f: fn(Int) -> Int) {
     window_slides_once(from, count, f)
   }
 }
+
+pub proof fn regroup_cell(
+  a: Int,
+  factor: Int,
+  b: Int,
+  c: Int,
+  u: Int,
+  v: Int,
+  weight: Int,
+  prime: Int,
+) {
+  require prime > 0, rem(weight, prime) == rem(u + factor * v, prime)
+  claim rem(rem(a + factor * b, prime) + weight * c, prime)
+    == rem(rem(a + u * c, prime) + factor * rem(b + v * c, prime), prime)
+
+  rem_of_sum(a + factor * b, c, weight, prime)
+  rem_of_sum(a + factor * b, c, u + factor * v, prime)
+  rem_of_sum(a + u * c, factor, b + v * c, prime)
+}

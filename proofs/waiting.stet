@@ -3,7 +3,7 @@
 
 import ../additive { Rule }
 import ../meaning { Numbers, after, blank, is_prime_number, leads_to }
-import ./choices { combination }
+import ./combinations { combination }
 import ./dimensions { has_nothing_new }
 import ./rows
 
@@ -41,7 +41,7 @@ proof fn each_generation_is_new(rule: Rule, row: [Int], last: Int, at: Int) {
   prove every chosen: Numbers {
     combination(later, chosen.items, row.size, rule.prime) != own
   } by {
-    choices.combination_vanishes(rule, later, chosen.items, at, row.size)
+    combinations.combination_vanishes(rule, later, chosen.items, at, row.size)
   }
 }
 

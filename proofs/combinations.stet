@@ -1,9 +1,7 @@
-// Weighted sums of a list of rows, and what it takes for those to be each vanishing row just once.
+// Weighted sums of a list of rows.
 
 import ../additive { Rule }
 import ../meaning { Numbers, after, are_remainders, blank, item_at, leads_to }
-import ../search { Chain }
-import ./polynomials
 import ./rows { mix, plus }
 
 // Each row times its choice, added up. Any further choices are ignored.
@@ -31,18 +29,6 @@ pub spec fn are_choices(choices: [Int], count: Int, prime: Int) -> Bool {
   choices.size == count and are_remainders(choices, prime)
 }
 
-// The only combination that's blank is that of no rows at all.
-pub spec fn are_independent(directions: [List<Int>], width: Int, prime: Int) -> Bool {
-  opaque
-
-  every choices: Numbers {
-    if are_choices(choices.items, directions.size, prime)
-        and combination(directions, choices.items, width, prime) == blank(width) {
-      choices.items == blank(directions.size)
-    }
-  }
-}
-
 pub spec fn is_combination(directions: [List<Int>], row: [Int], prime: Int) -> Bool {
   opaque
 
@@ -54,57 +40,10 @@ pub spec fn is_combination(directions: [List<Int>], row: [Int], prime: Int) -> B
   }
 }
 
-// Every row that's blank after that many generations is a combination.
-pub spec fn are_complete(
-  directions: [List<Int>],
-  rule: Rule,
-  generations: Int,
-  width: Int,
-) -> Bool {
-  opaque
-
-  every row: Numbers {
-    if leads_to(rule, row.items, generations, blank(width)) {
-      is_combination(directions, row.items, rule.prime)
-    }
-  }
-}
-
-pub spec fn is_basis(directions: [List<Int>], rule: Rule, generations: Int, width: Int) -> Bool {
-  are_rows(directions, width, rule.prime)
-    and are_independent(directions, width, rule.prime)
-    and are_complete(directions, rule, generations, width)
-}
-
-pub spec fn is_unreachable(rule: Rule, target: [Int], generations: Int) -> Bool {
-  opaque
-
-  every row: Numbers { not leads_to(rule, row.items, generations, target) }
-}
-
-pub proof fn isnt_an_ancestor(rule: Rule, row: Numbers, target: [Int], generations: Int) {
-  require is_unreachable(rule, target, generations)
-  claim not leads_to(rule, row.items, generations, target)
-}
-
 pub proof fn combined_by(directions: [List<Int>], choices: Numbers, row: [Int], prime: Int) {
   require are_choices(choices.items, directions.size, prime),
     combination(directions, choices.items, row.size, prime) == row
   claim is_combination(directions, row, prime)
-}
-
-pub proof fn vanishing_row_is_combination(
-  directions: [List<Int>],
-  rule: Rule,
-  generations: Int,
-  row: Numbers,
-) {
-  spec width = row.items.size
-
-  require are_complete(directions, rule, generations, width),
-    leads_to(rule, row.items, generations, blank(width))
-
-  claim is_combination(directions, row.items, rule.prime)
 }
 
 pub proof fn combinations_add(
@@ -131,7 +70,7 @@ pub proof fn combinations_add(
     combination(directions[..last], b, width, prime),
   )
   combinations_add(directions[..last], a, factor, b, width, prime)
-  polynomials.regroup(
+  rows.regroup(
     x,
     factor,
     y,
@@ -222,25 +161,6 @@ pub proof fn combination_vanishes(
   rows.steps_are_additive(rule, front, item_at(chosen, last), directions[last], generations)
 }
 
-pub proof fn choices_are_unique(
-  directions: [List<Int>],
-  a: [Int],
-  b: [Int],
-  width: Int,
-  prime: Int,
-) {
-  require are_rows(directions, width, prime), are_independent(directions, width, prime)
-  require are_choices(a, directions.size, prime), are_choices(b, directions.size, prime)
-  require combination(directions, a, width, prime) == combination(directions, b, width, prime)
-  claim a == b
-
-  gap = Numbers { items: plus(a, -1, b, prime) }
-  combinations_add(directions, a, -1, b, width, prime)
-  unfold are_independent(directions, width, prime)
-  prove combination(directions, gap.items, width, prime) == blank(width)
-  prove gap.items == blank(directions.size)
-}
-
 // The first `count` generations of a row.
 pub spec fn generations_of(mover: Rule, row: [Int], count: Int) -> [List<Int>] {
   opaque
@@ -249,15 +169,6 @@ pub spec fn generations_of(mover: Rule, row: [Int], count: Int) -> [List<Int>] {
     and every at in 0..count { result[at] == after(mover, row, at) }
 
   range_list(0, count).map(at => after(mover, row, at))
-}
-
-// All of the rows that the chains stand for.
-pub spec fn directions_of(mover: Rule, chains: [Chain]) -> [List<Int>] {
-  decreases chains.size
-  claim result.size == chains.sum(chain => chain.length)
-
-  last = chains.last() else return []
-  directions_of(mover, chains[..chains.size - 1]) + generations_of(mover, last.first, last.length)
 }
 
 pub proof fn chain_adds_its_mix(
@@ -282,5 +193,5 @@ pub proof fn chain_adds_its_mix(
   (before, row) = (mix(mover, first, choices[front.size..last]), after(mover, first, count - 1))
   chain_adds_its_mix(front, mover, first, count - 1, choices)
   prove all[..last] == front + generations_of(mover, first, count - 1)
-  polynomials.regroup(start, 1, before, row, 0, choices[last], choices[last], prime)
+  rows.regroup(start, 1, before, row, 0, choices[last], choices[last], prime)
 }
