@@ -8,21 +8,21 @@
 pub module
 
 import big
-import ./ancestry
-import ./basis
+import ./ancestors/ancestry
+import ./ancestors/proofs/waiting
 import ./check
-import ./deductions
+import ./jumps/recurrence
+import ./jumps/ring
 import ./meaning {
   Steps, after, are_remainders, blank, explains_list, explains_puzzle, explains_trip,
   is_prime_number, is_row, is_width, leads_to, makes_sense, names_bad_number, next,
   passes_miller_rabin, rem,
 }
 import ./modular
-import ./proofs/waiting
-import ./puzzle
-import ./recurrence
-import ./ring
-import ./solving
+import ./puzzles/basis
+import ./puzzles/deductions
+import ./puzzles/puzzle
+import ./puzzles/solving
 import ./stepping
 
 // The widest row that a caller can ask for, so that a mistyped width doesn't use up their memory.
@@ -215,7 +215,7 @@ pub fn Rule.solve(self, width: Int, clues: [Clue]) -> Verdict fails Problem {
   claim if succeeds { result.answers(asked) }
 
   given = Puzzle { rule: self, width, clues }
-  given.validate()
+  puzzle.validate(given)
   solving.solve(given)
 }
 

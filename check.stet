@@ -3,7 +3,7 @@
 import ./additive { Problem, Rule, check_list }
 import ./meaning { are_remainders, explains_list, passes, rules_out, settles }
 import ./modular
-import ./puzzle { Puzzle }
+import ./puzzles/puzzle { Puzzle }
 
 // Shows that a target has no ancestor. A row passes if multiplying each cell by its weight and
 // adding them up leaves no remainder. Every row that can be reached does, and the target doesn't.

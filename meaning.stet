@@ -1,7 +1,7 @@
 // What the package's claims mean. Nothing here is compiled, and none of it calls the code.
 
 import ./additive { Problem, Rule }
-import ./puzzle { Clue, ClueFault, Puzzle }
+import ./puzzles/puzzle { Clue, ClueFault, Puzzle }
 
 // Numbers and lists.
 

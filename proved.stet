@@ -2,12 +2,12 @@
 
 import big
 import ./additive { Clue, Family, NotAClue, Problem, Rule, Solutions, check_remainders }
+import ./ancestors/proofs/counting
 import ./meaning {
   after, cell_of, have_same_solutions, is_prime_number, is_start, makes_sense, shown_values,
 }
-import ./proofs/counting
-import ./proofs/turns
-import ./puzzle { Puzzle }
+import ./puzzles/proofs/turns
+import ./puzzles/puzzle { Puzzle }
 
 pub fn jump_equals_steps(rule: Rule, row: [Int], generations: Size) -> Bool fails Problem {
   claim if succeeds { result }
