@@ -16,7 +16,7 @@ import ../proofs/pairing
 import ../proofs/rows { plus }
 import ../stepping
 import ./proofs/counting
-import ./proofs/families
+import ./proofs/families { directions_of, is_basis, is_unreachable }
 import ./proofs/separating
 import ./search { Chain }
 
@@ -47,19 +47,14 @@ pub type Family {
   claim every chain in @chains {
     leads_to(@rule, chain.first, @generations.value(), blank(@target.size))
   }
-  claim every row in families.directions_of(@mover, @chains) {
+  claim every row in directions_of(@mover, @chains) {
     leads_to(@rule, row, @generations.value(), blank(@target.size))
   }
-  claim families.directions_of(@mover, @chains).size <= @target.size
+  claim directions_of(@mover, @chains).size <= @target.size
 
   // Each row that becomes blank is a weighted sum of the chains' rows, in exactly one way.
   claim if is_prime_number(@rule.prime) {
-    families.is_basis(
-      families.directions_of(@mover, @chains),
-      @rule,
-      @generations.value(),
-      @target.size,
-    )
+    is_basis(directions_of(@mover, @chains), @rule, @generations.value(), @target.size)
   }
 
 pub spec fn Family.is_for(self, rule: Rule, target: [Int], generations: Int) -> Bool {
@@ -84,7 +79,7 @@ pub spec fn Family.row_at(self, index: Int) -> [Int] {
 }
 
 // The rows that can be added to the example, in any amounts.
-pub spec fn Family.directions(self) -> [List<Int>] { families.directions_of(@mover, @chains) }
+pub spec fn Family.directions(self) -> [List<Int>] { directions_of(@mover, @chains) }
 
 // The row that some choices give.
 pub spec fn Family.row_for(self, choices: [Int]) -> [Int] {
@@ -153,7 +148,7 @@ fn Family.member(self, choices: [Int]) -> List<Int> {
 
   var row = copy @example, used = 0
   for at, chain in @chains {
-    spec done = families.directions_of(@mover, @chains[..at])
+    spec done = directions_of(@mover, @chains[..at])
     spec offset = combination(done, choices, @target.size, @rule.prime)
 
     invariant leads_to(@rule, row, steps, @target)
@@ -205,15 +200,15 @@ fn find_check(
   proved require are_remainders(target, rule.prime), is_mover(rule, mover)
   proved require every chain in chains { leads_to(rule, chain.first, steps, blank(target.size)) }
   proved require if is_prime_number(rule.prime) {
-    families.is_unreachable(rule, target, steps)
-      and families.is_basis(families.directions_of(mover, chains), rule, steps, target.size)
+    is_unreachable(rule, target, steps)
+      and is_basis(directions_of(mover, chains), rule, steps, target.size)
   }
 
   claim before modular.not_really_prime(modulus) { modulus == rule.prime }
   claim result.rules_out(rule, target, steps)
 
   for at, chain in chains {
-    invariant every tried in families.directions_of(mover, chains[..at]) {
+    invariant every tried in directions_of(mover, chains[..at]) {
       passes(target, tried.reversed(), rule.prime)
     }
 
@@ -244,7 +239,7 @@ fn find_check(
   }
 
   proof if is_prime_number(rule.prime) {
-    separating.some_check_fails(rule, families.directions_of(mover, chains), target, steps)
+    separating.some_check_fails(rule, directions_of(mover, chains), target, steps)
   }
 
   modular.not_really_prime(rule.prime)

@@ -10,7 +10,7 @@ import ../proofs/lists { unit }
 import ../proofs/movers { is_mover }
 import ../stepping
 import ./echelon { Echelon, Pair }
-import ./proofs/families
+import ./proofs/families { directions_of, is_basis, is_unreachable }
 import ./proofs/finishing { Finish, both }
 import ./proofs/progress { Question }
 import ./proofs/spans { Sides }
@@ -31,17 +31,17 @@ pub fn propose(rule: Rule, frame: Frame, target: [Int], generations: big.Nat) ->
   spec steps = generations.value()
   claim if result.ancestor is some(row) { leads_to(rule, row, steps, target) }
   claim every chain in result.chains { leads_to(rule, chain.first, steps, blank(target.size)) }
-  claim every row in families.directions_of(frame.mover, result.chains) {
+  claim every row in directions_of(frame.mover, result.chains) {
     leads_to(rule, row, steps, blank(target.size))
   }
 
-  claim families.directions_of(frame.mover, result.chains).size <= target.size
+  claim directions_of(frame.mover, result.chains).size <= target.size
   claim if is_prime_number(rule.prime) {
-    families.is_basis(families.directions_of(frame.mover, result.chains), rule, steps, target.size)
+    is_basis(directions_of(frame.mover, result.chains), rule, steps, target.size)
   }
 
   claim if is_prime_number(rule.prime) and result.ancestor is none {
-    families.is_unreachable(rule, target, steps)
+    is_unreachable(rule, target, steps)
   }
 
   spec question = Question { rule, frame, generations: steps }
@@ -104,14 +104,14 @@ fn chains_of(frame: Frame, vanishing: Echelon) -> List<Chain> {
     any leader in vanishing.leaders { chain.first == row_of(frame, leader.value) }
   }
 
-  claim families.directions_of(frame.mover, result).size <= frame.width
+  claim directions_of(frame.mover, result).size <= frame.width
   claim if is_prime_number(vanishing.prime) {
-    climb_with(frame, families.directions_of(frame.mover, result), vanishing.span(), frame.lanes)
+    climb_with(frame, directions_of(frame.mover, result), vanishing.span(), frame.lanes)
   }
 
   var chains = List<Chain>()
   for lane, leader in vanishing.leaders {
-    spec done = families.directions_of(frame.mover, chains)
+    spec done = directions_of(frame.mover, chains)
 
     invariant done.size <= lane * (frame.width / frame.lanes) + min(lane, frame.width % frame.lanes)
     invariant if is_prime_number(vanishing.prime) {

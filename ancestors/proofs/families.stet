@@ -1,21 +1,22 @@
 // What it takes for the combinations of a family's directions to be each vanishing row just once,
 // and for a row to have no ancestor.
 
-import ../../additive
-import ../../meaning
-import ../../proofs/combinations
-import ../../proofs/rows
-import ../search
+import ../../additive { Rule }
+import ../../meaning { Numbers, blank, leads_to }
+import ../../proofs/combinations {
+  are_choices, are_rows, combination, combinations_add, generations_of, is_combination,
+}
+import ../../proofs/rows { plus }
+import ../search { Chain }
 
 // The only combination that's blank is that of no rows at all.
 pub spec fn are_independent(directions: [List<Int>], width: Int, prime: Int) -> Bool {
   opaque
 
-  every choices: meaning.Numbers {
-    if combinations.are_choices(choices.items, directions.size, prime)
-        and combinations.combination(directions, choices.items, width, prime)
-          == meaning.blank(width) {
-      choices.items == meaning.blank(directions.size)
+  every choices: Numbers {
+    if are_choices(choices.items, directions.size, prime)
+        and combination(directions, choices.items, width, prime) == blank(width) {
+      choices.items == blank(directions.size)
     }
   }
 }
@@ -23,58 +24,57 @@ pub spec fn are_independent(directions: [List<Int>], width: Int, prime: Int) -> 
 // Every row that's blank after that many generations is a combination.
 pub spec fn are_complete(
   directions: [List<Int>],
-  rule: additive.Rule,
+  rule: Rule,
   generations: Int,
   width: Int,
 ) -> Bool {
   opaque
 
-  every row: meaning.Numbers {
-    if meaning.leads_to(rule, row.items, generations, meaning.blank(width)) {
-      combinations.is_combination(directions, row.items, rule.prime)
+  every row: Numbers {
+    if leads_to(rule, row.items, generations, blank(width)) {
+      is_combination(directions, row.items, rule.prime)
     }
   }
 }
 
-pub spec fn is_basis(
-  directions: [List<Int>],
-  rule: additive.Rule,
-  generations: Int,
-  width: Int,
-) -> Bool {
-  combinations.are_rows(directions, width, rule.prime)
+pub spec fn is_basis(directions: [List<Int>], rule: Rule, generations: Int, width: Int) -> Bool {
+  are_rows(directions, width, rule.prime)
     and are_independent(directions, width, rule.prime)
     and are_complete(directions, rule, generations, width)
 }
 
-pub spec fn is_unreachable(rule: additive.Rule, target: [Int], generations: Int) -> Bool {
+pub spec fn is_unreachable(rule: Rule, target: [Int], generations: Int) -> Bool {
   opaque
 
-  every row: meaning.Numbers { not meaning.leads_to(rule, row.items, generations, target) }
+  every row: Numbers { not leads_to(rule, row.items, generations, target) }
 }
 
-pub proof fn isnt_an_ancestor(
-  rule: additive.Rule,
-  row: meaning.Numbers,
-  target: [Int],
-  generations: Int,
-) {
+// All of the rows that the chains stand for.
+pub spec fn directions_of(mover: Rule, chains: [Chain]) -> [List<Int>] {
+  decreases chains.size
+  claim result.size == chains.sum(chain => chain.length)
+
+  last = chains.last() else return []
+  directions_of(mover, chains[..chains.size - 1]) + generations_of(mover, last.first, last.length)
+}
+
+pub proof fn isnt_an_ancestor(rule: Rule, row: Numbers, target: [Int], generations: Int) {
   require is_unreachable(rule, target, generations)
-  claim not meaning.leads_to(rule, row.items, generations, target)
+  claim not leads_to(rule, row.items, generations, target)
 }
 
 pub proof fn vanishing_row_is_combination(
   directions: [List<Int>],
-  rule: additive.Rule,
+  rule: Rule,
   generations: Int,
-  row: meaning.Numbers,
+  row: Numbers,
 ) {
   spec width = row.items.size
 
   require are_complete(directions, rule, generations, width),
-    meaning.leads_to(rule, row.items, generations, meaning.blank(width))
+    leads_to(rule, row.items, generations, blank(width))
 
-  claim combinations.is_combination(directions, row.items, rule.prime)
+  claim is_combination(directions, row.items, rule.prime)
 }
 
 pub proof fn choices_are_unique(
@@ -84,26 +84,14 @@ pub proof fn choices_are_unique(
   width: Int,
   prime: Int,
 ) {
-  require combinations.are_rows(directions, width, prime), are_independent(directions, width, prime)
-  require combinations.are_choices(a, directions.size, prime),
-    combinations.are_choices(b, directions.size, prime)
-  require combinations.combination(directions, a, width, prime)
-    == combinations.combination(directions, b, width, prime)
+  require are_rows(directions, width, prime), are_independent(directions, width, prime)
+  require are_choices(a, directions.size, prime), are_choices(b, directions.size, prime)
+  require combination(directions, a, width, prime) == combination(directions, b, width, prime)
   claim a == b
 
-  gap = meaning.Numbers { items: rows.plus(a, -1, b, prime) }
-  combinations.combinations_add(directions, a, -1, b, width, prime)
+  gap = Numbers { items: plus(a, -1, b, prime) }
+  combinations_add(directions, a, -1, b, width, prime)
   unfold are_independent(directions, width, prime)
-  prove combinations.combination(directions, gap.items, width, prime) == meaning.blank(width)
-  prove gap.items == meaning.blank(directions.size)
-}
-
-// All of the rows that the chains stand for.
-pub spec fn directions_of(mover: additive.Rule, chains: [search.Chain]) -> [List<Int>] {
-  decreases chains.size
-  claim result.size == chains.sum(chain => chain.length)
-
-  last = chains.last() else return []
-  directions_of(mover, chains[..chains.size - 1])
-    + combinations.generations_of(mover, last.first, last.length)
+  prove combination(directions, gap.items, width, prime) == blank(width)
+  prove gap.items == blank(directions.size)
 }

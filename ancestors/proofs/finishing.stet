@@ -12,7 +12,7 @@ import ../../proofs/sums
 import ../echelon { Echelon, Pair }
 import ../search { Chain }
 import ./cancelling { is_in_echelon }
-import ./families
+import ./families { directions_of, is_basis, is_unreachable }
 import ./leaders { last_lane, opposite }
 import ./progress { Echelons, Question }
 import ./spans { Sides, sides }
@@ -144,9 +144,7 @@ pub proof fn chains_vanish(question: Question, finish: Finish, chains: [Chain]) 
 pub proof fn directions_vanish(question: Question, chains: [Chain]) {
   require every chain in chains { vanishes(question, chain.first) }
   decreases chains.size
-  claim every row in families.directions_of(question.frame.mover, chains) {
-    vanishes(question, row)
-  }
+  claim every row in directions_of(question.frame.mover, chains) { vanishes(question, row) }
 
   if chains.last() is some(last) {
     mover = question.frame.mover
@@ -161,14 +159,14 @@ pub proof fn directions_vanish(question: Question, chains: [Chain]) {
 
 pub proof fn chains_are_a_basis(question: Question, finish: Finish, chains: [Chain]) {
   spec frame = question.frame
-  spec directions = families.directions_of(frame.mover, chains)
+  spec directions = directions_of(frame.mover, chains)
   spec lost = finish.vanishing.span()
 
   require is_prime_number(question.rule.prime), finish.settles(question)
   require climb_with(frame, directions, lost, frame.lanes)
   require every chain in chains { vanishes(question, chain.first) }
 
-  claim families.is_basis(directions, question.rule, question.generations, frame.width)
+  claim is_basis(directions, question.rule, question.generations, frame.width)
 
   joined = both(finish.reachable, finish.vanishing).joined()
   prove every at, pair in joined.pairs {
@@ -247,7 +245,7 @@ pub proof fn stuck_value_is_unreachable(question: Question, finish: Finish, valu
   require is_prime_number(question.rule.prime), finish.settles(question)
   require are_remainders(value, question.rule.prime), finish.reachable.gets_stuck_on(value)
 
-  claim families.is_unreachable(question.rule, target, question.generations)
+  claim is_unreachable(question.rule, target, question.generations)
 
   prove every rest: Pair {
     every row: Numbers {

@@ -8,7 +8,7 @@ import ../../proofs/lists { length }
 import ../../proofs/pairing { picker, picks_out, weighed, weighing_adds, weighing_is_mutual }
 import ../../proofs/primality { ratio }
 import ../../proofs/rows { plus }
-import ./families
+import ./families { is_basis, is_unreachable }
 
 // The row's first `count` cells become 0, and it tells the target from the blank row.
 spec fn exposes(rule: Rule, row: [Int], target: [Int], generations: Int, count: Int) -> Bool {
@@ -42,13 +42,13 @@ spec fn exposer(rule: Rule, target: [Int], generations: Int, count: Int) -> [Int
 }
 
 proof fn stays_unreachable(rule: Rule, target: [Int], factor: Int, start: [Int], generations: Int) {
-  require families.is_unreachable(rule, target, generations),
+  require is_unreachable(rule, target, generations),
     are_remainders(target, rule.prime),
     start.size == target.size
 
   spec image = after(rule, start, generations)
   spec moved = plus(target, factor, image, rule.prime)
-  claim families.is_unreachable(rule, moved, generations)
+  claim is_unreachable(rule, moved, generations)
 
   rows.sum_is_undone(target, factor, image, rule.prime)
   prove every row: Numbers { not leads_to(rule, row.items, generations, moved) } by {
@@ -106,7 +106,7 @@ proof fn two_exposers_combine(
 
 proof fn unreachable_row_is_exposed(rule: Rule, target: [Int], generations: Int, count: Int) {
   require is_prime_number(rule.prime), generations >= 0, 0 <= count <= target.size
-  require families.is_unreachable(rule, target, generations), are_remainders(target, rule.prime)
+  require is_unreachable(rule, target, generations), are_remainders(target, rule.prime)
   decreases count
   claim exposes(rule, exposer(rule, target, generations, count), target, generations, count)
 
@@ -161,8 +161,8 @@ pub proof fn some_check_fails(
   generations: Int,
 ) {
   require is_prime_number(rule.prime), generations >= 0, are_remainders(target, rule.prime)
-  require families.is_basis(directions, rule, generations, target.size),
-    families.is_unreachable(rule, target, generations)
+  require is_basis(directions, rule, generations, target.size),
+    is_unreachable(rule, target, generations)
   claim any row in directions { not passes(target, row.reversed(), rule.prime) }
 
   if any row in directions { not passes(target, row.reversed(), rule.prime) } { return }

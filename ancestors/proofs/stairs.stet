@@ -11,7 +11,7 @@ import ../../proofs/lists { cancelling_factor }
 import ../../proofs/primality
 import ../../proofs/rows { plus }
 import ../../proofs/sums
-import ./families
+import ./families { are_complete, are_independent }
 import ./leaders { last_lane }
 import ./progress { Question }
 import ./spans { Span }
@@ -89,7 +89,7 @@ pub proof fn stairs_are_independent(frame: Frame, directions: [List<Int>]) {
 
   require is_prime_number(prime), have_own_heights(frame, directions)
 
-  claim families.are_independent(directions, frame.width, prime)
+  claim are_independent(directions, frame.width, prime)
 
   prove every chosen: Numbers {
     if are_choices(chosen.items, directions.size, prime)
@@ -143,7 +143,7 @@ proof fn vanishing_row_climbs_down(question: Question, directions: [List<Int>], 
 pub proof fn stairs_are_complete(question: Question, directions: [List<Int>]) {
   require is_prime_number(question.rule.prime), matches_every_height(question, directions)
   require every direction in directions { vanishes(question, direction) }
-  claim families.are_complete(directions, question.rule, question.generations, question.frame.width)
+  claim are_complete(directions, question.rule, question.generations, question.frame.width)
 
   prove every row: Numbers {
     if vanishes(question, row.items) { is_combination(directions, row.items, question.rule.prime) }
