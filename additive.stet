@@ -219,6 +219,14 @@ pub fn Rule.solve(self, width: Int, clues: [Clue]) -> Verdict fails Problem {
   solving.solve(given)
 }
 
+// The public calls refuse bad input, so from here inward a function that needs a row of remainders
+// says so with a `proved require`, and doesn't hedge its claims. A plain `require` may run, so it's
+// only for a quick test, such as of sizes, that can spare the body its guards.
+//
+// Have a `proved require` call only spec functions. If it calls ordinary code, even
+// `Size.largest()`, this package still proves, but an importer's `must not panic` can reject calls
+// that never panic, including unrelated ones. test/importers.sh is there to catch that.
+
 internal fn Rule.advance(self, row: [Int], generations: big.Nat) -> List<Int> {
   proved require are_remainders(row, @prime)
   claim result == after(self, row, generations.value())

@@ -61,15 +61,14 @@ pub fn Frame.new(rule: Rule, width: Size) -> Frame {
 
 // Returns the row that has these coordinates. There can be any number of them.
 pub fn Frame.row(self, coordinates: [Int]) -> List<Int> {
-  spec is_valid = are_remainders(coordinates, @mover.prime)
-  claim result.size == @width and if is_valid { result == row_of(self, coordinates) }
+  proved require are_remainders(coordinates, @mover.prime)
+  claim result.size == @width and result == row_of(self, coordinates)
 
   // This is Horner's method, so the seeds that have furthest to go are put in first.
   start = if @kind == :shift_left { max(@width - 1, 0) } else { 0 }
   var total = List.filled(@width, 0)
   for turn in reverse 0..coordinates.size.ceil_div(@lanes) {
-    invariant total.size == @width
-    invariant if is_valid { total == row_from(self, coordinates, turn * @lanes) }
+    invariant total.size == @width and total == row_from(self, coordinates, turn * @lanes)
 
     weights = coordinates[turn * @lanes..].first_items(min(@lanes, @width))
     total = stepping.step(@mover, total)

@@ -145,14 +145,13 @@ pub fn dot(weights: [Int], items: [Int], prime: Int) -> Int {
   Int(total % prime)
 }
 
-// Adds `factor` times each item to the total at the same position. All of them have to be
-// remainders already. Nearly all of the package's time is spent here.
+// Adds `factor` times each item to the total at the same position. Nearly all of the package's time
+// is spent here.
 pub fn add_multiple(edit totals: [Int], factor: Int, items: [Int], prime: Int) {
   require totals.size == items.size, 0 <= factor < prime
-  claim if are_remainders(old totals, prime) and are_remainders(items, prime) {
-    every at in 0..totals.size {
-      totals[at] == rem((old totals)[at] + factor * items[at], prime)
-    }
+  proved require are_remainders(totals, prime), are_remainders(items, prime)
+  claim every at in 0..totals.size {
+    totals[at] == rem((old totals)[at] + factor * items[at], prime)
   }
 
   // Sparse patterns owe their speed to this line.
@@ -168,14 +167,12 @@ pub fn add_multiple(edit totals: [Int], factor: Int, items: [Int], prime: Int) {
 // prime goes into each product, and the estimate is never more than one too low.
 simd fn add_small_multiple(edit totals: [Int], factor: Int, items: [Int], prime: Int) {
   require totals.size == items.size, 0 <= factor < prime <= max_small_prime
-  claim if are_remainders(old totals, prime) and are_remainders(items, prime) {
-    every at in 0..totals.size {
-      totals[at] == rem((old totals)[at] + factor * items[at], prime)
-    }
+  proved require are_remainders(totals, prime), are_remainders(items, prime)
+  claim every at in 0..totals.size {
+    totals[at] == rem((old totals)[at] + factor * items[at], prime)
   }
 
   (multiplier, modulus, ratio) = (u32(factor), u32(prime), u32((factor << 32) / prime))
-  spec is_valid = are_remainders(totals, prime) and are_remainders(items, prime)
   for at in 0..items.size {
     // Nothing here really wraps. The wrapping forms only save an overflow test in each lane.
     (total, item) = (u64(u32.wrap(totals[at])), u64(u32.wrap(items[at])))
@@ -184,7 +181,7 @@ simd fn add_small_multiple(edit totals: [Int], factor: Int, items: [Int], prime:
     smaller = if sum >= prime { sum - prime } else { sum }
     totals[at] = if smaller >= prime { smaller - prime } else { smaller }
 
-    proof if is_valid {
+    proof {
       estimate_is_close(item, factor, prime)
       sums.rem_ignores_multiples(
         totals[at],

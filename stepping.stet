@@ -15,20 +15,18 @@ pub fn lone_one(width: Int, place: Int) -> List<Int> {
 }
 
 pub fn step(rule: Rule, row: [Int]) -> List<Int> {
-  spec is_valid = are_remainders(row, rule.prime)
-  claim if is_valid { result == next(rule, row) }
+  proved require are_remainders(row, rule.prime)
+  claim result == next(rule, row)
 
   middle = rule.weights.size / 2
   var totals = List.filled(row.size, 0)
   for at, weight in rule.weights {
     // Each weight is applied to the whole row before the next, so that the work is vectorized.
-    invariant every place in 0..row.size {
-      if is_valid { totals[place] == total_so_far(rule, row, place, at) }
-    }
+    invariant every place in 0..row.size { totals[place] == total_so_far(rule, row, place, at) }
 
     add_neighbors(edit totals, weight, row, at - middle, rule)
     prove every place in 0..row.size {
-      if is_valid { totals[place] == total_so_far(rule, row, place, at + 1) }
+      totals[place] == total_so_far(rule, row, place, at + 1)
     } by {
       sums.next_term(rule.weights, at, k => cell(rule, row, place + k - middle), rule.prime)
     }
@@ -46,16 +44,12 @@ spec fn total_so_far(rule: Rule, row: [Int], place: Int, count: Int) -> Int {
 
 // Returns weights[0] times the row, plus weights[1] times its next generation, and so on.
 pub fn sum_of_generations(rule: Rule, row: [Int], weights: [Int]) -> List<Int> {
-  proved require are_remainders(weights, rule.prime)
-
-  spec is_valid = are_remainders(row, rule.prime)
-  claim if is_valid { result == mix(rule, row, weights) }
+  proved require are_remainders(weights, rule.prime), are_remainders(row, rule.prime)
+  claim result == mix(rule, row, weights)
 
   var total = List.filled(row.size, 0), current = copy row
   for at, weight in weights {
-    invariant if is_valid {
-      total == mix(rule, row, weights[..at]) and current == after(rule, row, at)
-    }
+    invariant total == mix(rule, row, weights[..at]) and current == after(rule, row, at)
 
     modular.add_multiple(edit total, weight, current, rule.prime)
     current = step(rule, current)
@@ -68,10 +62,9 @@ pub fn sum_of_generations(rule: Rule, row: [Int], weights: [Int]) -> List<Int> {
 pub fn add_neighbors(edit totals: [Int], weight: Int, row: [Int], offset: Int, rule: Rule) {
   require totals.size == row.size
   proved require 0 <= weight < rule.prime
-  claim if are_remainders(old totals, rule.prime) and are_remainders(row, rule.prime) {
-    every at in 0..row.size {
-      totals[at] == rem((old totals)[at] + weight * cell(rule, row, at + offset), rule.prime)
-    }
+  proved require are_remainders(totals, rule.prime), are_remainders(row, rule.prime)
+  claim every at in 0..row.size {
+    totals[at] == rem((old totals)[at] + weight * cell(rule, row, at + offset), rule.prime)
   }
 
   width = row.size
@@ -90,15 +83,14 @@ pub fn add_neighbors(edit totals: [Int], weight: Int, row: [Int], offset: Int, r
 fn add_overlap(edit totals: [Int], weight: Int, row: [Int], offset: Int, prime: Int) {
   require totals.size == row.size
   proved require 0 <= weight < prime
-  claim if are_remainders(old totals, prime) and are_remainders(row, prime) {
-    every at in 0..row.size {
-      totals[at]
-        == if 0 <= at + offset < row.size {
-          rem((old totals)[at] + weight * row[at + offset], prime)
-        } else {
-          (old totals)[at]
-        }
-    }
+  proved require are_remainders(totals, prime), are_remainders(row, prime)
+  claim every at in 0..row.size {
+    totals[at]
+      == if 0 <= at + offset < row.size {
+        rem((old totals)[at] + weight * row[at + offset], prime)
+      } else {
+        (old totals)[at]
+      }
   }
 
   if not (-row.size < offset < row.size) { return }

@@ -14,16 +14,15 @@ import ../stepping
 import ./proofs/patterns { pattern_takes_steps, stamped }
 
 pub fn jump(rule: Rule, row: [Int], generations: big.Nat) -> List<Int> {
-  require rule.ends == :wrapping
-  spec is_valid = are_remainders(row, rule.prime)
-  claim if is_valid { result == after(rule, row, generations.value()) }
+  proved require rule.ends == :wrapping, are_remainders(row, rule.prime)
+  claim result == after(rule, row, generations.value())
 
   seed = stepping.lone_one(row.size, 0)
   var current = copy row, pattern = stepping.step(rule, seed), left = copy generations
   spec var done = 0, stride = 1
   while not left.is_zero() {
     invariant done >= 0 and stride >= 1 and done + left.value() * stride == generations.value()
-    invariant current.size == row.size and if is_valid { current == after(rule, row, done) }
+    invariant current == after(rule, row, done)
     invariant left.value() == 0 or pattern == after(rule, lone_one(row.size, 0), stride)
     decreases left.value()
 
@@ -62,8 +61,8 @@ fn stamp_repeatedly(
 ) -> List<Int> {
   proved require rule.ends == :wrapping, times >= 0, steps.count >= 0
   proved require pattern == after(rule, lone_one(row.size, 0), steps.count)
-  spec is_valid = are_remainders(row, rule.prime)
-  claim result.size == row.size and if is_valid { result == after(rule, row, steps.count * times) }
+  proved require are_remainders(row, rule.prime)
+  claim result == after(rule, row, steps.count * times)
 
   var current = copy row, doubled = copy pattern, left = times
   spec var done = 0, stride = steps.count
@@ -72,11 +71,11 @@ fn stamp_repeatedly(
       and done >= 0
       and stride >= 0
       and done + left * stride == steps.count * times
-    invariant current.size == row.size and if is_valid { current == after(rule, row, done) }
+    invariant current == after(rule, row, done)
     invariant left == 0 or doubled == after(rule, lone_one(row.size, 0), stride)
 
     proof {
-      if is_valid { pattern_takes_steps(rule, current, stride) }
+      pattern_takes_steps(rule, current, stride)
       rows.steps_add(rule, row, done, stride)
       rows.steps_add(rule, lone_one(row.size, 0), stride, stride)
     }
@@ -94,19 +93,17 @@ fn stamp_repeatedly(
 // Takes the pattern's steps at once. It costs one pass over the row for each nonzero cell of the
 // pattern.
 fn stamp(rule: Rule, pattern: [Int], row: [Int]) -> List<Int> {
-  proved require are_remainders(pattern, rule.prime)
-
-  spec is_valid = are_remainders(row, rule.prime)
-  claim result.size == row.size and if is_valid { result == stamped(rule, pattern, row) }
+  proved require are_remainders(pattern, rule.prime), are_remainders(row, rule.prime)
+  claim result == stamped(rule, pattern, row)
 
   var total = List.filled(row.size, 0)
   for at, weight in pattern {
     // The pattern's cells before this one have been stamped.
-    invariant if is_valid { total == stamped(rule, pattern[..at], row) }
+    invariant total == stamped(rule, pattern[..at], row)
 
     stepping.add_neighbors(edit total, weight, row, -at, rule)
     prove every place in 0..row.size {
-      if is_valid { total[place] == stamped(rule, pattern[..at + 1], row)[place] }
+      total[place] == stamped(rule, pattern[..at + 1], row)[place]
     } by {
       sums.next_term(pattern, at, k => cell(rule, row, place - k), rule.prime)
     }
