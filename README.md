@@ -1,6 +1,6 @@
 # additive
 
-A Stet package for rows of cells in which each cell becomes a weighted sum of its neighbors, modulo a prime. It jumps to distant generations, finds and counts the rows that could have come before, explains why a row has none, gives the rows that eventually vanish, and solves puzzles from scattered clues.
+This is a Stet package for pattern designers and puzzle setters. It handles rows of cells in which each cell becomes a weighted sum of its neighbors, keeping only the remainder after dividing by a prime. Drawn one below another, the generations of such a row make nested triangles.
 
 ```
 .......#.......
@@ -12,7 +12,21 @@ A Stet package for rows of cells in which each cell becomes a weighted sum of it
 .#.....o.....#.
 ```
 
-Add it to your project with `stet add DIR patterns/additive`, where DIR is this folder.
+You supply the weights, the prime and the kind of ends. The package jumps to distant generations without visiting those between. It finds and counts a row's *ancestors*, which are the rows that lead to it, or gives a weighted check that shows why it has none. It also gives the rows that eventually vanish, and solves puzzles from scattered clues.
+
+Its answers are proved: a jump equals that many single steps, every ancestor or solution is a real one, and the counts are exact. Some of the proofs need the modulus to be truly a prime, and from 1,681 up, it's only tested that the package refuses every other number. Speed and the wording of refusals are only tested too. [The details](#whats-proved-and-whats-only-tested) are below.
+
+## Getting started
+
+Make a project and add the package to it, where DIR is this folder:
+
+```sh
+stet new triangles tool empty
+cd triangles
+stet add DIR patterns/additive
+```
+
+Put this program in src/main.stet. It jumps a trillion generations, looks for the ancestors of two rows, and counts the rows that vanish.
 
 ```stet rows/main.stet
 import patterns/additive { Rule }
@@ -34,6 +48,9 @@ fn main() {
   if doomed.get(1) is some(row) { Console.print("{doomed.count()} rows vanish, such as {row}") }
 }
 ```
+
+Then `stet run` prints:
+
 ```text rows/output
 [0, 0, 1, 0, 1, 0]
 4 ancestors, such as [0, 0, 0, 1, 0, 0]
@@ -41,9 +58,9 @@ none, as it fails the check [1, 0, 1, 0, 1, 0]
 4 rows vanish, such as [1, 0, 1, 0, 1, 0]
 ```
 
-demo/main.stet is a longer tour, which draws its patterns.
+For a longer tour that draws its patterns, run `stet run demo/main.stet` in this folder.
 
-A puzzle shows a few cells of a pattern, and asks for its starting row:
+A puzzle shows a few cells of a pattern, and asks for its starting row. This program solves one, and then tries it with a wrong clue:
 
 ```stet puzzle/main.stet
 import patterns/additive { Clue, Rule }
@@ -76,7 +93,7 @@ none, as the values fail the check [2, 2, 0, 1]
 
 ## The calls
 
-A row is a list of remainders, from 0 to one less than the prime.
+A row is a list of remainders, from 0 to one less than the prime. A *family* stands for a set of rows that may be far too large to list. A *giveaway* is a clue that you'd rather not show.
 
 | Call | What it gives |
 |-|-|
@@ -103,17 +120,57 @@ A row is a list of remainders, from 0 to one less than the prime.
 
 A puzzle's check has one weight for each clue, and `passes` takes one value for each. The last weight that isn't 0 is a 1, on the first clue that can't hold along with those before it. The weighted clues disagree, and would agree if any one of them went.
 
-**`vanishing` and `solve` take a width from 0 to 1,000,000,** and refuse any other. A row that you supply yourself can be wider.
-
-A call that's given bad input fails with a `Problem` that says what's wrong. The exception is `trimmed_avoiding`, which fails with `NotAClue { number }`, for the first giveaway that isn't the number of a clue.
-
 The names `Basis`, `Pivot`, `Deductions` and `Puzzle` can be imported too, but they're the package's inner parts, and have no calls that you can make.
+
+## Limits and refusals
+
+**`vanishing` and `solve` take a width from 0 to 1,000,000,** and refuse any other. A row that you supply yourself can be wider. An allowed width can still [take hours](#speed), or be too much for your memory, which stops your program with no failure to catch.
+
+`get` only reaches the indexes that fit in an Int. If the count is larger, `pick` still reaches every row.
+
+A call that's given bad input fails with a `Problem` that says what's wrong. Besides a bad width, these are the only refusals:
+
+- `Rule.new` refuses a modulus that fails its test for primes, or an even number of weights.
+- The other calls refuse negative generations, and a row or a list of choices or values that holds something other than remainders. `pick` and `passes` also refuse a list of the wrong size. The `Problem` gives the first bad position, or the right size.
+- If the width is good, `solve` refuses the first bad clue. It gives that clue's number and the first of these that applies: a negative generation, a position outside the row, or a value that isn't a remainder.
+- `trimmed_avoiding` refuses the first giveaway in your list that isn't the number of a clue. It fails with `NotAClue { number }` in place of a `Problem`.
+
+## What's proved and what's only tested
+
+The proofs hold for every rule, width and number of generations. meaning.stet defines their words, and proved.stet states the promises as a user's own calls. They take the claims of `big`, `random` and std as given.
+
+Some promises below are made "for a true prime". `Rule.new` is proved to accept every prime, to refuse every other number below 1,681, and to run the Miller-Rabin test with the first twelve primes as bases. It's a published result that no composite number below 2^64 passes that test (Sorenson and Webster, 2017), but that isn't proved here.
+
+### Proved
+
+**Steps and jumps.** A step makes each cell the remainder of the weighted sum of its neighbors. A jump gives exactly the row that the same number of single steps would.
+
+**Ancestors and vanishing rows.** Every row of a family leads to its target, and every row from `vanishing` is all zeros after `width` steps. When the answer is `:unreachable`, the target fails its check, and every row that can be reached in that many steps passes. For a true prime, no other row ever vanishes, and a family's count is exact: the indexes below it give every row once, and so do the lists of choices for `pick`.
+
+**Solutions and forced cells.** Every solution that's offered shows every clue. Their count is exact in the same sense, and index 0 is the example. If `forced` gives a cell a value, every solution has that value there, and if it gives `none`, two solutions differ there.
+
+**Trimming.** Both kinds keep a clue exactly when those whose turns come before it don't force its cell. The kept clues have the same solutions as the whole list, and taken by themselves none is spare. No giveaway is kept if your other clues are enough, and with no giveaways the two kinds agree. For a true prime, `spare` lists exactly the clues that could each go alone. All three lists are in rising order.
+
+**Clues that disagree.** When the answer is `:impossible`, your clues' values fail its check, and any real pattern's values at those places pass. The check gives weight 1 to the first clue that can't hold along with those before it. Its other weights are 0, except on earlier clues that trimming would keep. The weighted clues disagree, and for a true prime, they would agree if any one of them went.
+
+**Refusals.** The calls refuse exactly the input that's [listed above](#limits-and-refusals), and name the fault as it says.
+
+**Ending without a panic.** Every call ends. `Rule.new`, `step`, `freedom`, `get`, `pick`, `passes`, `spare`, `trimmed` and making a clue never panic. Nor does `count`, unless the `big` library's multiplication runs out of stack. For a true prime, the other calls never panic either. Those also check their own work on every call, by running forward the few rows that a family is built from, and by multiplying each inverse back, and would panic if a check failed.
+
+### Only tested
+
+- The refusal of composite numbers from 1,681 up is tested against a sieve up to 100,000, on the composites that fool fewer bases, and on the largest Ints.
+- No proof can show that meaning.stet says what the spec means, so the tests compare the calls with a separate, slow model. It tries every row at small widths, and uses Gaussian elimination at up to 40 cells, or 12 for puzzles. test/wide_rows.stet compares counts with a formula at up to 1,535 cells, and jumps a row of a million.
+- Tests cover the wording of each refusal, that the same call gives the same rows in the same order, and that `get(0)` is a family's example.
+- Time and memory aren't proved. test/timed.sh checks that a puzzle of 200 cells and 400 distant clues takes under 10 s in a built program. It checks the same of `forced`, at 1,000 cells with 1,000 clues and generation 10^18, and at 10,000 cells with 10 clues and generation 1,000.
+- A program that imports the package proves again the claims that it relies on, which takes about 20 s the first time. test/importers.sh checks that this passes for the examples on this page, for a program that makes every call, and under `must not panic`.
+- test/inner_parts.sh checks that no call on an inner part is within your reach.
 
 ## If your program forbids panics
 
 Code under `must not panic` can call `Rule.new`, `step`, `count`, `freedom`, `get`, `pick`, `passes`, `spare` and `trimmed`, and can make clues.
 
-It can't call `jump`, `ancestors`, `forced`, their `_far` forms, `vanishing`, `solve` or `trimmed_avoiding`, whose proofs have [a dagger](#ending-without-a-panic). So it can use a family, solutions or a check, but has to be given them. `must not panic` also covers what a file imports, so put it on the module that uses the answers, such as this src/choosing.stet:
+It can't call `jump`, `ancestors`, `forced`, their `_far` forms, `vanishing`, `solve` or `trimmed_avoiding`, since those are only proved not to panic if the modulus is truly a prime. So it can use a family, solutions or a check, but has to be given them. `must not panic` also covers what a file imports, so put it on the module that uses the answers, such as this src/choosing.stet:
 
 ```stet strict/choosing.stet
 must not panic
@@ -187,73 +244,8 @@ In the last three, the clues are all of generation 1. **If your clues are one wh
 
 All of these times are for a built program, and can differ by a factor of two between runs or machines. `stet run` doesn't optimize, and takes 15 times as long over the first of those puzzles.
 
-## What's proved
+## Finding your way around
 
-These hold for the calls in the table above, for every rule, width and number of generations. meaning.stet defines a step and the words about puzzles, and proved.stet states the promises as a user's own calls.
+additive.stet has the public types and the calls on a rule. The folders jumps/, ancestors/ and puzzles/ each hold the code for one job, with its lemmas in a proofs/ folder of its own. The code that they share is at the top, and the lemmas that they share are in proofs/.
 
-A dagger (†) marks what's only proved for a modulus that really is a prime. `Rule.new` tests for that, but its test isn't fully proved: see [Where the proofs stop](#where-the-proofs-stop).
-
-### Jumps, ancestors and vanishing rows
-
-- A step makes each cell the remainder of the weighted sum of its neighbors.
-- A jump gives exactly the row that the same number of single steps would.
-- Every row of a family leads to its target.
-- A family's count is exact. The indexes below it give every ancestor once, and so do the lists of choices for `pick`. †
-- When the answer is `:unreachable`, every reachable row passes its check, and the target fails it. So a row that has an ancestor is never said to have none.
-- Every row from `vanishing` is all zeros after `width` steps.
-- No other row ever vanishes, however long you wait. †
-
-### Puzzles
-
-- Every offered solution shows every clue.
-- The count of solutions is exact. The indexes below it give every solution once, starting with the example, and so do the lists of choices for `pick`.
-- If `forced` gives a cell a value, every solution has that value there. If it gives `none`, two solutions differ there.
-- `spare` lists exactly the clues that could each go alone without changing the solutions. †
-- `trimmed` goes through the clues in order, and keeps a clue exactly when those before it don't force its cell.
-- `trimmed_avoiding` does the same, with the giveaways moved to the end. It keeps no giveaway if your other clues are enough, and with no giveaways it gives the same list as `trimmed`.
-- After either trimming, the kept clues have the same solutions as the whole list, and taken by themselves none is spare.
-- The numbers from `spare` and from either trimming are in rising order.
-- When the answer is `:impossible`, your clues' values fail its check, and any real pattern's values at those places pass it.
-- That check gives weight 1 to the first clue that can't hold along with those before it. Its other weights are 0, except on earlier clues that trimming would keep. The weighted clues disagree.
-- They would agree if any one of them went. †
-
-### Refusals
-
-These are the only refusals, and such input is always refused.
-
-- `Rule.new` refuses an even number of weights, or a modulus that fails its test for primes. The `Problem` says which.
-- The other calls refuse a row or a list of choices or values that holds something other than remainders, a list of the wrong size for `pick` or `passes`, negative generations, and a width that's negative or above 1,000,000. The `Problem` names the fault, with the first bad position or the right size.
-- If the width is good, `solve` refuses the first bad clue. It gives that clue's number and the first of these that applies: a negative generation, a position outside the row, or a value that isn't a remainder.
-- `trimmed_avoiding` refuses the first giveaway in your list that isn't the number of a clue, and gives that number.
-
-### Ending without a panic
-
-- Every call ends.
-- `Rule.new`, `step`, `freedom`, `get`, `pick`, `passes`, `spare`, `trimmed` and making a clue never panic.
-- Nor do jumps, `ancestors`, `vanishing`, `solve`, `forced` and `trimmed_avoiding`. So for any valid target or puzzle, you get either its rows or a check. †
-
-### Where the proofs stop
-
-- **That a modulus from 1,681 up really is a prime.** `Rule.new` is proved to run the Miller-Rabin test for the first twelve primes. It's also proved that every prime passes, and that no other number below 1,681 does. The rest is a published result, that no composite number below 2^64 passes (Sorenson and Webster, 2017). Here it's only tested: against a sieve up to 100,000, on the composites that fool fewer bases, and on the largest Ints.
-- **Time and memory.** A call is proved to end, but not to end soon. A width that's allowed can still be too much for your memory, and that stops your program, with no `Problem` to catch. The speeds above were measured.
-- **`get` only reaches the indexes that fit in an Int.** If the count is larger, `pick` still reaches every row.
-- **`count` never panics, unless it runs out of stack** in the `big` library's multiplication.
-- **Other libraries.** The proofs take the claims of `big`, `random` and std as given.
-
-## What's checked on every call
-
-Neither of these checks can fail for a prime, and that's proved. They panic if they do.
-
-- The few rows that a family is built from are run forward first, to see that they lead where they should.
-- Each inverse that a division uses is multiplied back.
-
-## What's only tested
-
-- The wording of each refusal.
-- That no call on an inner part is within your reach, by test/inner_parts.sh.
-- That a program which imports the package passes `stet prove`. It proves again the claims that it relies on, which takes about 20 s the first time. test/importers.sh tries the examples above, and a program that makes every call.
-- That `must not panic` accepts the calls that never panic, by the same script.
-- That the same call gives the same rows in the same order, and that `get(0)` is a family's example.
-- That meaning.stet says what the spec means. The tests compare the calls with a separate model, by trying every row at small widths, and by Gaussian elimination at up to 40 cells, for rules that reach up to 20 cells each way. test/wide_rows.stet compares counts with a formula at up to 1,535 cells, and jumps a million. Puzzles are compared with trying every row at up to 6 cells, and with the ranks of matrices at up to 12.
-- That a puzzle of 200 cells and 400 distant clues takes under 10 s in a built program, with one trimming that avoids giveaways, by test/timed.sh.
-- That `forced` takes under 10 s for three weights, at 1,000 cells with 1,000 clues and generation 10^18, and at 10,000 cells with 10 clues and generation 1,000, by the same script.
+The tests of the public calls are in tests/, and the scripts that run whole programs are in test/. To check a change, run `stet prove --thorough` and then `stet test --thorough --scripts`.
