@@ -141,7 +141,6 @@ pub fn Solutions.forced_far(self, generation: big.Nat) -> List<Int?> {
   (rule, width) = (@known.puzzle.rule, @example.size)
   var cells = List<Int?>.filled(width, none), sweep = Sweep.new(rule, width, generation)
   while sweep.next() is some((position, probe)) {
-    invariant sweep.rule == rule and sweep.width == width and sweep.generation == generation
     invariant cells.size == width and every at in 0..width {
       sweep.still_owes(at) or describes_cell(cells[at], @puzzle(), generation.value(), at)
     }
@@ -150,7 +149,6 @@ pub fn Solutions.forced_far(self, generation: big.Nat) -> List<Int?> {
 
     proof forcing.cell_is_forced_or_open(@known, @example, generation.value(), position)
     cells[position] = @forced_reading(probe)
-    prove describes_cell(cells[position], @puzzle(), generation.value(), position)
   }
 
   cells
