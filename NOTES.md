@@ -19,8 +19,9 @@ None.
 - A rule can reach past the whole row. On a ring it then goes around again, so one cell can count as several neighbors.
 - A row can be empty, and a number of generations can be 0. Each row is its own only ancestor, 0 generations back.
 - A call with two faults is refused for one: a modulus that isn't a prime comes before an even number of weights, and negative generations or a wrong size come before a bad cell.
+- A family's rows, like a puzzle's solutions, come in no meaningful order.
 - Clues may repeat, come in any order of generations, or be none at all. A bad one is refused even if earlier clues disagree, and on a ring its position doesn't wrap.
-- A giveaway is one clue, and not its cell, so a repeat of that clue that isn't named is like any other. Naming a giveaway twice is the same as naming it once.
+- A giveaway is one clue, and not its cell, so a repeat of that clue that isn't named is like any other. Naming a giveaway twice is the same as naming it once, and naming any leaves the puzzle's other answers alone.
 - Nothing is refused for being slow, but jumps, ancestors and vanishing rows have to suit up to about 10,000 cells, with a reach of a few.
 - For three weights, a prime up to 1,000,000,007 and either kind of ends, each of these has to take under 10 seconds in a built program:
   - All of a puzzle's answers, with one generation's forced cells and one trimming with giveaways, for 200 cells and 400 clues at different generations up to 10^18.
